@@ -1,0 +1,4 @@
+# survey
+
+Lays randomly shifted lines, points and counting frames over a region with holes, and turns what
+they met into estimates of length, area and number.
