@@ -1,0 +1,202 @@
+// The edges of a ring, in whole numbers, and where they meet a horizontal line or band.
+
+import ./spans { Span, covers }
+
+// Small enough that a product of two differences fits in an i128.
+pub type Coordinate = Int where -(1 << 52) <= it <= 1 << 52
+
+// A point of the lattice. u runs along the survey lines, and v across them.
+pub data Node { u: Coordinate, v: Coordinate }
+
+// The end with the lower v comes first, since a ring's direction doesn't matter.
+pub data Edge { from: Node, to: Node } where from.v <= to.v
+
+// All the heights from low to high, with both included.
+pub data Band { low: Int, high: Int } where low <= high
+
+// Joins each corner to the next, and the last to the first.
+pub fn ring_through(corners: [Node]) -> List<Edge> {
+  List.filled_by(corners.size, i => {
+    a = corners[i]
+    b = corners[(i + 1) % corners.size]
+    if a.v <= b.v { Edge { from: a, to: b } } else { Edge { from: b, to: a } }
+  })
+}
+
+// Returns the positions at height v that are inside a ring. Any edges that don't reach that height
+// may be left out.
+pub fn inside(ring: [Edge], v: Int) -> List<Span> {
+  claim every u: Int { covers(result, u) == is_inside(ring, u, v) }
+
+  var crossings = List<Int>()
+  for i, edge in ring {
+    invariant every u: Int {
+      crossings.count(at => at <= u) == ring[..i].count(each => passes_left(each, u, v))
+    }
+
+    // Leaving out the top end makes a corner at height v count once or twice, as it should.
+    if edge.from.v <= v < edge.to.v { crossings.push(edge.u_at(v)) }
+  }
+
+  between_pairs(crossings)
+}
+
+// Returns the spans from the first crossing to the second, the third to the fourth, and so on.
+fn between_pairs(take crossings: List<Int>) -> List<Span> {
+  claim every u: Int {
+    covers(result, u) == ((old crossings).count(at => at <= u) % 2 == 1)
+  }
+
+  if crossings.size % 2 == 1 {
+    panic("a closed ring crosses a line an even number of times")
+  }
+
+  crossings.sort()
+  var found = List<Span>()
+  for pair in 0..crossings.size / 2 {
+    invariant every u: Int {
+      covers(found, u) == (crossings[..2 * pair].count(at => at <= u) % 2 == 1)
+    }
+
+    found.push(Span { start: crossings[2 * pair], end: crossings[2 * pair + 1] })
+  }
+
+  found
+}
+
+// Returns the positions that a ring's edges come within a margin of, as they pass through a band.
+pub fn near(ring: [Edge], band: Band, margin: u8) -> List<Span> {
+  claim every u: Int {
+    covers(result, u) or every edge in ring { avoids(edge, u - margin, u + margin, band) }
+  }
+
+  ring.filter_map(edge => edge.reach(band, margin))
+}
+
+fn Edge.reach(self, band: Band, margin: u8) -> Span? {
+  claim every u: Int {
+    (result is some(span) and span.start <= u < span.end)
+      or avoids(self, u - margin, u + margin, band)
+  }
+
+  if @to.v < band.low or band.high < @from.v { return none }
+  first = if band.low <= @from.v { Int(@from.u) } else { @u_at(band.low) }
+  last = if @to.v <= band.high { Int(@to.u) } else { @u_at(band.high) }
+  span = Span { start: min(first, last) - 1 - margin, end: max(first, last) + 1 + margin }
+
+  prove every u: Int {
+    span.start <= u < span.end or avoids(self, u - margin, u + margin, band)
+  } by {
+    stays_between(self, band, first, last, u - margin, u + margin)
+  }
+
+  span
+}
+
+// Returns where the edge is at height v, rounded up.
+fn Edge.u_at(self, v: Int) -> Int {
+  require @from.v <= v <= @to.v, @from.v < @to.v
+
+  claim every u: Int { (result <= u) == is_left_of(self, u, v) }
+
+  run = i128(@to.u - @from.u) * (v - @from.v)
+  @from.u - Int((-run).floor_div(@to.v - @from.v))
+}
+
+// The usual test for a point in a polygon: a ray to the left crosses an odd number of edges.
+pub spec fn is_inside(ring: [Edge], u: Int, v: Int) -> Bool {
+  ring.count(edge => passes_left(edge, u, v)) % 2 == 1
+}
+
+spec fn passes_left(edge: Edge, u: Int, v: Int) -> Bool {
+  edge.from.v <= v < edge.to.v and is_left_of(edge, u, v)
+}
+
+// Whether the line through the edge passes through (u, v), or to the left of it.
+spec fn is_left_of(edge: Edge, u: Int, v: Int) -> Bool {
+  (edge.to.u - edge.from.u) * (v - edge.from.v) <= (u - edge.from.u) * (edge.to.v - edge.from.v)
+}
+
+pub spec data Fraction { part: Int, whole: Int }
+
+// No point of the edge, whole or fractional, is in the band from left to right.
+pub spec fn avoids(edge: Edge, left: Int, right: Int, band: Band) -> Bool {
+  every t: Fraction { not is_in_box(edge, t, left, right, band) }
+}
+
+// Whether the point that's a fraction t of the way along the edge is in the box.
+spec fn is_in_box(edge: Edge, t: Fraction, left: Int, right: Int, band: Band) -> Bool {
+  u = edge.from.u * t.whole + (edge.to.u - edge.from.u) * t.part
+  v = edge.from.v * t.whole + (edge.to.v - edge.from.v) * t.part
+  t.whole > 0
+    and 0 <= t.part <= t.whole
+    and left * t.whole <= u <= right * t.whole
+    and band.low * t.whole <= v <= band.high * t.whole
+}
+
+// Within a band, an edge stays between the places where it enters and leaves.
+proof fn stays_between(edge: Edge, band: Band, first: Int, last: Int, left: Int, right: Int) {
+  require band.low <= edge.to.v, edge.from.v <= band.high
+  require if band.low <= edge.from.v {
+    first == edge.from.u
+  } else {
+    rounds_up_to(edge, band.low, first)
+  }
+
+  require if edge.to.v <= band.high {
+    last == edge.to.u
+  } else {
+    rounds_up_to(edge, band.high, last)
+  }
+
+  claim if right < min(first, last) - 1 or max(first, last) < left {
+    avoids(edge, left, right, band)
+  }
+
+  prove every t: Fraction {
+    if is_in_box(edge, t, left, right, band) {
+      min(first, last) - 1 <= right and left <= max(first, last)
+    }
+  } by {
+    run = edge.to.u - edge.from.u
+    rise = edge.to.v - edge.from.v
+    below = band.low - edge.from.v
+    above = band.high - edge.from.v
+    along = run * t.part
+    start = first - edge.from.u
+    end = last - edge.from.u
+    if run >= 0 {
+      prove (start - 1) * t.whole <= along by {
+        follows_slope(run, rise, t.part, t.whole, below, start - 1)
+      }
+
+      prove along <= end * t.whole by { follows_slope(run, rise, -t.part, t.whole, -above, -end) }
+      prove first - 1 <= right and left <= last
+    } else {
+      prove along <= start * t.whole by {
+        follows_slope(-run, rise, t.part, t.whole, below, -start)
+      }
+
+      prove (end - 1) * t.whole <= along by {
+        follows_slope(-run, rise, -t.part, t.whole, -above, end - 1)
+      }
+
+      prove last - 1 <= right and left <= first
+    }
+  }
+}
+
+spec fn rounds_up_to(edge: Edge, v: Int, u: Int) -> Bool {
+  is_left_of(edge, u, v) and not is_left_of(edge, u - 1, v)
+}
+
+// A line that leans right, and is past u at height v, is past u at every greater height.
+proof fn follows_slope(run: Int, rise: Int, part: Int, whole: Int, v: Int, u: Int) {
+  claim if run >= 0
+      and rise > 0
+      and whole > 0
+      and v * whole <= rise * part
+      and u * rise <= run * v {
+    u * whole <= run * part
+  }
+}
