@@ -1,0 +1,48 @@
+// Evenly spaced spans along one axis. Lines, points and frames are all made from these.
+
+import ./spans { Span }
+
+pub const max_period = 1 << 60
+
+// The distance from the start of one tooth to the start of the next.
+pub type Period = Int where 1 <= it <= max_period
+
+// Tooth number 0 starts at offset, and the teeth go on for ever in both directions.
+pub data Comb { offset: Int, period: Period, width: Period }
+  where 0 <= offset < period and width <= period
+
+pub spec fn Comb.holds(self, tooth: Int, at: Int) -> Bool {
+  @offset + tooth * @period <= at < @offset + tooth * @period + @width
+}
+
+pub fn Comb.tooth(self, tooth: Int) -> Span {
+  claim every at: Int { (result.start <= at < result.end) == @holds(tooth, at) }
+
+  start = @offset + tooth * @period
+  Span { start, end: start + @width }
+}
+
+// Returns the number of the tooth that holds a position, or none if it's between teeth.
+pub fn Comb.tooth_at(self, at: Int) -> Int? {
+  claim every tooth: Int { (result == tooth) == @holds(tooth, at) }
+  claim if @width == @period { result is not none }
+
+  tooth = (at - @offset).floor_div(@period)
+  if at < @tooth(tooth).end { tooth } else { none }
+}
+
+// Returns the numbers of the teeth that share a position with a span.
+pub fn Comb.teeth_meeting(self, span: Span) -> Span {
+  require span.start < span.end
+
+  claim every tooth: Int { (result.start <= tooth < result.end) == @meets(tooth, span) }
+
+  Span {
+    start: (span.start - @offset - @width).floor_div(@period) + 1,
+    end: (span.end - 1 - @offset).floor_div(@period) + 1,
+  }
+}
+
+pub spec fn Comb.meets(self, tooth: Int, span: Span) -> Bool {
+  @offset + tooth * @period < span.end and span.start < @offset + tooth * @period + @width
+}
