@@ -67,7 +67,8 @@ fn between_pairs(take crossings: List<Int>) -> List<Span> {
 // Returns the positions that a ring's edges come within a margin of, as they pass through a band.
 pub fn near(ring: [Edge], band: Band, margin: u8) -> List<Span> {
   claim every u: Int {
-    covers(result, u) or every edge in ring { avoids(edge, u - margin, u + margin, band) }
+    covers(result, u)
+      or every edge in ring { avoids(edge, u - margin, u + margin, band.low, band.high) }
   }
 
   ring.filter_map(edge => edge.reach(band, margin))
@@ -76,7 +77,7 @@ pub fn near(ring: [Edge], band: Band, margin: u8) -> List<Span> {
 fn Edge.reach(self, band: Band, margin: u8) -> Span? {
   claim every u: Int {
     (result is some(span) and span.start <= u < span.end)
-      or avoids(self, u - margin, u + margin, band)
+      or avoids(self, u - margin, u + margin, band.low, band.high)
   }
 
   if @to.v < band.low or band.high < @from.v { return none }
@@ -85,7 +86,7 @@ fn Edge.reach(self, band: Band, margin: u8) -> Span? {
   span = Span { start: min(first, last) - 1 - margin, end: max(first, last) + 1 + margin }
 
   prove every u: Int {
-    span.start <= u < span.end or avoids(self, u - margin, u + margin, band)
+    span.start <= u < span.end or avoids(self, u - margin, u + margin, band.low, band.high)
   } by {
     stays_between(self, band, first, last, u - margin, u + margin)
   }
@@ -119,19 +120,19 @@ spec fn is_left_of(edge: Edge, u: Int, v: Int) -> Bool {
 
 pub spec data Fraction { part: Int, whole: Int }
 
-// No point of the edge, whole or fractional, is in the band from left to right.
-pub spec fn avoids(edge: Edge, left: Int, right: Int, band: Band) -> Bool {
-  every t: Fraction { not is_in_box(edge, t, left, right, band) }
+// No point of the edge, whole or fractional, is in the box that has these sides.
+pub spec fn avoids(edge: Edge, left: Int, right: Int, low: Int, high: Int) -> Bool {
+  every t: Fraction { not is_in_box(edge, t, left, right, low, high) }
 }
 
 // Whether the point that's a fraction t of the way along the edge is in the box.
-spec fn is_in_box(edge: Edge, t: Fraction, left: Int, right: Int, band: Band) -> Bool {
+spec fn is_in_box(edge: Edge, t: Fraction, left: Int, right: Int, low: Int, high: Int) -> Bool {
   u = edge.from.u * t.whole + (edge.to.u - edge.from.u) * t.part
   v = edge.from.v * t.whole + (edge.to.v - edge.from.v) * t.part
   t.whole > 0
     and 0 <= t.part <= t.whole
     and left * t.whole <= u <= right * t.whole
-    and band.low * t.whole <= v <= band.high * t.whole
+    and low * t.whole <= v <= high * t.whole
 }
 
 // Within a band, an edge stays between the places where it enters and leaves.
@@ -150,11 +151,11 @@ proof fn stays_between(edge: Edge, band: Band, first: Int, last: Int, left: Int,
   }
 
   claim if right < min(first, last) - 1 or max(first, last) < left {
-    avoids(edge, left, right, band)
+    avoids(edge, left, right, band.low, band.high)
   }
 
   prove every t: Fraction {
-    if is_in_box(edge, t, left, right, band) {
+    if is_in_box(edge, t, left, right, band.low, band.high) {
       min(first, last) - 1 <= right and left <= max(first, last)
     }
   } by {

@@ -1,0 +1,65 @@
+// A region in whole numbers, and how a band across it is clipped.
+
+import ./edges { Band, Edge, avoids, inside, is_inside, near }
+import ./spans { Span, covers, difference, is_tidy }
+
+// What's inside the outline and inside none of the holes.
+pub data Rings { outline: List<Edge>, holes: List<List<Edge>> }
+
+// Returns the positions where all of a band's height is in the region, with a margin to spare.
+pub fn Rings.surely_in(self, heights: Span, margin: u8) -> List<Span> {
+  claim is_tidy(result)
+  claim every u: Int {
+    if covers(result, u) { @is_clear(u, heights, margin) }
+  }
+
+  band = widen(heights, margin)
+  var dropped = near(@outline, band, margin)
+  for i, hole in @holes {
+    invariant every u: Int {
+      covers(dropped, u)
+        or (stays_away(@outline, u, heights, margin) and every j in 0..i {
+          not is_inside(@holes[j], u, heights.start) and stays_away(@holes[j], u, heights, margin)
+        })
+    }
+
+    dropped.append(inside(hole, heights.start))
+    dropped.append(near(hole, band, margin))
+  }
+
+  difference(inside(@outline, heights.start), dropped)
+}
+
+// Returns the positions where a band may touch the region: it's within a margin of what the outline
+// encloses, and no one hole holds it with a margin to spare.
+pub fn Rings.maybe_in(self, heights: Span, margin: u8) -> List<Span> {
+  claim is_tidy(result)
+
+  band = widen(heights, margin)
+  var dropped = List<Span>()
+  for hole in @holes {
+    dropped.append(difference(inside(hole, heights.start), near(hole, band, margin)))
+  }
+
+  difference(inside(@outline, heights.start) + near(@outline, band, margin), dropped)
+}
+
+fn widen(heights: Span, margin: u8) -> Band {
+  Band { low: heights.start - margin, high: heights.end - 1 + margin }
+}
+
+// The foot of an upright stroke at u is in the region, and no edge comes within the margin of the
+// stroke. So all of it is in the region, and stays there if rounding moves it by less than that.
+pub spec fn Rings.is_clear(self, u: Int, heights: Span, margin: Int) -> Bool {
+  is_inside(@outline, u, heights.start)
+    and stays_away(@outline, u, heights, margin)
+    and every hole in @holes {
+      not is_inside(hole, u, heights.start) and stays_away(hole, u, heights, margin)
+    }
+}
+
+spec fn stays_away(ring: [Edge], u: Int, heights: Span, margin: Int) -> Bool {
+  every edge in ring {
+    avoids(edge, u - margin, u + margin, heights.start - margin, heights.end - 1 + margin)
+  }
+}
