@@ -35,7 +35,9 @@ pub fn Comb.tooth_at(self, at: Int) -> Int? {
 pub fn Comb.teeth_meeting(self, span: Span) -> Span {
   require span.start < span.end
 
-  claim every tooth: Int { (result.start <= tooth < result.end) == @meets(tooth, span) }
+  claim every tooth: Int {
+    (result.start <= tooth < result.end) == @meets(tooth, span.start, span.end)
+  }
 
   Span {
     start: (span.start - @offset - @width).floor_div(@period) + 1,
@@ -43,6 +45,6 @@ pub fn Comb.teeth_meeting(self, span: Span) -> Span {
   }
 }
 
-pub spec fn Comb.meets(self, tooth: Int, span: Span) -> Bool {
-  @offset + tooth * @period < span.end and span.start < @offset + tooth * @period + @width
+pub spec fn Comb.meets(self, tooth: Int, start: Int, end: Int) -> Bool {
+  @offset + tooth * @period < end and start < @offset + tooth * @period + @width
 }
