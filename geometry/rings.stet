@@ -10,7 +10,7 @@ pub data Rings { outline: List<Edge>, holes: List<List<Edge>> }
 pub fn Rings.surely_in(self, heights: Span, margin: u8) -> List<Span> {
   claim is_tidy(result)
   claim every u: Int {
-    if covers(result, u) { @is_clear(u, heights, margin) }
+    if covers(result, u) { @is_clear(u, heights.start, heights.end - 1, margin) }
   }
 
   band = widen(heights, margin)
@@ -18,8 +18,9 @@ pub fn Rings.surely_in(self, heights: Span, margin: u8) -> List<Span> {
   for i, hole in @holes {
     invariant every u: Int {
       covers(dropped, u)
-        or (stays_away(@outline, u, heights, margin) and every j in 0..i {
-          not is_inside(@holes[j], u, heights.start) and stays_away(@holes[j], u, heights, margin)
+        or (stays_away(@outline, u, heights.start, heights.end - 1, margin) and every j in 0..i {
+          not is_inside(@holes[j], u, heights.start)
+            and stays_away(@holes[j], u, heights.start, heights.end - 1, margin)
         })
     }
 
@@ -50,16 +51,16 @@ fn widen(heights: Span, margin: u8) -> Band {
 
 // The foot of an upright stroke at u is in the region, and no edge comes within the margin of the
 // stroke. So all of it is in the region, and stays there if rounding moves it by less than that.
-pub spec fn Rings.is_clear(self, u: Int, heights: Span, margin: Int) -> Bool {
-  is_inside(@outline, u, heights.start)
-    and stays_away(@outline, u, heights, margin)
+pub spec fn Rings.is_clear(self, u: Int, low: Int, high: Int, margin: Int) -> Bool {
+  is_inside(@outline, u, low)
+    and stays_away(@outline, u, low, high, margin)
     and every hole in @holes {
-      not is_inside(hole, u, heights.start) and stays_away(hole, u, heights, margin)
+      not is_inside(hole, u, low) and stays_away(hole, u, low, high, margin)
     }
 }
 
-spec fn stays_away(ring: [Edge], u: Int, heights: Span, margin: Int) -> Bool {
+pub spec fn stays_away(ring: [Edge], u: Int, low: Int, high: Int, margin: Int) -> Bool {
   every edge in ring {
-    avoids(edge, u - margin, u + margin, heights.start - margin, heights.end - 1 + margin)
+    avoids(edge, u - margin, u + margin, low - margin, high + margin)
   }
 }

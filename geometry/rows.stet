@@ -82,11 +82,11 @@ fn deal(ring: [Edge], comb: Comb, wanted: Span, margin: u8) -> Map<Int, List<Edg
   dealt
 }
 
-spec fn reaching(ring: [Edge], comb: Comb, tooth: Int, margin: Int) -> [Edge] {
+pub spec fn reaching(ring: [Edge], comb: Comb, tooth: Int, margin: Int) -> [Edge] {
   ring.filter(edge => comb.meets(tooth, edge.from.v - margin, edge.to.v + 1 + margin))
 }
 
-spec fn has_holes(row: Row, holes: [List<Edge>], comb: Comb, margin: Int) -> Bool {
+pub spec fn has_holes(row: Row, holes: [List<Edge>], comb: Comb, margin: Int) -> Bool {
   every hole in holes { has_hole(row, hole, comb, margin) }
 }
 

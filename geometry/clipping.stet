@@ -1,0 +1,69 @@
+// Clips a whole family of parallel lines to a region.
+
+import ./comb { Comb }
+import ./edges { Edge, is_inside }
+import ./rings { Rings, stays_away }
+import ./rows { Row, has_holes, reaching, rows_of }
+import ./spans { Span, covers, is_tidy }
+
+// What's left of one line after clipping.
+pub data Track { v: Int, spans: List<Span> }
+
+// Returns a track for each line that crosses the outline's heights, from the lowest up. A line runs
+// along the start of each of the comb's teeth.
+pub fn clip_lines(rings: Rings, comb: Comb, margin: u8) -> List<Track> {
+  require comb.width == 1
+
+  claim every track in result { is_tidy(track.spans) and is_clear_of(rings, track, margin) }
+
+  var tracks = List<Track>()
+  for row in rows_of(rings, comb, margin) {
+    invariant every track in tracks { is_tidy(track.spans) and is_clear_of(rings, track, margin) }
+
+    heights = comb.tooth(row.tooth)
+    spans = row.rings.surely_in(heights, margin)
+    prove every u: Int {
+      if covers(spans, u) { rings.is_clear(u, heights.start, heights.start, margin) }
+    } by {
+      row_is_enough(rings, row, comb, heights.start, u, margin)
+    }
+
+    tracks.push(Track { v: heights.start, spans })
+  }
+
+  tracks
+}
+
+// Each position of the track is inside the outline and outside every hole, and no edge comes within
+// the margin of it.
+pub spec fn is_clear_of(rings: Rings, track: Track, margin: Int) -> Bool {
+  every u: Int {
+    if covers(track.spans, u) { rings.is_clear(u, track.v, track.v, margin) }
+  }
+}
+
+// What's clear of a row's edges is clear of the whole region's.
+proof fn row_is_enough(rings: Rings, row: Row, comb: Comb, v: Int, u: Int, margin: u8) {
+  require comb.holds(row.tooth, v)
+  require row.rings.outline == reaching(rings.outline, comb, row.tooth, margin)
+  require has_holes(row, rings.holes, comb, margin)
+  require row.rings.is_clear(u, v, v, margin)
+
+  claim rings.is_clear(u, v, v, margin)
+
+  far_edges_dont_matter(rings.outline, comb, row.tooth, v, u, margin)
+  prove every hole in rings.holes {
+    not is_inside(hole, u, v) and stays_away(hole, u, v, v, margin)
+  } by {
+    far_edges_dont_matter(hole, comb, row.tooth, v, u, margin)
+  }
+}
+
+proof fn far_edges_dont_matter(ring: [Edge], comb: Comb, tooth: Int, v: Int, u: Int, margin: u8) {
+  require comb.holds(tooth, v)
+
+  spec close = reaching(ring, comb, tooth, margin)
+
+  claim is_inside(close, u, v) == is_inside(ring, u, v)
+  claim if stays_away(close, u, v, v, margin) { stays_away(ring, u, v, v, margin) }
+}

@@ -1,0 +1,12 @@
+import ./edges { Node, ring_through }
+
+test "each line across a triangle with a hole keeps what's between the edges" {
+  outline = ring_through([Node { u: 0, v: 0 }, Node { u: 40, v: 0 }, Node { u: 0, v: 40 }])
+  hole = ring_through([Node { u: 8, v: 10 }, Node { u: 18, v: 10 }, Node { u: 8, v: 20 }])
+  comb = Comb { offset: 5, period: 10, width: 1 }
+  tracks = clip_lines(Rings { outline, holes: [hole] }, comb, 0)
+
+  expect tracks.map(track => track.v) == [5, 15, 25, 35]
+  expect tracks[0].spans == [Span { start: 1, end: 34 }]
+  expect tracks[1].spans == [Span { start: 1, end: 7 }, Span { start: 14, end: 24 }]
+}
