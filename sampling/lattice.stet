@@ -1,0 +1,41 @@
+// Converts between the user's floats and whole numbers, in which clipping and counting are exact.
+
+import ../geometry/edges { Coordinate, Edge, Node, ring_through }
+import ../geometry/rings { Rings }
+import ./point { Point }
+
+// The trip to the lattice and back moves a point by less than 4 units. Lines and points keep this
+// many away from each edge, so rounding can't put them on its wrong side.
+internal const margin: u8 = 8
+
+// A very fine square grid. Its u axis points along (cos, sin).
+internal type Lattice { origin: Point, internal readonly unit: F64, cos: F64, sin: F64 }
+
+// Returns a lattice that holds every point with no coordinate above largest, as the origin has to
+// be. Its unit is 8 of the smallest steps that an F64 of that size can take.
+internal fn Lattice.new(origin: Point, largest: F64) -> Lattice {
+  (_, exponent) = largest.frexp()
+  Lattice { origin, unit: 1.0.ldexp(exponent - 50), cos: 1.0, sin: 0.0 }
+}
+
+// Returns the node that's nearest to a point, or none if the point is beyond the lattice.
+internal fn Lattice.node(self, point: Point) -> Node? {
+  (u, v) = @locate(point)
+  Node { u: try nearest(u), v: try nearest(v) }
+}
+
+fn nearest(units: F64) -> Coordinate? { Coordinate.of(try units.round().to_int()) }
+
+// Returns a point's u and v, before they're rounded.
+internal fn Lattice.locate(self, point: Point) -> (F64, F64) {
+  (x, y) = ((point.x - @origin.x) / @unit, (point.y - @origin.y) / @unit)
+  (x * @cos + y * @sin, y * @cos - x * @sin)
+}
+
+internal fn Lattice.rings(self, outline: [Point], holes: [List<Point>]) -> Rings {
+  Rings { outline: @ring(outline), holes: holes.map(hole => @ring(hole)) }
+}
+
+fn Lattice.ring(self, corners: [Point]) -> List<Edge> {
+  ring_through(corners.map(corner => @node(corner) else panic("the lattice holds every corner")))
+}
