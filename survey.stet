@@ -3,10 +3,17 @@
 
 pub module
 
+import ./sampling/layout
+import ./sampling/lines
+import ./sampling/placement
 import ./sampling/point
 import ./sampling/problem
 import ./sampling/region
 
+pub type Effort = layout.Effort
+pub type Lines = lines.Lines
+pub type Placement = placement.Placement
 pub type Point = point.Point
 pub type Problem = problem.Problem
 pub type Region = region.Region
+pub type Segment = lines.Segment

@@ -18,6 +18,11 @@ internal fn Lattice.new(origin: Point, largest: F64) -> Lattice {
   Lattice { origin, unit: 1.0.ldexp(exponent - 50), cos: 1.0, sin: 0.0 }
 }
 
+// Returns the lattice with its u axis at an angle to the x axis, in radians.
+internal fn Lattice.turned(self, angle: F64) -> Lattice {
+  Lattice { ..self, cos: angle.cos(), sin: angle.sin() }
+}
+
 // Returns the node that's nearest to a point, or none if the point is beyond the lattice.
 internal fn Lattice.node(self, point: Point) -> Node? {
   (u, v) = @locate(point)
@@ -30,6 +35,11 @@ fn nearest(units: F64) -> Coordinate? { Coordinate.of(try units.round().to_int()
 internal fn Lattice.locate(self, point: Point) -> (F64, F64) {
   (x, y) = ((point.x - @origin.x) / @unit, (point.y - @origin.y) / @unit)
   (x * @cos + y * @sin, y * @cos - x * @sin)
+}
+
+// The opposite of locate.
+internal fn Lattice.point(self, u: F64, v: F64) -> Point {
+  Point(@origin.x + (u * @cos - v * @sin) * @unit, @origin.y + (u * @sin + v * @cos) * @unit)
 }
 
 internal fn Lattice.rings(self, outline: [Point], holes: [List<Point>]) -> Rings {

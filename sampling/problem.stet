@@ -1,7 +1,14 @@
 import ./point { Point, max_coordinate }
 
 // Why some input was refused.
-pub type Problem = bad_point(Point) | too_few_corners | no_area
+pub type Problem =
+  | bad_point(Point)
+  | too_few_corners
+  | no_area
+  | bad_random_number(F64)
+  | bad_budget(F64)
+  // A spacing, and the least and most that the region's coordinates can express.
+  | bad_size(F64, F64, F64)
 
 Problem is Shown {
   fn text(self) -> Text {
@@ -9,6 +16,10 @@ Problem is Shown {
       :bad_point(point) => "{point} has a coordinate that isn't a number within ±{max_coordinate}"
       :too_few_corners => "an outline or a hole needs at least three corners"
       :no_area => "the region has no area, or too little for its coordinates to measure"
+      :bad_random_number(number) => "a random number has to be at least 0 and below 1, not {number}"
+      :bad_budget(budget) => "a budget has to be a number above 0, not {budget}"
+      :bad_size(size, least, most) =>
+        "a size in this region has to be {least} to {most}, not {size}"
     }
   }
 }
