@@ -1,10 +1,10 @@
 import math { pi }
-import ../geometry/clipping { clip_lines }
-import ./lattice { margin }
+import ../geometry/clipping { Track, clip_lines }
+import ./lattice { Lattice, margin }
 import ./layout { Effort, Layout }
 import ./placement { Placement }
 import ./point { Point }
-import ./problem { Problem }
+import ./problem { Problem, check_points }
 import ./region { Region }
 
 // A stretch of line to walk or scan. Segments with the same line number are on the same line.
@@ -18,6 +18,8 @@ pub type Lines {
   pub readonly segments: List<Segment>,
   pub readonly spacing: F64,
   pub readonly placement: Placement,
+  lattice: Lattice,
+  tracks: List<Track>,
 }
 
 pub fn Lines.new(region: Region, effort: Effort, placement: Placement) -> Lines fails Problem {
@@ -33,8 +35,36 @@ pub fn Lines.new(region: Region, effort: Effort, placement: Placement) -> Lines 
     }
   }
 
-  Lines { segments, spacing: layout.spacing(), placement }
+  Lines { segments, spacing: layout.spacing(), placement, lattice: layout.lattice, tracks }
 }
 
 // The length of all the segments together.
 pub fn Lines.length(self) -> F64 { math.sum_of(@segments, segment => segment.length()) }
+
+// Returns each place where a path crosses a segment. To close a loop, repeat its first point.
+pub fn Lines.crossings(self, path: [Point]) -> List<Point> fails Problem {
+  check_points(path)
+  located = path.map(point => @lattice.locate(point))
+  var found = List<Point>()
+  for i in 1..located.size {
+    (a, b) = (located[i - 1], located[i])
+    ((low_u, low_v), (high_u, high_v)) = if a.1 <= b.1 { (a, b) } else { (b, a) }
+
+    // Each step has its lower end and not its upper one, so a path that passes through a line at
+    // one of its own points crosses it once.
+    first = @tracks.partition_point(track => F64(track.v) < low_v)
+    for track in @tracks[first..] {
+      v = F64(track.v)
+      if v >= high_v { break }
+      u = low_u + (high_u - low_u) * ((v - low_v) / (high_v - low_v))
+      if has(track, u) { found.push(@lattice.point(u, v)) }
+    }
+  }
+
+  found
+}
+
+fn has(track: Track, u: F64) -> Bool {
+  first = track.spans.partition_point(span => F64(span.end - 1) < u)
+  track.spans.get(first) is some(span) and F64(span.start) <= u
+}

@@ -1,0 +1,44 @@
+import random
+import survey { Lines, Placement, Point }
+import ./exact { meet }
+import ./shapes { Scale, box, courtyard, rough_region }
+
+// Level lines at 10, 30, 50, 70 and 90.
+fn level_lines() -> Lines { Lines(courtyard(), :spacing(20.0), Placement(0.0, 0.0, 0.0)) }
+
+test "a path only crosses the lines where they're in the region" {
+  found = level_lines().crossings([Point(50.0, -500.0), Point(50.0, 500.0), Point(900.0, 0.0)])
+  expect found == [10.0, 30.0, 70.0, 90.0].map(y => Point(50.0, y))
+}
+
+test "a path that has a point on a line crosses it once, in either direction" {
+  path: List<Point> = [Point(5.0, 25.0), Point(6.0, 30.0), Point(9.0, 30.0), Point(7.0, 35.0)]
+  expect level_lines().crossings(path).size == 1
+  expect level_lines().crossings(path.reversed()).size == 1
+}
+
+test "a loop crosses a line going out and coming back" {
+  expect level_lines().crossings(box(5.0, 5.0, 15.0, 15.0) + [Point(5.0, 5.0)]).size == 2
+}
+
+test "a path with no length crosses nothing" {
+  on_a_line = Point(5.0, 10.0)
+  expect level_lines().crossings(List.filled(each(0, 1, 2), on_a_line)) == []
+}
+
+test "a path with a bad point is refused" {
+  expect level_lines().crossings([Point(0.0, 0.0), Point(F64.nan(), 1.0)]) fails :bad_point(_)
+}
+
+test "crossings agree with trying each step against each segment" (seed: u32, scale: Scale) {
+  var rng = random.new(seed)
+  region = rough_region(edit rng, scale)
+  lines = Lines(region, :spacing(scale.radius / 5.0), Placement.draw(edit rng))
+  path = List.filled_by(8, _ => scale.point(edit rng))
+  var expected = 0
+  for i in 1..path.size {
+    expected += lines.segments.count(each => meet(path[i - 1], path[i], each.start, each.end))
+  }
+
+  expect lines.crossings(path).size == expected
+}
