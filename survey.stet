@@ -3,6 +3,7 @@
 
 pub module
 
+import ./sampling/estimate
 import ./sampling/layout
 import ./sampling/lines
 import ./sampling/placement
@@ -11,9 +12,13 @@ import ./sampling/problem
 import ./sampling/region
 
 pub type Effort = layout.Effort
+pub type Estimate = estimate.Estimate
+pub type Length = estimate.Length
 pub type Lines = lines.Lines
 pub type Placement = placement.Placement
 pub type Point = point.Point
 pub type Problem = problem.Problem
+pub type Reading<Quantity> = estimate.Reading<Quantity>
 pub type Region = region.Region
 pub type Segment = lines.Segment
+pub type Variation = estimate.Variation

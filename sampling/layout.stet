@@ -4,6 +4,7 @@
 import ../geometry/comb { Comb, Period, max_period }
 import ../geometry/rings { Rings }
 import ./lattice { Lattice }
+import ./placement { to_steps }
 import ./problem { Problem }
 import ./region { Region }
 
@@ -43,8 +44,7 @@ internal fn Layout.spacing(self) -> F64 { F64(@period) * @lattice.unit }
 
 // Returns teeth that are one spacing apart, and shifted by a fraction of that.
 internal fn Layout.comb(self, shift: F64, width: Period) -> Comb {
-  steps = shift.ldexp(53).to_int() else panic("a shift is less than 1")
-  Comb { offset: Int((i128(@period) * steps) >> 53), period: @period, width }
+  Comb { offset: Int((i128(@period) * to_steps(shift)) >> 53), period: @period, width }
 }
 
 fn to_period(lattice: Lattice, size: F64) -> Period {

@@ -1,10 +1,11 @@
 import math { pi }
 import ../geometry/clipping { Track, clip_lines }
+import ./estimate { Length, Reading }
 import ./lattice { Lattice, margin }
 import ./layout { Effort, Layout }
 import ./placement { Placement }
 import ./point { Point }
-import ./problem { Problem, check_points }
+import ./problem { Problem, check_count, check_points }
 import ./region { Region }
 
 // A stretch of line to walk or scan. Segments with the same line number are on the same line.
@@ -40,6 +41,14 @@ pub fn Lines.new(region: Region, effort: Effort, placement: Placement) -> Lines 
 
 // The length of all the segments together.
 pub fn Lines.length(self) -> F64 { math.sum_of(@segments, segment => segment.length()) }
+
+// Turns the number of crossings on all the segments into a reading of the total length of what was
+// crossed. This is Buffon's needle: a curve crosses lines at a random angle 2 / pi times for each
+// spacing of its length.
+pub fn Lines.record(self, crossings: Int) -> Reading<Length> fails Problem {
+  check_count(crossings, if @segments.is_empty() { 0 } else { Int.max_value() })
+  Reading<Length>.new(F64(crossings) * @spacing * pi / 2.0, @placement.for_lines())
+}
 
 // Returns each place where a path crosses a segment. To close a loop, repeat its first point.
 pub fn Lines.crossings(self, path: [Point]) -> List<Point> fails Problem {

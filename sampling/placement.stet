@@ -25,3 +25,18 @@ pub fn Placement.new(along: F64, across: F64, turn: F64) -> Placement fails Prob
 pub fn Placement.draw(edit rng: random.Rng) -> Placement {
   Placement { along: rng.float(), across: rng.float(), turn: rng.float() }
 }
+
+// The random numbers that a pattern depends on, in steps of 2^-53. Patterns with equal draws aren't
+// independent, even if their spacings differ.
+internal data Draw { along: Int, across: Int, turn: Int }
+
+internal fn Placement.for_grid(self) -> Draw {
+  Draw { along: to_steps(@along), across: to_steps(@across), turn: to_steps(@turn) }
+}
+
+// Sliding lines along themselves doesn't make a new placement.
+internal fn Placement.for_lines(self) -> Draw { Draw { ..@for_grid(), along: 0 } }
+
+internal fn to_steps(fraction: F64) -> Int {
+  fraction.ldexp(53).to_int() else panic("a random number is less than 1")
+}

@@ -9,6 +9,11 @@ pub type Problem =
   | bad_budget(F64)
   // A spacing, and the least and most that the region's coordinates can express.
   | bad_size(F64, F64, F64)
+  // A count that's negative, or more than the pattern could have met.
+  | bad_count(Int)
+  | no_readings
+  // The index of a reading whose placement an earlier one has too.
+  | repeated_placement(Int)
 
 Problem is Shown {
   fn text(self) -> Text {
@@ -20,10 +25,17 @@ Problem is Shown {
       :bad_budget(budget) => "a budget has to be a number above 0, not {budget}"
       :bad_size(size, least, most) =>
         "a size in this region has to be {least} to {most}, not {size}"
+      :bad_count(count) => "this placement can't have given a count of {count}"
+      :no_readings => "an estimate needs at least one reading"
+      :repeated_placement(i) => "reading {i} is from the same placement as an earlier one"
     }
   }
 }
 
 internal fn check_points(points: [Point]) {
   if points.first_where(point => not point.is_usable()) is some(bad) { fail Problem.bad_point(bad) }
+}
+
+internal fn check_count(count: Int, most: Int) {
+  if not (0 <= count <= most) { fail Problem.bad_count(count) }
 }

@@ -1,0 +1,80 @@
+// Combines what repeated placements found.
+
+import math
+import ./placement { Draw }
+import ./problem { Problem }
+
+// What a reading measures. Readings of different things can't be put in one list.
+pub data Length {}
+
+// What one placement says about the whole region. It's right on average, but alone it says nothing
+// of how far off it may be.
+pub type Reading<Quantity> { pub readonly value: F64, internal readonly draw: Draw }
+
+internal fn Reading.new(value: F64, draw: Draw) -> Reading<Quantity> { Reading { value, draw } }
+
+pub data Estimate {
+  // The mean of the readings.
+  value: F64,
+  placements: Int,
+  // This is none for a single placement.
+  variation: Variation?,
+}
+
+pub data Variation {
+  // How much one placement's reading varies.
+  standard_deviation: F64,
+  // How much the mean varies, which is the estimate's error.
+  standard_error: F64,
+}
+
+Estimate is Shown {
+  fn text(self) -> Text {
+    variation = @variation else return "{@value} (one placement, so the error is unknown)"
+    "{@value} ± {variation.standard_error} (standard error, from {@placements} placements)"
+  }
+}
+
+// Takes one reading from each placement, including those that found nothing. A placement that's
+// there twice is refused, since its readings would agree and make the error look too small.
+pub fn Estimate.of<Quantity>(readings: [Reading<Quantity>]) -> Estimate fails Problem {
+  claim succeeds == (readings.size > 0 and all_differ(readings))
+  claim if succeeds { result.placements == readings.size }
+  claim if succeeds { (result.variation is not none) == (readings.size >= 2) }
+
+  // Nobody is shown an error that rests on one placement.
+  claim if succeeds and result.variation is not none { readings[0].draw != readings[1].draw }
+
+  if readings.is_empty() { fail :no_readings }
+  var seen = Set<Draw>()
+  for i, reading in readings {
+    invariant all_differ(readings[..i])
+    invariant every draw: Draw {
+      seen.has(draw) == any j in 0..i { readings[j].draw == draw }
+    }
+
+    if seen.has(reading.draw) { fail :repeated_placement(i) }
+    seen.add(reading.draw)
+  }
+
+  values = readings.map(reading => reading.value)
+  mean = math.exact_sum(values) / F64(values.size)
+  variation = if values.size >= 2 { some(variation_of(values, mean)) } else { none }
+  Estimate { value: mean, placements: values.size, variation }
+}
+
+fn variation_of(values: [F64], mean: F64) -> Variation {
+  require values.size >= 2
+
+  // hypot adds up the squares without overflowing or underflowing.
+  var distance = 0.0
+  for value in values { distance = distance.hypot(value - mean) }
+  standard_deviation = distance / F64(values.size - 1).sqrt()
+  Variation { standard_deviation, standard_error: standard_deviation / F64(values.size).sqrt() }
+}
+
+spec fn all_differ<Quantity>(readings: [Reading<Quantity>]) -> Bool {
+  every i in 0..readings.size {
+    every j in 0..i { readings[i].draw != readings[j].draw }
+  }
+}

@@ -1,0 +1,78 @@
+import math { pi, tau }
+import random
+import survey { Estimate, Length, Lines, Placement, Point, Reading, Region }
+import ./shapes { box, courtyard }
+
+// At this spacing, each crossing stands for a length of 10.
+fn reading(placement: Placement, crossings: Int) -> Reading<Length> {
+  Lines(courtyard(), :spacing(20.0 / pi), placement).record(crossings)
+}
+
+fn shifted(across: F64) -> Placement { Placement(0.0, across, 0.0) }
+
+test "one placement gives a value, and no error" {
+  estimate = Estimate.of([reading(shifted(0.5), 7)])
+  expect estimate.value.is_near(70.0, 1e-9) and estimate.variation is none
+  expect "{estimate}".ends_with("(one placement, so the error is unknown)")
+}
+
+test "two placements give an error" {
+  estimate = Estimate.of([reading(shifted(0.1), 7), reading(shifted(0.2), 9)])
+  expect estimate.value.is_near(80.0, 1e-9) and estimate.placements == 2
+  expect estimate.variation is some(variation)
+    and variation.standard_deviation.is_near(200.0.sqrt(), 1e-9)
+    and variation.standard_error.is_near(10.0, 1e-9)
+}
+
+test "placements that found nothing count like any other" {
+  missed = Lines(courtyard(), :spacing(1000.0), shifted(0.5))
+  estimate = Estimate.of([missed.record(0), reading(shifted(0.1), 0), reading(shifted(0.2), 9)])
+  expect estimate.value.is_near(30.0, 1e-9)
+  expect missed.record(1) fails :bad_count(1)
+  expect reading(shifted(0.1), -1) fails :bad_count(-1)
+}
+
+test "no readings give no estimate" {
+  expect Estimate.of(List<Reading<Length>>()) fails :no_readings
+}
+
+test "the same lines counted again aren't a second placement" {
+  again = each(shifted(0.0), shifted(-0.0), Placement(0.7, 0.0, 0.0))
+  readings = [reading(shifted(0.0), 7), reading(shifted(0.5), 9), reading(again, 8)]
+  expect Estimate.of(readings) fails :repeated_placement(2)
+}
+
+test "the same random numbers at another spacing aren't a second placement" {
+  wider = Lines(courtyard(), :spacing(30.0), shifted(0.5))
+  expect Estimate.of([reading(shifted(0.5), 7), wider.record(2)]) fails :repeated_placement(1)
+}
+
+// Of this path, 80 is in the region. It's straight, so only a fair turn gets that right.
+fn survey_straight_path(edit rng: random.Rng, placements: Size) -> Estimate {
+  region = courtyard()
+  var readings = List<Reading<Length>>()
+  for _ in 0..placements {
+    lines = Lines(region, :spacing(17.0), Placement.draw(edit rng))
+    readings.push(lines.record(lines.crossings([Point(50.0, -20.0), Point(50.0, 120.0)]).size))
+  }
+
+  Estimate.of(readings)
+}
+
+test "length is right on average" {
+  var rng = random.new(1)
+  estimate = survey_straight_path(edit rng, 4000)
+  error = estimate.variation?.standard_error else panic("there are many placements")
+  expect error < 0.8 and estimate.value.is_near(80.0, 3.0 * error)
+}
+
+test "the error is as large as estimates really are off" {
+  var rng = random.new(2), stated = 0.0, actual = 0.0
+  for _ in 0..1000 {
+    estimate = survey_straight_path(edit rng, 3)
+    stated += (estimate.variation?.standard_error else panic("there are three")).powi(2)
+    actual += (estimate.value - 80.0).powi(2)
+  }
+
+  expect (stated / actual).is_near(1.0, 0.15)
+}
