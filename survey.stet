@@ -4,6 +4,7 @@
 pub module
 
 import ./sampling/estimate
+import ./sampling/grid
 import ./sampling/layout
 import ./sampling/lines
 import ./sampling/placement
@@ -11,8 +12,10 @@ import ./sampling/point
 import ./sampling/problem
 import ./sampling/region
 
+pub type Area = estimate.Area
 pub type Effort = layout.Effort
 pub type Estimate = estimate.Estimate
+pub type Grid = grid.Grid
 pub type Length = estimate.Length
 pub type Lines = lines.Lines
 pub type Placement = placement.Placement

@@ -1,7 +1,7 @@
-// Clips a whole family of parallel lines to a region.
+// Clips a whole family of parallel lines, or a grid of points, to a region.
 
 import ./comb { Comb }
-import ./edges { Edge, is_inside }
+import ./edges { Edge, Node, is_inside }
 import ./rings { Rings, stays_away }
 import ./rows { Row, has_holes, reaching, rows_of }
 import ./spans { Span, covers, is_tidy }
@@ -32,6 +32,27 @@ pub fn clip_lines(rings: Rings, comb: Comb, margin: u8) -> List<Track> {
   }
 
   tracks
+}
+
+// Returns the places in the region where a row meets a column, row by row.
+pub fn clip_grid(rings: Rings, rows: Comb, columns: Comb, margin: u8) -> List<Node> {
+  require rows.width == 1, columns.width == 1
+
+  claim every node in result { rings.is_clear(node.u, node.v, node.v, margin) }
+
+  var nodes = List<Node>()
+  for track in clip_lines(rings, rows, margin) {
+    for span in track.spans {
+      teeth = columns.teeth_meeting(span)
+      for tooth in teeth.start..teeth.end {
+        u = columns.tooth(tooth).start
+        prove covers(track.spans, u)
+        nodes.push(Node { u, v: track.v })
+      }
+    }
+  }
+
+  nodes
 }
 
 // Each position of the track is inside the outline and outside every hole, and no edge comes within

@@ -26,6 +26,13 @@ internal fn Effort.line_spacing(self, region: Region) -> F64 {
   }
 }
 
+internal fn Effort.grid_spacing(self, region: Region) -> F64 {
+  match self {
+    :spacing(spacing) => spacing
+    :budget(count) => area_for_each(region, count).sqrt()
+  }
+}
+
 fn area_for_each(region: Region, budget: F64) -> F64 {
   if not (budget.is_finite() and budget > 0.0) { fail Problem.bad_budget(budget) }
   region.area / budget
