@@ -4,6 +4,7 @@
 pub module
 
 import ./sampling/estimate
+import ./sampling/frames
 import ./sampling/grid
 import ./sampling/layout
 import ./sampling/lines
@@ -15,9 +16,12 @@ import ./sampling/region
 pub type Area = estimate.Area
 pub type Effort = layout.Effort
 pub type Estimate = estimate.Estimate
+pub type Frame = frames.Frame
+pub type Frames = frames.Frames
 pub type Grid = grid.Grid
 pub type Length = estimate.Length
 pub type Lines = lines.Lines
+pub type Number = estimate.Number
 pub type Placement = placement.Placement
 pub type Point = point.Point
 pub type Problem = problem.Problem

@@ -7,6 +7,7 @@ import ./problem { Problem }
 // What a reading measures. Readings of different things can't be put in one list.
 pub data Length {}
 pub data Area {}
+pub data Number {}
 
 // What one placement says about the whole region. It's right on average, but alone it says nothing
 // of how far off it may be.

@@ -54,7 +54,7 @@ internal fn Layout.comb(self, shift: F64, width: Period) -> Comb {
   Comb { offset: Int((i128(@period) * to_steps(shift)) >> 53), period: @period, width }
 }
 
-fn to_period(lattice: Lattice, size: F64) -> Period {
+internal fn to_period(lattice: Lattice, size: F64) -> Period {
   units = (size / lattice.unit).round().to_int(min_period, max_period)
   units else {
     (least, most) = (F64(min_period) * lattice.unit, F64(max_period) * lattice.unit)

@@ -7,8 +7,10 @@ pub type Problem =
   | no_area
   | bad_random_number(F64)
   | bad_budget(F64)
-  // A spacing, and the least and most that the region's coordinates can express.
+  // A spacing or a frame's side, and the least and most that the region's coordinates can express.
   | bad_size(F64, F64, F64)
+  // The spacing, which the frames' side is more than.
+  | frames_overlap(F64)
   // A count that's negative, or more than the pattern could have met.
   | bad_count(Int)
   | no_readings
@@ -25,6 +27,7 @@ Problem is Shown {
       :bad_budget(budget) => "a budget has to be a number above 0, not {budget}"
       :bad_size(size, least, most) =>
         "a size in this region has to be {least} to {most}, not {size}"
+      :frames_overlap(spacing) => "a frame's side can't be more than the spacing, {spacing}"
       :bad_count(count) => "this placement can't have given a count of {count}"
       :no_readings => "an estimate needs at least one reading"
       :repeated_placement(i) => "reading {i} is from the same placement as an earlier one"

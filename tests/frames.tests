@@ -1,0 +1,106 @@
+import random
+import survey { Estimate, Frames, Number, Placement, Point, Reading, Region }
+import ./exact { edges_of, is_in_region, is_in_ring, is_well_inside }
+import ./shapes { Scale, box, courtyard, rough_region }
+
+test "frames are kept where they reach the region, and marked where an edge cuts them" {
+  frames = Frames(courtyard(), :spacing(50.0), Placement(0.875, 0.875, 0.0), side: 10.0)
+  expect frames.frames.size == 8 and not frames.frames.any(frame => frame.is_whole)
+  expect frames.frames[0].corners[..] == box(-6.25, -6.25, 3.75, 3.75)
+  expect frames.frames[4].corners[0] == Point(93.75, 43.75)
+  expect frames.tally([Point(1.0, 1.0), Point(-1.0, 1.0), Point(20.0, 1.0), Point(96.0, 99.0)])
+    == [1, 0, 0, 0, 0, 0, 0, 1]
+}
+
+test "a frame has its first corner and the sides that meet there, and no other border" {
+  frames = Frames(courtyard(), :spacing(80.0), Placement(0.5, 0.5, 0.0), side: 5.0)
+  expect frames.frames[0].corners[0] == Point(10.0, 10.0) and frames.frames[0].is_whole
+  (x, y) = (each(10.0, 12.0, 15.0), each(10.0, 12.0, 15.0))
+  expect frames.credit(Point(x, y)) == if x < 15.0 and y < 15.0 { some(0) } else { none }
+}
+
+test "a tiling that lines up with the region counts the objects on all of its borders" {
+  frames = Frames(courtyard(), :spacing(10.0), Placement(0.0, 0.0, each(0.0, 0.5, 1.0 - 1e-16)))
+  objects = List.filled_by(21 * 21, i => Point(F64(i % 21) * 5.0, F64(i / 21) * 5.0))
+  expect frames.record(frames.tally(objects).sum()).value == 21.0 * 21.0 - 3.0 * 3.0
+}
+
+fn halfway(a: Point, b: Point) -> Point { Point((a.x + b.x) / 2.0, (a.y + b.y) / 2.0) }
+
+test "a tiling credits each object in the region once, even on a border" (seed: u32, scale: Scale) {
+  var rng = random.new(seed)
+  region = rough_region(edit rng, scale)
+  frames = Frames(region, :spacing(scale.radius / 3.0), Placement.draw(edit rng))
+  var objects = List<Point>()
+  for frame in frames.frames {
+    (a, b, c) = (frame.corners[0], frame.corners[1], frame.corners[2])
+    objects.extend([a, halfway(a, b), halfway(b, c)])
+  }
+
+  expect frames.tally(objects).sum() == objects.count(object => is_in_region(region, object))
+  for (a, b) in edges_of(region) {
+    for object in [a, halfway(a, b)] {
+      expect (frames.credit(object) is not none) == region.contains(object)
+    }
+  }
+}
+
+test "an object is credited to the one frame that's drawn around it" (seed: u32, scale: Scale) {
+  var rng = random.new(seed)
+  region = rough_region(edit rng, scale)
+  spacing = scale.radius / 3.0
+  side = spacing * if rng.chance(0.5) { 1.0 } else { 0.7 }
+  frames = Frames(region, :spacing(spacing), Placement.draw(edit rng), side)
+  for _ in 0..40 {
+    object = scale.point(edit rng)
+    expect frames.frames.count(frame => is_in_ring(frame.corners, object)) <= 1
+    around = frames.frames.find_where(frame => is_in_ring(frame.corners, object))
+    expect frames.credit(object) == if is_in_region(region, object) { around } else { none }
+  }
+
+  for frame in frames.frames.filter(frame => frame.is_whole) {
+    for i in 0..4 {
+      expect is_well_inside(region, frame.corners[i], frame.corners[(i + 1) % 4])
+    }
+  }
+}
+
+test "a frame with a small hole in it isn't whole" {
+  region = Region(box(0.0, 0.0, 100.0, 100.0), [box(12.0, 12.0, 14.0, 14.0)])
+  frames = Frames(region, :spacing(80.0), Placement(0.5, 0.5, 0.0), side: 5.0)
+  expect frames.frames.map(frame => frame.is_whole) == [false, true, true, true]
+  expect frames.credit(Point(13.0, 13.0)) is none and frames.credit(Point(11.0, 13.0)) == 0
+}
+
+test "a number is right on average, even for objects along the region's edge" {
+  region = courtyard()
+  objects = List.filled_by(100, i => Point(F64(i), if i % 2 == 0 { 0.0 } else { 39.5 }))
+  var rng = random.new(5), readings = List<Reading<Number>>()
+  for _ in 0..2000 {
+    frames = Frames(region, :budget(10.0), Placement.draw(edit rng), side: 15.0)
+    readings.push(frames.record(frames.tally(objects).sum()))
+  }
+
+  estimate = Estimate.of(readings)
+  error = estimate.variation?.standard_error else panic("there are many placements")
+  expect error < 1.0 and estimate.value.is_near(100.0, 3.0 * error)
+}
+
+test "frames that would overlap, or have no size, are refused" {
+  placement = Placement(0.5, 0.5, 0.5)
+  expect Frames(courtyard(), :spacing(10.0), placement, side: 10.1) fails :frames_overlap(_)
+  bad = each(0.0, -1.0, F64.nan())
+  expect Frames(courtyard(), :spacing(10.0), placement, side: bad) fails :bad_size(_, _, _)
+}
+
+test "a bad object or count is refused, and a far object is just outside" {
+  frames = Frames(courtyard(), :spacing(10.0), Placement(0.5, 0.5, 0.5))
+  expect frames.credit(Point(F64.nan(), 1.0)) fails :bad_point(_)
+  expect frames.tally([Point(1.0, F64.infinity())]) fails :bad_point(_)
+  expect frames.credit(Point(1e100, -1e100)) is none
+  expect frames.record(-1) fails :bad_count(-1)
+
+  missed = Frames(courtyard(), :spacing(1000.0), Placement(0.5, 0.5, 0.5), side: 1.0)
+  expect missed.record(0).value == 0.0
+  expect missed.record(1) fails :bad_count(1)
+}
