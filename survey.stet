@@ -29,3 +29,6 @@ pub type Reading<Quantity> = estimate.Reading<Quantity>
 pub type Region = region.Region
 pub type Segment = lines.Segment
 pub type Variation = estimate.Variation
+
+// Returns the point by which frames count an object that has a shape, or none for an empty shape.
+pub fn counting_point(shape: [Point]) -> Point? fails Problem { frames.counting_point(shape) }

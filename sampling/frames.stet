@@ -73,6 +73,14 @@ fn corners_of(cell: Cell, cells: Cells, lattice: Lattice) -> [Point; 4] {
   arrays.map(corners, ((u, v)) => lattice.point(F64(u), F64(v)))
 }
 
+// Returns the point by which to count an object that has a shape: its leftmost, or the lowest of
+// those. That doesn't depend on the placement, so a large object is no likelier to be counted than
+// a small one.
+pub fn counting_point(shape: [Point]) -> Point? fails Problem {
+  check_points(shape)
+  try shape.min_by(point => (point.x, point.y))
+}
+
 // Returns the index of the frame that counts an object, or none if the object is between frames or
 // outside the region.
 pub fn Frames.credit(self, object: Point) -> Int? fails Problem {

@@ -1,5 +1,5 @@
 import random
-import survey { Estimate, Frames, Number, Placement, Point, Reading, Region }
+import survey { Estimate, Frames, Number, Placement, Point, Reading, Region, counting_point }
 import ./exact { edges_of, is_in_region, is_in_ring, is_well_inside }
 import ./shapes { Scale, box, courtyard, rough_region }
 
@@ -103,4 +103,24 @@ test "a bad object or count is refused, and a far object is just outside" {
   missed = Frames(courtyard(), :spacing(1000.0), Placement(0.5, 0.5, 0.5), side: 1.0)
   expect missed.record(0).value == 0.0
   expect missed.record(1) fails :bad_count(1)
+}
+
+test "a shape has the same counting point however its corners are listed" {
+  corners = box(1.0, 2.0, 3.0, 4.0)
+  first = each(0..4)
+  listed = corners[first..] + corners[..first]
+  expect counting_point(listed) == Point(1.0, 2.0)
+  expect counting_point(listed.reversed()) == Point(1.0, 2.0)
+}
+
+test "an empty shape has no counting point, and a bad one is refused" {
+  expect counting_point([]) is none
+  expect counting_point([Point(0.0, 0.0), Point(1.0, F64.nan())]) fails :bad_point(_)
+}
+
+test "a shape that spreads over many frames is credited to one" (seed: u32) {
+  var rng = random.new(seed)
+  frames = Frames(courtyard(), :spacing(10.0), Placement.draw(edit rng))
+  point = counting_point(box(5.0, 5.0, 95.0, 35.0)) else panic("a box has corners")
+  expect frames.tally([point]).sum() == 1
 }
