@@ -1,0 +1,61 @@
+// Surveys a region as detailed as a real map, with millions of probes, and prints the times.
+
+import math { tau }
+import random
+import survey { Frames, Grid, Lines, Placement, Point, Region }
+
+const center = Point { x: 500_000.0, y: 6_700_000.0 }
+
+// A ring with wiggles of several sizes, like a coast.
+fn coast(x: F64, y: F64, radius: F64, corners: Size) -> List<Point> {
+  List.filled_by(corners, i => {
+    angle = tau * F64(i) / F64(corners)
+    wiggle =
+      0.1 * (7.0 * angle).sin() + 0.02 * (97.0 * angle).sin() + 0.003 * (1999.0 * angle).sin()
+    distance = radius * (1.0 + wiggle)
+    Point(center.x + x + distance * angle.cos(), center.y + y + distance * angle.sin())
+  })
+}
+
+fn somewhere(edit rng: random.Rng) -> (F64, F64) {
+  (24_000.0 * (rng.float() - 0.5), 24_000.0 * (rng.float() - 0.5))
+}
+
+fn timed<T>(title: Str, work: fn() -> T fails survey.Problem) -> T {
+  start = Clock.monotonic()
+  result = work()
+  Console.print("{title}: {(Clock.monotonic() - start).ms()} ms")
+  result
+}
+
+fn check(title: Str, found: F64, expected: F64, tolerance: F64) {
+  if not (found / expected).is_near(1.0, tolerance) { panic("{title} is {found}, not {expected}") }
+}
+
+fn main() {
+  var rng = random.new(1)
+  outline = coast(0.0, 0.0, 10_000.0, 100_000)
+  holes = List.filled_by(5000, _ => {
+    (x, y) = somewhere(edit rng)
+    coast(x, y, 60.0, 20)
+  })
+
+  objects = List.filled_by(1_000_000, _ => {
+    (x, y) = somewhere(edit rng)
+    Point(center.x + x, center.y + y)
+  })
+
+  region = timed("a region of 200,000 corners", () => Region(outline, holes))
+  placement = Placement.draw(edit rng)
+
+  lines = timed("lines 2 m apart", () => Lines(region, :spacing(2.0), placement))
+  check("the lines' length", lines.length(), region.area / 2.0, 1e-4)
+
+  grid = timed("5 million points", () => Grid(region, :budget(5e6), placement))
+  check("the number of points", F64(grid.points.size), 5e6, 1e-3)
+
+  frames = timed("a million frames", () => Frames(region, :budget(1e6), placement))
+  counts = timed("a tally of a million objects", () => frames.tally(objects))
+  inside = timed("a million calls of contains", () => objects.count(each => region.contains(each)))
+  check("the tally", F64(counts.sum()), F64(inside), 0.0)
+}
