@@ -41,6 +41,11 @@ pub fn inside(ring: [Edge], v: Int) -> List<Span> {
   between_pairs(crossings)
 }
 
+// Whether inside has a node, without listing the rest of its line.
+pub fn surrounds(ring: [Edge], node: Node) -> Bool {
+  ring.count(edge => edge.from.v <= node.v < edge.to.v and edge.u_at(node.v) <= node.u) % 2 == 1
+}
+
 // Returns the spans from the first crossing to the second, the third to the fourth, and so on.
 fn between_pairs(take crossings: List<Int>) -> List<Span> {
   claim every u: Int {
@@ -72,6 +77,12 @@ pub fn near(ring: [Edge], band: Band, margin: u8) -> List<Span> {
   }
 
   ring.filter_map(edge => edge.reach(band, margin))
+}
+
+// Whether an edge of the ring comes within a margin of a node.
+pub fn brushes(ring: [Edge], node: Node, margin: u8) -> Bool {
+  band = Band { low: node.v - margin, high: node.v + margin }
+  ring.any(edge => edge.reach(band, margin) is some(span) and span.start <= node.u < span.end)
 }
 
 fn Edge.reach(self, band: Band, margin: u8) -> Span? {

@@ -1,6 +1,6 @@
 // A region in whole numbers, and how a band across it is clipped.
 
-import ./edges { Band, Edge, avoids, inside, is_inside, near }
+import ./edges { Band, Edge, Node, avoids, brushes, inside, is_inside, near, surrounds }
 import ./spans { Span, covers, difference, is_tidy }
 
 // What's inside the outline and inside none of the holes.
@@ -43,6 +43,12 @@ pub fn Rings.maybe_in(self, heights: Span, margin: u8) -> List<Span> {
   }
 
   difference(inside(@outline, heights.start) + near(@outline, band, margin), dropped)
+}
+
+// Whether maybe_in has a node. This is much quicker than listing its line.
+pub fn Rings.may_have(self, node: Node, margin: u8) -> Bool {
+  (surrounds(@outline, node) or brushes(@outline, node, margin))
+    and not @holes.any(hole => surrounds(hole, node) and not brushes(hole, node, margin))
 }
 
 fn widen(heights: Span, margin: u8) -> Band {

@@ -1,4 +1,4 @@
-import ./edges { Coordinate, Node, ring_through }
+import ./edges { Coordinate, ring_through }
 
 fn box(left: Coordinate, low: Coordinate, right: Coordinate, high: Coordinate) -> List<Edge> {
   corners = [(left, low), (right, low), (right, high), (left, high)]
@@ -36,4 +36,18 @@ test "a band is only surely in where all of its height is, and maybe in where an
   expect ends(with_one_hole().maybe_in(past_the_hole, 0)) == [(-1, 101)]
   expect ends(with_one_hole().maybe_in(Span { start: 45, end: 55 }, 0)) == [(-1, 41), (59, 101)]
   expect ends(with_one_hole().maybe_in(Span { start: -9, end: 1 }, 0)) == [(-1, 101)]
+}
+
+type Small = Int where -9 <= it <= 9
+type Corners = List<(Small, Small)> where it.size <= 6
+
+test "asking about one node agrees with listing its line" (outline: Corners, hole: Corners) {
+  both = [outline, hole].map(corners => ring_through(corners.map(((u, v)) => Node { u, v })))
+  rings = Rings { outline: both[0], holes: [both[1]] }
+  for v in -12..=12 {
+    listed = ends(rings.maybe_in(line(v), 1))
+    for u in -12..=12 {
+      expect rings.may_have(Node { u, v }, 1) == listed.any(((start, end)) => start <= u < end)
+    }
+  }
 }

@@ -4,7 +4,6 @@ import ../geometry/comb { Comb }
 import ../geometry/edges { Edge }
 import ../geometry/rings { Rings }
 import ../geometry/rows { Row, rows_of }
-import ../geometry/spans { Span, encloses }
 import ./lattice { Lattice, margin }
 import ./point { Point }
 import ./problem { Problem, check_points }
@@ -48,8 +47,7 @@ pub fn Region.contains(self, point: Point) -> Bool {
   node = @lattice.node(point) else return false
   strip = @strips.tooth_at(node.v) else panic("the strips have no gaps")
   row = @rows.get(strip - @rows[0].tooth) else return false
-  spans = row.rings.maybe_in(Span { start: node.v, end: node.v + 1 }, margin)
-  encloses(spans, Span { start: node.u, end: node.u + 1 })
+  row.rings.may_have(node, margin)
 }
 
 // Checks a ring as well.
