@@ -165,6 +165,8 @@ proof fn stays_between(edge: Edge, band: Band, first: Int, last: Int, left: Int,
     avoids(edge, left, right, band.low, band.high)
   }
 
+  // An edge that leans right is past where it entered, and short of where it leaves. One that leans
+  // left is the mirror image.
   prove every t: Fraction {
     if is_in_box(edge, t, left, right, band.low, band.high) {
       min(first, last) - 1 <= right and left <= max(first, last)

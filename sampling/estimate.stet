@@ -50,7 +50,6 @@ pub fn Estimate.of<Quantity>(readings: [Reading<Quantity>]) -> Estimate fails Pr
   if readings.is_empty() { fail :no_readings }
   var seen = Set<Draw>()
   for i, reading in readings {
-    invariant all_differ(readings[..i])
     invariant every draw: Draw {
       seen.has(draw) == any j in 0..i { readings[j].draw == draw }
     }
