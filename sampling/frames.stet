@@ -1,4 +1,3 @@
-import arrays
 import math { pi }
 import ../geometry/cells { Cell, Cells }
 import ./estimate { Number, Reading }
@@ -69,8 +68,13 @@ pub fn Frames.new(region: Region, effort: Effort, placement: Placement, side: F6
 
 fn corners_of(cell: Cell, cells: Cells, lattice: Lattice) -> [Point; 4] {
   (us, vs) = (cells.columns.tooth(cell.column), cells.rows.tooth(cell.row))
-  corners = [(us.start, vs.start), (us.end, vs.start), (us.end, vs.end), (us.start, vs.end)]
-  arrays.map(corners, ((u, v)) => lattice.point(F64(u), F64(v)))
+  (left, right, low, high) = (F64(us.start), F64(us.end), F64(vs.start), F64(vs.end))
+  [
+    lattice.point(left, low),
+    lattice.point(right, low),
+    lattice.point(right, high),
+    lattice.point(left, high),
+  ]
 }
 
 // Returns the point by which to count an object that has a shape: its leftmost, or the lowest of
