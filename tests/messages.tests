@@ -1,0 +1,24 @@
+import survey { Estimate, Point, Problem, Variation }
+
+test "a refusal says what was wrong, and with which value" {
+  (problem, words) = each(
+    (Problem.bad_point(Point(2.0, F64.nan())), "(2, NaN) has a coordinate"),
+    (Problem.too_few_corners, "at least three corners"),
+    (Problem.no_area, "no area"),
+    (Problem.bad_random_number(1.5), "below 1, not 1.5"),
+    (Problem.bad_budget(-2.0), "above 0, not -2"),
+    (Problem.bad_size(9.0, 1.0, 5.0), "1 to 5, not 9"),
+    (Problem.frames_overlap(4.0), "more than the spacing, 4"),
+    (Problem.bad_count(-3), "a count of -3"),
+    (Problem.no_readings, "at least one reading"),
+    (Problem.repeated_placement(2), "reading 2 is from the same placement"),
+  )
+
+  expect "{problem}".contains(words)
+}
+
+test "an estimate says which error it shows" {
+  variation = Variation { standard_deviation: 6.0, standard_error: 3.0 }
+  expect "{Estimate { value: 80.0, placements: 4, variation }}"
+    == "80 ± 3 (standard error, from 4 placements)"
+}
