@@ -1,4 +1,87 @@
 # survey
 
-Lays randomly shifted lines, points and counting frames over a region with holes, and turns what
-they met into estimates of length, area and number.
+A Stet package that lays randomly shifted and rotated lines, points or counting frames over a region
+with holes. It turns the crossings, hits and counts that you record into estimates of total length,
+covered area and number of objects, with an error from repeated placements.
+
+Add it to your program with `stet add PATH_TO_THIS_FOLDER local/survey`. It uses no ports.
+
+```stet
+import random
+import local/survey { Estimate, Length, Lines, Placement, Point, Reading, Region }
+
+fn main() {
+  field = [Point(0.0, 0.0), Point(400.0, 0.0), Point(400.0, 300.0), Point(0.0, 300.0)]
+  pond = [Point(250.0, 200.0), Point(350.0, 200.0), Point(300.0, 280.0)]
+  region = Region(field, holes: [pond])
+  ditch = [Point(20.0, 20.0), Point(180.0, 140.0), Point(380.0, 140.0)]  // It's 400 long.
+
+  var rng = random.new(1), readings = List<Reading<Length>>()
+  for _ in 0..10 {
+    lines = Lines(region, :spacing(25.0), Placement.draw(edit rng))
+
+    // In the field, you'd walk lines.segments and count the crossings yourself.
+    crossings = lines.crossings(ditch).size
+    readings.push(lines.record(crossings))
+  }
+
+  Console.print("{Estimate.of(readings)}")
+}
+```
+
+It prints `428.0419990516093 ± 46.996453901767985 (standard error, from 10 placements)`.
+
+demo/ surveys a made-up forest in all three ways. Build it with
+`stet build demo/main.stet -o tmp/demo`, and run `tmp/demo`, or `tmp/demo --svg > tmp/forest.svg` for
+a picture.
+
+## The three patterns
+
+| To estimate | Lay | Visit | Record | Each one counts as |
+|-|-|-|-|-|
+| Length | `Lines(region, effort, placement)` | `.segments` | `.record(crossings)` | π/2 × spacing |
+| Area | `Grid(region, effort, placement)` | `.points` | `.record(hits)` | spacing² |
+| Number | `Frames(region, effort, placement, side: s)` | `.frames` | `.record(objects)` | (spacing / side)² |
+
+- **A region** is an outline and any number of holes, in a flat plane and any one unit. It has an
+  `area`, and says whether it `contains` a point.
+- **The effort** is `:spacing(d)` or `:budget(n)`. A budget is the total length of line, or the
+  number of points or frames, that falls in the region on average.
+- **A placement** is three random numbers from 0 up to 1: `Placement(along, across, turn)`, or
+  `Placement.draw(edit rng)`. Keep them to lay the same pattern again. Points and frames are fair
+  with a turn of 0 too, but lines need a random one.
+- **Frames** tile the plane if you leave out `side`. `tally(objects)` gives each frame's count, and
+  `credit(object)` says which frame counts one. An object is a point, so for one with a shape use
+  `counting_point(shape)`.
+- **`Estimate.of(readings)`** gives the mean as `value`. From two placements on, its `variation` has
+  a `standard_deviation` and a `standard_error`. Use fresh random numbers for each placement, and
+  record every one, even if it missed the region or found nothing.
+
+Bad input fails with a `Problem`, which prints as a message.
+
+Time and memory grow with the number of probes, which has no limit. For a coast and 5,000 lakes with
+200,000 corners in all, making the region, or laying 5 million points or a million frames, each takes
+about 0.2 s. Making a region is slowest when a level line would cross a large share of its edges, and
+takes 2 s for a star with 40,000 ragged corners.
+
+## What's proved, and what's tested
+
+Coordinates are rounded to a lattice of whole numbers, which is about 10⁻¹⁵ of the largest coordinate
+apart. Clipping and crediting are exact on that lattice, and these are proved there:
+- Every segment and grid point is inside the outline and outside every hole, and no edge comes within
+  a margin of it.
+- No point is in two frames, and if the frames tile the plane, every point is in one, borders
+  included.
+
+These are proved of the public calls:
+- A tally never adds up to more than the number of objects.
+- An estimate is given exactly when there's a reading and no two are from the same placement. It has
+  an error exactly when there are at least two. What counts as the same placement is only tested.
+
+The rest is only tested:
+- The rounding to the lattice and back. The segments and points that you get are checked by exact
+  arithmetic, including on lines that graze edges and corners.
+- That clipping drops no segment, point or frame that it should keep, and so that a tiling credits
+  every object in the region.
+- A region's area and `contains`, budgets, `crossings` and `counting_point`.
+- That estimates are right on average, and that the standard error matches their real spread.
