@@ -1,8 +1,10 @@
 // Paths that run along a region's edges.
 
+import math { pi }
 import random
 import survey { Estimate, Length, Lines, Placement, Point, Reading, Region }
-import ./shapes { box }
+import ./exact { edges_of }
+import ./shapes { Scale, box, rough_region }
 
 fn path_of(points: [(F64, F64)], shift: Point = Point(0.0, 0.0)) -> List<Point> {
   points.map(((x, y)) => Point(x + shift.x, y + shift.y))
@@ -80,4 +82,106 @@ test "a path isn't crossed where two holes abut" {
   expect lines.crossings(path_of([(20.0, 0.0), (20.0, 100.0)])).size == 5
   expect lines.crossings(path_of([(50.0, 0.0), (50.0, 100.0)]))
     == path_of([(50.0, 10.0), (50.0, 90.0)])
+}
+
+fn between(a: Point, b: Point, fraction: F64) -> Point {
+  Point(a.x + (b.x - a.x) * fraction, a.y + (b.y - a.y) * fraction)
+}
+
+fn in_steps(a: Point, b: Point, steps: Size) -> List<Point> {
+  List.filled_by(steps, i => between(a, b, F64(i) / F64(steps))) + [b]
+}
+
+fn distance(a: Point, b: Point) -> F64 { (a.x - b.x).hypot(a.y - b.y) }
+
+fn ends_of(lines: Lines) -> List<Point> {
+  lines.segments.flat_map(segment => [segment.start, segment.end])
+}
+
+// An edge that's inside another hole, or outside the outline, stops no segment.
+test "the edges are crossed once at each end of a segment, and nowhere else" (
+  seed: u32,
+  scale: Scale,
+) {
+  var rng = random.new(seed)
+  region = rough_region(edit rng, scale)
+  lines = Lines(region, :spacing(scale.radius / 5.0), Placement.draw(edit rng))
+  found = edges_of(region).flat_map(((a, b)) => lines.crossings(in_steps(a, b, rng.between(1, 5))))
+  ends = ends_of(lines)
+  expect found.size == ends.size
+  expect ends.all(end => found.any(point => distance(point, end) < scale.radius * 1e-4))
+}
+
+// The side of a square, moved outward in small steps, past where objects stop being in the region.
+test "a path may be as far off an edge as an object, and not much further" (
+  seed: u32,
+  scale: Scale,
+) {
+  var rng = random.new(seed)
+  angle = 2.0 * pi * rng.float()
+  (x, y) = (scale.radius * angle.cos(), scale.radius * angle.sin())
+  corners = path_of(
+    [(x + y, y - x), (x - y, y + x), (-x - y, x - y), (y - x, -x - y)],
+    Point(scale.x, scale.y),
+  )
+  region = Region(corners)
+  lines = Lines(region, :spacing(scale.radius / 5.0), Placement.draw(edit rng))
+  side = in_steps(corners[0], corners[1], 7)
+  lines_reaching = ends_of(lines).count(end => {
+    outward = (end.x - scale.x) * angle.cos() + (end.y - scale.y) * angle.sin()
+    outward > scale.radius * (1.0 - 1e-8)
+  })
+
+  largest = max(scale.x.abs(), scale.y.abs()) + 1.5 * scale.radius
+  for step in 0..=100 {
+    out = F64(step) * 1e-15 * largest
+    path = side.map(point => Point(point.x + out * angle.cos(), point.y + out * angle.sin()))
+    found = lines.crossings(path).size
+    if path.any(point => region.contains(point)) { expect found == lines_reaching }
+    if step == 100 { expect found == 0 }
+  }
+}
+
+// The lines pivot on the middles of the field's two long sides. At the smallest of these angles, a
+// segment stops about a tenth of the side away from where its line crosses it.
+test "an edge is crossed once at however shallow an angle" {
+  (shift, most) = each((Point(0.0, 0.0), 44), (Point(512_345.6, 6_712_345.7), 30))
+  region = field(shift)
+  (a, b) = (region.outline[0], region.outline[1])
+  for power in 10..=most {
+    for turn in [1.0.ldexp(-power), 1.0 - 1.0.ldexp(-power)] {
+      lines = Lines(region, :spacing(150.0), Placement(0.0, 0.0, turn))
+      expect [1, 2, 1000].all(steps => lines.crossings(in_steps(a, b, steps)).size == 1)
+    }
+  }
+}
+
+test "a line that leaves by a corner crosses the outline once there, however sharp it is" {
+  (low, high) = (each(40.0, 1.0, 0.01), each(40.0, 1.0, 0.01))
+  outline = path_of([(0.0, 0.0), (100.0, -low), (200.0, -50.0), (200.0, 50.0), (100.0, high)])
+  lines = Lines(Region(outline), :spacing(70.0), Placement(0.0, 0.0, 0.0))
+  expect lines.crossings(closed(outline)) == path_of([(200.0, 0.0), (0.0, 0.0)])
+}
+
+test "a slit with region on both sides is crossed once by each line" {
+  slit = path_of([(30.0, 20.0), (70.0, 80.0)])
+  region = Region(box(0.0, 0.0, 100.0, 100.0), [closed(slit)])
+  expect Lines(region, :spacing(20.0), Placement(0.0, 0.0, 0.0)).crossings(slit).size == 3
+}
+
+// Rounding puts the shore's points on both sides of such a line.
+test "where a line runs along an edge, it's left out, and nothing crosses it" {
+  diamond = path_of([(30.0, 30.0), (70.0, 70.0), (50.0, 90.0), (10.0, 50.0)])
+  region = Region(box(0.0, 0.0, 100.0, 100.0), [diamond])
+  lines = Lines(region, :spacing(500.0), Placement(0.0, 0.0, 0.25))
+  expect lines.segments.size == 2
+  expect lines.crossings(in_steps(diamond[0], diamond[1], 997)[1..997]) == []
+  expect lines.crossings(path_of([(60.0, 40.0), (40.0, 60.0)])) == []
+}
+
+test "a line that only touches the region has no crossings to record" {
+  diamond = path_of([(0.0, -50.0), (50.0, 0.0), (0.0, 50.0), (-50.0, 0.0)])
+  outline = each(diamond, box(-50.0, -50.0, 50.0, 50.0))
+  lines = Lines(Region(outline), :spacing(100.0), Placement(0.0, 0.5, 0.0))
+  expect lines.segments == [] and lines.crossings(closed(outline)) == []
 }
