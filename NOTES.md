@@ -1,14 +1,7 @@
 # Notes
 
 ## Open questions about the spec
-- **Which frame gets an object that lies across a border?** The spec only says that exactly one does.
-  Here each object is counted by one point of it, which also decides whether it's in the region. The
-  forbidden-line rule of microscopy isn't used, since at the region's edge it can credit an object
-  to a frame that was clipped away.
-- **Is an effort budget a cap?** Here it's the average over placements. Dropping probes, or drawing
-  again, to stay under a cap would bias the estimate.
-- **What makes placements independent?** The package can't see where random numbers came from. It
-  refuses the one dependence that it can see, which is the same placement recorded twice.
+None.
 
 ## Rules that must always hold
 1. Every survey segment and point lies within the region and outside its holes.
@@ -17,6 +10,8 @@
 3. Frames that tile the plane credit each object in the region to exactly one frame, even on a border.
 4. An error estimate is given only when there are at least two independent placements.
 5. The same region, effort and random numbers always give the same pattern.
+6. A path's estimated length is right on average for all of it that's in the region, edges included.
+7. No crossing is counted twice.
 
 ## Other rules
 - A hole may overlap other holes, or stick out of the outline. It takes away all that it covers.
@@ -24,15 +19,23 @@
 - Segments and points stay off the region's edges by about 1e-14 of the largest coordinate. So a line
   that runs exactly along an edge, or a grid point that's exactly on one, is left out.
 - An object on an edge, or about that close to one, is in the region.
+- So is a path. Along an edge, it's crossed once wherever a line reaches that edge, at any angle. It
+  may be off the edge by as much as an object may, and up to about four times that.
+- A stretch of edge with no region on either side gives no crossings, as where two holes abut or a
+  hole runs along the outline. One with region on both sides, such as a slit, counts once.
+- Nothing crosses a line where it's left out for running along an edge, or a line with no segments.
+- An object with a shape is counted by one point of it, which also decides whether it's in the region.
 - Clipping keeps or drops a frame, and doesn't cut its square. One that only touches an edge is kept,
   and so is one that's hidden by several holes, or by a hole and the outside, together. `is_whole` is
   false for a frame that an edge touches.
+- A budget is the average over placements, and not a cap.
 - A budget of frames is in whole frames' worth of area, so somewhat more are laid, some of them in
   part. It's refused if frames of the given side would have to overlap.
 - A path that only touches a line at one of its points crosses it twice or not at all, depending on
   the side that it comes from.
-- Two placements are the same if the random numbers that the pattern uses are, whatever the spacing.
-  Lines don't use `along`.
+- It's up to the caller that placements are independent, but the same one recorded twice is refused.
+  Two are the same if the random numbers that the pattern uses are, whatever the spacing. Lines don't
+  use `along`.
 - Readings with different spacings may be combined, and weigh the same. Nothing checks that they're
   from one region.
 - A count is refused if it's negative, if it's above 0 when nothing was laid, or if there are more

@@ -10,3 +10,12 @@ test "each line across a triangle with a hole keeps what's between the edges" {
   expect tracks[0].spans == [Span { start: 1, end: 34 }]
   expect tracks[1].spans == [Span { start: 1, end: 7 }, Span { start: 14, end: 24 }]
 }
+
+test "a slack changes no line's spans, and adds no line below the outline" {
+  outline = ring_through([Node { u: 0, v: 0 }, Node { u: 40, v: 0 }, Node { u: 0, v: 35 }])
+  rings = Rings { outline, holes: [] }
+  comb = Comb { offset: each(0..20), period: 20, width: 1 }
+  (plain, extended) = (clip_lines(rings, comb, 1), clip_lines(rings, comb, 1, slack: 4))
+  expect extended[..plain.size].map(track => Track { ..track, extended: [] }) == plain
+  expect extended[plain.size..].all(track => track.spans == [])
+}

@@ -79,6 +79,13 @@ pub fn near(ring: [Edge], band: Band, margin: u8) -> List<Span> {
   ring.filter_map(edge => edge.reach(band, margin))
 }
 
+// Returns the stretches where a band holds an edge that's level, to within a margin.
+pub fn level_in(ring: [Edge], band: Band, margin: u8) -> List<Span> {
+  ring.filter_map(edge => {
+    if edge.to.v - edge.from.v <= margin { edge.reach(band, 0) } else { none }
+  })
+}
+
 // Whether an edge of the ring comes within a margin of a node.
 pub fn brushes(ring: [Edge], node: Node, margin: u8) -> Bool {
   band = Band { low: node.v - margin, high: node.v + margin }

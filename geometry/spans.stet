@@ -56,6 +56,12 @@ pub fn difference(take kept: List<Span>, take dropped: List<Span>) -> List<Span>
   gaps(gaps(kept) + dropped)
 }
 
+// Returns the first of some tidy spans that shares a position with another span.
+pub fn first_meeting(spans: [Span], other: Span) -> Span? {
+  first = try spans.get(spans.partition_point(span => span.end <= other.start))
+  if first.start < other.end { first } else { none }
+}
+
 // Whether one of some tidy spans holds all of another span.
 pub fn encloses(spans: [Span], inner: Span) -> Bool {
   first = spans.partition_point(span => span.end < inner.end)

@@ -1,16 +1,12 @@
 import math { pi }
 import ../geometry/cells { Cell, Cells }
 import ./estimate { Number, Reading }
-import ./lattice { Lattice, margin }
+import ./lattice { Lattice, slack }
 import ./layout { Effort, Layout, to_period }
 import ./placement { Placement }
 import ./point { Point }
 import ./problem { Problem, check_count, check_points }
 import ./region { Region }
-
-// Region.contains accepts a point that's a margin outside, by another rounding and at another
-// angle. Frames reach further than that, so that every such point has its frame.
-const frame_margin: u8 = 4 * margin
 
 pub data Frame {
   // These go counterclockwise. The two sides that meet at the first corner belong to this frame.
@@ -47,7 +43,7 @@ pub fn Frames.new(region: Region, effort: Effort, placement: Placement, side: F6
     columns: layout.comb(placement.along, width),
   }
 
-  kept = cells.clip(layout.rings, frame_margin)
+  kept = cells.clip(layout.rings, slack)
   var frames = List<Frame>(), indexes = Map<Cell, Size>()
   for index, each in kept {
     frames.push(Frame { corners: corners_of(each.cell, cells, lattice), is_whole: each.is_whole })

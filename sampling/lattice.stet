@@ -8,6 +8,10 @@ import ./point { Point }
 // many away from each edge, so rounding can't put them on its wrong side.
 internal const margin: u8 = 8
 
+// Region.contains accepts a point that's a margin outside, by another rounding and at another
+// angle. Frames and crossings reach this far outside, so that they miss no such point.
+internal const slack: u8 = 4 * margin
+
 // A very fine square grid. Its u axis points along (cos, sin).
 internal type Lattice { origin: Point, internal readonly unit: F64, cos: F64, sin: F64 }
 

@@ -1,7 +1,7 @@
 import math { pi }
 import ../geometry/clipping { Track, clip_lines }
 import ./estimate { Length, Reading }
-import ./lattice { Lattice, margin }
+import ./lattice { Lattice, margin, slack }
 import ./layout { Effort, Layout }
 import ./placement { Placement }
 import ./point { Point }
@@ -25,7 +25,7 @@ pub type Lines {
 
 pub fn Lines.new(region: Region, effort: Effort, placement: Placement) -> Lines fails Problem {
   layout = Layout(region, effort.line_spacing(region), placement.turn * pi)
-  tracks = clip_lines(layout.rings, layout.comb(placement.across, 1), margin)
+  tracks = clip_lines(layout.rings, layout.comb(placement.across, 1), margin, slack)
 
   var segments = List<Segment>()
   for line, track in tracks {
@@ -50,7 +50,8 @@ pub fn Lines.record(self, crossings: Int) -> Reading<Length> fails Problem {
   Reading<Length>.new(F64(crossings) * @spacing * pi / 2.0, @placement.for_lines())
 }
 
-// Returns each place where a path crosses a segment. To close a loop, repeat its first point.
+// Returns each place where a path crosses a segment. A path along the region's edge crosses each
+// segment that ends there. To close a loop, repeat its first point.
 pub fn Lines.crossings(self, path: [Point]) -> List<Point> fails Problem {
   check_points(path)
   located = path.map(point => @lattice.locate(point))
@@ -74,6 +75,6 @@ pub fn Lines.crossings(self, path: [Point]) -> List<Point> fails Problem {
 }
 
 fn has(track: Track, u: F64) -> Bool {
-  first = track.spans.partition_point(span => F64(span.end - 1) < u)
-  track.spans.get(first) is some(span) and F64(span.start) <= u
+  first = track.extended.partition_point(span => F64(span.end - 1) < u)
+  track.extended.get(first) is some(span) and F64(span.start) <= u
 }

@@ -1,0 +1,44 @@
+import ./edges { Edge, Node, ring_through }
+import ./spans { encloses }
+
+type Small = Int where -40 <= it <= 40
+type Corners = List<(Small, Small)> where 3 <= it.size <= 5
+
+fn ring_of(corners: Corners) -> List<Edge> { ring_through(corners.map(((u, v)) => Node { u, v })) }
+
+fn box(left: Small, low: Small, right: Small, high: Small) -> List<Edge> {
+  ring_of([(left, low), (right, low), (right, high), (left, high)])
+}
+
+fn extended_ends(rings: Rings, v: Int) -> List<(Int, Int)> {
+  kept = rings.surely_in(Span { start: v, end: v + 1 }, 1)
+  extend(rings, kept, v, 1, 3).map(span => (span.start, span.end))
+}
+
+test "a span goes further past an edge that it meets at a shallow angle" {
+  wedge = Rings { outline: ring_of([(-40, -10), (40, -10), (-40, 10)]), holes: [] }
+  expect extended_ends(wedge, 0) == [(-44, 16)]
+}
+
+test "a span doesn't go on along the seam between two holes" {
+  holes: List<List<Edge>> = [box(-20, -20, 20, 0), box(-20, 0, 20, 20)]
+  rings = Rings { outline: box(-40, -40, 40, 40), holes }
+  expect extended_ends(rings, each(-1, 0, 1)) == [(-43, -18), (18, 43)]
+}
+
+test "spans are extended only near the region, and alike in both ways" (
+  outline: Corners,
+  hole: Corners,
+) {
+  rings = Rings { outline: ring_of(outline), holes: [ring_of(hole)] }
+  for v in -44..=44 {
+    line = Span { start: v, end: v + 1 }
+    kept = rings.surely_in(line, 1)
+    extended = past_any_edges(rings, kept, v, 1, 3)
+    expect kept.all(span => encloses(extended, span))
+    expect extended.all(span => encloses(rings.maybe_in(line, 3), span))
+
+    // What's near an edge includes one more position, for the edge's own rounding.
+    if past_lone_edges(rings, kept, v, 3) is some(quick) { expect quick == grown(extended, 1) }
+  }
+}
