@@ -185,3 +185,15 @@ test "a line that only touches the region has no crossings to record" {
   lines = Lines(Region(outline), :spacing(100.0), Placement(0.0, 0.5, 0.0))
   expect lines.segments == [] and lines.crossings(closed(outline)) == []
 }
+
+// The road's ends are exactly in line with the edge, but too far away to be placed as finely as it.
+test "a straight road is crossed along the edge, however far away its ends are" {
+  region = Region(path_of([(0.0, 0.0), (384.0, 128.0), (100.0, 300.0)]))
+  far = each(1e3, 1e5, 1e7, 1e9, 1e15)
+  (start, end) = (Point(-3.0 * far, -far), each(Point(3.0 * far, far), region.outline[1]))
+  var rng = random.new(1)
+  for _ in 0..50 {
+    lines = Lines(region, :spacing(25.0), Placement.draw(edit rng))
+    expect lines.crossings([start, end]).size == lines.crossings(region.outline[..2]).size
+  }
+}
