@@ -1,5 +1,6 @@
 // Converts between the user's floats and whole numbers, in which clipping and counting are exact.
 
+import math
 import ../geometry/edges { Coordinate, Edge, Node, ring_through }
 import ../geometry/rings { Rings }
 import ./point { Point }
@@ -37,8 +38,21 @@ fn nearest(units: F64) -> Coordinate? { Coordinate.of(try units.round().to_int()
 
 // Returns a point's u and v, before they're rounded.
 internal fn Lattice.locate(self, point: Point) -> (F64, F64) {
-  (x, y) = ((point.x - @origin.x) / @unit, (point.y - @origin.y) / @unit)
-  (x * @cos + y * @sin, y * @cos - x * @sin)
+  @turn((point.x - @origin.x) / @unit, (point.y - @origin.y) / @unit)
+}
+
+fn Lattice.turn(self, x: F64, y: F64) -> (F64, F64) { (x * @cos + y * @sin, y * @cos - x * @sin) }
+
+// Returns the u at which the line through two points has height v. Locating a point rounds it by
+// more the further out it is, so this goes by the line's exact distance from the origin instead.
+internal fn Lattice.u_on_line(self, a: Point, b: Point, v: F64) -> F64 {
+  length = (b.x - a.x).hypot(b.y - a.y)
+  (run, rise) = @turn((b.x - a.x) / length, (b.y - a.y) / length)
+  twice_area = math.exact_dot(
+    [a.x, -a.y, b.x, -b.y, @origin.x, -@origin.y],
+    [b.y, b.x, @origin.y, @origin.x, a.y, a.x],
+  )
+  (run * v + twice_area / length / @unit) / rise
 }
 
 // The opposite of locate.

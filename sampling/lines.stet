@@ -67,12 +67,21 @@ pub fn Lines.crossings(self, path: [Point]) -> List<Point> fails Problem {
       v = F64(track.v)
       if v >= high_v { break }
       u = low_u + (high_u - low_u) * ((v - low_v) / (high_v - low_v))
-      if has(track, u) { found.push(@lattice.point(u, v)) }
+      if has(track, u) {
+        found.push(@lattice.point(u, v))
+      } else if is_far(a) or is_far(b) {
+        exact_u = @lattice.u_on_line(path[i - 1], path[i], v)
+        is_on_step = min(low_u, high_u) - F64(slack) <= exact_u <= max(low_u, high_u) + F64(slack)
+        if is_on_step and has(track, exact_u) { found.push(@lattice.point(exact_u, v)) }
+      }
     }
   }
 
   found
 }
+
+// Whether rounding a located point may have moved a step by enough to take it off an edge.
+fn is_far(located: (F64, F64)) -> Bool { max(located.0.abs(), located.1.abs()) > F64(1 << 52) }
 
 fn has(track: Track, u: F64) -> Bool {
   first = track.extended.partition_point(span => F64(span.end - 1) < u)

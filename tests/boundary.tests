@@ -197,3 +197,10 @@ test "a straight road is crossed along the edge, however far away its ends are" 
     expect lines.crossings([start, end]).size == lines.crossings(region.outline[..2]).size
   }
 }
+
+test "a far road isn't crossed if it stops short of the region, or passes just outside" {
+  region = Region(path_of([(0.0, 0.0), (384.0, 128.0), (100.0, 300.0)]))
+  lines = Lines(region, :spacing(25.0), Placement(0.0, 0.5, each(0.0, 0.3, 0.5, 0.9)))
+  expect lines.crossings(path_of([(-3e7, -1e7), (-3.0, -1.0)])) == []
+  expect lines.crossings(path_of([(-3e7, -1e7), (3e7, 1e7)], Point(0.0, -1e-6))) == []
+}
