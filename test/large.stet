@@ -51,6 +51,11 @@ fn main() {
   lines = timed("lines 2 m apart", () => Lines(region, :spacing(2.0), placement))
   check("the lines' length", lines.length(), region.area / 2.0, 1e-4)
 
+  shores = ([outline] + holes).map(ring => ring + [ring[0]])
+  crossings =
+    timed("crossings of every shore", () => shores.sum(shore => lines.crossings(shore).size))
+  check("the shores' crossings", F64(crossings), 2.0 * F64(lines.segments.size), 0.0)
+
   grid = timed("5 million points", () => Grid(region, :budget(5e6), placement))
   check("the number of points", F64(grid.points.size), 5e6, 1e-3)
 
