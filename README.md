@@ -50,6 +50,9 @@ a picture.
 - **A placement** is three random numbers from 0 up to 1: `Placement(along, across, turn)`, or
   `Placement.draw(edit rng)`. Keep them to lay the same pattern again. Points and frames are fair
   with a turn of 0 too, but lines need a random one.
+- **A path** is a list of points, and `lines.crossings(path)` finds where it crosses the segments. One
+  that runs along an edge, as a shore or a boundary fence does, is in the region and counts in full.
+  If you count in the field, count it once at each place where a segment ends on it.
 - **Frames** tile the plane if you leave out `side`. `tally(objects)` gives each frame's count, and
   `credit(object)` says which frame counts one. An object is a point, so for one with a shape use
   `counting_point(shape)`.
@@ -83,5 +86,7 @@ The rest is only tested:
   arithmetic, including on lines that graze edges and corners.
 - That clipping drops no segment, point or frame that it should keep, and so that a tiling credits
   every object in the region.
-- A region's area and `contains`, budgets, `crossings` and `counting_point`.
+- A region's area and `contains`, budgets and `counting_point`.
+- `crossings`, including that a path along an edge is crossed once by each line that reaches it, and
+  not at all where it has no region on either side.
 - That estimates are right on average, and that the standard error matches their real spread.
