@@ -1,54 +1,10 @@
-// Maps made of square parcels, where paths, edges and the seams between holes all coincide. What's
-// right is worked out from the parcels alone, and not from the package's clipping.
+// Paths on maps of parcels, where paths, edges and the seams between holes all coincide.
 
-import math { pi, tau }
+import math { pi }
 import random
-import survey { Lines, Placement, Point, Region }
+import survey { Lines, Placement, Point }
+import ./estates { Estate, parcels_across }
 import ./shapes { Scale }
-
-const parcels_across = 6
-
-// A rectangle of whole parcels.
-data Block { left: Int, low: Int, right: Int, high: Int }
-
-fn Block.has(self, column: Int, row: Int) -> Bool {
-  @left <= column < @right and @low <= row < @high
-}
-
-const outline = Block { left: 0, low: 0, right: parcels_across, high: parcels_across }
-
-// The holes often abut, overlap, stick out or run along the outline. The map is turned by an angle.
-data Estate { holes: List<Block>, scale: Scale, angle: F64 }
-
-fn Estate.draw(edit rng: random.Rng, scale: Scale) -> Estate {
-  holes = List.filled_by(rng.between(1, 3), _ => {
-    (left, low) = (rng.between(-1, parcels_across - 1), rng.between(-1, parcels_across - 1))
-    Block { left, low, right: left + rng.between(1, 3), high: low + rng.between(1, 3) }
-  })
-
-  Estate { holes, scale, angle: if rng.chance(0.3) { 0.0 } else { tau * rng.float() } }
-}
-
-fn Estate.parcel_side(self) -> F64 { @scale.radius / 4.0 }
-
-// Takes a position in parcels. The outline's middle is at the scale's center.
-fn Estate.point(self, column: F64, row: F64) -> Point {
-  middle = F64(parcels_across) / 2.0
-  (x, y) = ((column - middle) * @parcel_side(), (row - middle) * @parcel_side())
-  (cos, sin) = (@angle.cos(), @angle.sin())
-  Point(@scale.x + (x * cos - y * sin), @scale.y + (x * sin + y * cos))
-}
-
-fn Estate.ring(self, block: Block) -> List<Point> {
-  Block { left, low, right, high } = block
-  [(left, low), (right, low), (right, high), (left, high)].map(((x, y)) => @point(F64(x), F64(y)))
-}
-
-fn Estate.region(self) -> Region { Region(@ring(outline), @holes.map(hole => @ring(hole))) }
-
-fn Estate.has(self, column: Int, row: Int) -> Bool {
-  outline.has(column, row) and not @holes.any(hole => hole.has(column, row))
-}
 
 // One side of a parcel, as a path with a few points of its own.
 data Fence { path: List<Point>, has_region_beside: Bool }
