@@ -1,10 +1,10 @@
 // Clips a whole family of parallel lines, or a grid of points, to a region.
 
 import ./comb { Comb }
-import ./edges { Edge, Node, is_inside }
+import ./edges { Node }
 import ./extending { extend }
-import ./rings { Rings, stays_away }
-import ./rows { Row, has_holes, reaching, rows_of }
+import ./rings { Rings }
+import ./rows { row_is_enough, rows_of }
 import ./spans { Span, covers, is_tidy }
 
 // What's left of one line after clipping. The extended spans go on to the edges that stopped them.
@@ -17,24 +17,43 @@ pub fn clip_lines(rings: Rings, comb: Comb, margin: u8, slack: u8? = none) -> Li
   require if slack is some(distance) { margin < distance }
 
   claim every track in result { is_tidy(track.spans) and is_clear_of(rings, track, margin) }
+  claim are_lines_of(comb, result)
+  claim every u: Int {
+    every v: Int {
+      if comb.has(v) and rings.is_clear(u, v, v, margin + 1) { is_on(result, u, v) }
+    }
+  }
 
   reach = slack else margin
   var tracks = List<Track>()
-  for row in rows_of(rings, comb, reach) {
+  rows = rows_of(rings, comb, reach)
+  for i, row in rows {
     invariant every track in tracks { is_tidy(track.spans) and is_clear_of(rings, track, margin) }
+    invariant are_lines_of(comb, tracks)
+    invariant every track in tracks { track.v < comb.start(rows[0].tooth + i) }
+    invariant every done in rows[..i] {
+      every u: Int {
+        v = comb.start(done.tooth)
+        if rings.is_clear(u, v, v, margin + 1) { is_on(tracks, u, v) }
+      }
+    }
 
     heights = comb.tooth(row.tooth)
+
+    prove heights.start == comb.start(row.tooth) and heights.end == heights.start + 1
+    prove every u: Int {
+      v = heights.start
+      (rings.is_clear(u, v, v, margin) or not row.rings.is_clear(u, v, v, margin))
+        and (row.rings.is_clear(u, v, v, margin + 1) or not rings.is_clear(u, v, v, margin + 1))
+    } by {
+      row_is_enough(row, rings, comb, reach, u, heights.start, heights.start, margin)
+      row_is_enough(row, rings, comb, reach, u, heights.start, heights.start, margin + 1)
+    }
 
     // Lines are numbered from the first track, so the slack mustn't add one below the outline.
     if row.rings.outline.all(edge => heights.start + margin < edge.from.v) { continue }
 
     spans = row.rings.surely_in(heights, margin)
-    prove every u: Int {
-      if covers(spans, u) { rings.is_clear(u, heights.start, heights.start, margin) }
-    } by {
-      row_is_enough(rings, row, comb, heights.start, u, margin, reach)
-    }
-
     extended = if slack is none {
       []
     } else {
@@ -42,6 +61,13 @@ pub fn clip_lines(rings: Rings, comb: Comb, margin: u8, slack: u8? = none) -> Li
     }
 
     tracks.push(Track { v: heights.start, spans, extended })
+  }
+
+  prove every u: Int {
+    every tooth: Int {
+      v = comb.start(tooth)
+      if rings.is_clear(u, v, v, margin + 1) { is_on(tracks, u, v) }
+    }
   }
 
   tracks
@@ -68,44 +94,21 @@ pub fn clip_grid(rings: Rings, rows: Comb, columns: Comb, margin: u8) -> List<No
   nodes
 }
 
+// Each track is on a line of the comb, and they go up, so no line has two.
+pub spec fn are_lines_of(comb: Comb, tracks: [Track]) -> Bool {
+  every i, track in tracks {
+    comb.has(track.v) and every j in 0..i { tracks[j].v < track.v }
+  }
+}
+
+pub spec fn is_on(tracks: [Track], u: Int, v: Int) -> Bool {
+  any track in tracks { track.v == v and covers(track.spans, u) }
+}
+
 // Each position of the track is inside the outline and outside every hole, and no edge comes within
 // the margin of it.
 pub spec fn is_clear_of(rings: Rings, track: Track, margin: Int) -> Bool {
   every u: Int {
     if covers(track.spans, u) { rings.is_clear(u, track.v, track.v, margin) }
   }
-}
-
-// What's clear of a row's edges is clear of the whole region's.
-proof fn row_is_enough(rings: Rings, row: Row, comb: Comb, v: Int, u: Int, margin: u8, reach: u8) {
-  require margin <= reach, comb.holds(row.tooth, v)
-  require row.rings.outline == reaching(rings.outline, comb, row.tooth, reach)
-  require has_holes(row, rings.holes, comb, reach)
-  require row.rings.is_clear(u, v, v, margin)
-
-  claim rings.is_clear(u, v, v, margin)
-
-  far_edges_dont_matter(rings.outline, comb, row.tooth, v, u, margin, reach)
-  prove every hole in rings.holes {
-    not is_inside(hole, u, v) and stays_away(hole, u, v, v, margin)
-  } by {
-    far_edges_dont_matter(hole, comb, row.tooth, v, u, margin, reach)
-  }
-}
-
-proof fn far_edges_dont_matter(
-  ring: [Edge],
-  comb: Comb,
-  tooth: Int,
-  v: Int,
-  u: Int,
-  margin: u8,
-  reach: u8,
-) {
-  require margin <= reach, comb.holds(tooth, v)
-
-  spec close = reaching(ring, comb, tooth, reach)
-
-  claim is_inside(close, u, v) == is_inside(ring, u, v)
-  claim if stays_away(close, u, v, v, margin) { stays_away(ring, u, v, v, margin) }
 }

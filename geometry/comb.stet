@@ -11,8 +11,14 @@ pub type Period = Int where 1 <= it <= max_period
 pub data Comb { offset: Int, period: Period, width: Period }
   where 0 <= offset < period and width <= period
 
+pub spec fn Comb.start(self, tooth: Int) -> Int { @offset + tooth * @period }
+
 pub spec fn Comb.holds(self, tooth: Int, at: Int) -> Bool {
   @offset + tooth * @period <= at < @offset + tooth * @period + @width
+}
+
+pub spec fn Comb.has(self, at: Int) -> Bool {
+  any tooth: Int { @holds(tooth, at) }
 }
 
 pub fn Comb.tooth(self, tooth: Int) -> Span {

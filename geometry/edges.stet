@@ -76,6 +76,13 @@ pub fn near(ring: [Edge], band: Band, margin: u8) -> List<Span> {
       or every edge in ring { avoids(edge, u - margin, u + margin, band.low, band.high) }
   }
 
+  // Rounding adds at most one position at each end.
+  claim every u: Int {
+    not covers(result, u) or any edge in ring {
+      not avoids(edge, u - margin - 1, u + margin + 1, band.low, band.high)
+    }
+  }
+
   ring.filter_map(edge => edge.reach(band, margin))
 }
 
@@ -98,6 +105,12 @@ fn Edge.reach(self, band: Band, margin: u8) -> Span? {
       or avoids(self, u - margin, u + margin, band.low, band.high)
   }
 
+  claim every u: Int {
+    if result is some(span) and span.start <= u < span.end {
+      not avoids(self, u - margin - 1, u + margin + 1, band.low, band.high)
+    }
+  }
+
   if @to.v < band.low or band.high < @from.v { return none }
   first = if band.low <= @from.v { Int(@from.u) } else { @u_at(band.low) }
   last = if @to.v <= band.high { Int(@to.u) } else { @u_at(band.high) }
@@ -107,6 +120,14 @@ fn Edge.reach(self, band: Band, margin: u8) -> Span? {
     span.start <= u < span.end or avoids(self, u - margin, u + margin, band.low, band.high)
   } by {
     stays_between(self, band, first, last, u - margin, u + margin)
+  }
+
+  prove every u: Int {
+    if span.start <= u < span.end {
+      not avoids(self, u - margin - 1, u + margin + 1, band.low, band.high)
+    }
+  } by {
+    visits_between(self, band, first, last, u - margin - 1, u + margin + 1)
   }
 
   span
@@ -151,6 +172,10 @@ spec fn is_in_box(edge: Edge, t: Fraction, left: Int, right: Int, low: Int, high
     and 0 <= t.part <= t.whole
     and left * t.whole <= u <= right * t.whole
     and low * t.whole <= v <= high * t.whole
+}
+
+pub proof fn misses_band(edge: Edge, left: Int, right: Int, low: Int, high: Int) {
+  claim if edge.to.v < low or high < edge.from.v { avoids(edge, left, right, low, high) }
 }
 
 // Within a band, an edge stays between the places where it enters and leaves.
@@ -204,6 +229,54 @@ proof fn stays_between(edge: Edge, band: Band, first: Int, last: Int, left: Int,
 
       prove last - 1 <= right and left <= first
     }
+  }
+}
+
+// It also visits every place between them.
+proof fn visits_between(edge: Edge, band: Band, first: Int, last: Int, left: Int, right: Int) {
+  require band.low <= edge.to.v, edge.from.v <= band.high
+  require if band.low <= edge.from.v {
+    first == edge.from.u
+  } else {
+    rounds_up_to(edge, band.low, first)
+  }
+
+  require if edge.to.v <= band.high {
+    last == edge.to.u
+  } else {
+    rounds_up_to(edge, band.high, last)
+  }
+
+  require left <= right, left < max(first, last), min(first, last) <= right
+
+  claim not avoids(edge, left, right, band.low, band.high)
+
+  run = edge.to.u - edge.from.u
+  rise = edge.to.v - edge.from.v
+  whole = max(rise, 1)
+  enters = max(band.low - edge.from.v, 0)
+  leaves = if edge.to.v <= band.high { whole } else { band.high - edge.from.v }
+  prove (first - 1 - edge.from.u) * whole < run * enters <= (first - edge.from.u) * whole
+  prove (last - 1 - edge.from.u) * whole < run * leaves <= (last - edge.from.u) * whole
+  prove band.low - edge.from.v <= 0 or whole == rise
+
+  // The edge enters the band inside the box, or else it goes on to the box's nearer side.
+  if first <= left {
+    prove run * enters <= (left - edge.from.u) * whole <= run * leaves
+    prove run > 0
+    t = Fraction { part: left - edge.from.u, whole: run }
+    prove 0 <= t.part <= t.whole
+    prove (band.low - edge.from.v) * run <= rise * t.part <= (band.high - edge.from.v) * run
+    prove is_in_box(edge, t, left, right, band.low, band.high)
+  } else if right < first {
+    prove run * leaves <= (right - edge.from.u) * whole < run * enters
+    prove run < 0
+    t = Fraction { part: edge.from.u - right, whole: -run }
+    prove 0 <= t.part <= t.whole
+    prove (band.low - edge.from.v) * -run <= rise * t.part <= (band.high - edge.from.v) * -run
+    prove is_in_box(edge, t, left, right, band.low, band.high)
+  } else {
+    prove is_in_box(edge, Fraction { part: enters, whole }, left, right, band.low, band.high)
   }
 }
 

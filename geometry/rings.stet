@@ -13,6 +13,11 @@ pub fn Rings.surely_in(self, heights: Span, margin: u8) -> List<Span> {
     if covers(result, u) { @is_clear(u, heights.start, heights.end - 1, margin) }
   }
 
+  // Nothing is lost but the margin, and one more unit for rounding.
+  claim every u: Int {
+    if @is_clear(u, heights.start, heights.end - 1, margin + 1) { covers(result, u) }
+  }
+
   band = widen(heights, margin)
   var dropped = near(@outline, band, margin)
   for i, hole in @holes {
@@ -22,6 +27,10 @@ pub fn Rings.surely_in(self, heights: Span, margin: u8) -> List<Span> {
           not is_inside(@holes[j], u, heights.start)
             and stays_away(@holes[j], u, heights.start, heights.end - 1, margin)
         })
+    }
+
+    invariant every u: Int {
+      if covers(dropped, u) { not @is_clear(u, heights.start, heights.end - 1, margin + 1) }
     }
 
     dropped.append(inside(hole, heights.start))

@@ -2,8 +2,8 @@
 // look at the whole region.
 
 import ./comb { Comb }
-import ./edges { Edge }
-import ./rings { Rings }
+import ./edges { Edge, avoids, is_inside, misses_band }
+import ./rings { Rings, stays_away }
 import ./spans { Span }
 
 // The part of a region that matters to one tooth of a comb that runs along v.
@@ -11,10 +11,7 @@ pub data Row { tooth: Int, rings: Rings }
 
 // Returns each row that comes within a margin of the outline's heights, from the lowest up.
 pub fn rows_of(rings: Rings, comb: Comb, margin: u8) -> List<Row> {
-  claim every row in result {
-    row.rings.outline == reaching(rings.outline, comb, row.tooth, margin)
-      and has_holes(row, rings.holes, comb, margin)
-  }
+  claim are_rows_of(result, rings, comb, margin)
 
   low = rings.outline.map(edge => Int(edge.from.v)).min() else return []
   high = rings.outline.map(edge => Int(edge.to.v)).max() else return []
@@ -27,6 +24,7 @@ pub fn rows_of(rings: Rings, comb: Comb, margin: u8) -> List<Row> {
     invariant every i, row in rows {
       row.tooth == teeth.start + i
         and row.rings.outline == reaching(rings.outline, comb, row.tooth, margin)
+        and row.rings.holes.size == 0
     }
 
     rows.push(Row { tooth, rings: Rings { outline: outlines.get(tooth) else [], holes: [] } })
@@ -37,6 +35,7 @@ pub fn rows_of(rings: Rings, comb: Comb, margin: u8) -> List<Row> {
       row.tooth == teeth.start + i
         and row.rings.outline == reaching(rings.outline, comb, row.tooth, margin)
         and has_holes(row, rings.holes[..number], comb, margin)
+        and has_only_holes(row, rings.holes, comb, margin)
     }
 
     dealt = deal(hole, comb, teeth, margin)
@@ -45,10 +44,17 @@ pub fn rows_of(rings: Rings, comb: Comb, margin: u8) -> List<Row> {
         row.tooth == teeth.start + i
           and row.rings.outline == reaching(rings.outline, comb, row.tooth, margin)
           and has_holes(row, rings.holes[..number], comb, margin)
+          and has_only_holes(row, rings.holes, comb, margin)
           and (_rest.has(row.tooth) or has_hole(row, hole, comb, margin))
       }
 
       rows[tooth - teeth.start].rings.holes.push(edges)
+    }
+  }
+
+  prove every tooth: Int {
+    if any edge in rings.outline { reaches(edge, comb, tooth, margin) } {
+      teeth.start <= tooth < teeth.end and rows[tooth - teeth.start].tooth == tooth
     }
   }
 
@@ -82,15 +88,113 @@ fn deal(ring: [Edge], comb: Comb, wanted: Span, margin: u8) -> Map<Int, List<Edg
   dealt
 }
 
-pub spec fn reaching(ring: [Edge], comb: Comb, tooth: Int, margin: Int) -> [Edge] {
-  ring.filter(edge => comb.meets(tooth, edge.from.v - margin, edge.to.v + 1 + margin))
+// There's a row for each tooth that the outline reaches, with none left out in between.
+pub spec fn are_rows_of(rows: [Row], rings: Rings, comb: Comb, margin: Int) -> Bool {
+  every i, row in rows {
+    row.tooth == rows[0].tooth + i and is_row_of(row, rings, comb, margin)
+  }
+    and every tooth: Int {
+      if any edge in rings.outline { reaches(edge, comb, tooth, margin) } {
+        any row in rows { row.tooth == tooth }
+      }
+    }
 }
 
-pub spec fn has_holes(row: Row, holes: [List<Edge>], comb: Comb, margin: Int) -> Bool {
+// The row has just the edges that reach it, each in its own ring.
+pub spec fn is_row_of(row: Row, rings: Rings, comb: Comb, margin: Int) -> Bool {
+  row.rings.outline == reaching(rings.outline, comb, row.tooth, margin)
+    and has_holes(row, rings.holes, comb, margin)
+    and has_only_holes(row, rings.holes, comb, margin)
+}
+
+pub spec fn reaching(ring: [Edge], comb: Comb, tooth: Int, margin: Int) -> [Edge] {
+  ring.filter(edge => reaches(edge, comb, tooth, margin))
+}
+
+pub spec fn reaches(edge: Edge, comb: Comb, tooth: Int, margin: Int) -> Bool {
+  comb.meets(tooth, edge.from.v - margin, edge.to.v + 1 + margin)
+}
+
+spec fn has_only_holes(row: Row, holes: [List<Edge>], comb: Comb, margin: Int) -> Bool {
+  every held in row.rings.holes {
+    any hole in holes { held == reaching(hole, comb, row.tooth, margin) }
+  }
+}
+
+spec fn has_holes(row: Row, holes: [List<Edge>], comb: Comb, margin: Int) -> Bool {
   every hole in holes { has_hole(row, hole, comb, margin) }
 }
 
 spec fn has_hole(row: Row, hole: [Edge], comb: Comb, margin: Int) -> Bool {
   edges = reaching(hole, comb, row.tooth, margin)
   edges.size == 0 or any held in row.rings.holes { held == edges }
+}
+
+// What's clear of a row's edges is clear of the whole region's, and the other way round.
+pub proof fn row_is_enough(
+  row: Row,
+  rings: Rings,
+  comb: Comb,
+  reach: Int,
+  u: Int,
+  low: Int,
+  high: Int,
+  margin: Int,
+) {
+  require is_row_of(row, rings, comb, reach)
+  require 0 <= reach, comb.holds(row.tooth, low), comb.holds(row.tooth, high)
+
+  claim if margin <= reach and row.rings.is_clear(u, low, high, margin) {
+    rings.is_clear(u, low, high, margin)
+  }
+
+  claim if rings.is_clear(u, low, high, margin) { row.rings.is_clear(u, low, high, margin) }
+
+  far_edges_dont_matter(rings.outline, comb, row.tooth, reach, u, low, high, margin)
+  prove every hole in rings.holes {
+    is_alike(reaching(hole, comb, row.tooth, reach), hole, reach, u, low, high, margin)
+  } by {
+    far_edges_dont_matter(hole, comb, row.tooth, reach, u, low, high, margin)
+  }
+}
+
+// Part of a ring says the same about a stroke as all of it does, for a margin within its reach.
+spec fn is_alike(
+  close: [Edge],
+  ring: [Edge],
+  reach: Int,
+  u: Int,
+  low: Int,
+  high: Int,
+  margin: Int,
+) -> Bool {
+  is_inside(close, u, low) == is_inside(ring, u, low)
+    and if stays_away(ring, u, low, high, margin) {
+      stays_away(close, u, low, high, margin)
+    } else {
+      reach < margin or not stays_away(close, u, low, high, margin)
+    }
+}
+
+proof fn far_edges_dont_matter(
+  ring: [Edge],
+  comb: Comb,
+  tooth: Int,
+  reach: Int,
+  u: Int,
+  low: Int,
+  high: Int,
+  margin: Int,
+) {
+  require 0 <= reach, comb.holds(tooth, low), comb.holds(tooth, high)
+
+  claim is_alike(reaching(ring, comb, tooth, reach), ring, reach, u, low, high, margin)
+
+  prove every edge in ring {
+    reaches(edge, comb, tooth, reach)
+      or reach < margin
+      or avoids(edge, u - margin, u + margin, low - margin, high + margin)
+  } by {
+    misses_band(edge, u - margin, u + margin, low - margin, high + margin)
+  }
 }
