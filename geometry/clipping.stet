@@ -77,21 +77,112 @@ pub fn clip_lines(rings: Rings, comb: Comb, margin: u8, slack: u8? = none) -> Li
 pub fn clip_grid(rings: Rings, rows: Comb, columns: Comb, margin: u8) -> List<Node> {
   require rows.width == 1, columns.width == 1
 
-  claim every node in result { rings.is_clear(node.u, node.v, node.v, margin) }
+  claim is_clipped_grid(result, rings, rows, columns, margin)
 
+  tracks = clip_lines(rings, rows, margin)
   var nodes = List<Node>()
-  for track in clip_lines(rings, rows, margin) {
-    for span in track.spans {
-      teeth = columns.teeth_meeting(span)
-      for tooth in teeth.start..teeth.end {
-        u = columns.tooth(tooth).start
-        prove covers(track.spans, u)
-        nodes.push(Node { u, v: track.v })
+  for i, track in tracks {
+    invariant is_ascending(nodes)
+    invariant every u: Int {
+      every v: Int {
+        has_node(nodes, u, v) == (columns.has(u) and is_on(tracks[..i], u, v))
       }
     }
+
+    prove every node in nodes { node.v < track.v } by { prove has_node(nodes, node.u, node.v) }
+    add_nodes(edit nodes, track, columns)
+  }
+
+  prove every node in nodes { columns.has(node.u) and is_on(tracks, node.u, node.v) } by {
+    prove has_node(nodes, node.u, node.v)
   }
 
   nodes
+}
+
+// Adds the places where a column meets a track.
+fn add_nodes(edit nodes: List<Node>, track: Track, columns: Comb) {
+  proved require columns.width == 1, is_tidy(track.spans)
+  proved require is_ascending(nodes), every node in nodes { node.v < track.v }
+
+  claim is_ascending(nodes)
+  claim every u: Int {
+    every v: Int {
+      has_node(nodes, u, v)
+        == (has_node(old nodes, u, v)
+          or (v == track.v and columns.has(u) and covers(track.spans, u)))
+    }
+  }
+
+  for i, span in track.spans {
+    invariant is_ascending(nodes)
+    invariant every node in nodes {
+      node.v < track.v or (node.v == track.v and i > 0 and node.u < track.spans[i - 1].end)
+    }
+
+    invariant every u: Int {
+      every v: Int {
+        has_node(nodes, u, v)
+          == (has_node(old nodes, u, v)
+            or (v == track.v and columns.has(u) and covers(track.spans[..i], u)))
+      }
+    }
+
+    teeth = columns.teeth_meeting(span)
+    spec before = nodes
+    for tooth in teeth.start..teeth.end {
+      invariant is_ascending(nodes)
+      invariant every node in nodes {
+        node.v < track.v or (node.v == track.v and node.u < min(span.end, columns.start(tooth)))
+      }
+
+      invariant every u: Int {
+        every v: Int {
+          has_node(nodes, u, v)
+            == (has_node(before, u, v)
+              or (v == track.v
+                and columns.has(u)
+                and span.start <= u < min(span.end, columns.start(tooth))))
+        }
+      }
+
+      nodes.push(Node { u: columns.tooth(tooth).start, v: track.v })
+    }
+  }
+}
+
+// The nodes are those of the grid that are in the region, once each. None is within the margin of
+// an edge, and only those that are within one more unit are left out.
+pub spec fn is_clipped_grid(
+  nodes: [Node],
+  rings: Rings,
+  rows: Comb,
+  columns: Comb,
+  margin: Int,
+) -> Bool {
+  is_ascending(nodes)
+    and every node in nodes {
+      rows.has(node.v) and columns.has(node.u) and rings.is_clear(node.u, node.v, node.v, margin)
+    }
+    and every u: Int {
+      every v: Int {
+        if rows.has(v) and columns.has(u) and rings.is_clear(u, v, v, margin + 1) {
+          has_node(nodes, u, v)
+        }
+      }
+    }
+}
+
+spec fn is_ascending(nodes: [Node]) -> Bool {
+  every i, node in nodes {
+    every j in 0..i {
+      nodes[j].v < node.v or (nodes[j].v == node.v and nodes[j].u < node.u)
+    }
+  }
+}
+
+spec fn has_node(nodes: [Node], u: Int, v: Int) -> Bool {
+  any node in nodes { node.u == u and node.v == v }
 }
 
 // Each track is on a line of the comb, and they go up, so no line has two.
