@@ -2,7 +2,7 @@
 
 import ./comb { Comb }
 import ./edges { Node }
-import ./extending { extend }
+import ./extending { extend, holds_all }
 import ./rings { Rings }
 import ./rows { row_is_enough, rows_of }
 import ./spans { Span, covers, is_tidy }
@@ -14,9 +14,13 @@ pub data Track { v: Int, spans: List<Span>, extended: List<Span> }
 // along the start of each of the comb's teeth. Without a slack, no extended spans are listed.
 pub fn clip_lines(rings: Rings, comb: Comb, margin: u8, slack: u8? = none) -> List<Track> {
   require comb.width == 1
-  require if slack is some(distance) { margin < distance }
+  require if slack is some(distance) { margin + 2 <= distance }
 
   claim every track in result { is_tidy(track.spans) and is_clear_of(rings, track, margin) }
+  claim every track in result {
+    is_tidy(track.extended) and (slack is none or holds_all(track.extended, track.spans))
+  }
+
   claim are_lines_of(comb, result)
   claim every u: Int {
     every v: Int {
@@ -29,6 +33,10 @@ pub fn clip_lines(rings: Rings, comb: Comb, margin: u8, slack: u8? = none) -> Li
   rows = rows_of(rings, comb, reach)
   for i, row in rows {
     invariant every track in tracks { is_tidy(track.spans) and is_clear_of(rings, track, margin) }
+    invariant every track in tracks {
+      is_tidy(track.extended) and (slack is none or holds_all(track.extended, track.spans))
+    }
+
     invariant are_lines_of(comb, tracks)
     invariant every track in tracks { track.v < comb.start(rows[0].tooth + i) }
     invariant every done in rows[..i] {

@@ -71,6 +71,7 @@ fn between_pairs(take crossings: List<Int>) -> List<Span> {
 
 // Returns the positions that a ring's edges come within a margin of, as they pass through a band.
 pub fn near(ring: [Edge], band: Band, margin: u8) -> List<Span> {
+  claim every span in result { span.start < span.end }
   claim every u: Int {
     covers(result, u)
       or every edge in ring { avoids(edge, u - margin, u + margin, band.low, band.high) }
@@ -172,6 +173,38 @@ spec fn is_in_box(edge: Edge, t: Fraction, left: Int, right: Int, low: Int, high
     and 0 <= t.part <= t.whole
     and left * t.whole <= u <= right * t.whole
     and low * t.whole <= v <= high * t.whole
+}
+
+// A step along a line doesn't go into a ring or out of it, unless it meets an edge.
+pub proof fn same_side_along(ring: [Edge], left: Int, right: Int, v: Int) {
+  require left <= right, every edge in ring { avoids(edge, left, right, v, v) }
+
+  claim is_inside(ring, left, v) == is_inside(ring, right, v)
+
+  prove every edge in ring { passes_left(edge, left, v) == passes_left(edge, right, v) } by {
+    t = Fraction { part: v - edge.from.v, whole: edge.to.v - edge.from.v }
+    prove not is_in_box(edge, t, left, right, v, v)
+  }
+
+  count_same(ring, edge => passes_left(edge, left, v), edge => passes_left(edge, right, v))
+}
+
+// A ring that avoids a box avoids any box inside it.
+pub proof fn avoids_less(
+  ring: [Edge],
+  left: Int,
+  right: Int,
+  low: Int,
+  high: Int,
+  inner_left: Int,
+  inner_right: Int,
+  inner_low: Int,
+  inner_high: Int,
+) {
+  require left <= inner_left, inner_right <= right, low <= inner_low, inner_high <= high
+  require every edge in ring { avoids(edge, left, right, low, high) }
+
+  claim every edge in ring { avoids(edge, inner_left, inner_right, inner_low, inner_high) }
 }
 
 pub proof fn misses_band(edge: Edge, left: Int, right: Int, low: Int, high: Int) {

@@ -6,6 +6,23 @@ import ./spans { Span, covers, difference, is_tidy }
 // What's inside the outline and inside none of the holes.
 pub data Rings { outline: List<Edge>, holes: List<List<Edge>> }
 
+// Returns the positions at height v that are in the region, with no margin.
+pub fn Rings.at_height(self, v: Int) -> List<Span> {
+  claim is_tidy(result)
+  claim every u: Int { covers(result, u) == @has(u, v) }
+
+  var in_holes = List<Span>()
+  for i, hole in @holes {
+    invariant every u: Int {
+      covers(in_holes, u) == any j in 0..i { is_inside(@holes[j], u, v) }
+    }
+
+    in_holes.append(inside(hole, v))
+  }
+
+  difference(inside(@outline, v), in_holes)
+}
+
 // Returns the positions where all of a band's height is in the region, with a margin to spare.
 pub fn Rings.surely_in(self, heights: Span, margin: u8) -> List<Span> {
   claim is_tidy(result)
@@ -67,11 +84,25 @@ fn widen(heights: Span, margin: u8) -> Band {
 // The foot of an upright stroke at u is in the region, and no edge comes within the margin of the
 // stroke. So all of it is in the region, and stays there if rounding moves it by less than that.
 pub spec fn Rings.is_clear(self, u: Int, low: Int, high: Int, margin: Int) -> Bool {
-  is_inside(@outline, u, low)
-    and stays_away(@outline, u, low, high, margin)
-    and every hole in @holes {
-      not is_inside(hole, u, low) and stays_away(hole, u, low, high, margin)
-    }
+  @has(u, low) and @is_away(u, low, high, margin)
+}
+
+// The spans are what's clear on the line at height v, less at most one more unit at each edge.
+pub spec fn Rings.is_clipped_to(self, spans: [Span], v: Int, margin: Int) -> Bool {
+  every u: Int {
+    if covers(spans, u) { @is_clear(u, v, v, margin) } else { not @is_clear(u, v, v, margin + 1) }
+  }
+}
+
+// Whether a node is in the region.
+pub spec fn Rings.has(self, u: Int, v: Int) -> Bool {
+  is_inside(@outline, u, v) and every hole in @holes { not is_inside(hole, u, v) }
+}
+
+// No edge comes within the margin of an upright stroke at u.
+pub spec fn Rings.is_away(self, u: Int, low: Int, high: Int, margin: Int) -> Bool {
+  stays_away(@outline, u, low, high, margin)
+    and every hole in @holes { stays_away(hole, u, low, high, margin) }
 }
 
 pub spec fn stays_away(ring: [Edge], u: Int, low: Int, high: Int, margin: Int) -> Bool {

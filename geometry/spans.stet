@@ -10,6 +10,8 @@ pub spec fn covers(spans: [Span], at: Int) -> Bool {
   any span in spans { span.start <= at < span.end }
 }
 
+pub spec fn Span.meets(self, other: Span) -> Bool { @start < other.end and other.start < @end }
+
 // No span is empty, they're in order, and no two of them touch.
 pub spec fn is_tidy(spans: [Span]) -> Bool {
   every i, span in spans {
@@ -58,12 +60,23 @@ pub fn difference(take kept: List<Span>, take dropped: List<Span>) -> List<Span>
 
 // Returns the first of some tidy spans that shares a position with another span.
 pub fn first_meeting(spans: [Span], other: Span) -> Span? {
+  proved require is_tidy(spans)
+
+  claim (result is none) == every span in spans { not span.meets(other) }
+  claim if result is some(found) {
+    found.meets(other) and any span in spans { span == found }
+  }
+
   first = try spans.get(spans.partition_point(span => span.end <= other.start))
   if first.start < other.end { first } else { none }
 }
 
 // Whether one of some tidy spans holds all of another span.
 pub fn encloses(spans: [Span], inner: Span) -> Bool {
+  proved require is_tidy(spans)
+
+  claim result == any span in spans { span.start <= inner.start and inner.end <= span.end }
+
   first = spans.partition_point(span => span.end < inner.end)
   spans.get(first) is some(span) and span.start <= inner.start
 }
