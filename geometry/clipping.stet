@@ -2,9 +2,9 @@
 
 import ./comb { Comb }
 import ./edges { Node }
-import ./extending { extend, holds_all }
+import ./extending { extend, extends_alike, goes_past_edges, holds_all, stays_close }
 import ./rings { Rings }
-import ./rows { row_is_enough, rows_of }
+import ./rows { rows_of, same_edges, same_nodes }
 import ./spans { Span, covers, is_tidy }
 
 // What's left of one line after clipping. The extended spans go on to the edges that stopped them.
@@ -17,8 +17,8 @@ pub fn clip_lines(rings: Rings, comb: Comb, margin: u8, slack: u8? = none) -> Li
   require if slack is some(distance) { margin + 2 <= distance }
 
   claim every track in result { is_tidy(track.spans) and is_clear_of(rings, track, margin) }
-  claim every track in result {
-    is_tidy(track.extended) and (slack is none or holds_all(track.extended, track.spans))
+  claim if slack is some(distance) {
+    every track in result { is_extended(rings, track, margin, distance) }
   }
 
   claim are_lines_of(comb, result)
@@ -33,10 +33,7 @@ pub fn clip_lines(rings: Rings, comb: Comb, margin: u8, slack: u8? = none) -> Li
   rows = rows_of(rings, comb, reach)
   for i, row in rows {
     invariant every track in tracks { is_tidy(track.spans) and is_clear_of(rings, track, margin) }
-    invariant every track in tracks {
-      is_tidy(track.extended) and (slack is none or holds_all(track.extended, track.spans))
-    }
-
+    invariant slack is none or every track in tracks { is_extended(rings, track, margin, reach) }
     invariant are_lines_of(comb, tracks)
     invariant every track in tracks { track.v < comb.start(rows[0].tooth + i) }
     invariant every done in rows[..i] {
@@ -54,8 +51,9 @@ pub fn clip_lines(rings: Rings, comb: Comb, margin: u8, slack: u8? = none) -> Li
       (rings.is_clear(u, v, v, margin) or not row.rings.is_clear(u, v, v, margin))
         and (row.rings.is_clear(u, v, v, margin + 1) or not rings.is_clear(u, v, v, margin + 1))
     } by {
-      row_is_enough(row, rings, comb, reach, u, heights.start, heights.start, margin)
-      row_is_enough(row, rings, comb, reach, u, heights.start, heights.start, margin + 1)
+      same_nodes(row, rings, comb, reach, u, heights.start)
+      same_edges(row, rings, comb, reach, u, heights.start, heights.start, margin)
+      same_edges(row, rings, comb, reach, u, heights.start, heights.start, margin + 1)
     }
 
     // Lines are numbered from the first track, so the slack mustn't add one below the outline.
@@ -66,6 +64,13 @@ pub fn clip_lines(rings: Rings, comb: Comb, margin: u8, slack: u8? = none) -> Li
       []
     } else {
       extend(row.rings, spans, heights.start, margin, reach)
+    }
+
+    prove if slack is not none {
+      stays_close(rings, extended, heights.start, reach)
+        and goes_past_edges(rings, extended, heights.start, margin, reach)
+    } by {
+      extends_alike(row, rings, comb, extended, heights.start, margin, reach)
     }
 
     tracks.push(Track { v: heights.start, spans, extended })
@@ -202,6 +207,13 @@ pub spec fn are_lines_of(comb: Comb, tracks: [Track]) -> Bool {
 
 pub spec fn is_on(tracks: [Track], u: Int, v: Int) -> Bool {
   any track in tracks { track.v == v and covers(track.spans, u) }
+}
+
+pub spec fn is_extended(rings: Rings, track: Track, margin: Int, slack: Int) -> Bool {
+  is_tidy(track.extended)
+    and holds_all(track.extended, track.spans)
+    and stays_close(rings, track.extended, track.v, slack)
+    and goes_past_edges(rings, track.extended, track.v, margin, slack)
 }
 
 // Each position of the track is inside the outline and outside every hole, and no edge comes within

@@ -89,6 +89,10 @@ pub fn near(ring: [Edge], band: Band, margin: u8) -> List<Span> {
 
 // Returns the stretches where a band holds an edge that's level, to within a margin.
 pub fn level_in(ring: [Edge], band: Band, margin: u8) -> List<Span> {
+  claim every u: Int {
+    if covers(result, u) { is_level_at(ring, u, band.low, band.high, margin) }
+  }
+
   ring.filter_map(edge => {
     if edge.to.v - edge.from.v <= margin { edge.reach(band, 0) } else { none }
   })
@@ -156,6 +160,13 @@ spec fn passes_left(edge: Edge, u: Int, v: Int) -> Bool {
 // Whether the line through the edge passes through (u, v), or to the left of it.
 spec fn is_left_of(edge: Edge, u: Int, v: Int) -> Bool {
   (edge.to.u - edge.from.u) * (v - edge.from.v) <= (u - edge.from.u) * (edge.to.v - edge.from.v)
+}
+
+// An edge that rises by no more than the margin passes within a unit of an upright stroke at u.
+pub spec fn is_level_at(ring: [Edge], u: Int, low: Int, high: Int, margin: Int) -> Bool {
+  any edge in ring {
+    edge.to.v - edge.from.v <= margin and not avoids(edge, u - 1, u + 1, low, high)
+  }
 }
 
 pub spec data Fraction { part: Int, whole: Int }

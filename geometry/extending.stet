@@ -1,8 +1,10 @@
 // Clipping stops a line short of each edge. A path that runs along the edge meets the line in that
 // gap, which is longer the shallower the angle is. This gives the gaps back, for finding crossings.
 
-import ./edges { Band, Edge, avoids_less, is_inside, level_in, near, same_side_along }
+import ./comb { Comb }
+import ./edges { Band, Edge, avoids_less, is_inside, is_level_at, level_in, near, same_side_along }
 import ./rings { Rings, stays_away }
+import ./rows { Row, is_row_of, same_edges, same_nodes }
 import ./spans { Span, covers, difference, first_meeting, is_tidy }
 
 // Takes the spans that clipping with a margin kept at height v. Extends each for as long as the
@@ -12,6 +14,7 @@ pub fn extend(rings: Rings, kept: [Span], v: Int, margin: u8, slack: u8) -> List
   proved require is_tidy(kept), rings.is_clipped_to(kept, v, margin)
 
   claim is_tidy(result), holds_all(result, kept)
+  claim stays_close(rings, result, v, slack), goes_past_edges(rings, result, v, margin, slack)
 
   prove every span in kept {
     not rings.is_away(span.start, v, v, slack) and not rings.is_away(span.end - 1, v, v, slack)
@@ -22,7 +25,16 @@ pub fn extend(rings: Rings, kept: [Span], v: Int, margin: u8, slack: u8) -> List
     stays_clear(rings, span.end - 1, span.end, v, margin + 1, slack)
   }
 
-  past_lone_edges(rings, kept, v, slack) else past_any_edges(rings, kept, v, margin, slack)
+  quick =
+    past_lone_edges(rings, kept, v, slack) else return past_any_edges(rings, kept, v, margin, slack)
+
+  prove every u: Int {
+    if is_just_past(quick, u) { has_left(rings, u, v, slack) }
+  } by {
+    left_behind(rings, u, v, margin + 1, slack)
+  }
+
+  quick
 }
 
 // The usual case, in a fraction of the time. If no two edges come near the line at one place, then
@@ -34,6 +46,17 @@ fn past_lone_edges(rings: Rings, kept: [Span], v: Int, slack: u8) -> List<Span>?
   }
 
   claim if result is some(spans) { is_tidy(spans) and holds_all(spans, kept) }
+  claim if result is some(spans) {
+    every u: Int {
+      if covers(spans, u) { covers(kept, u) or not rings.is_away(u, v, v, slack + 1) }
+    }
+  }
+
+  claim if result is some(spans) {
+    every u: Int {
+      if is_just_past(spans, u) { rings.is_away(u, v, v, slack) }
+    }
+  }
 
   band = Band { low: v - slack, high: v + slack }
   var zones = near(rings.outline, band, slack)
@@ -45,11 +68,19 @@ fn past_lone_edges(rings: Rings, kept: [Span], v: Int, slack: u8) -> List<Span>?
           and every j in 0..i { stays_away(rings.holes[j], u, v, v, slack) })
     }
 
+    invariant every u: Int {
+      if covers(zones, u) { not rings.is_away(u, v, v, slack + 1) }
+    }
+
     zones.append(near(hole, band, slack))
   }
 
   zones.sort_by_int(zone => zone.start)
   prove every u: Int { covers(zones, u) or rings.is_away(u, v, v, slack) }
+  prove every u: Int {
+    if covers(zones, u) { not rings.is_away(u, v, v, slack + 1) }
+  }
+
   for i in 1..zones.size {
     invariant every a in 0..min(i, zones.size) {
       every b in 0..a { zones[b].end < zones[a].start }
@@ -61,6 +92,13 @@ fn past_lone_edges(rings: Rings, kept: [Span], v: Int, slack: u8) -> List<Span>?
   var found = List<Span>()
   for i, span in kept {
     invariant is_tidy(found), holds_all(found, kept[..i])
+    invariant every u: Int {
+      if covers(found, u) { covers(kept, u) or covers(zones, u) }
+    }
+
+    invariant every each in found {
+      not covers(zones, each.start - 1) and not covers(zones, each.end)
+    }
 
     (first, last) = (zone_at(zones, span.start), zone_at(zones, span.end - 1))
 
@@ -87,23 +125,42 @@ fn past_any_edges(rings: Rings, kept: [Span], v: Int, margin: u8, slack: u8) -> 
   proved require is_tidy(kept), rings.is_clipped_to(kept, v, margin)
 
   claim is_tidy(result), holds_all(result, kept)
+  claim stays_close(rings, result, v, slack), goes_past_edges(rings, result, v, margin, slack)
 
-  close = grown(rings.at_height(v - slack) + rings.at_height(v) + rings.at_height(v + slack), slack)
+  close = beside_region(rings, v, slack)
 
   // A line that runs along an edge stays left out, apart from the corners. Otherwise a path on that
   // edge would cross it each time that rounding changed its side.
   band = Band { low: v - slack, high: v + slack }
-  level = level_in(rings.outline, band, margin)
-    + rings.holes.flat_map(hole => level_in(hole, band, margin))
+  var level = level_in(rings.outline, band, margin)
+  for hole in rings.holes {
+    invariant every u: Int {
+      if covers(level, u) { runs_along(rings, u, v, margin, slack) }
+    }
+
+    level.append(level_in(hole, band, margin))
+  }
+
   left_out = difference(grown(level, -Int(slack)), kept)
 
-  // Rounding can open a sliver between holes that abut, but clipping keeps nothing in one.
-  prove holds_all(close, kept)
+  prove holds_all(close, kept), stays_close(rings, close, v, slack)
+  prove every u: Int { covers(close, u) or has_left(rings, u, v, slack) }
+  prove every u: Int {
+    if covers(left_out, u) { runs_along(rings, u, v, margin, slack) }
+  }
+
   candidates = difference(close, left_out)
-  prove holds_all(candidates, kept)
+  prove holds_all(candidates, kept), stays_close(rings, candidates, v, slack)
+  prove goes_past_edges(rings, candidates, v, margin, slack)
+
+  // Rounding can open a sliver between holes that abut, but clipping keeps nothing in one.
   var found = List<Span>()
   for i, span in candidates {
     invariant is_tidy(found), every each in found { i > 0 and each.end <= candidates[i - 1].end }
+    invariant every each in found {
+      any candidate in candidates { candidate == each }
+    }
+
     invariant every u: Int {
       if covers(kept, u) and covers(candidates[..i], u) { covers(found, u) }
     }
@@ -112,6 +169,28 @@ fn past_any_edges(rings: Rings, kept: [Span], v: Int, margin: u8, slack: u8) -> 
   }
 
   found
+}
+
+// Returns the positions that are within the slack of the region, on the line or to either side.
+fn beside_region(rings: Rings, v: Int, slack: u8) -> List<Span> {
+  claim every u: Int { covers(result, u) == is_beside(rings, u, v, slack) }
+
+  spans = rings.at_height(v - slack) + rings.at_height(v) + rings.at_height(v + slack)
+  prove every at: Int { covers(spans, at) == has_at_any_height(rings, at, v, slack) }
+  prove every span in spans { span.start < span.end }
+  prove every u: Int {
+    (any span in spans { span.start - slack <= u < span.end + slack })
+      == is_beside(rings, u, v, slack)
+  } by {
+    prove every span in spans {
+      if span.start - slack <= u < span.end + slack { is_beside(rings, u, v, slack) }
+    } by {
+      at = max(span.start, min(u, span.end - 1))
+      prove covers(spans, at) and has_at_any_height(rings, at, v, slack)
+    }
+  }
+
+  grown(spans, slack)
 }
 
 fn grown(spans: [Span], amount: Int) -> List<Span> {
@@ -128,11 +207,72 @@ pub spec fn holds_all(spans: [Span], inner: [Span]) -> Bool {
   }
 }
 
-// Beside a node of the region that's well away from every edge, the next one is clear too.
-proof fn stays_clear(rings: Rings, u: Int, next: Int, v: Int, margin: Int, slack: Int) {
-  require u - 1 <= next <= u + 1, 0 <= margin < slack
+// Each position is within the slack of the region, or within one more unit of an edge.
+pub spec fn stays_close(rings: Rings, spans: [Span], v: Int, slack: Int) -> Bool {
+  every u: Int {
+    if covers(spans, u) { is_close(rings, u, v, slack) }
+  }
+}
 
-  claim if rings.has(u, v) and rings.is_away(u, v, v, slack) { rings.is_clear(next, v, v, margin) }
+spec fn is_close(rings: Rings, u: Int, v: Int, slack: Int) -> Bool {
+  not rings.is_away(u, v, v, slack + 1) or is_beside(rings, u, v, slack)
+}
+
+spec fn is_beside(rings: Rings, u: Int, v: Int, slack: Int) -> Bool {
+  any at: Int {
+    u - slack <= at <= u + slack and has_at_any_height(rings, at, v, slack)
+  }
+}
+
+spec fn has_at_any_height(rings: Rings, u: Int, v: Int, slack: Int) -> Bool {
+  rings.has(u, v - slack) or rings.has(u, v) or rings.has(u, v + slack)
+}
+
+// A span only ends once its line is the slack past the region, or where it runs along an edge.
+pub spec fn goes_past_edges(rings: Rings, spans: [Span], v: Int, margin: Int, slack: Int) -> Bool {
+  every u: Int {
+    if is_just_past(spans, u) { may_stop(rings, u, v, margin, slack) }
+  }
+}
+
+spec fn is_just_past(spans: [Span], u: Int) -> Bool {
+  not covers(spans, u) and any span in spans { u == span.start - 1 or u == span.end }
+}
+
+spec fn may_stop(rings: Rings, u: Int, v: Int, margin: Int, slack: Int) -> Bool {
+  has_left(rings, u, v, slack) or runs_along(rings, u, v, margin, slack)
+}
+
+spec fn has_left(rings: Rings, u: Int, v: Int, slack: Int) -> Bool {
+  every at: Int {
+    if u - slack <= at <= u + slack { not rings.has(at, v) }
+  }
+}
+
+spec fn runs_along(rings: Rings, u: Int, v: Int, margin: Int, slack: Int) -> Bool {
+  is_level_at(rings.outline, u, v - slack, v + slack, margin)
+    or any hole in rings.holes { is_level_at(hole, u, v - slack, v + slack, margin) }
+}
+
+// If a node is well away from every edge and isn't clear, then nothing beside it is in the region.
+proof fn left_behind(rings: Rings, u: Int, v: Int, margin: Int, slack: Int) {
+  require 0 <= margin <= slack, rings.is_away(u, v, v, slack), not rings.is_clear(u, v, v, margin)
+
+  claim has_left(rings, u, v, slack)
+
+  stays_clear(rings, u, u, v, margin, slack)
+  prove every at in u - slack..=u + slack { not rings.has(at, v) } by {
+    stays_clear(rings, u, at, v, 0, slack)
+  }
+}
+
+// Near a node that's well away from every edge, the others on its line are on the same side.
+proof fn stays_clear(rings: Rings, u: Int, next: Int, v: Int, margin: Int, slack: Int) {
+  require 0 <= margin, (next - u).abs() + margin <= slack
+
+  claim if rings.is_away(u, v, v, slack) {
+    rings.has(next, v) == rings.has(u, v) and rings.is_away(next, v, v, margin)
+  }
 
   if rings.is_away(u, v, v, slack) {
     stays_on_side(rings.outline, u, next, v, margin, slack)
@@ -145,7 +285,7 @@ proof fn stays_clear(rings: Rings, u: Int, next: Int, v: Int, margin: Int, slack
 }
 
 proof fn stays_on_side(ring: [Edge], u: Int, next: Int, v: Int, margin: Int, slack: Int) {
-  require u - 1 <= next <= u + 1, 0 <= margin < slack, stays_away(ring, u, v, v, slack)
+  require 0 <= margin, (next - u).abs() + margin <= slack, stays_away(ring, u, v, v, slack)
 
   claim is_inside(ring, u, v) == is_inside(ring, next, v), stays_away(ring, next, v, v, margin)
 
@@ -162,4 +302,53 @@ proof fn stays_on_side(ring: [Edge], u: Int, next: Int, v: Int, margin: Int, sla
   )
   avoids_less(ring, u - slack, u + slack, v - slack, v + slack, min(u, next), max(u, next), v, v)
   same_side_along(ring, min(u, next), max(u, next), v)
+}
+
+// A row has all the edges that decide how its line is extended.
+pub proof fn extends_alike(
+  row: Row,
+  rings: Rings,
+  comb: Comb,
+  spans: [Span],
+  v: Int,
+  margin: Int,
+  slack: Int,
+) {
+  require is_row_of(row, rings, comb, slack), 0 <= slack, comb.holds(row.tooth, v)
+  require stays_close(row.rings, spans, v, slack),
+    goes_past_edges(row.rings, spans, v, margin, slack)
+
+  claim stays_close(rings, spans, v, slack), goes_past_edges(rings, spans, v, margin, slack)
+
+  prove every u: Int {
+    if covers(spans, u) { is_close(rings, u, v, slack) }
+  } by {
+    same_edges(row, rings, comb, slack, u, v, v, slack + 1)
+    prove every at in u - slack..=u + slack {
+      row.rings.has(at, v - slack) == rings.has(at, v - slack)
+        and row.rings.has(at, v) == rings.has(at, v)
+        and row.rings.has(at, v + slack) == rings.has(at, v + slack)
+    } by {
+      same_nodes(row, rings, comb, slack, at, v - slack)
+      same_nodes(row, rings, comb, slack, at, v)
+      same_nodes(row, rings, comb, slack, at, v + slack)
+    }
+  }
+
+  prove every u: Int {
+    if is_just_past(spans, u) { may_stop(rings, u, v, margin, slack) }
+  } by {
+    stops_alike(row, rings, comb, u, v, margin, slack)
+  }
+}
+
+proof fn stops_alike(row: Row, rings: Rings, comb: Comb, u: Int, v: Int, margin: Int, slack: Int) {
+  require is_row_of(row, rings, comb, slack), 0 <= slack, comb.holds(row.tooth, v)
+
+  claim if has_left(row.rings, u, v, slack) { has_left(rings, u, v, slack) }
+  claim if runs_along(row.rings, u, v, margin, slack) { runs_along(rings, u, v, margin, slack) }
+
+  prove every at in u - slack..=u + slack { row.rings.has(at, v) == rings.has(at, v) } by {
+    same_nodes(row, rings, comb, slack, at, v)
+  }
 }

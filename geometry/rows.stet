@@ -130,8 +130,22 @@ spec fn has_hole(row: Row, hole: [Edge], comb: Comb, margin: Int) -> Bool {
   edges.size == 0 or any held in row.rings.holes { held == edges }
 }
 
-// What's clear of a row's edges is clear of the whole region's, and the other way round.
-pub proof fn row_is_enough(
+// Within its reach, a row has the same nodes as the whole region.
+pub proof fn same_nodes(row: Row, rings: Rings, comb: Comb, reach: Int, u: Int, v: Int) {
+  require is_row_of(row, rings, comb, reach), comb.meets(row.tooth, v - reach, v + 1 + reach)
+
+  claim row.rings.has(u, v) == rings.has(u, v)
+
+  same_inside(rings.outline, comb, row.tooth, reach, u, v)
+  prove every hole in rings.holes {
+    is_inside(reaching(hole, comb, row.tooth, reach), u, v) == is_inside(hole, u, v)
+  } by {
+    same_inside(hole, comb, row.tooth, reach, u, v)
+  }
+}
+
+// It also has each edge that comes within its reach of a stroke, and no others.
+pub proof fn same_edges(
   row: Row,
   rings: Rings,
   comb: Comb,
@@ -141,39 +155,30 @@ pub proof fn row_is_enough(
   high: Int,
   margin: Int,
 ) {
-  require is_row_of(row, rings, comb, reach)
-  require 0 <= reach, comb.holds(row.tooth, low), comb.holds(row.tooth, high)
+  require is_row_of(row, rings, comb, reach),
+    comb.holds(row.tooth, low),
+    comb.holds(row.tooth, high)
 
-  claim if margin <= reach and row.rings.is_clear(u, low, high, margin) {
-    rings.is_clear(u, low, high, margin)
+  claim if rings.is_away(u, low, high, margin) { row.rings.is_away(u, low, high, margin) }
+  claim if margin <= reach and row.rings.is_away(u, low, high, margin) {
+    rings.is_away(u, low, high, margin)
   }
 
-  claim if rings.is_clear(u, low, high, margin) { row.rings.is_clear(u, low, high, margin) }
-
-  far_edges_dont_matter(rings.outline, comb, row.tooth, reach, u, low, high, margin)
-  prove every hole in rings.holes {
-    is_alike(reaching(hole, comb, row.tooth, reach), hole, reach, u, low, high, margin)
-  } by {
-    far_edges_dont_matter(hole, comb, row.tooth, reach, u, low, high, margin)
+  if margin <= reach {
+    far_edges_dont_matter(rings.outline, comb, row.tooth, reach, u, low, high, margin)
+    prove every hole in rings.holes {
+      stays_away(reaching(hole, comb, row.tooth, reach), u, low, high, margin)
+        == stays_away(hole, u, low, high, margin)
+    } by {
+      far_edges_dont_matter(hole, comb, row.tooth, reach, u, low, high, margin)
+    }
   }
 }
 
-// Part of a ring says the same about a stroke as all of it does, for a margin within its reach.
-spec fn is_alike(
-  close: [Edge],
-  ring: [Edge],
-  reach: Int,
-  u: Int,
-  low: Int,
-  high: Int,
-  margin: Int,
-) -> Bool {
-  is_inside(close, u, low) == is_inside(ring, u, low)
-    and if stays_away(ring, u, low, high, margin) {
-      stays_away(close, u, low, high, margin)
-    } else {
-      reach < margin or not stays_away(close, u, low, high, margin)
-    }
+proof fn same_inside(ring: [Edge], comb: Comb, tooth: Int, reach: Int, u: Int, v: Int) {
+  require comb.meets(tooth, v - reach, v + 1 + reach)
+
+  claim is_inside(reaching(ring, comb, tooth, reach), u, v) == is_inside(ring, u, v)
 }
 
 proof fn far_edges_dont_matter(
@@ -186,13 +191,13 @@ proof fn far_edges_dont_matter(
   high: Int,
   margin: Int,
 ) {
-  require 0 <= reach, comb.holds(tooth, low), comb.holds(tooth, high)
+  require margin <= reach, comb.holds(tooth, low), comb.holds(tooth, high)
 
-  claim is_alike(reaching(ring, comb, tooth, reach), ring, reach, u, low, high, margin)
+  claim stays_away(reaching(ring, comb, tooth, reach), u, low, high, margin)
+    == stays_away(ring, u, low, high, margin)
 
   prove every edge in ring {
     reaches(edge, comb, tooth, reach)
-      or reach < margin
       or avoids(edge, u - margin, u + margin, low - margin, high + margin)
   } by {
     misses_band(edge, u - margin, u + margin, low - margin, high + margin)
