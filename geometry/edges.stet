@@ -1,5 +1,7 @@
 // The edges of a ring, in whole numbers, and where they meet a horizontal line or band.
 
+part closed
+
 import ./spans { Span, covers }
 
 // Small enough that a product of two differences fits in an i128.
@@ -16,11 +18,16 @@ pub data Band { low: Int, high: Int } where low <= high
 
 // Joins each corner to the next, and the last to the first.
 pub fn ring_through(corners: [Node]) -> List<Edge> {
-  List.filled_by(corners.size, i => {
+  claim goes_through(result, corners), is_closed(result)
+
+  ring = List.filled_by(corners.size, i => {
     a = corners[i]
     b = corners[(i + 1) % corners.size]
     if a.v <= b.v { Edge { from: a, to: b } } else { Edge { from: b, to: a } }
   })
+
+  proof round_trip_is_closed(ring, corners)
+  ring
 }
 
 // Returns the positions at height v that are inside a ring. Any edges that don't reach that height
@@ -146,6 +153,16 @@ fn Edge.u_at(self, v: Int) -> Int {
 
   run = i128(@to.u - @from.u) * (v - @from.v)
   @from.u - Int((-run).floor_div(@to.v - @from.v))
+}
+
+pub spec fn goes_through(ring: [Edge], corners: [Node]) -> Bool {
+  ring.size == corners.size and every i, edge in ring {
+    joins(edge, corners[i], corners[if i + 1 == ring.size { 0 } else { i + 1 }])
+  }
+}
+
+pub spec fn joins(edge: Edge, a: Node, b: Node) -> Bool {
+  (edge.from == a and edge.to == b) or (edge.from == b and edge.to == a)
 }
 
 // The usual test for a point in a polygon: a ray to the left crosses an odd number of edges.
