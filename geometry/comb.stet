@@ -1,6 +1,6 @@
 // Evenly spaced spans along one axis. Lines, points and frames are all made from these.
 
-import ./spans { Span }
+import ./spans { Span, is_tidy }
 
 pub const max_period = 1 << 60
 
@@ -49,6 +49,47 @@ pub fn Comb.teeth_meeting(self, span: Span) -> Span {
     start: (span.start - @offset - @width).floor_div(@period) + 1,
     end: (span.end - 1 - @offset).floor_div(@period) + 1,
   }
+}
+
+// The same for several spans, in order. A tooth that meets more than one is listed once.
+pub fn Comb.teeth_meeting_any(self, spans: [Span]) -> List<Int> {
+  proved require is_tidy(spans)
+
+  claim result.strictly_sorted((a, b) => a < b)
+  claim every tooth: Int { result.has(tooth) == @meets_any(tooth, spans) }
+
+  var found = List<Int>(), next = Int.min_value()
+  for i, span in spans {
+    invariant found.strictly_sorted((a, b) => a < b), every tooth in found { tooth < next }
+    invariant every tooth: Int { found.has(tooth) == @meets_any(tooth, spans[..i]) }
+    invariant if i == 0 {
+      next == Int.min_value()
+    } else {
+      @start(next - 1) < spans[i - 1].end <= @start(next)
+    }
+
+    teeth = @teeth_meeting(span)
+    prove every tooth in teeth.start..next {
+      i > 0 and @meets(tooth, spans[i - 1].start, spans[i - 1].end)
+    }
+
+    for tooth in max(teeth.start, next)..teeth.end {
+      invariant found.strictly_sorted((a, b) => a < b), every each in found { each < tooth }
+      invariant every each: Int {
+        found.has(each) == (@meets_any(each, spans[..i]) or teeth.start <= each < tooth)
+      }
+
+      found.push(tooth)
+    }
+
+    next = teeth.end
+  }
+
+  found
+}
+
+pub spec fn Comb.meets_any(self, tooth: Int, spans: [Span]) -> Bool {
+  any span in spans { @meets(tooth, span.start, span.end) }
 }
 
 pub spec fn Comb.meets(self, tooth: Int, start: Int, end: Int) -> Bool {

@@ -64,10 +64,27 @@ pub fn Rings.surely_in(self, heights: Span, margin: u8) -> List<Span> {
 // encloses, and no one hole holds it with a margin to spare.
 pub fn Rings.maybe_in(self, heights: Span, margin: u8) -> List<Span> {
   claim is_tidy(result)
+  claim every u: Int {
+    if covers(result, u) {
+      not @is_out(u, heights.start, heights.end - 1, margin + 1)
+    } else {
+      @is_out(u, heights.start, heights.end - 1, margin)
+    }
+  }
 
   band = widen(heights, margin)
   var dropped = List<Span>()
-  for hole in @holes {
+  for i, hole in @holes {
+    invariant every u: Int {
+      if covers(dropped, u) {
+        any j in 0..i { holds(@holes[j], u, heights.start, heights.end - 1, margin) }
+      } else {
+        every j in 0..i {
+          not holds(@holes[j], u, heights.start, heights.end - 1, margin + 1)
+        }
+      }
+    }
+
     dropped.append(difference(inside(hole, heights.start), near(hole, band, margin)))
   }
 
@@ -88,6 +105,16 @@ fn widen(heights: Span, margin: u8) -> Band {
 // stroke. So all of it is in the region, and stays there if rounding moves it by less than that.
 pub spec fn Rings.is_clear(self, u: Int, low: Int, high: Int, margin: Int) -> Bool {
   @has(u, low) and @is_away(u, low, high, margin)
+}
+
+// All of an upright stroke at u is outside the outline, or inside one hole, with a margin to spare.
+pub spec fn Rings.is_out(self, u: Int, low: Int, high: Int, margin: Int) -> Bool {
+  (not is_inside(@outline, u, low) and stays_away(@outline, u, low, high, margin))
+    or any hole in @holes { holds(hole, u, low, high, margin) }
+}
+
+spec fn holds(ring: [Edge], u: Int, low: Int, high: Int, margin: Int) -> Bool {
+  is_inside(ring, u, low) and stays_away(ring, u, low, high, margin)
 }
 
 // The spans are what's clear on the line at height v, less at most one more unit at each edge.
@@ -128,6 +155,24 @@ pub proof fn clear_all_the_way(rings: Rings, node: Node, low: Int, high: Int, ma
   same_all_the_way(rings.outline, node, low, high, margin)
   prove every hole in rings.holes {
     not is_inside(hole, node.u, node.v) and stays_away(hole, node.u, node.v, node.v, margin)
+  } by {
+    same_all_the_way(hole, node, low, high, margin)
+  }
+}
+
+// The same goes for one that's out of the region.
+pub proof fn out_all_the_way(rings: Rings, node: Node, low: Int, high: Int, margin: Int) {
+  require rings.are_closed(), is_int(low), low <= node.v <= high, 0 <= margin
+  require rings.is_out(node.u, low, high, margin)
+
+  claim rings.is_out(node.u, node.v, node.v, margin)
+
+  if stays_away(rings.outline, node.u, low, high, margin) {
+    same_all_the_way(rings.outline, node, low, high, margin)
+  }
+
+  prove every hole in rings.holes {
+    if holds(hole, node.u, low, high, margin) { holds(hole, node.u, node.v, node.v, margin) }
   } by {
     same_all_the_way(hole, node, low, high, margin)
   }

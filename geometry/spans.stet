@@ -76,7 +76,14 @@ pub fn encloses(spans: [Span], inner: Span) -> Bool {
   proved require is_tidy(spans)
 
   claim result == any span in spans { span.start <= inner.start and inner.end <= span.end }
+  claim if inner.start < inner.end {
+    result == every at: Int {
+      if inner.start <= at < inner.end { covers(spans, at) }
+    }
+  }
 
+  prove every span in spans { not covers(spans, span.end) }
+  prove covers(spans, inner.start) == any span in spans { span.start <= inner.start < span.end }
   first = spans.partition_point(span => span.end < inner.end)
   spans.get(first) is some(span) and span.start <= inner.start
 }

@@ -1,7 +1,7 @@
 // Converts between the user's floats and whole numbers, in which clipping and counting are exact.
 
 import math
-import ../geometry/edges { Coordinate, Edge, Node, ring_through }
+import ../geometry/edges { Coordinate, Edge, Node, is_closed, ring_through }
 import ../geometry/rings { Rings }
 import ./point { Point }
 
@@ -61,9 +61,13 @@ internal fn Lattice.point(self, u: F64, v: F64) -> Point {
 }
 
 internal fn Lattice.rings(self, outline: [Point], holes: [List<Point>]) -> Rings {
+  claim result.are_closed()
+
   Rings { outline: @ring(outline), holes: holes.map(hole => @ring(hole)) }
 }
 
 fn Lattice.ring(self, corners: [Point]) -> List<Edge> {
+  claim is_closed(result)
+
   ring_through(corners.map(corner => @node(corner) else panic("the lattice holds every corner")))
 }
