@@ -50,6 +50,8 @@ pub fn inside(ring: [Edge], v: Int) -> List<Span> {
 
 // Whether inside has a node, without listing the rest of its line.
 pub fn surrounds(ring: [Edge], node: Node) -> Bool {
+  claim result == is_inside(ring, node.u, node.v)
+
   ring.count(edge => edge.from.v <= node.v < edge.to.v and edge.u_at(node.v) <= node.u) % 2 == 1
 }
 
@@ -107,6 +109,16 @@ pub fn level_in(ring: [Edge], band: Band, margin: u8) -> List<Span> {
 
 // Whether an edge of the ring comes within a margin of a node.
 pub fn brushes(ring: [Edge], node: Node, margin: u8) -> Bool {
+  claim if result {
+    any edge in ring {
+      not avoids(edge, node.u - margin - 1, node.u + margin + 1, node.v - margin, node.v + margin)
+    }
+  } else {
+    every edge in ring {
+      avoids(edge, node.u - margin, node.u + margin, node.v - margin, node.v + margin)
+    }
+  }
+
   band = Band { low: node.v - margin, high: node.v + margin }
   ring.any(edge => edge.reach(band, margin) is some(span) and span.start <= node.u < span.end)
 }

@@ -93,6 +93,12 @@ pub fn Rings.maybe_in(self, heights: Span, margin: u8) -> List<Span> {
 
 // Whether maybe_in has a node. This is much quicker than listing its line.
 pub fn Rings.may_have(self, node: Node, margin: u8) -> Bool {
+  claim if result {
+    not @is_out(node.u, node.v, node.v, margin + 1)
+  } else {
+    @is_out(node.u, node.v, node.v, margin)
+  }
+
   (surrounds(@outline, node) or brushes(@outline, node, margin))
     and not @holes.any(hole => surrounds(hole, node) and not brushes(hole, node, margin))
 }

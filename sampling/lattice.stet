@@ -1,7 +1,7 @@
 // Converts between the user's floats and whole numbers, in which clipping and counting are exact.
 
 import math
-import ../geometry/edges { Coordinate, Edge, Node, is_closed, ring_through }
+import ../geometry/edges { Coordinate, Edge, Node, is_closed, joins, ring_through }
 import ../geometry/rings { Rings }
 import ./point { Point }
 
@@ -61,13 +61,29 @@ internal fn Lattice.point(self, u: F64, v: F64) -> Point {
 }
 
 internal fn Lattice.rings(self, outline: [Point], holes: [List<Point>]) -> Rings {
-  claim result.are_closed()
+  claim @shows(outline, holes, result)
 
   Rings { outline: @ring(outline), holes: holes.map(hole => @ring(hole)) }
 }
 
 fn Lattice.ring(self, corners: [Point]) -> List<Edge> {
-  claim is_closed(result)
+  claim @traces(corners, result)
 
   ring_through(corners.map(corner => @node(corner) else panic("the lattice holds every corner")))
+}
+
+// The rings are the outline and all the holes, with each corner moved to its nearest node.
+internal spec fn Lattice.shows(self, outline: [Point], holes: [List<Point>], rings: Rings) -> Bool {
+  rings.are_closed()
+    and @traces(outline, rings.outline)
+    and rings.holes.size == holes.size
+    and every i, hole in holes { @traces(hole, rings.holes[i]) }
+}
+
+spec fn Lattice.traces(self, corners: [Point], ring: [Edge]) -> Bool {
+  is_closed(ring) and ring.size == corners.size and every i, edge in ring {
+    @node(corners[i]) is some(a)
+      and @node(corners[if i + 1 == ring.size { 0 } else { i + 1 }]) is some(b)
+      and joins(edge, a, b)
+  }
 }

@@ -3,7 +3,7 @@ import ../geometry/area { area_of }
 import ../geometry/comb { Comb }
 import ../geometry/edges { Edge }
 import ../geometry/rings { Rings }
-import ../geometry/rows { Row, rows_of }
+import ../geometry/rows { Row, are_rows_of, outside_without_row, rows_of, same_outside }
 import ./lattice { Lattice, margin }
 import ./point { Point }
 import ./problem { Problem, check_points }
@@ -20,12 +20,20 @@ pub type Region {
   // The edges by height, so that contains doesn't have to look at all of them.
   strips: Comb,
   rows: List<Row>,
+  // All the edges on the lattice, which the claims speak of.
+  internal readonly rings: ProofOnly<Rings>,
 }
+  claim @lattice.shows(@outline, @holes, @rings)
+  claim @strips.width == @strips.period, are_rows_of(@rows, @rings, @strips, margin)
 
 // Each ring is a list of corners, in either direction, and is closed for you. Holes may overlap
 // each other and the outline.
 pub fn Region.new(take outline: List<Point>, take holes: List<List<Point>> = []) -> Region
     fails Problem {
+  claim if succeeds {
+    identical(result.outline, old outline) and identical(result.holes, old holes)
+  }
+
   var largest = largest_coordinate(outline)
   for hole in holes { largest = max(largest, largest_coordinate(hole)) }
   if largest < min_size { fail Problem.no_area }
@@ -39,14 +47,35 @@ pub fn Region.new(take outline: List<Point>, take holes: List<List<Point>> = [])
 
   strips = strips_for(rings)
   area = square_units * lattice.unit * lattice.unit
-  Region { outline, holes, area, lattice, strips, rows: rows_of(rings, strips, margin) }
+  Region {
+    outline,
+    holes,
+    area,
+    lattice,
+    strips,
+    rows: rows_of(rings, strips, margin),
+    rings: proof_only(rings),
+  }
 }
 
 // Whether a point is in the region. One that's on its edge, or a hole's, is.
 pub fn Region.contains(self, point: Point) -> Bool {
+  claim if @lattice.node(point) is some(node) {
+    if result {
+      not @rings.is_out(node.u, node.v, node.v, margin + 1)
+    } else {
+      @rings.is_out(node.u, node.v, node.v, margin)
+    }
+  } else {
+    not result
+  }
+
   node = @lattice.node(point) else return false
   strip = @strips.tooth_at(node.v) else panic("the strips have no gaps")
+  proof outside_without_row(@rows, @rings, @strips, margin, strip, node)
   row = @rows.get(strip - @rows[0].tooth) else return false
+  proof same_outside(row, @rings, @strips, margin, node.u, node.v, node.v, margin)
+  proof same_outside(row, @rings, @strips, margin, node.u, node.v, node.v, margin + 1)
   row.rings.may_have(node, margin)
 }
 
