@@ -16,16 +16,9 @@ pub fn clip_lines(rings: Rings, comb: Comb, margin: u8, slack: u8? = none) -> Li
   require comb.width == 1
   require if slack is some(distance) { margin + 2 <= distance }
 
-  claim every track in result { is_tidy(track.spans) and is_clear_of(rings, track, margin) }
+  claim are_clipped_lines(result, rings, comb, margin)
   claim if slack is some(distance) {
     every track in result { is_extended(rings, track, margin, distance) }
-  }
-
-  claim are_lines_of(comb, result)
-  claim every u: Int {
-    every v: Int {
-      if comb.has(v) and rings.is_clear(u, v, v, margin + 1) { is_on(result, u, v) }
-    }
   }
 
   reach = slack else margin
@@ -198,14 +191,26 @@ spec fn has_node(nodes: [Node], u: Int, v: Int) -> Bool {
   any node in nodes { node.u == u and node.v == v }
 }
 
+// The tracks are what's in the region of the comb's lines. No position is within the margin of an
+// edge, and only those that are within one more unit are left out.
+pub spec fn are_clipped_lines(tracks: [Track], rings: Rings, comb: Comb, margin: Int) -> Bool {
+  are_lines_of(comb, tracks)
+    and every track in tracks { is_tidy(track.spans) and is_clear_of(rings, track, margin) }
+    and every u: Int {
+      every v: Int {
+        if comb.has(v) and rings.is_clear(u, v, v, margin + 1) { is_on(tracks, u, v) }
+      }
+    }
+}
+
 // Each track is on a line of the comb, and they go up, so no line has two.
-pub spec fn are_lines_of(comb: Comb, tracks: [Track]) -> Bool {
+spec fn are_lines_of(comb: Comb, tracks: [Track]) -> Bool {
   every i, track in tracks {
     comb.has(track.v) and every j in 0..i { tracks[j].v < track.v }
   }
 }
 
-pub spec fn is_on(tracks: [Track], u: Int, v: Int) -> Bool {
+spec fn is_on(tracks: [Track], u: Int, v: Int) -> Bool {
   any track in tracks { track.v == v and covers(track.spans, u) }
 }
 
@@ -218,7 +223,7 @@ pub spec fn is_extended(rings: Rings, track: Track, margin: Int, slack: Int) -> 
 
 // Each position of the track is inside the outline and outside every hole, and no edge comes within
 // the margin of it.
-pub spec fn is_clear_of(rings: Rings, track: Track, margin: Int) -> Bool {
+spec fn is_clear_of(rings: Rings, track: Track, margin: Int) -> Bool {
   every u: Int {
     if covers(track.spans, u) { rings.is_clear(u, track.v, track.v, margin) }
   }

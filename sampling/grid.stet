@@ -1,7 +1,8 @@
 import math { pi }
-import ../geometry/clipping { clip_grid }
+import ../geometry/clipping { clip_grid, is_clipped_grid }
+import ../geometry/edges { Node }
 import ./estimate { Area, Reading }
-import ./lattice { margin }
+import ./lattice { Lattice, margin }
 import ./layout { Effort, Layout }
 import ./placement { Placement }
 import ./point { Point }
@@ -16,11 +17,31 @@ pub type Grid {
   pub readonly placement: Placement,
 }
 
-pub fn Grid.new(region: Region, effort: Effort, placement: Placement) -> Grid fails Problem {
+pub fn Grid.new(region: Region, effort: Effort, placement: Placement) -> Grid fails Problem
+    uses nothing {
+  claim if effort.grid_spacing(region) returns spacing
+      and Layout(region, spacing, placement.turn * pi / 2.0) returns layout {
+    succeeds
+      and layout.lattice.shows(region.outline, region.holes, layout.rings)
+      and identical(result.spacing, layout.spacing())
+      and any nodes: List<Node> {
+        is_clipped_grid(
+          nodes,
+          layout.rings,
+          layout.comb(placement.across, 1),
+          layout.comb(placement.along, 1),
+          margin,
+        ) and are_at(result.points, nodes, layout.lattice)
+      }
+  } else {
+    fails
+  }
+
   layout = Layout(region, effort.grid_spacing(region), placement.turn * pi / 2.0)
   (rows, columns) = (layout.comb(placement.across, 1), layout.comb(placement.along, 1))
   nodes = clip_grid(layout.rings, rows, columns, margin)
   points = nodes.map(node => layout.lattice.point(F64(node.u), F64(node.v)))
+  prove are_at(points, nodes, layout.lattice)
   Grid { points, spacing: layout.spacing(), placement }
 }
 
@@ -29,4 +50,10 @@ pub fn Grid.new(region: Region, effort: Effort, placement: Placement) -> Grid fa
 pub fn Grid.record(self, hits: Int) -> Reading<Area> fails Problem {
   check_count(hits, @points.size)
   Reading<Area>.new(F64(hits) * @spacing * @spacing, @placement.for_grid())
+}
+
+spec fn are_at(points: [Point], nodes: [Node], lattice: Lattice) -> Bool {
+  points.size == nodes.size and every i, node in nodes {
+    identical(points[i], lattice.point(F64(node.u), F64(node.v)))
+  }
 }

@@ -41,6 +41,10 @@ fn area_for_each(region: Region, budget: F64) -> F64 {
 internal data Layout { lattice: Lattice, rings: Rings, period: Period }
 
 internal fn Layout.new(region: Region, spacing: F64, angle: F64) -> Layout {
+  claim if succeeds {
+    result.lattice.shows(region.outline, region.holes, result.rings)
+  }
+
   lattice = region.lattice.turned(angle)
   period = to_period(lattice, spacing)
   Layout { lattice, rings: lattice.rings(region.outline, region.holes), period }
@@ -51,6 +55,9 @@ internal fn Layout.spacing(self) -> F64 { F64(@period) * @lattice.unit }
 
 // Returns teeth that are one spacing apart, and shifted by a fraction of that.
 internal fn Layout.comb(self, shift: F64, width: Period) -> Comb {
+  claim result.period == @period, result.width == width
+  claim result.offset << 53 <= @period * to_steps(shift) < (result.offset + 1) << 53
+
   Comb { offset: Int((i128(@period) * to_steps(shift)) >> 53), period: @period, width }
 }
 

@@ -1,5 +1,6 @@
 import math { pi }
-import ../geometry/clipping { Track, clip_lines }
+import ../geometry/clipping { Track, are_clipped_lines, clip_lines, is_extended }
+import ../geometry/spans { Span, is_tidy }
 import ./estimate { Length, Reading }
 import ./lattice { Lattice, margin, slack }
 import ./layout { Effort, Layout }
@@ -22,14 +23,39 @@ pub type Lines {
   lattice: Lattice,
   tracks: List<Track>,
 }
+  // What crossings relies on, for its two binary searches.
+  claim every i, track in @tracks {
+    is_tidy(track.extended) and every j in 0..i { @tracks[j].v < track.v }
+  }
 
-pub fn Lines.new(region: Region, effort: Effort, placement: Placement) -> Lines fails Problem {
+pub fn Lines.new(region: Region, effort: Effort, placement: Placement) -> Lines fails Problem
+    uses nothing {
+  claim if effort.line_spacing(region) returns spacing
+      and Layout(region, spacing, placement.turn * pi) returns layout {
+    succeeds
+      and layout.lattice.shows(region.outline, region.holes, layout.rings)
+      and identical((result.lattice, result.spacing), (layout.lattice, layout.spacing()))
+      and are_clipped_lines(result.tracks, layout.rings, layout.comb(placement.across, 1), margin)
+      and every track in result.tracks { is_extended(layout.rings, track, margin, slack) }
+      and identical(result.segments, segments_of(result.tracks, layout.lattice))
+  } else {
+    fails
+  }
+
   layout = Layout(region, effort.line_spacing(region), placement.turn * pi)
   tracks = clip_lines(layout.rings, layout.comb(placement.across, 1), margin, slack)
 
   var segments = List<Segment>()
   for line, track in tracks {
-    for span in track.spans {
+    invariant identical(segments, segments_of(tracks[..line], layout.lattice))
+
+    for i, span in track.spans {
+      invariant identical(
+        segments,
+        segments_of(tracks[..line], layout.lattice)
+          + track.spans[..i].map(each => segment_of(each, track.v, line, layout.lattice)),
+      )
+
       start = layout.lattice.point(F64(span.start), F64(track.v))
       end = layout.lattice.point(F64(span.end - 1), F64(track.v))
       segments.push(Segment { start, end, line })
@@ -37,6 +63,22 @@ pub fn Lines.new(region: Region, effort: Effort, placement: Placement) -> Lines 
   }
 
   Lines { segments, spacing: layout.spacing(), placement, lattice: layout.lattice, tracks }
+}
+
+// There's one segment for each span, from its first node to its last.
+spec fn segments_of(tracks: [Track], lattice: Lattice) -> [Segment] {
+  last = tracks.last() else return []
+  line = tracks.size - 1
+  segments_of(tracks[..line], lattice)
+    + last.spans.map(span => segment_of(span, last.v, line, lattice))
+}
+
+spec fn segment_of(span: Span, v: Int, line: Int, lattice: Lattice) -> Segment {
+  Segment {
+    start: lattice.point(F64(span.start), F64(v)),
+    end: lattice.point(F64(span.end - 1), F64(v)),
+    line,
+  }
 }
 
 // The length of all the segments together.
