@@ -161,6 +161,8 @@ fn Edge.reach(self, band: Band, margin: u8) -> Span? {
 fn Edge.u_at(self, v: Int) -> Int {
   require @from.v <= v <= @to.v, @from.v < @to.v
 
+  claim never panics
+  claim min(@from.u, @to.u) <= result <= max(@from.u, @to.u)
   claim every u: Int { (result <= u) == is_left_of(self, u, v) }
 
   run = i128(@to.u - @from.u) * (v - @from.v)

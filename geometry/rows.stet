@@ -12,6 +12,7 @@ pub data Row { tooth: Int, rings: Rings }
 // Returns each row that comes within a margin of the outline's heights, from the lowest up.
 pub fn rows_of(rings: Rings, comb: Comb, margin: u8) -> List<Row> {
   claim are_rows_of(result, rings, comb, margin)
+  claim if result.first() is some(lowest) { lowest.tooth.abs() <= 1 << 53 }
 
   low = rings.outline.map(edge => Int(edge.from.v)).min() else return []
   high = rings.outline.map(edge => Int(edge.to.v)).max() else return []

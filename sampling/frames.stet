@@ -1,5 +1,6 @@
 import math { pi }
-import ../geometry/cells { Cell, Cells }
+import ../geometry/cells { Cell, Cells, Clipped }
+import ../geometry/rings { Rings }
 import ./estimate { Number, Reading }
 import ./lattice { Lattice, slack }
 import ./layout { Effort, Layout, to_period }
@@ -27,11 +28,45 @@ pub type Frames {
   lattice: Lattice,
   cells: Cells,
   indexes: Map<Cell, Size>,
+  // For the claims: the region on this lattice, and each frame's cell.
+  rings: ProofOnly<Rings>,
+  kept: ProofOnly<List<Clipped>>,
 }
+  claim @lattice.shows(@region.outline, @region.holes, @rings)
+  claim @cells.are_clipped_to(@kept, @rings, slack)
+  claim are_drawn(@frames, @kept, @cells, @lattice), is_index_of(@indexes, @kept)
 
 // If no side is given, it's the spacing, and the frames tile the plane.
 pub fn Frames.new(region: Region, effort: Effort, placement: Placement, side: F64? = none) -> Frames
-    fails Problem {
+    fails Problem uses nothing {
+  claim if effort.grid_spacing(region) returns spacing
+      and Layout(region, spacing, placement.turn * pi / 2.0) returns layout {
+    if side is none {
+      succeeds and result.is_tiling()
+    } else if side is some(length)
+        and to_period(layout.lattice, length) returns width
+        and width <= layout.period {
+      succeeds and result.cells.rows.width == width
+    } else {
+      fails
+    }
+  } else {
+    fails
+  }
+
+  claim if succeeds
+      and effort.grid_spacing(region) returns spacing
+      and Layout(region, spacing, placement.turn * pi / 2.0) returns layout {
+    width = result.cells.rows.width
+    identical((result.region, result.lattice), (region, layout.lattice))
+      and identical(
+        (result.spacing, result.side),
+        (layout.spacing(), F64(width) * layout.lattice.unit),
+      )
+      and result.cells.rows == layout.comb(placement.across, width)
+      and result.cells.columns == layout.comb(placement.along, width)
+  }
+
   layout = Layout(region, effort.grid_spacing(region), placement.turn * pi / 2.0)
   lattice = layout.lattice
   width = if side is some(length) { to_period(lattice, length) } else { layout.period }
@@ -46,6 +81,8 @@ pub fn Frames.new(region: Region, effort: Effort, placement: Placement, side: F6
   kept = cells.clip(layout.rings, slack)
   var frames = List<Frame>(), indexes = Map<Cell, Size>()
   for index, each in kept {
+    invariant are_drawn(frames, kept[..index], cells, lattice), is_index_of(indexes, kept[..index])
+
     frames.push(Frame { corners: corners_of(each.cell, cells, lattice), is_whole: each.is_whole })
     indexes[each.cell] = index
   }
@@ -59,10 +96,14 @@ pub fn Frames.new(region: Region, effort: Effort, placement: Placement, side: F6
     lattice,
     cells,
     indexes,
+    rings: proof_only(layout.rings),
+    kept: proof_only(kept),
   }
 }
 
 fn corners_of(cell: Cell, cells: Cells, lattice: Lattice) -> [Point; 4] {
+  claim are_corners_of(result, cell, cells, lattice)
+
   (us, vs) = (cells.columns.tooth(cell.column), cells.rows.tooth(cell.row))
   (left, right, low, high) = (F64(us.start), F64(us.end), F64(vs.start), F64(vs.end))
   [
@@ -84,11 +125,33 @@ pub fn counting_point(shape: [Point]) -> Point? fails Problem {
 // Returns the index of the frame that counts an object, or none if the object is between frames or
 // outside the region.
 pub fn Frames.credit(self, object: Point) -> Int? fails Problem {
+  claim succeeds == object.is_usable()
+  claim if succeeds and result is some(index) { 0 <= index < @frames.size }
+
+  // So no two frames count one object, and a frame that should count it does.
+  claim if succeeds {
+    every i in 0..@frames.size { (result == i) == @counts(i, object) }
+  }
+
+  // A tiling loses no object in the region. Rounding may put it as far as the slack outside.
+  claim if succeeds and @is_tiling() and @region.contains(object) and @is_in_reach(object) {
+    result is not none
+  }
+
+  // An object that's outside the region, both on its lattice and on this one, isn't counted.
+  claim if succeeds and result is not none {
+    @region.contains(object) or (@lattice.node(object) is some(node) and @rings.has(node.u, node.v))
+  }
+
   check_points([object])
   @frame_of(object)
 }
 
 fn Frames.frame_of(self, object: Point) -> Int? {
+  claim if result is some(index) { 0 <= index < @frames.size }
+  claim every i in 0..@frames.size { (result == i) == @counts(i, object) }
+  claim if @is_tiling() and @is_in_reach(object) and @region.contains(object) { result is not none }
+
   cell = try @cells.at(try @lattice.node(object))
   index = try @indexes.get(cell)
   if @frames[index].is_whole or @region.contains(object) { index } else { none }
@@ -96,7 +159,16 @@ fn Frames.frame_of(self, object: Point) -> Int? {
 
 // Returns how many of the objects each frame counts.
 pub fn Frames.tally(self, objects: [Point]) -> List<Int> fails Problem {
+  claim succeeds == objects.all(object => object.is_usable())
   claim if succeeds { result.size == @frames.size }
+  claim if succeeds {
+    every i, count in result { count == objects.count(object => @counts(i, object)) }
+  }
+
+  // A tiling counts at least each object that credit is sure to.
+  claim if succeeds and @is_tiling() {
+    result.sum() >= objects.count(object => @is_in_reach(object) and @region.contains(object))
+  }
 
   // No object is counted twice.
   claim if succeeds { result.sum() <= objects.size }
@@ -105,6 +177,13 @@ pub fn Frames.tally(self, objects: [Point]) -> List<Int> fails Problem {
   var counts = List.filled(@frames.size, 0)
   for i, object in objects {
     invariant counts.sum() <= i
+    invariant every frame, count in counts {
+      count == objects[..i].count(each => @counts(frame, each))
+    }
+
+    invariant if @is_tiling() {
+      counts.sum() >= objects[..i].count(each => @is_in_reach(each) and @region.contains(each))
+    }
 
     if @frame_of(object) is some(index) { counts[index] += 1 }
   }
@@ -117,4 +196,43 @@ pub fn Frames.tally(self, objects: [Point]) -> List<Int> fails Problem {
 pub fn Frames.record(self, objects: Int) -> Reading<Number> fails Problem {
   check_count(objects, if @frames.is_empty() { 0 } else { Int.max_value() })
   Reading<Number>.new(F64(objects) * (@spacing / @side).powi(2), @placement.for_grid())
+}
+
+// The object's node is in the frame's cell, and the frame is whole or the region contains it.
+spec fn Frames.counts(self, index: Int, object: Point) -> Bool {
+  @kept.get(index) is some(each)
+    and @lattice.node(object) is some(node)
+    and @cells.holds(each.cell, node)
+    and (each.is_whole or @region.contains(object))
+}
+
+spec fn Frames.is_tiling(self) -> Bool {
+  @cells.rows.width == @cells.rows.period and @cells.columns.width == @cells.columns.period
+}
+
+// On the frames' lattice, the object is in the region or within the slack of an edge that keeps it
+// out.
+spec fn Frames.is_in_reach(self, object: Point) -> Bool {
+  @lattice.node(object) is some(node) and not @rings.is_out(node.u, node.v, node.v, slack)
+}
+
+spec fn are_drawn(frames: [Frame], kept: [Clipped], cells: Cells, lattice: Lattice) -> Bool {
+  frames.size == kept.size and every i, frame in frames {
+    frame.is_whole == kept[i].is_whole
+      and are_corners_of(frame.corners, kept[i].cell, cells, lattice)
+  }
+}
+
+spec fn are_corners_of(corners: [Point; 4], cell: Cell, cells: Cells, lattice: Lattice) -> Bool {
+  (left, low) = (cells.columns.start(cell.column), cells.rows.start(cell.row))
+  (right, high) = (left + cells.columns.width, low + cells.rows.width)
+  identical(corners[0], lattice.point(F64(left), F64(low)))
+    and identical(corners[1], lattice.point(F64(right), F64(low)))
+    and identical(corners[2], lattice.point(F64(right), F64(high)))
+    and identical(corners[3], lattice.point(F64(left), F64(high)))
+}
+
+spec fn is_index_of(indexes: Map<Cell, Size>, kept: [Clipped]) -> Bool {
+  every i, each in kept { indexes.get(each.cell) is some(index) and index == i }
+    and every cell, index in indexes { index < kept.size and kept[index].cell == cell }
 }

@@ -24,6 +24,7 @@ pub type Region {
   internal readonly rings: ProofOnly<Rings>,
 }
   claim @lattice.shows(@outline, @holes, @rings)
+  claim @rows.first() is some(lowest) and lowest.tooth.abs() <= 1 << 53
   claim @strips.width == @strips.period, are_rows_of(@rows, @rings, @strips, margin)
 
 // Each ring is a list of corners, in either direction, and is closed for you. Holes may overlap
@@ -60,6 +61,7 @@ pub fn Region.new(take outline: List<Point>, take holes: List<List<Point>> = [])
 
 // Whether a point is in the region. One that's on its edge, or a hole's, is.
 pub fn Region.contains(self, point: Point) -> Bool {
+  claim never panics
   claim if @lattice.node(point) is some(node) {
     if result {
       not @rings.is_out(node.u, node.v, node.v, margin + 1)
