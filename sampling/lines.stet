@@ -95,37 +95,216 @@ pub fn Lines.record(self, crossings: Int) -> Reading<Length> fails Problem {
 // Returns each place where a path crosses a segment. A path along the region's edge crosses each
 // segment that ends there. To close a loop, repeat its first point.
 pub fn Lines.crossings(self, path: [Point]) -> List<Point> fails Problem {
+  claim succeeds == path.all(point => point.is_usable())
+  claim if succeeds and every point in path { not @lattice.locate(point).1.is_nan() } {
+    any passes: List<Pass> { @are_crossings_of(path, result, passes) }
+  }
+
+  // A path that never turns back isn't counted twice on a line, however many of its points are
+  // there.
+  claim if succeeds and @is_climbed_by(path) { result.size <= @tracks.size }
+
   check_points(path)
   located = path.map(point => @lattice.locate(point))
+  spec is_placed = every point in path { not @lattice.locate(point).1.is_nan() }
+  spec var passes: [Pass] = []
   var found = List<Point>()
   for i in 1..located.size {
-    (a, b) = (located[i - 1], located[i])
-    ((low_u, low_v), (high_u, high_v)) = if a.1 <= b.1 { (a, b) } else { (b, a) }
+    invariant if is_placed {
+      @are_crossings_before(path, found, passes, Pass { step: i, line: 0 })
+    }
 
-    // Each step has its lower end and not its upper one, so a path that passes through a line at
-    // one of its own points crosses it once.
-    first = @tracks.partition_point(track => F64(track.v) < low_v)
-    for track in @tracks[first..] {
-      v = F64(track.v)
-      if v >= high_v { break }
-      u = low_u + (high_u - low_u) * ((v - low_v) / (high_v - low_v))
-      if has(track, u) {
-        found.push(@lattice.point(u, v))
-      } else if is_far(a) or is_far(b) {
-        exact_u = @lattice.u_on_line(path[i - 1], path[i], v)
-        is_on_step = min(low_u, high_u) - F64(slack) <= exact_u <= max(low_u, high_u) + F64(slack)
-        if is_on_step and has(track, exact_u) { found.push(@lattice.point(exact_u, v)) }
+    (a, b) = (located[i - 1], located[i])
+    prove identical(a, @lattice.locate(path[i - 1])) and identical(b, @lattice.locate(path[i]))
+    prove if is_placed { not a.1.is_nan() and not b.1.is_nan() }
+    lines = lines_between(@tracks, a, b)
+    prove if is_placed {
+      every line: Int {
+        if @must_cross(path, Pass { step: i, line }) { lines.start <= line < lines.end }
       }
+    }
+
+    for line in lines.start..lines.end {
+      invariant if is_placed {
+        @are_crossings_before(path, found, passes, Pass { step: i, line })
+      }
+
+      track = @tracks[line]
+      spec pass = Pass { step: i, line }
+      u = @crossing_u(track, path[i - 1], path[i], a, b) else {
+        prove not @must_cross(path, pass)
+        continue
+      }
+
+      point = @lattice.point(u, F64(track.v))
+      prove if is_placed { @is_crossing(path, pass, point) }
+      found.push(point)
+      spec passes = passes + [pass]
     }
   }
 
+  prove if is_placed { @are_crossings_of(path, found, passes) }
+  prove if @is_climbed_by(path) { passes.size <= @tracks.size } by {
+    prove every i, pass in passes {
+      every j in 0..i { passes[j].line != pass.line }
+    } by {
+      prove @is_crossing(path, pass, found[i]) and @is_crossing(path, passes[j], found[j])
+    }
+
+    pigeonhole_in_range(passes, pass => pass.line, 0, @tracks.size)
+  }
+
   found
+}
+
+// Returns the numbers of the lines that a step passes. It has its lower end and not its upper one,
+// so a path that passes through a line at one of its own points crosses it once.
+fn lines_between(tracks: [Track], a: (F64, F64), b: (F64, F64)) -> Span {
+  proved require every i, track in tracks {
+    every j in 0..i { tracks[j].v < track.v }
+  }
+
+  claim 0 <= result.start <= result.end <= tracks.size
+  claim if not a.1.is_nan() and not b.1.is_nan() {
+    every line, track in tracks {
+      (result.start <= line < result.end) == changes_side(a, b, track)
+    }
+  }
+
+  (low, high) = if a.1 <= b.1 { (a.1, b.1) } else { (b.1, a.1) }
+  prove every i, track in tracks {
+    every j in 0..i { F64(tracks[j].v) <= F64(track.v) }
+  } by {
+    floats_keep_order(tracks[j].v, track.v)
+  }
+
+  start = tracks.partition_point(track => F64(track.v) < low)
+  prove every line, track in tracks { (line < start) == (F64(track.v) < low) }
+  var end = start
+  while end < tracks.size and F64(tracks[end].v) < high {
+    invariant start <= end <= tracks.size, every line in start..end { F64(tracks[line].v) < high }
+
+    end += 1
+  }
+
+  Span { start, end }
+}
+
+// Returns where a step passes a line, or none if that's off its extended spans. a and b are the
+// step's ends on the lattice.
+fn Lines.crossing_u(
+  self,
+  track: Track,
+  from: Point,
+  to: Point,
+  a: (F64, F64),
+  b: (F64, F64),
+) -> F64? {
+  proved require is_tidy(track.extended)
+
+  claim if result is some(u) {
+    reaches(track, u) and (identical(u, u_between(a, b, track)) or is_far(a) or is_far(b))
+  } else {
+    not reaches(track, u_between(a, b, track))
+  }
+
+  ((low_u, low_v), (high_u, high_v)) = if a.1 <= b.1 { (a, b) } else { (b, a) }
+  v = F64(track.v)
+  u = low_u + (high_u - low_u) * ((v - low_v) / (high_v - low_v))
+  if has(track, u) { return u }
+  if not (is_far(a) or is_far(b)) { return none }
+
+  exact_u = @lattice.u_on_line(from, to, v)
+  is_on_step = min(low_u, high_u) - F64(slack) <= exact_u <= max(low_u, high_u) + F64(slack)
+  if is_on_step and has(track, exact_u) { exact_u } else { none }
 }
 
 // Whether rounding a located point may have moved a step by enough to take it off an edge.
 fn is_far(located: (F64, F64)) -> Bool { max(located.0.abs(), located.1.abs()) > F64(1 << 52) }
 
 fn has(track: Track, u: F64) -> Bool {
+  proved require is_tidy(track.extended)
+
+  claim result == reaches(track, u)
+
   first = track.extended.partition_point(span => F64(span.end - 1) < u)
   track.extended.get(first) is some(span) and F64(span.start) <= u
+}
+
+// The step of a path that ends at one of its points, and a line that it may cross.
+data Pass { step: Int, line: Int }
+
+spec fn Pass.is_before(self, other: Pass) -> Bool {
+  @step < other.step or (@step == other.step and @line < other.line)
+}
+
+spec fn Lines.are_crossings_of(self, path: [Point], found: [Point], passes: [Pass]) -> Bool {
+  @are_crossings_before(path, found, passes, Pass { step: Int.max_value(), line: 0 })
+}
+
+// Each point that's found has a pass of its own, and each pass over an extended span has a point.
+spec fn Lines.are_crossings_before(
+  self,
+  path: [Point],
+  found: [Point],
+  passes: [Pass],
+  next: Pass,
+) -> Bool {
+  passes.size == found.size
+    and every i, pass in passes {
+      pass.is_before(next)
+        and @is_crossing(path, pass, found[i])
+        and every j in 0..i { passes[j].is_before(pass) }
+    }
+    and every pass: Pass {
+      if pass.is_before(next) and @must_cross(path, pass) {
+        any each in passes { each == pass }
+      }
+    }
+}
+
+spec fn Lines.must_cross(self, path: [Point], pass: Pass) -> Bool {
+  if not (1 <= pass.step < path.size and 0 <= pass.line < @tracks.size) { return false }
+  (a, b) = (@lattice.locate(path[pass.step - 1]), @lattice.locate(path[pass.step]))
+  track = @tracks[pass.line]
+  changes_side(a, b, track) and reaches(track, u_between(a, b, track))
+}
+
+// If an end of the step is far away, it may be placed another way, but still on an extended span.
+spec fn Lines.is_crossing(self, path: [Point], pass: Pass, point: Point) -> Bool {
+  if not (1 <= pass.step < path.size and 0 <= pass.line < @tracks.size) { return false }
+  (a, b) = (@lattice.locate(path[pass.step - 1]), @lattice.locate(path[pass.step]))
+  track = @tracks[pass.line]
+  changes_side(a, b, track) and any u: F64 {
+    reaches(track, u)
+      and identical(point, @lattice.point(u, F64(track.v)))
+      and (identical(u, u_between(a, b, track)) or is_far(a) or is_far(b))
+  }
+}
+
+spec fn Lines.is_climbed_by(self, path: [Point]) -> Bool {
+  every i, point in path {
+    every j in 0..=i { @lattice.locate(path[j]).1 <= @lattice.locate(point).1 }
+  }
+}
+
+// A point on a line is on its lower side. So a path that goes through a line changes side once,
+// however many of its points are on it.
+spec fn changes_side(a: (F64, F64), b: (F64, F64), track: Track) -> Bool {
+  (a.1 > F64(track.v)) != (b.1 > F64(track.v))
+}
+
+spec fn u_between(a: (F64, F64), b: (F64, F64), track: Track) -> F64 {
+  (low, high) = if a.1 <= b.1 { (a, b) } else { (b, a) }
+  low.0 + (high.0 - low.0) * ((F64(track.v) - low.1) / (high.1 - low.1))
+}
+
+spec fn reaches(track: Track, u: F64) -> Bool {
+  any span in track.extended { F64(span.start) <= u <= F64(span.end - 1) }
+}
+
+proof fn floats_keep_order(a: Int, b: Int) {
+  require -9_223_372_036_854_775_808 <= a < b <= 9_223_372_036_854_775_807
+
+  claim F64(a) <= F64(b)
 }

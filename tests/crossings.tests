@@ -1,5 +1,5 @@
 import random
-import survey { Lines, Placement, Point }
+import survey { Lines, Placement, Point, Region }
 import ./exact { meet }
 import ./shapes { Scale, box, courtyard, rough_region }
 
@@ -41,4 +41,13 @@ test "crossings agree with trying each step against each segment" (seed: u32, sc
   }
 
   expect lines.crossings(path).size == expected
+}
+
+// The proof of crossings supposes that placing a point on the lattice never gives a NaN.
+test "the furthest path is crossed on the smallest region" {
+  side = each(1e-100, 1.0, 1e100)
+  region = Region(box(-side, -side, side, side))
+  lines = Lines(region, :spacing(side / 2.0), Placement(0.0, 0.5, 0.0))
+  path: List<Point> = [Point(0.0, -1e100), Point(0.0, 1e100), Point(1e100, 1e100)]
+  expect lines.crossings(path).size == 4 and lines.crossings(path.reversed()).size == 4
 }

@@ -1,3 +1,4 @@
+import math { pi }
 import random
 import survey { Estimate, Frames, Number, Placement, Point, Reading, Region, counting_point }
 import ./exact { edges_of, is_in_region, is_in_ring, is_well_inside }
@@ -123,4 +124,31 @@ test "a shape that spreads over many frames is credited to one" (seed: u32) {
   frames = Frames(courtyard(), :spacing(10.0), Placement.draw(edit rng))
   point = counting_point(box(5.0, 5.0, 95.0, 35.0)) else panic("a box has corners")
   expect frames.tally([point]).sum() == 1
+}
+
+// The proofs leave this to tests: contains and the frames each round the region in their own way.
+// The objects step off an edge, which the frames' borders run along, until they leave the region.
+test "an object just off an edge is credited for as long as the region contains it" (
+  seed: u32,
+  scale: Scale,
+) {
+  var rng = random.new(seed)
+  turn = rng.float()
+  (cos, sin) = ((turn * pi / 2.0).cos(), (turn * pi / 2.0).sin())
+  region = Region(box(-1.0, -1.0, 1.0, 1.0).map(corner => turned(corner, scale, cos, sin)))
+  frames = Frames(region, :spacing(scale.radius / 2.0), Placement(0.0, 0.0, turn))
+  step = 1e-15 * (max(scale.x.abs(), scale.y.abs()) / scale.radius + 1.5)
+  for steps in -100..=100 {
+    (out, along) = (1.0 + F64(steps) * step, 2.0 * rng.float() - 1.0)
+    for spot in [Point(out, along), Point(-out, along), Point(along, out), Point(-out, -out)] {
+      object = turned(spot, scale, cos, sin)
+      expect (frames.credit(object) is not none) == region.contains(object)
+      if steps <= 0 or steps == 100 { expect region.contains(object) == (steps <= 0) }
+    }
+  }
+}
+
+fn turned(spot: Point, scale: Scale, cos: F64, sin: F64) -> Point {
+  (x, y) = (scale.radius * spot.x, scale.radius * spot.y)
+  Point(scale.x + (x * cos - y * sin), scale.y + (x * sin + y * cos))
 }
