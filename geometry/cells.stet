@@ -39,7 +39,6 @@ pub fn Cells.clip(self, rings: Rings, margin: u8) -> List<Clipped> {
   var kept = List<Clipped>()
   for i, row in rows {
     invariant is_ascending(kept), every each in kept { each.cell.row < rows[0].tooth + i }
-    invariant every each in kept { @is_rightly_kept(each, rings, margin) }
     invariant every cell: Cell {
       if i > 0
           and rows[0].tooth <= cell.row < rows[0].tooth + i
@@ -102,7 +101,6 @@ fn Cells.clip_row(self, row: Row, rings: ProofOnly<Rings>, margin: u8) -> List<C
       not rings.is_clear(u, low, high, margin + 1)
     }
   } by {
-    same_nodes(row, rings, @rows, margin, u, low)
     same_edges(row, rings, @rows, margin, u, low, high, margin)
     same_edges(row, rings, @rows, margin, u, low, high, margin + 1)
   }
@@ -124,16 +122,11 @@ fn Cells.clip_row(self, row: Row, rings: ProofOnly<Rings>, margin: u8) -> List<C
       prove covers(touched, u) and @columns.holds(each.cell.column, u)
     }
 
-    prove each.is_whole == every u: Int {
-      if @columns.holds(each.cell.column, u) { covers(clear, u) }
-    }
-
     prove every node: Node {
       if each.is_whole and @holds(each.cell, node) {
         rings.is_clear(node.u, node.v, node.v, margin)
       }
     } by {
-      prove covers(clear, node.u)
       clear_all_the_way(rings, node, low, high, margin)
     }
   }

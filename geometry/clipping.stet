@@ -88,7 +88,6 @@ pub fn clip_grid(rings: Rings, rows: Comb, columns: Comb, margin: u8) -> List<No
   tracks = clip_lines(rings, rows, margin)
   var nodes = List<Node>()
   for i, track in tracks {
-    invariant is_ascending(nodes)
     invariant every u: Int {
       every v: Int {
         has_node(nodes, u, v) == (columns.has(u) and is_on(tracks[..i], u, v))
@@ -120,20 +119,7 @@ fn add_nodes(edit nodes: List<Node>, track: Track, columns: Comb) {
     }
   }
 
-  for i, span in track.spans {
-    invariant is_ascending(nodes)
-    invariant every node in nodes {
-      node.v < track.v or (node.v == track.v and i > 0 and node.u < track.spans[i - 1].end)
-    }
-
-    invariant every u: Int {
-      every v: Int {
-        has_node(nodes, u, v)
-          == (has_node(old nodes, u, v)
-            or (v == track.v and columns.has(u) and covers(track.spans[..i], u)))
-      }
-    }
-
+  for span in track.spans {
     teeth = columns.teeth_meeting(span)
     spec before = nodes
     for tooth in teeth.start..teeth.end {

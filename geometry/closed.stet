@@ -52,7 +52,11 @@ pub proof fn same_side_across(ring: [Edge], u: Int, low: Int, high: Int) {
   }
 
   count_same(ring, edge => is_below(edge, u, low), edge => is_below(edge, u, high))
+
+  // At the foot, the two rays are both crossed an odd number of times, or neither is.
   either_ray(ring, u, low)
+
+  // The same goes for the top.
   either_ray(ring, u, high)
 }
 
@@ -84,8 +88,6 @@ proof fn stays_below(edge: Edge, u: Int, low: Int, high: Int) {
     first = if low <= edge.from.v { edge.from.u } else { rounded_up(edge, low) }
     last = if edge.to.v <= high { edge.to.u } else { rounded_up(edge, high) }
     if (first <= u) != (last <= u) { visits_between(edge, Band { low, high }, first, last, u, u) }
-    prove if low < edge.to.v and edge.from.v <= low { is_left_of(edge, u, low) == (first <= u) }
-    prove if high < edge.to.v { is_left_of(edge, u, high) == (last <= u) }
   }
 }
 

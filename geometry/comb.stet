@@ -61,7 +61,6 @@ pub fn Comb.teeth_meeting_any(self, spans: [Span]) -> List<Int> {
   var found = List<Int>(), next = Int.min_value()
   for i, span in spans {
     invariant found.strictly_sorted((a, b) => a < b), every tooth in found { tooth < next }
-    invariant every tooth: Int { found.has(tooth) == @meets_any(tooth, spans[..i]) }
     invariant if i == 0 {
       next == Int.min_value()
     } else {

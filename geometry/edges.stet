@@ -231,24 +231,6 @@ pub proof fn same_side_along(ring: [Edge], left: Int, right: Int, v: Int) {
   count_same(ring, edge => passes_left(edge, left, v), edge => passes_left(edge, right, v))
 }
 
-// A ring that avoids a box avoids any box inside it.
-pub proof fn avoids_less(
-  ring: [Edge],
-  left: Int,
-  right: Int,
-  low: Int,
-  high: Int,
-  inner_left: Int,
-  inner_right: Int,
-  inner_low: Int,
-  inner_high: Int,
-) {
-  require left <= inner_left, inner_right <= right, low <= inner_low, inner_high <= high
-  require every edge in ring { avoids(edge, left, right, low, high) }
-
-  claim every edge in ring { avoids(edge, inner_left, inner_right, inner_low, inner_high) }
-}
-
 pub proof fn misses_band(edge: Edge, left: Int, right: Int, low: Int, high: Int) {
   claim if edge.to.v < low or high < edge.from.v { avoids(edge, left, right, low, high) }
 }
@@ -291,17 +273,21 @@ proof fn stays_between(edge: Edge, band: Band, first: Int, last: Int, left: Int,
         follows_slope(run, rise, t.part, t.whole, below, start - 1)
       }
 
+      // Where it leaves is the same argument, upside down.
       prove along <= end * t.whole by { follows_slope(run, rise, -t.part, t.whole, -above, -end) }
       prove first - 1 <= right and left <= last
     } else {
+      // The mirror image.
       prove along <= start * t.whole by {
         follows_slope(-run, rise, t.part, t.whole, below, -start)
       }
 
+      // Upside down as well.
       prove (end - 1) * t.whole <= along by {
         follows_slope(-run, rise, -t.part, t.whole, -above, end - 1)
       }
 
+      // So the box is between the two places.
       prove last - 1 <= right and left <= first
     }
   }
@@ -333,7 +319,6 @@ proof fn visits_between(edge: Edge, band: Band, first: Int, last: Int, left: Int
   leaves = if edge.to.v <= band.high { whole } else { band.high - edge.from.v }
   prove (first - 1 - edge.from.u) * whole < run * enters <= (first - edge.from.u) * whole
   prove (last - 1 - edge.from.u) * whole < run * leaves <= (last - edge.from.u) * whole
-  prove band.low - edge.from.v <= 0 or whole == rise
 
   // The edge enters the band inside the box, or else it goes on to the box's nearer side.
   if first <= left {

@@ -2,7 +2,7 @@
 // gap, which is longer the shallower the angle is. This gives the gaps back, for finding crossings.
 
 import ./comb { Comb }
-import ./edges { Band, Edge, avoids_less, is_inside, is_level_at, level_in, near, same_side_along }
+import ./edges { Band, Edge, is_inside, is_level_at, level_in, near, same_side_along }
 import ./rings { Rings, stays_away }
 import ./rows { Row, is_row_of, same_edges, same_nodes }
 import ./spans { Span, covers, difference, first_meeting, is_tidy }
@@ -77,29 +77,13 @@ fn past_lone_edges(rings: Rings, kept: [Span], v: Int, slack: u8) -> List<Span>?
 
   zones.sort_by_int(zone => zone.start)
   prove every u: Int { covers(zones, u) or rings.is_away(u, v, v, slack) }
-  prove every u: Int {
-    if covers(zones, u) { not rings.is_away(u, v, v, slack + 1) }
-  }
 
   for i in 1..zones.size {
-    invariant every a in 0..min(i, zones.size) {
-      every b in 0..a { zones[b].end < zones[a].start }
-    }
-
     if zones[i].start <= zones[i - 1].end { return none }
   }
 
   var found = List<Span>()
-  for i, span in kept {
-    invariant is_tidy(found), holds_all(found, kept[..i])
-    invariant every u: Int {
-      if covers(found, u) { covers(kept, u) or covers(zones, u) }
-    }
-
-    invariant every each in found {
-      not covers(zones, each.start - 1) and not covers(zones, each.end)
-    }
-
+  for span in kept {
     (first, last) = (zone_at(zones, span.start), zone_at(zones, span.end - 1))
 
     // A closed ring's lone edge stops only one span, but nothing here says that rings are closed.
@@ -143,24 +127,12 @@ fn past_any_edges(rings: Rings, kept: [Span], v: Int, margin: u8, slack: u8) -> 
 
   left_out = difference(grown(level, -Int(slack)), kept)
 
-  prove holds_all(close, kept), stays_close(rings, close, v, slack)
-  prove every u: Int { covers(close, u) or has_left(rings, u, v, slack) }
-  prove every u: Int {
-    if covers(left_out, u) { runs_along(rings, u, v, margin, slack) }
-  }
-
   candidates = difference(close, left_out)
-  prove holds_all(candidates, kept), stays_close(rings, candidates, v, slack)
   prove goes_past_edges(rings, candidates, v, margin, slack)
 
   // Rounding can open a sliver between holes that abut, but clipping keeps nothing in one.
   var found = List<Span>()
   for i, span in candidates {
-    invariant is_tidy(found), every each in found { i > 0 and each.end <= candidates[i - 1].end }
-    invariant every each in found {
-      any candidate in candidates { candidate == each }
-    }
-
     invariant every u: Int {
       if covers(kept, u) and covers(candidates[..i], u) { covers(found, u) }
     }
@@ -176,8 +148,6 @@ fn beside_region(rings: Rings, v: Int, slack: u8) -> List<Span> {
   claim every u: Int { covers(result, u) == is_beside(rings, u, v, slack) }
 
   spans = rings.at_height(v - slack) + rings.at_height(v) + rings.at_height(v + slack)
-  prove every at: Int { covers(spans, at) == has_at_any_height(rings, at, v, slack) }
-  prove every span in spans { span.start < span.end }
   prove every u: Int {
     (any span in spans { span.start - slack <= u < span.end + slack })
       == is_beside(rings, u, v, slack)
@@ -289,18 +259,6 @@ proof fn stays_on_side(ring: [Edge], u: Int, next: Int, v: Int, margin: Int, sla
 
   claim is_inside(ring, u, v) == is_inside(ring, next, v), stays_away(ring, next, v, v, margin)
 
-  avoids_less(
-    ring,
-    u - slack,
-    u + slack,
-    v - slack,
-    v + slack,
-    next - margin,
-    next + margin,
-    v - margin,
-    v + margin,
-  )
-  avoids_less(ring, u - slack, u + slack, v - slack, v + slack, min(u, next), max(u, next), v, v)
   same_side_along(ring, min(u, next), max(u, next), v)
 }
 

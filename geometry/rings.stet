@@ -1,8 +1,8 @@
 // A region in whole numbers, and how a band across it is clipped.
 
 import ./edges {
-  Band, Edge, Node, avoids, avoids_less, brushes, inside, is_closed, is_inside, is_int, near,
-  same_side_across, surrounds,
+  Band, Edge, Node, avoids, brushes, inside, is_closed, is_inside, is_int, near, same_side_across,
+  surrounds,
 }
 import ./spans { Span, covers, difference, is_tidy }
 
@@ -191,18 +191,5 @@ proof fn same_all_the_way(ring: [Edge], node: Node, low: Int, high: Int, margin:
   claim is_inside(ring, node.u, node.v) == is_inside(ring, node.u, low)
   claim stays_away(ring, node.u, node.v, node.v, margin)
 
-  (left, right) = (node.u - margin, node.u + margin)
-  avoids_less(
-    ring,
-    left,
-    right,
-    low - margin,
-    high + margin,
-    left,
-    right,
-    node.v - margin,
-    node.v + margin,
-  )
-  avoids_less(ring, left, right, low - margin, high + margin, node.u, node.u, low, node.v)
   same_side_across(ring, node.u, low, node.v)
 }

@@ -137,11 +137,8 @@ pub proof fn same_nodes(row: Row, rings: Rings, comb: Comb, reach: Int, u: Int, 
 
   claim row.rings.has(u, v) == rings.has(u, v)
 
-  same_inside(rings.outline, comb, row.tooth, reach, u, v)
   prove every hole in rings.holes {
     is_inside(reaching(hole, comb, row.tooth, reach), u, v) == is_inside(hole, u, v)
-  } by {
-    same_inside(hole, comb, row.tooth, reach, u, v)
   }
 }
 
@@ -167,12 +164,6 @@ pub proof fn same_edges(
 
   if margin <= reach {
     far_edges_dont_matter(rings.outline, comb, row.tooth, reach, u, low, high, margin)
-    prove every hole in rings.holes {
-      stays_away(reaching(hole, comb, row.tooth, reach), u, low, high, margin)
-        == stays_away(hole, u, low, high, margin)
-    } by {
-      far_edges_dont_matter(hole, comb, row.tooth, reach, u, low, high, margin)
-    }
   }
 }
 

@@ -177,13 +177,6 @@ pub fn Frames.tally(self, objects: [Point]) -> List<Int> fails Problem {
   var counts = List.filled(@frames.size, 0)
   for i, object in objects {
     invariant counts.sum() <= i
-    invariant every frame, count in counts {
-      count == objects[..i].count(each => @counts(frame, each))
-    }
-
-    invariant if @is_tiling() {
-      counts.sum() >= objects[..i].count(each => @is_in_reach(each) and @region.contains(each))
-    }
 
     if @frame_of(object) is some(index) { counts[index] += 1 }
   }

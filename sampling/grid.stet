@@ -41,7 +41,6 @@ pub fn Grid.new(region: Region, effort: Effort, placement: Placement) -> Grid fa
   (rows, columns) = (layout.comb(placement.across, 1), layout.comb(placement.along, 1))
   nodes = clip_grid(layout.rings, rows, columns, margin)
   points = nodes.map(node => layout.lattice.point(F64(node.u), F64(node.v)))
-  prove are_at(points, nodes, layout.lattice)
   Grid { points, spacing: layout.spacing(), placement }
 }
 

@@ -118,11 +118,6 @@ pub fn Lines.crossings(self, path: [Point]) -> List<Point> fails Problem {
     prove identical(a, @lattice.locate(path[i - 1])) and identical(b, @lattice.locate(path[i]))
     prove if is_placed { not a.1.is_nan() and not b.1.is_nan() }
     lines = lines_between(@tracks, a, b)
-    prove if is_placed {
-      every line: Int {
-        if @must_cross(path, Pass { step: i, line }) { lines.start <= line < lines.end }
-      }
-    }
 
     for line in lines.start..lines.end {
       invariant if is_placed {
@@ -131,24 +126,18 @@ pub fn Lines.crossings(self, path: [Point]) -> List<Point> fails Problem {
 
       track = @tracks[line]
       spec pass = Pass { step: i, line }
-      u = @crossing_u(track, path[i - 1], path[i], a, b) else {
-        prove not @must_cross(path, pass)
-        continue
-      }
+      u = @crossing_u(track, path[i - 1], path[i], a, b) else continue
 
       point = @lattice.point(u, F64(track.v))
-      prove if is_placed { @is_crossing(path, pass, point) }
       found.push(point)
       spec passes = passes + [pass]
     }
   }
 
-  prove if is_placed { @are_crossings_of(path, found, passes) }
   prove if @is_climbed_by(path) { passes.size <= @tracks.size } by {
+    // Once it's above a line, it stays there.
     prove every i, pass in passes {
       every j in 0..i { passes[j].line != pass.line }
-    } by {
-      prove @is_crossing(path, pass, found[i]) and @is_crossing(path, passes[j], found[j])
     }
 
     pigeonhole_in_range(passes, pass => pass.line, 0, @tracks.size)
@@ -181,11 +170,7 @@ fn lines_between(tracks: [Track], a: (F64, F64), b: (F64, F64)) -> Span {
   start = tracks.partition_point(track => F64(track.v) < low)
   prove every line, track in tracks { (line < start) == (F64(track.v) < low) }
   var end = start
-  while end < tracks.size and F64(tracks[end].v) < high {
-    invariant start <= end <= tracks.size, every line in start..end { F64(tracks[line].v) < high }
-
-    end += 1
-  }
+  while end < tracks.size and F64(tracks[end].v) < high { end += 1 }
 
   Span { start, end }
 }
