@@ -1,5 +1,7 @@
 // A region in whole numbers, and how a band across it is clipped.
 
+part lemmas/rings
+
 import ./edges {
   Band, Edge, Node, avoids, brushes, inside, is_closed, is_inside, is_int, near, same_side_across,
   surrounds,
@@ -149,47 +151,4 @@ pub spec fn stays_away(ring: [Edge], u: Int, low: Int, high: Int, margin: Int) -
 
 pub spec fn Rings.are_closed(self) -> Bool {
   is_closed(@outline) and every hole in @holes { is_closed(hole) }
-}
-
-// What's true of the foot of a clear stroke is true all the way up it.
-pub proof fn clear_all_the_way(rings: Rings, node: Node, low: Int, high: Int, margin: Int) {
-  require rings.are_closed(), is_int(low), low <= node.v <= high, 0 <= margin
-  require rings.is_clear(node.u, low, high, margin)
-
-  claim rings.is_clear(node.u, node.v, node.v, margin)
-
-  same_all_the_way(rings.outline, node, low, high, margin)
-  prove every hole in rings.holes {
-    not is_inside(hole, node.u, node.v) and stays_away(hole, node.u, node.v, node.v, margin)
-  } by {
-    same_all_the_way(hole, node, low, high, margin)
-  }
-}
-
-// The same goes for one that's out of the region.
-pub proof fn out_all_the_way(rings: Rings, node: Node, low: Int, high: Int, margin: Int) {
-  require rings.are_closed(), is_int(low), low <= node.v <= high, 0 <= margin
-  require rings.is_out(node.u, low, high, margin)
-
-  claim rings.is_out(node.u, node.v, node.v, margin)
-
-  if stays_away(rings.outline, node.u, low, high, margin) {
-    same_all_the_way(rings.outline, node, low, high, margin)
-  }
-
-  prove every hole in rings.holes {
-    if holds(hole, node.u, low, high, margin) { holds(hole, node.u, node.v, node.v, margin) }
-  } by {
-    same_all_the_way(hole, node, low, high, margin)
-  }
-}
-
-proof fn same_all_the_way(ring: [Edge], node: Node, low: Int, high: Int, margin: Int) {
-  require is_closed(ring), is_int(low), low <= node.v <= high, 0 <= margin
-  require stays_away(ring, node.u, low, high, margin)
-
-  claim is_inside(ring, node.u, node.v) == is_inside(ring, node.u, low)
-  claim stays_away(ring, node.u, node.v, node.v, margin)
-
-  same_side_across(ring, node.u, low, node.v)
 }

@@ -2,19 +2,6 @@
 
 part of edges
 
-// A closed ring that leaves the quadrant below and to the left of a node comes back into it.
-pub spec fn is_closed(ring: [Edge]) -> Bool {
-  every u: Int {
-    every v: Int { ring.count(edge => leaves_quadrant(edge, u, v)) % 2 == 0 }
-  }
-}
-
-spec fn leaves_quadrant(edge: Edge, u: Int, v: Int) -> Bool {
-  is_in_quadrant(edge.from, u, v) != is_in_quadrant(edge.to, u, v)
-}
-
-spec fn is_in_quadrant(node: Node, u: Int, v: Int) -> Bool { node.u <= u and node.v <= v }
-
 proof fn round_trip_is_closed(ring: [Edge], corners: [Node]) {
   require goes_through(ring, corners)
 
