@@ -88,7 +88,7 @@ fn past_lone_edges(rings: Rings, kept: [Span], v: Int, slack: u8) -> List<Span>?
   for span in kept {
     (first, last) = (zone_at(zones, span.start), zone_at(zones, span.end - 1))
 
-    // A closed ring's lone edge stops only one span, but nothing here says that rings are closed.
+    // A closed ring's lone edge stops only one span. That isn't proved, so it's checked here.
     if found.last() is some(previous) and first.start <= previous.end { return none }
     found.push(Span { start: first.start, end: last.end })
   }

@@ -20,6 +20,14 @@ test "a span goes further past an edge that it meets at a shallow angle" {
   expect extended_ends(wedge, 0) == [(-44, 16)]
 }
 
+// The claims would let it always give up.
+test "the shortcut answers when no two edges are close" {
+  rings = Rings { outline: box(-40, -40, 40, 40), holes: [box(-10, -10, 10, 10)] }
+  kept = rings.surely_in(Span { start: 0, end: 1 }, 1)
+  expect past_lone_edges(rings, kept, 0, 3)
+    == some([Span { start: -44, end: -6 }, Span { start: 6, end: 44 }])
+}
+
 test "a span doesn't go on along the seam between two holes" {
   holes: List<List<Edge>> = [box(-20, -20, 20, 0), box(-20, 0, 20, 20)]
   rings = Rings { outline: box(-40, -40, 40, 40), holes }

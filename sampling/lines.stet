@@ -100,8 +100,7 @@ pub fn Lines.crossings(self, path: [Point]) -> List<Point> fails Problem {
     any passes: List<Pass> { @are_crossings_of(path, result, passes) }
   }
 
-  // A path that never turns back isn't counted twice on a line, however many of its points are
-  // there.
+  // A path that never goes back down has no more crossings than there are lines.
   claim if succeeds and @is_climbed_by(path) { result.size <= @tracks.size }
 
   check_points(path)
