@@ -1,7 +1,8 @@
 # Notes
 
 ## Open questions about the spec
-None.
+- Should an object count if it's exactly on an edge that has no region on either side, as on the seam
+  between two holes that abut? It does today, like any object on an edge, though a path there doesn't.
 
 ## Rules that must always hold
 1. Every survey segment and point lies within the region and outside its holes.
@@ -18,9 +19,10 @@ None.
 - A ring that crosses itself is read by the even-odd rule.
 - Segments and points stay off the region's edges by about 1e-14 of the largest coordinate. So a line
   that runs exactly along an edge, or a grid point that's exactly on one, is left out.
-- An object on an edge, or about that close to one, is in the region.
-- So is a path. Along an edge, it's crossed once wherever a line reaches that edge, at any angle. It
-  may be off the edge by as much as an object may, and up to about four times that.
+- An object on an edge, or about that close to one, is in the region, unless it's inside another hole
+  or outside the outline. That includes an edge with no region on either side.
+- A path on an edge is in the region too. It's crossed once wherever a line reaches that edge, at any
+  angle. It may be off the edge by as much as an object may, and up to about four times that.
 - A stretch of edge with no region on either side gives no crossings, as where two holes abut or a
   hole runs along the outline. One with region on both sides, such as a slit, counts once.
 - Nothing crosses a line where it's left out for running along an edge, or a line with no segments.

@@ -69,24 +69,45 @@ takes 2 s for a star with 40,000 ragged corners.
 
 ## What's proved, and what's tested
 
-Coordinates are rounded to a lattice of whole numbers, which is about 10⁻¹⁵ of the largest coordinate
-apart. Clipping and crediting are exact on that lattice, and these are proved there:
-- Every segment and grid point is inside the outline and outside every hole, and no edge comes within
-  a margin of it.
-- No point is in two frames, and if the frames tile the plane, every point is in one, borders
-  included.
+Coordinates are rounded to a lattice of whole numbers, whose unit is about 10⁻¹⁵ of the largest
+coordinate. Each pattern turns the lattice its own way. The proofs are about what the public calls
+return, for the region and the objects as they are on that lattice, with distances taken along its
+axes. They cover the calls that return.
 
-These are proved of the public calls:
-- A tally never adds up to more than the number of objects.
-- An estimate is given exactly when there's a reading and no two are from the same placement. It has
-  an error exactly when there are at least two. What counts as the same placement is only tested.
+Proved:
+- **Segments and grid points** are on the placement's rows and columns, inside the outline and outside
+  every hole, and more than 8 units from every edge. Each spot of the pattern that's in the region and
+  more than 9 units from every edge is kept, once.
+- **A frame** is kept, once, if any of it is in the region or on its edge. One that's marked
+  `is_whole` is all in the region.
+- **`credit`** names a frame exactly when the object is in that frame, and either the frame is whole or
+  the region `contains` the object. No object is in two frames, even on a border.
+- **A tiling** credits every object that the region `contains`, unless turning the lattice has put
+  the object more than 32 units outside the region. That this never happens is only tested.
+- **A tally** gives each frame exactly the number of objects that `credit` gives it.
+- **`contains`** accepts a point unless it's outside the outline, or inside one hole, by more than 8
+  units. It refuses one that's out by more than 9, and never panics.
+- **`crossings`** extends each segment until its line has been out of the region for 32 units, or runs
+  along an edge, and never to more than 33 units from the region or an edge. It gives one point each
+  time that a step of the path changes sides over an extended segment, and never two for one step and
+  line. Where a step passes a line is worked out in floats. That this is accurate, and is never NaN,
+  is only tested, and so is the second try that a step with a very far end gets.
+- **An estimate** is given exactly when there's a reading and no two are from the same placement. It
+  has an error exactly when there are at least two. What counts as the same placement is only tested.
+
+The compiler also checks that laying a pattern depends on nothing but its arguments.
+
+Three things are checked at run time, by a panic: that every corner fits on the lattice, that a ring
+crosses each line an even number of times, and that a placement's numbers convert to whole steps.
+Indexes and overflow keep their guards too, where those aren't proved.
 
 The rest is only tested:
-- The rounding to the lattice and back. The segments and points that you get are checked by exact
-  arithmetic, including on lines that graze edges and corners.
-- That clipping drops no segment, point or frame that it should keep, and so that a tiling credits
-  every object in the region.
-- A region's area and `contains`, budgets and `counting_point`.
-- `crossings`, including that a path along an edge is crossed once by each line that reaches it, and
-  not at all where it has no region on either side.
-- That estimates are right on average, and that the standard error matches their real spread.
+- The rounding to the lattice and back, including the turn and the spacing, and that it moves a point
+  by less than 4 units. The segments and points that you get are checked by exact arithmetic, including
+  on lines that graze edges and corners, and on maps whose rings share edges and corners or cross
+  themselves.
+- That a path along an edge is crossed once by each line that reaches it, and not at all where it has
+  no region on either side, or where the line runs along it.
+- A region's area, budgets, `counting_point`, and which regions, spacings and sides are refused.
+- What `record` makes of a count, that estimates are right on average, and that the standard error
+  matches their real spread.
