@@ -51,3 +51,8 @@ test "the furthest path is crossed on the smallest region" {
   path: List<Point> = [Point(0.0, -1e100), Point(0.0, 1e100), Point(1e100, 1e100)]
   expect lines.crossings(path).size == 4 and lines.crossings(path.reversed()).size == 4
 }
+
+test "an endless road that misses the region isn't crossed" {
+  lines = Lines(courtyard(), :spacing(20.0), Placement(0.0, 0.3, 0.3))
+  expect lines.crossings([Point(-1e20, 1000.0), Point(1e20, 1000.0)]) == []
+}
