@@ -1,7 +1,8 @@
+import math { pi }
 import random
 import survey { Lines, Placement, Point, Region }
 import ./exact { meet }
-import ./shapes { Scale, box, courtyard, rough_region }
+import ./shapes { Scale, box, courtyard, rough_region, star }
 
 // Level lines at 10, 30, 50, 70 and 90.
 fn level_lines() -> Lines { Lines(courtyard(), :spacing(20.0), Placement(0.0, 0.0, 0.0)) }
@@ -55,4 +56,37 @@ test "the furthest path is crossed on the smallest region" {
 test "an endless road that misses the region isn't crossed" {
   lines = Lines(courtyard(), :spacing(20.0), Placement(0.0, 0.3, 0.3))
   expect lines.crossings([Point(-1e20, 1000.0), Point(1e20, 1000.0)]) == []
+}
+
+// The road goes through (0, 0), so that its ends are exactly in line however far out they are.
+test "where a road is crossed doesn't depend on how far away it ends" (seed: u32, scale: Scale) {
+  var rng = random.new(seed)
+  size = 1.0.ldexp(scale.radius.frexp().1)
+  center = Point(size * (2.0 * rng.float() - 1.0), size * (2.0 * rng.float() - 1.0))
+  region = Region(star(edit rng, center, size, 12), [star(edit rng, center, size / 4.0, 5)])
+  (x, y) = (size * F64(rng.between(-3, 3)), size * F64(rng.between(1, 3)))
+  heading = y.atan2(x) / pi
+
+  // The lines are at any angle to the road, or square to it, or beside it.
+  for turn in [rng.float(), (heading + 0.5) % 1.0, heading] {
+    lines = Lines(region, :spacing(size / 5.0), Placement(0.0, rng.float(), turn))
+    expected = lines.crossings([Point(-4.0 * x, -4.0 * y), Point(4.0 * x, 4.0 * y)])
+    for _ in 0..30 {
+      (back, on) = (-some_distance(edit rng), some_distance(edit rng))
+      found = lines.crossings([Point(back * x, back * y), Point(on * x, on * y)])
+      expect found.size == expected.size
+      for i, point in found {
+        expect (point.x - expected[i].x).hypot(point.y - expected[i].y) < size * 1e-9
+      }
+
+      // These stop short of the region.
+      expect lines.crossings([Point(4.0 * x, 4.0 * y), Point(on * x, on * y)]) == []
+      expect lines.crossings([Point(-back * x, -back * y), Point(on * x, on * y)]) == []
+    }
+  }
+}
+
+// A power of two, from 4 to about 1e96.
+fn some_distance(edit rng: random.Rng) -> F64 {
+  1.0.ldexp(rng.between(2, rng.choice([4, 70, 320]) else panic("there are three")))
 }
