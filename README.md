@@ -90,8 +90,8 @@ Proved:
 - **`crossings`** extends each segment until its line has been out of the region for 32 units, or runs
   along an edge, and never to more than 33 units from the region or an edge. It gives one point each
   time that a step of the path changes sides over an extended segment, and never two for one step and
-  line. Where a step passes a line is worked out in floats. That this is accurate, and is never NaN,
-  is only tested, and so is the second try that a step with a very far end gets.
+  line. Where a step passes a line is worked out in floats, after any very far end is moved in along
+  the step. That this is accurate, and is never NaN, is only tested.
 - **An estimate** is given exactly when there's a reading and no two are from the same placement. It
   has an error exactly when there are at least two. What counts as the same placement is only tested.
 

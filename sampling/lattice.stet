@@ -13,6 +13,9 @@ internal const margin: u8 = 8
 // angle. Frames and crossings reach this far outside, so that they miss no such point.
 internal const slack: u8 = 4 * margin
 
+// How many units the lattice reaches from its origin. A region reaches at most 71% as far.
+const half_width = F64(1 << 52)
+
 // A very fine square grid. Its u axis points along (cos, sin).
 internal type Lattice { origin: Point, internal readonly unit: F64, cos: F64, sin: F64 }
 
@@ -43,16 +46,39 @@ internal fn Lattice.locate(self, point: Point) -> (F64, F64) {
 
 fn Lattice.turn(self, x: F64, y: F64) -> (F64, F64) { (x * @cos + y * @sin, y * @cos - x * @sin) }
 
-// Returns the u at which the line through two points has height v. Locating a point rounds it by
-// more the further out it is, so this goes by the line's exact distance from the origin instead.
-internal fn Lattice.u_on_line(self, a: Point, b: Point, v: F64) -> F64 {
-  length = (b.x - a.x).hypot(b.y - a.y)
-  (run, rise) = @turn((b.x - a.x) / length, (b.y - a.y) / length)
+// Locates both ends of a step. An end that's too far out to be located finely is first moved along
+// the step, to a spot that's still outside every region on the lattice.
+internal fn Lattice.locate_step(self, from: Point, to: Point) -> ((F64, F64), (F64, F64)) {
+  claim is_far(@locate(from)) or identical(result.0, @locate(from))
+  claim is_far(@locate(to)) or identical(result.1, @locate(to))
+
+  (@locate_end(from, to), @locate_end(to, from))
+}
+
+fn Lattice.locate_end(self, end: Point, other: Point) -> (F64, F64) {
+  located = @locate(end)
+  if is_far(located) and end != other { @pull_in(end, other) } else { located }
+}
+
+// Whether a located point is beyond the lattice, where it may have been rounded by many units.
+internal fn is_far(located: (F64, F64)) -> Bool {
+  max(located.0.abs(), located.1.abs()) > half_width
+}
+
+// Goes by the line's direction and its exact distance from the origin, which are as fine for far
+// points as for near ones.
+fn Lattice.pull_in(self, end: Point, other: Point) -> (F64, F64) {
+  length = (other.x - end.x).hypot(other.y - end.y)
+  (run, rise) = @turn((other.x - end.x) / length, (other.y - end.y) / length)
   twice_area = math.exact_dot(
-    [a.x, -a.y, b.x, -b.y, @origin.x, -@origin.y],
-    [b.y, b.x, @origin.y, @origin.x, a.y, a.x],
+    [end.x, -end.y, other.x, -other.y, @origin.x, -@origin.y],
+    [other.y, other.x, @origin.y, @origin.x, end.y, end.x],
   )
-  (run * v + twice_area / length / @unit) / rise
+
+  (u, v) = @locate(end)
+  along = (u * run + v * rise).clamp(-half_width, half_width)
+  aside = twice_area / length / @unit
+  (along * run + aside * rise, along * rise - aside * run)
 }
 
 // The opposite of locate.

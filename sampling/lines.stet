@@ -2,7 +2,7 @@ import math { pi }
 import ../geometry/clipping { Track, are_clipped_lines, clip_lines, is_extended }
 import ../geometry/spans { Span, is_tidy }
 import ./estimate { Length, Reading }
-import ./lattice { Lattice, margin, slack }
+import ./lattice { Lattice, is_far, margin, slack }
 import ./layout { Effort, Layout }
 import ./placement { Placement }
 import ./point { Point }
@@ -96,25 +96,23 @@ pub fn Lines.record(self, crossings: Int) -> Reading<Length> fails Problem {
 // segment that ends there. To close a loop, repeat its first point.
 pub fn Lines.crossings(self, path: [Point]) -> List<Point> fails Problem {
   claim succeeds == path.all(point => point.is_usable())
-  claim if succeeds and every point in path { not @lattice.locate(point).1.is_nan() } {
+  claim if succeeds and @can_place(path) {
     any passes: List<Pass> { @are_crossings_of(path, result, passes) }
   }
 
-  // A path that never goes back down has no more crossings than there are lines.
+  // A path on the lattice that never goes back down has no more crossings than there are lines.
   claim if succeeds and @is_climbed_by(path) { result.size <= @tracks.size }
 
   check_points(path)
-  located = path.map(point => @lattice.locate(point))
-  spec is_placed = every point in path { not @lattice.locate(point).1.is_nan() }
+  spec is_placed = @can_place(path)
   spec var passes: [Pass] = []
   var found = List<Point>()
-  for i in 1..located.size {
+  for i in 1..path.size {
     invariant if is_placed {
       @are_crossings_before(path, found, passes, Pass { step: i, line: 0 })
     }
 
-    (a, b) = (located[i - 1], located[i])
-    prove identical(a, @lattice.locate(path[i - 1])) and identical(b, @lattice.locate(path[i]))
+    (a, b) = @lattice.locate_step(path[i - 1], path[i])
     prove if is_placed { not a.1.is_nan() and not b.1.is_nan() }
     lines = lines_between(@tracks, a, b)
 
@@ -125,7 +123,7 @@ pub fn Lines.crossings(self, path: [Point]) -> List<Point> fails Problem {
 
       track = @tracks[line]
       spec pass = Pass { step: i, line }
-      u = @crossing_u(track, path[i - 1], path[i], a, b) else continue
+      u = crossing_u(track, a, b) else continue
 
       point = @lattice.point(u, F64(track.v))
       found.push(point)
@@ -174,37 +172,20 @@ fn lines_between(tracks: [Track], a: (F64, F64), b: (F64, F64)) -> Span {
   Span { start, end }
 }
 
-// Returns where a step passes a line, or none if that's off its extended spans. a and b are the
-// step's ends on the lattice.
-fn Lines.crossing_u(
-  self,
-  track: Track,
-  from: Point,
-  to: Point,
-  a: (F64, F64),
-  b: (F64, F64),
-) -> F64? {
+// Returns where a step passes a line, or none if that's off its extended spans.
+fn crossing_u(track: Track, a: (F64, F64), b: (F64, F64)) -> F64? {
   proved require is_tidy(track.extended)
 
   claim if result is some(u) {
-    reaches(track, u) and (identical(u, u_between(a, b, track)) or is_far(a) or is_far(b))
+    reaches(track, u) and identical(u, u_between(a, b, track))
   } else {
     not reaches(track, u_between(a, b, track))
   }
 
   ((low_u, low_v), (high_u, high_v)) = if a.1 <= b.1 { (a, b) } else { (b, a) }
-  v = F64(track.v)
-  u = low_u + (high_u - low_u) * ((v - low_v) / (high_v - low_v))
-  if has(track, u) { return u }
-  if not (is_far(a) or is_far(b)) { return none }
-
-  exact_u = @lattice.u_on_line(from, to, v)
-  is_on_step = min(low_u, high_u) - F64(slack) <= exact_u <= max(low_u, high_u) + F64(slack)
-  if is_on_step and has(track, exact_u) { exact_u } else { none }
+  u = low_u + (high_u - low_u) * ((F64(track.v) - low_v) / (high_v - low_v))
+  if has(track, u) { u } else { none }
 }
-
-// Whether rounding a located point may have moved a step by enough to take it off an edge.
-fn is_far(located: (F64, F64)) -> Bool { max(located.0.abs(), located.1.abs()) > F64(1 << 52) }
 
 fn has(track: Track, u: F64) -> Bool {
   proved require is_tidy(track.extended)
@@ -249,26 +230,29 @@ spec fn Lines.are_crossings_before(
 
 spec fn Lines.must_cross(self, path: [Point], pass: Pass) -> Bool {
   if not (1 <= pass.step < path.size and 0 <= pass.line < @tracks.size) { return false }
-  (a, b) = (@lattice.locate(path[pass.step - 1]), @lattice.locate(path[pass.step]))
+  (a, b) = @lattice.locate_step(path[pass.step - 1], path[pass.step])
   track = @tracks[pass.line]
   changes_side(a, b, track) and reaches(track, u_between(a, b, track))
 }
 
-// If an end of the step is far away, it may be placed another way, but still on an extended span.
 spec fn Lines.is_crossing(self, path: [Point], pass: Pass, point: Point) -> Bool {
-  if not (1 <= pass.step < path.size and 0 <= pass.line < @tracks.size) { return false }
-  (a, b) = (@lattice.locate(path[pass.step - 1]), @lattice.locate(path[pass.step]))
+  if not @must_cross(path, pass) { return false }
+  (a, b) = @lattice.locate_step(path[pass.step - 1], path[pass.step])
   track = @tracks[pass.line]
-  changes_side(a, b, track) and any u: F64 {
-    reaches(track, u)
-      and identical(point, @lattice.point(u, F64(track.v)))
-      and (identical(u, u_between(a, b, track)) or is_far(a) or is_far(b))
+  identical(point, @lattice.point(u_between(a, b, track), F64(track.v)))
+}
+
+spec fn Lines.can_place(self, path: [Point]) -> Bool {
+  every i in 1..path.size {
+    (a, b) = @lattice.locate_step(path[i - 1], path[i])
+    not a.1.is_nan() and not b.1.is_nan()
   }
 }
 
 spec fn Lines.is_climbed_by(self, path: [Point]) -> Bool {
   every i, point in path {
-    every j in 0..=i { @lattice.locate(path[j]).1 <= @lattice.locate(point).1 }
+    not is_far(@lattice.locate(point))
+      and every j in 0..=i { @lattice.locate(path[j]).1 <= @lattice.locate(point).1 }
   }
 }
 

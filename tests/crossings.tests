@@ -90,3 +90,9 @@ test "where a road is crossed doesn't depend on how far away it ends" (seed: u32
 fn some_distance(edit rng: random.Rng) -> F64 {
   1.0.ldexp(rng.between(2, rng.choice([4, 70, 320]) else panic("there are three")))
 }
+
+test "a path may turn, or repeat a point, far outside the region" {
+  far = Point(10.0, each(1e3, 1e20, 1e100))
+  path: List<Point> = [Point(10.0, 0.0), far, far, Point(20.0, 0.0)]
+  expect level_lines().crossings(path).size == 10
+}
