@@ -152,3 +152,9 @@ fn turned(spot: Point, scale: Scale, cos: F64, sin: F64) -> Point {
   (x, y) = (scale.radius * spot.x, scale.radius * spot.y)
   Point(scale.x + (x * cos - y * sin), scale.y + (x * sin + y * cos))
 }
+
+test "a budget of one frame may be as large as a square plot" {
+  plot = Region(box(0.0, 0.0, 0.7, 0.7))
+  frames = Frames(plot, :budget(1.0), Placement(0.5, 0.5, 0.5), side: 0.7)
+  expect frames.side == frames.spacing
+}
