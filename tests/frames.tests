@@ -158,3 +158,20 @@ test "a budget of one frame may be as large as a square plot" {
   frames = Frames(plot, :budget(1.0), Placement(0.5, 0.5, 0.5), side: 0.7)
   expect frames.side == frames.spacing
 }
+
+test "a budget of frames that just fills a plot tiles it" (seed: u32, scale: Scale) {
+  var rng = random.new(seed)
+  (columns, rows) = (F64(rng.between(1, 4)), F64(rng.between(1, 4)))
+  (size, angle) = (0.1 + rng.float(), pi * rng.float())
+  corners = box(0.0, 0.0, columns * size, rows * size)
+  plot = Region(corners.map(corner => turned(corner, scale, angle.cos(), angle.sin())))
+  (side, placement) = (size * scale.radius, Placement.draw(edit rng))
+  budget = columns * rows
+
+  // Even a hair's breadth between frames could lose an object on a border.
+  frames = Frames(plot, :budget(budget), placement, side)
+  expect frames.side == frames.spacing and frames.side.is_near(side, side * 1e-8)
+
+  expect Frames(plot, :budget(budget), placement, side * (1.0 + 1e-7)) fails :frames_overlap(_)
+  expect Frames(plot, :budget(budget), placement, side * (1.0 - 1e-7)).side < frames.spacing
+}
