@@ -33,6 +33,8 @@
 - A budget is the average over placements, and not a cap.
 - A budget of frames is in whole frames' worth of area, so somewhat more are laid, some of them in
   part. It's refused if frames of the given side would have to overlap.
+- A side that differs from the spacing by no more than the margin at the edges is taken as the
+  spacing, so those frames tile the plane.
 - A path that only touches a line at one of its points crosses it twice or not at all, depending on
   the side that it comes from.
 - It's up to the caller that placements are independent, but the same one recorded twice is refused.

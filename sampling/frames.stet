@@ -1,8 +1,9 @@
 import math { pi }
 import ../geometry/cells { Cell, Cells, Clipped }
+import ../geometry/comb { Period }
 import ../geometry/rings { Rings }
 import ./estimate { Number, Reading }
-import ./lattice { Lattice, slack }
+import ./lattice { Lattice, margin, slack }
 import ./layout { Effort, Layout, to_period }
 import ./placement { Placement }
 import ./point { Point }
@@ -45,8 +46,13 @@ pub fn Frames.new(region: Region, effort: Effort, placement: Placement, side: F6
       succeeds and result.is_tiling()
     } else if side is some(length)
         and to_period(layout.lattice, length) returns width
-        and width <= layout.period {
-      succeeds and result.cells.rows.width == width
+        and width <= layout.period + margin {
+      succeeds
+        and if width < layout.period - margin {
+          result.cells.rows.width == width
+        } else {
+          result.is_tiling()
+        }
     } else {
       fails
     }
@@ -69,7 +75,7 @@ pub fn Frames.new(region: Region, effort: Effort, placement: Placement, side: F6
 
   layout = Layout(region, effort.grid_spacing(region), placement.turn * pi / 2.0)
   lattice = layout.lattice
-  width = if side is some(length) { to_period(lattice, length) } else { layout.period }
+  width = if side is some(length) { width_for(layout, length) } else { layout.period }
 
   // An object in the overlap would be in two frames.
   if width > layout.period { fail :frames_overlap(layout.spacing()) }
@@ -99,6 +105,13 @@ pub fn Frames.new(region: Region, effort: Effort, placement: Placement, side: F6
     rings: proof_only(layout.rings),
     kept: proof_only(kept),
   }
+}
+
+// A budget's spacing comes from the rounded area, so a side that's meant to equal it may be a few
+// units off.
+fn width_for(layout: Layout, side: F64) -> Period {
+  width = to_period(layout.lattice, side)
+  if (width - layout.period).abs() <= margin { layout.period } else { width }
 }
 
 fn corners_of(cell: Cell, cells: Cells, lattice: Lattice) -> [Point; 4] {
