@@ -1,7 +1,7 @@
 import random
 import survey { Point, Region }
 import ./exact { is_in_region }
-import ./shapes { Scale, box, courtyard, rough_region }
+import ./shapes { Scale, box, courtyard, rough_region, turned }
 
 test "a region's area leaves out its holes" { expect courtyard().area == 9600.0 }
 
@@ -49,4 +49,16 @@ test "a region with nothing in it is refused" {
   expect Region(box(0.0, 0.0, 0.0, 0.0)) fails :no_area
   expect Region(box(5.0, 5.0, 5.0, 5.0)) fails :no_area
   expect Region(box(1.0, 1.0, 2.0, 2.0), [box(0.0, 0.0, 3.0, 3.0)]) fails :no_area
+}
+
+// Rounding opens a sliver along each seam, since the holes on its two sides have different corners.
+test "a region that's all covered by many holes is refused" {
+  var holes = List<List<Point>>()
+  for row in 0..400 {
+    (low, high, joint) = (F64(row), F64(row + 1), F64(1 + row * 997 % 3999))
+    holes.extend([box(0.0, low, joint, high), box(joint, low, 4000.0, high)])
+  }
+
+  outline = turned(box(0.0, 0.0, 4000.0, 400.0), 0.3)
+  expect Region(outline, holes.map(hole => turned(hole, 0.3))) fails :no_area
 }

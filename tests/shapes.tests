@@ -43,3 +43,9 @@ pub fn rough_region(edit rng: random.Rng, scale: Scale) -> Region {
 
   Region(outline, holes)
 }
+
+// Turns a ring about (0, 0), and then moves that point to a center.
+pub fn turned(ring: [Point], angle: F64, center: Point = Point(0.0, 0.0)) -> List<Point> {
+  (cos, sin) = (angle.cos(), angle.sin())
+  ring.map(at => Point(center.x + (at.x * cos - at.y * sin), center.y + (at.x * sin + at.y * cos)))
+}
