@@ -1,3 +1,4 @@
+import math { tau }
 import random
 import survey { Point, Region }
 import ./exact { is_in_region }
@@ -61,4 +62,29 @@ test "a region that's all covered by many holes is refused" {
 
   outline = turned(box(0.0, 0.0, 4000.0, 400.0), 0.3)
   expect Region(outline, holes.map(hole => turned(hole, 0.3))) fails :no_area
+}
+
+test "a map that's cut into strips has the area of those that aren't holes" (
+  seed: u32,
+  scale: Scale,
+) {
+  set_time_limit(120s)
+  var rng = random.new(seed), strips = List<List<Point>>()
+  (length, width) = (scale.radius, scale.radius / 4000.0)
+  (angle, center) = (tau * rng.float(), Point(scale.x, scale.y))
+  rows = rng.between(1, 300)
+  for row in 0..rows {
+    (low, high) = (F64(row) * width, F64(row + 1) * width)
+    joint = length * (0.1 + 0.8 * rng.float())
+    for strip in [box(0.0, low, joint, high), box(joint, low, length, high)] {
+      strips.push(turned(strip, angle, center))
+    }
+  }
+
+  outline = turned(box(0.0, 0.0, length, F64(rows) * width), angle, center)
+  expect Region(outline, strips) fails :no_area
+
+  // One row is enough, even beside a hole whose edges are far longer than the outline's.
+  mask = turned(box(-1e6 * length, -1e6 * length, 1e6 * length, 0.0), angle, center)
+  expect Region(outline, strips[2..] + [mask]).area.is_near(length * width, length * width / 100.0)
 }
