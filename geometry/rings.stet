@@ -11,6 +11,8 @@ import ./spans { Span, covers, difference, is_tidy }
 // What's inside the outline and inside none of the holes.
 pub data Rings { outline: List<Edge>, holes: List<List<Edge>> }
 
+pub fn Rings.edges(self) -> List<Edge> { @outline + @holes.flat_map(hole => hole) }
+
 // Returns the positions at height v that are in the region, with no margin.
 pub fn Rings.at_height(self, v: Int) -> List<Span> {
   claim is_tidy(result)

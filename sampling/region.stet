@@ -1,7 +1,7 @@
 import math
 import ../geometry/area { area_of }
 import ../geometry/comb { Comb }
-import ../geometry/edges { Edge }
+import ../geometry/edges { Node }
 import ../geometry/rings { Rings }
 import ../geometry/rows { Row, are_rows_of, outside_without_row, rows_of, same_outside }
 import ./lattice { Lattice, margin }
@@ -42,9 +42,9 @@ pub fn Region.new(take outline: List<Point>, take holes: List<List<Point>> = [])
   lattice = Lattice(middle_of(outline), largest)
   rings = lattice.rings(outline, holes)
 
-  // Rounding gives even a flat outline a sliver of area, but no probe would fit in it.
+  // Rounding can open a sliver of area along any edge, but no probe would fit in it.
   square_units = area_of(rings)
-  if square_units <= F64(margin) * perimeter(rings.outline) { fail Problem.no_area }
+  if square_units <= F64(margin) * length_of_edges(rings) { fail Problem.no_area }
 
   strips = strips_for(rings)
   area = square_units * lattice.unit * lattice.unit
@@ -101,13 +101,29 @@ fn middle_of(corners: [Point]) -> Point {
   Point((low.x + high.x) / 2.0, (low.y + high.y) / 2.0)
 }
 
-fn perimeter(ring: [Edge]) -> F64 {
-  math.sum_of(ring, edge => F64(edge.to.u - edge.from.u).hypot(F64(edge.to.v - edge.from.v)))
+fn length_of_edges(rings: Rings) -> F64 {
+  math.sum_of(extents(rings), ((run, rise)) => F64(run).hypot(F64(rise)))
+}
+
+// Returns how far each edge goes along u and v, within the box around the outline. A hole may reach
+// any distance outside that, where it has no bearing on the region.
+fn extents(rings: Rings) -> List<(Int, Int)> {
+  var low = rings.outline[0].from, high = low
+  for edge in rings.outline {
+    low = Node { u: min(low.u, min(edge.from.u, edge.to.u)), v: min(low.v, edge.from.v) }
+    high = Node { u: max(high.u, max(edge.from.u, edge.to.u)), v: max(high.v, edge.to.v) }
+  }
+
+  rings.edges().map(edge => {
+    run = edge.to.u.clamp(low.u, high.u) - edge.from.u.clamp(low.u, high.u)
+    rise = edge.to.v.clamp(low.v, high.v) - edge.from.v.clamp(low.v, high.v)
+    (run, rise)
+  })
 }
 
 // A strip is as high as the average edge, so the strips hold about two copies of each edge in all.
 fn strips_for(rings: Rings) -> Comb {
-  edges = rings.outline + rings.holes.flat_map(hole => hole)
+  edges = rings.edges()
   rise = edges.sum(edge => i128(edge.to.v - edge.from.v))
   height = Int(rise / edges.size) + 1
   Comb { offset: 0, period: height, width: height }
