@@ -1,0 +1,50 @@
+// Checks that a survey takes about as long however its map happens to be drawn. Each time is
+// compared with that of a like map, so the machine's speed doesn't matter.
+
+import random
+import survey { Frames, Placement, Point, Region }
+
+data Survey { outline: List<Point>, holes: List<List<Point>>, objects: List<Point> }
+
+fn box(left: F64, low: F64, right: F64, high: F64) -> List<Point> {
+  [Point(left, low), Point(right, low), Point(right, high), Point(left, high)]
+}
+
+fn scatter(edit rng: random.Rng, width: F64, height: F64, count: Size) -> List<Point> {
+  List.filled_by(count, _ => Point(width * rng.float(), height * rng.float()))
+}
+
+fn lake_country(edit rng: random.Rng) -> Survey {
+  corners = scatter(edit rng, 20_000.0, 20_000.0, 20_000)
+  Survey {
+    outline: box(0.0, 0.0, 20_000.0, 20_000.0),
+    holes: corners.map(at => box(at.x, at.y, at.x + 30.0, at.y + 30.0)),
+    objects: scatter(edit rng, 20_000.0, 20_000.0, 100_000),
+  }
+}
+
+fn Survey.without(self, hole: [Point]) -> Survey { Survey { ..self, holes: @holes + [copy hole] } }
+
+// Makes the region, and counts the objects in it.
+fn Survey.time(self) -> Duration {
+  start = Clock.monotonic()
+  region = Region(@outline, @holes)
+  _ = Frames(region, :budget(100.0), Placement(0.3, 0.3, 0.3)).tally(@objects)
+  Clock.monotonic() - start
+}
+
+fn check(title: Str, awkward: Survey, usual: Duration) {
+  time = awkward.time()
+  Console.print("{title}: {time.ms()} ms, against {usual.ms()} ms")
+  if time > usual * 10 + 1s { panic("{title} is too slow") }
+}
+
+fn main() {
+  var rng = random.new(1)
+  lakes = lake_country(edit rng)
+  check(
+    "a hole for all that's east of a line",
+    lakes.without(box(19_000.0, -1e9, 1e9, 1e9)),
+    lakes.time(),
+  )
+}
