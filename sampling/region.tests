@@ -1,0 +1,25 @@
+import random
+
+fn square(x: F64, y: F64, side: F64) -> List<Point> {
+  [Point(x, y), Point(x + side, y), Point(x + side, y + side), Point(x, y + side)]
+}
+
+// The most edges that one call of contains looks at.
+fn Region.most_edges(self) -> Int {
+  @rows.map(row => row.rings.edges().size).max() else panic("a region has a row")
+}
+
+test "one more hole, however large or far away, doesn't slow contains down" (seed: u32) {
+  var rng = random.new(seed)
+  outline = square(0.0, 0.0, 1000.0)
+  holes = List.filled_by(400, _ => square(1000.0 * rng.float(), 1000.0 * rng.float(), 5.0))
+  side = 1.0.ldexp(rng.between(0, 35))
+  extra = rng.choice([
+    square(900.0, -side * rng.float(), side),
+    square(-side * rng.float(), 900.0, side),
+    square(side, -2.0 * side, side),
+  ]) else panic("there are three")
+
+  usual = Region(outline, holes).most_edges()
+  expect Region(outline, holes + [extra]).most_edges() <= 2 * usual
+}
