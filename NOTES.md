@@ -45,6 +45,6 @@
 - A count is refused if it's negative, if it's above 0 when nothing was laid, or if there are more
   hits than points.
 - Coordinates have to be within ±1e100. A region is refused as having no area if all of them are
-  within ±1e-100, or if its area is no more than the margin along all its edges and its holes'.
+  within ±1e-100, or if its area is no more than that of the margin along every edge.
 - A spacing or a side has to be from about 1e-12 to 1,000 times the region's largest coordinate. It's
   rounded to the lattice, and the pattern's `spacing` and `side` give what was used.

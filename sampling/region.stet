@@ -123,8 +123,7 @@ fn extents(rings: Rings) -> List<(Int, Int)> {
 
 // A strip is as high as the average edge, so the strips hold about two copies of each edge in all.
 fn strips_for(rings: Rings) -> Comb {
-  edges = rings.edges()
-  rise = edges.sum(edge => i128(edge.to.v - edge.from.v))
-  height = Int(rise / edges.size) + 1
+  rises = extents(rings).map(((_, rise)) => i128(rise))
+  height = Int(rises.sum() / rises.size) + 1
   Comb { offset: 0, period: height, width: height }
 }
