@@ -1,6 +1,7 @@
 // Checks that a survey takes about as long however its map happens to be drawn. Each time is
 // compared with that of a like map, so the machine's speed doesn't matter.
 
+import math { pi }
 import random
 import survey { Frames, Placement, Point, Region }
 
@@ -20,6 +21,43 @@ fn lake_country(edit rng: random.Rng) -> Survey {
     outline: box(0.0, 0.0, 20_000.0, 20_000.0),
     holes: corners.map(at => box(at.x, at.y, at.x + 30.0, at.y + 30.0)),
     objects: scatter(edit rng, 20_000.0, 20_000.0, 100_000),
+  }
+}
+
+// A ring as someone would record it by walking: a corner for each meter, each up to half a meter
+// off.
+fn walked(edit rng: random.Rng, corners: [Point]) -> List<Point> {
+  var ring = List<Point>()
+  for i, a in corners {
+    b = corners[(i + 1) % corners.size]
+    steps = (b.x - a.x).hypot(b.y - a.y).to_int() else panic("a side has a length")
+    for step, error in scatter(edit rng, 0.5, 0.5, steps) {
+      share = F64(step) / F64(steps)
+      ring.push(Point(a.x + (b.x - a.x) * share + error.x, a.y + (b.y - a.y) * share + error.y))
+    }
+  }
+
+  ring
+}
+
+fn road_verge(edit rng: random.Rng) -> Survey {
+  Survey {
+    outline: walked(edit rng, box(0.0, 0.0, 30_000.0, 10.0)),
+    holes: [],
+    objects: scatter(edit rng, 30_000.0, 10.0, 100_000),
+  }
+}
+
+fn turned(points: [Point], angle: F64) -> List<Point> {
+  (cos, sin) = (angle.cos(), angle.sin())
+  points.map(at => Point(at.x * cos - at.y * sin, at.x * sin + at.y * cos))
+}
+
+fn Survey.turned(self, angle: F64) -> Survey {
+  Survey {
+    outline: turned(@outline, angle),
+    holes: @holes.map(hole => turned(hole, angle)),
+    objects: turned(@objects, angle),
   }
 }
 
@@ -47,4 +85,7 @@ fn main() {
     lakes.without(box(19_000.0, -1e9, 1e9, 1e9)),
     lakes.time(),
   )
+
+  verge = road_verge(edit rng)
+  check("a verge that runs east", verge, verge.turned(pi / 2.0).time())
 }
