@@ -48,6 +48,23 @@ fn road_verge(edit rng: random.Rng) -> Survey {
   }
 }
 
+fn square_plot(edit rng: random.Rng) -> Survey {
+  Survey {
+    outline: walked(edit rng, box(0.0, 0.0, 25_000.0, 25_000.0)),
+    holes: [],
+    objects: scatter(edit rng, 25_000.0, 25_000.0, 100_000),
+  }
+}
+
+// Its holes are in a row, with all their corners at just two heights.
+fn avenue(edit rng: random.Rng) -> Survey {
+  Survey {
+    outline: box(0.0, 0.0, 100_000.0, 10.0),
+    holes: List.filled_by(20_000, i => box(5.0 * F64(i) + 1.0, 3.0, 5.0 * F64(i) + 4.0, 7.0)),
+    objects: scatter(edit rng, 100_000.0, 10.0, 100_000),
+  }
+}
+
 fn turned(points: [Point], angle: F64) -> List<Point> {
   (cos, sin) = (angle.cos(), angle.sin())
   points.map(at => Point(at.x * cos - at.y * sin, at.x * sin + at.y * cos))
@@ -88,4 +105,15 @@ fn main() {
 
   verge = road_verge(edit rng)
   check("a verge that runs east", verge, verge.turned(pi / 2.0).time())
+
+  // Round angles, in degrees and in radians, are those that a map or the package may favor.
+  angles = List.filled_by(6, i => pi * F64(i) / 6.0) + [1.0, 2.0, 3.0]
+  shapes = [("verge", verge), ("plot", square_plot(edit rng)), ("avenue", avenue(edit rng))]
+  for (name, survey) in shapes {
+    usual = survey.turned(0.7).time()
+    for angle in angles {
+      check("the {name}, turned by {angle}", survey.turned(angle), usual)
+      check("the {name}, turned by {-angle}", survey.turned(-angle), usual)
+    }
+  }
 }
