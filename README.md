@@ -62,15 +62,17 @@ a picture.
 
 Bad input fails with a `Problem`, which prints as a message.
 
-Time and memory grow with the number of probes, which has no limit. For a coast and 5,000 lakes with
-200,000 corners in all, making the region, or laying 5 million points or a million frames, each takes
-about 0.2 s. Making a region is slowest when a level line would cross a large share of its edges, and
-takes 2 s for a star with 40,000 ragged corners.
+Time and memory grow with the number of probes, and with the number of rows across the whole outline,
+even empty ones. Neither has a limit. For a coast and 5,000 lakes with 200,000 corners in all, making
+the region, or laying 5 million points or a million frames, each takes about 0.2 s, and `contains`
+takes 2 µs. Both making a region and `contains` are slowest when a line in any direction would cross a
+large share of the edges. A star with 40,000 ragged corners takes 1 or 2 s to make, and twice the
+corners take four times as long.
 
 ## What's proved, and what's tested
 
 Coordinates are rounded to a lattice of whole numbers, whose unit is about 10⁻¹⁵ of the largest
-coordinate. Each pattern turns the lattice its own way. The proofs are about what the public calls
+coordinate. Each pattern turns the lattice its own way, and so may the region. The proofs are about what the public calls
 return, for the region and the objects as they are on that lattice, with distances taken along its
 axes. They cover the calls that return.
 

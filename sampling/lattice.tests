@@ -34,7 +34,7 @@ test "the trip to the lattice and back moves a point by less than half of the ma
   }
 }
 
-// Region.contains reaches a margin and a unit along each axis of an unturned lattice.
+// Region.contains reaches a margin and a unit along each axis of the region's own lattice.
 test "points that are within a margin on one lattice are within the slack on another" (seed: u32) {
   var rng = random.new(seed)
   for largest in sizes {

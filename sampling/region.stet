@@ -11,6 +11,12 @@ import ./problem { Problem, check_points }
 // Below this, the area of a small frame would underflow an F64.
 const min_size = 1e-100
 
+// In radians. Maps seldom have long, straight edges at one of these, let alone at both.
+const oblique_angles = [1.0, 2.0]
+
+// With this few edges at a height, looking for a better angle would take longer than it saves.
+const few_edges = 32
+
 // What's inside an outline, and inside none of its holes.
 pub type Region {
   pub readonly outline: List<Point>,
@@ -39,7 +45,7 @@ pub fn Region.new(take outline: List<Point>, take holes: List<List<Point>> = [])
   for hole in holes { largest = max(largest, largest_coordinate(hole)) }
   if largest < min_size { fail Problem.no_area }
 
-  lattice = Lattice(middle_of(outline), largest)
+  lattice = least_crowded(Lattice(middle_of(outline), largest), outline, holes)
   rings = lattice.rings(outline, holes)
 
   // Rounding can open a sliver of area along any edge, but no probe would fit in it.
@@ -99,6 +105,33 @@ fn middle_of(corners: [Point]) -> Point {
   }
 
   Point((low.x + high.x) / 2.0, (low.y + high.y) / 2.0)
+}
+
+// The area and contains both go through all the edges at a height, which for a long, level road are
+// most of them. So this turns the lattice if that's much quicker. Otherwise it's left level, where
+// round coordinates give an exact area.
+fn least_crowded(level: Lattice, outline: [Point], holes: [List<Point>]) -> Lattice {
+  var best = level, to_beat = crowding(level.rings(outline, holes)) / 8
+  for angle in oblique_angles {
+    if to_beat <= few_edges { break }
+    turned = level.turned(angle)
+    edges = crowding(turned.rings(outline, holes))
+    if edges < to_beat { (best, to_beat) = (turned, edges) }
+  }
+
+  best
+}
+
+// How many edges a level line through a corner meets, on average.
+fn crowding(rings: Rings) -> Int {
+  edges = rings.edges()
+  var heights = edges.flat_map(edge => [edge.from.v, edge.to.v])
+  heights.sort()
+  meetings = edges.sum(edge => {
+    heights.partition_point(v => v <= edge.to.v) - heights.partition_point(v => v < edge.from.v)
+  })
+
+  meetings / heights.size
 }
 
 fn length_of_edges(rings: Rings) -> F64 {

@@ -23,3 +23,11 @@ test "one more hole, however large or far away, doesn't slow contains down" (see
   usual = Region(outline, holes).most_edges()
   expect Region(outline, holes + [extra]).most_edges() <= 2 * usual
 }
+
+test "a region's lattice is turned only if a level line would meet many edges" {
+  teeth = List.filled_by(1001, i => Point(F64(i), F64(i % 2)))
+  zigzag = teeth + [Point(1000.0, 10.0), Point(0.0, 10.0)]
+  (level, upright) = (Region(zigzag), Region(zigzag.map(at => Point(at.y, at.x))))
+  expect level.most_edges() < 20 and upright.most_edges() < 20
+  expect upright.area == 9500.0 and level.area.is_near(9500.0, 1e-8)
+}
