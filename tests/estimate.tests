@@ -1,6 +1,6 @@
 import math { pi, tau }
 import random
-import survey { Estimate, Length, Lines, Placement, Point, Reading, Region }
+import survey { Estimate, Frames, Length, Lines, Placement, Point, Reading, Region }
 import ./shapes { box, courtyard }
 
 // At this spacing, each crossing stands for a length of 10.
@@ -75,4 +75,17 @@ test "the error is as large as estimates really are off" {
   }
 
   expect (stated / actual).is_near(1.0, 0.15)
+}
+
+test "frames are a second placement if any one of their three numbers differs" {
+  first = Placement(0.5, 0.5, 0.5)
+  other = each(Placement(0.2, 0.5, 0.5), Placement(0.5, 0.2, 0.5), Placement(0.5, 0.5, 0.2))
+  readings = [first, other, first].map(at => Frames(courtyard(), :spacing(20.0), at).record(3))
+  expect Estimate.of(readings[..2]).variation is not none
+  expect Estimate.of(readings) fails :repeated_placement(2)
+}
+
+test "lines that differ only in their turn are a second placement" {
+  readings = [reading(shifted(0.5), 7), reading(Placement(0.0, 0.5, 0.2), 9)]
+  expect Estimate.of(readings).variation is not none
 }

@@ -114,6 +114,10 @@ test "a shape has the same counting point however its corners are listed" {
   expect counting_point(listed.reversed()) == Point(1.0, 2.0)
 }
 
+test "a shape's counting point is its leftmost, even if another is lower" {
+  expect counting_point([Point(2.0, 0.0), Point(1.0, 5.0), Point(3.0, 4.0)]) == Point(1.0, 5.0)
+}
+
 test "an empty shape has no counting point, and a bad one is refused" {
   expect counting_point([]) is none
   expect counting_point([Point(0.0, 0.0), Point(1.0, F64.nan())]) fails :bad_point(_)
