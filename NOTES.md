@@ -1,8 +1,17 @@
 # Notes
 
 ## Open questions about the spec
-- Should an object count if it's exactly on an edge that has no region on either side, as on the seam
-  between two holes that abut? It does today, like any object on an edge, though a path there doesn't.
+- Should an object count if it's exactly on an edge that has no region on either side, as where two
+  holes abut or a lake was cut off along the outline? It does today, like any object on an edge,
+  though a path there doesn't.
+- Should an error be refused for placements that plainly aren't independent? Only the very same
+  numbers are refused today. Ten placements of lines that all have a turn of 0 measure a level path
+  of 400 as 0 ± 0, and a placement that's typed in again with fewer digits counts as a second one.
+- Should readings from different regions be refused? Today they're averaged without a word.
+- Should there be a limit on the work that a pattern takes? There's none today, so a spacing in the
+  wrong unit can use up the memory. So can a budget, if holes leave very little of a large outline.
+- Should a hole be cut to the outline before the lattice is sized? Today its furthest corner sets the
+  margin at every edge. One that reaches to 1e14 takes 2% off the estimates for a field of 400 by 300.
 
 ## Rules that must always hold
 1. Every survey segment and point lies within the region and outside its holes.
