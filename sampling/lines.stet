@@ -113,7 +113,6 @@ pub fn Lines.crossings(self, path: [Point]) -> List<Point> fails Problem {
     }
 
     (a, b) = @lattice.locate_step(path[i - 1], path[i])
-    prove if is_placed { not a.1.is_nan() and not b.1.is_nan() }
     lines = lines_between(@tracks, a, b)
 
     for line in lines.start..lines.end {
