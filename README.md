@@ -72,9 +72,9 @@ corners take four times as long.
 ## What's proved, and what's tested
 
 Coordinates are rounded to a lattice of whole numbers, whose unit is about 10⁻¹⁵ of the largest
-coordinate. Each pattern turns the lattice its own way, and so may the region. The proofs are about what the public calls
-return, for the region and the objects as they are on that lattice, with distances taken along its
-axes. They cover the calls that return.
+coordinate. Each pattern turns the lattice its own way, and so may the region. The proofs are about
+what the public calls return, for the region and the objects as they are on that lattice, with
+distances taken along its axes. They cover the calls that return.
 
 Proved:
 - **Segments and grid points** are on the placement's rows and columns, inside the outline and outside
@@ -111,5 +111,6 @@ The rest is only tested:
 - That a path along an edge is crossed once by each line that reaches it, and not at all where it has
   no region on either side, or where the line runs along it.
 - A region's area, budgets, `counting_point`, and which regions, spacings and sides are refused.
+- That a survey takes about as long whichever way its map faces, and however far a hole sticks out.
 - What `record` makes of a count, that estimates are right on average, and that the standard error
   matches their real spread.
