@@ -1,7 +1,7 @@
 import math { pi, tau }
 import random
 import survey { Estimate, Frames, Length, Lines, Placement, Point, Reading, Region }
-import ./shapes { box, courtyard }
+import ./shapes { box, courtyard, field }
 
 // At this spacing, each crossing stands for a length of 10.
 fn reading(placement: Placement, crossings: Int) -> Reading<Length> {
@@ -88,4 +88,20 @@ test "frames are a second placement if any one of their three numbers differs" {
 test "lines that differ only in their turn are a second placement" {
   readings = [reading(shifted(0.5), 7), reading(Placement(0.0, 0.5, 0.2), 9)]
   expect Estimate.of(readings).variation is not none
+}
+
+test "lines in one direction give no error, until another direction joins them" {
+  ditch: List<Point> = [Point(0.0, 140.0), Point(400.0, 140.0)]
+  readings = [shifted(0.1), shifted(0.4), shifted(0.7), Placement(0.0, 0.5, 0.5)].map(at => {
+    lines = Lines(field(), :spacing(25.0), at)
+    lines.record(lines.crossings(ditch).size)
+  })
+
+  level = Estimate.of(readings[..3])
+  expect level == Estimate { value: 0.0, placements: 3, variation: none }
+  expect "{level}" == "0 (3 placements in one direction, so the error is unknown)"
+
+  all = Estimate.of(readings)
+  expect all.value.is_near(157.08, 0.005)
+  expect all.variation is some(variation) and variation.standard_error.is_near(157.08, 0.005)
 }

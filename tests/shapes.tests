@@ -13,6 +13,9 @@ pub fn courtyard() -> Region {
   Region(box(0.0, 0.0, 100.0, 100.0), [box(40.0, 40.0, 60.0, 60.0)])
 }
 
+// The README's field, without its pond.
+pub fn field() -> Region { Region(box(0.0, 0.0, 400.0, 300.0)) }
+
 // A jagged ring that stays between a third of the radius and all of it.
 pub fn star(edit rng: random.Rng, center: Point, radius: F64, corners: Size) -> List<Point> {
   List.filled_by(corners, i => {
