@@ -1,6 +1,6 @@
 import math { pi, tau }
 import random
-import survey { Estimate, Frames, Length, Lines, Placement, Point, Reading, Region }
+import survey { Estimate, Frames, Grid, Length, Lines, Placement, Point, Reading, Region }
 import ./shapes { box, courtyard, field }
 
 // At this spacing, each crossing stands for a length of 10.
@@ -104,4 +104,21 @@ test "lines in one direction give no error, until another direction joins them" 
   all = Estimate.of(readings)
   expect all.value.is_near(157.08, 0.005)
   expect all.variation is some(variation) and variation.standard_error.is_near(157.08, 0.005)
+}
+
+// With so few values, a list's turns often agree, or all but one do.
+type Quarters = Int where 0 <= it <= 2
+type Turns = List<Quarters> where 1 <= it.size <= 5
+
+test "a length's error takes two directions, and an area's or a number's just two placements" (
+  turns: Turns,
+) {
+  placements = List.filled_by(turns.size, i => Placement(0.5, F64(i) / 8.0, F64(turns[i]) / 4.0))
+  length = Estimate.of(placements.map(at => reading(at, 7)))
+  expect length.value.is_near(70.0, 1e-9) and length.placements == turns.size
+  expect (length.variation is not none) == (Set.of(turns).size >= 2)
+
+  area = Estimate.of(placements.map(at => Grid(field(), :spacing(50.0), at).record(7)))
+  number = Estimate.of(placements.map(at => Frames(field(), :spacing(50.0), at).record(7)))
+  expect [area, number].all(each => (each.variation is not none) == (turns.size >= 2))
 }
