@@ -4,9 +4,6 @@
 - Should an object count if it's exactly on an edge that has no region on either side, as where two
   holes abut or a lake was cut off along the outline? It does today, like any object on an edge,
   though a path there doesn't.
-- Should an error be refused for placements that plainly aren't independent? Only the very same
-  numbers are refused today. Ten placements of lines that all have a turn of 0 measure a level path
-  of 400 as 0 ± 0, and a placement that's typed in again with fewer digits counts as a second one.
 - Should readings from different regions be refused? Today they're averaged without a word.
 - Should there be a limit on the work that a pattern takes? There's none today, so a spacing in the
   wrong unit can use up the memory. So can a budget, if holes leave very little of a large outline.
@@ -18,7 +15,8 @@
 2. Clipping loses nothing else: every part of the region is as likely to be probed as any other, so
    the estimates are right on average.
 3. Frames that tile the plane credit each object in the region to exactly one frame, even on a border.
-4. An error estimate is given only when there are at least two independent placements.
+4. An error estimate is given only when there are at least two independent placements. Lines that all
+   have the same turn aren't independent.
 5. The same region, effort and random numbers always give the same pattern.
 6. A path's estimated length is right on average for all of it that's in the region, edges included.
 7. No crossing is counted twice.
@@ -48,7 +46,7 @@
   the side that it comes from.
 - It's up to the caller that placements are independent, but the same one recorded twice is refused.
   Two are the same if the random numbers that the pattern uses are, whatever the spacing. Lines don't
-  use `along`.
+  use `along`. One that's typed in again with fewer digits counts as a second one.
 - Readings with different spacings may be combined, and weigh the same. Nothing checks that they're
   from one region.
 - A count is refused if it's negative, if it's above 0 when nothing was laid, or if there are more

@@ -57,8 +57,9 @@ a picture.
   `credit(object)` says which frame counts one. An object is a point, so for one with a shape use
   `counting_point(shape)`.
 - **`Estimate.of(readings)`** gives the mean as `value`. From two placements on, its `variation` has
-  a `standard_deviation` and a `standard_error`. Use fresh random numbers for each placement, and
-  record every one, even if it missed the region or found nothing.
+  a `standard_deviation` and a `standard_error`. Lines that all have the same turn give no `variation`.
+  Use fresh random numbers for each placement, and record every one, even if it missed the region or
+  found nothing.
 
 Bad input fails with a `Problem`, which prints as a message.
 
@@ -95,7 +96,8 @@ Proved:
   line. Where a step passes a line is worked out in floats, after any very far end is moved in along
   the step. That this is accurate, and is never NaN, is only tested.
 - **An estimate** is given exactly when there's a reading and no two are from the same placement. It
-  has an error exactly when there are at least two. What counts as the same placement is only tested.
+  has an error exactly when there are at least two, and they aren't all lines in one direction. What
+  counts as the same placement or direction is only tested.
 
 The compiler also checks that laying a pattern depends on nothing but its arguments.
 

@@ -11,15 +11,26 @@ pub data Number {}
 
 // What one placement says about the whole region. It's right on average, but alone it says nothing
 // of how far off it may be.
-pub type Reading<Quantity> { pub readonly value: F64, internal readonly draw: Draw }
+pub type Reading<Quantity> {
+  pub readonly value: F64,
+  internal readonly draw: Draw,
+  // The turn of a placement of lines. Points and frames have none, since they're fair at any turn.
+  internal readonly direction: F64?,
+}
 
-internal fn Reading.new(value: F64, draw: Draw) -> Reading<Quantity> { Reading { value, draw } }
+internal fn Reading.new(value: F64, draw: Draw, direction: F64? = none) -> Reading<Quantity> {
+  Reading { value, draw, direction }
+}
+
+fn Reading.is_parallel_to(self, other: Reading<Quantity>) -> Bool {
+  @direction is not none and @direction == other.direction
+}
 
 pub data Estimate {
   // The mean of the readings.
   value: F64,
   placements: Int,
-  // This is none for a single placement.
+  // This is none for a single placement, and for lines that all run in one direction.
   variation: Variation?,
 }
 
@@ -32,8 +43,13 @@ pub data Variation {
 
 Estimate is Shown {
   fn text(self) -> Text {
-    variation = @variation else return "{@value} (one placement, so the error is unknown)"
-    "{@value} ± {variation.standard_error} (standard error, from {@placements} placements)"
+    if @variation is some(variation) {
+      "{@value} ± {variation.standard_error} (standard error, from {@placements} placements)"
+    } else if @placements >= 2 {
+      "{@value} ({@placements} placements in one direction, so the error is unknown)"
+    } else {
+      "{@value} (one placement, so the error is unknown)"
+    }
   }
 }
 
@@ -42,7 +58,9 @@ Estimate is Shown {
 pub fn Estimate.of<Quantity>(readings: [Reading<Quantity>]) -> Estimate fails Problem {
   claim succeeds == (readings.size > 0 and all_differ(readings))
   claim if succeeds { result.placements == readings.size }
-  claim if succeeds { (result.variation is not none) == (readings.size >= 2) }
+  claim if succeeds {
+    (result.variation is not none) == (readings.size >= 2 and not share_a_direction(readings))
+  }
 
   // Nobody is shown an error that rests on one placement.
   claim if succeeds and result.variation is not none { readings[0].draw != readings[1].draw }
@@ -60,7 +78,10 @@ pub fn Estimate.of<Quantity>(readings: [Reading<Quantity>]) -> Estimate fails Pr
 
   values = readings.map(reading => reading.value)
   mean = math.exact_sum(values) / F64(values.size)
-  variation = if values.size >= 2 { some(variation_of(values, mean)) } else { none }
+
+  // Lines in one direction all misjudge a path alike, so their spread says nothing of the error.
+  has_error = values.size >= 2 and not readings.all(each => each.is_parallel_to(readings[0]))
+  variation = if has_error { some(variation_of(values, mean)) } else { none }
   Estimate { value: mean, placements: values.size, variation }
 }
 
@@ -77,5 +98,12 @@ fn variation_of(values: [F64], mean: F64) -> Variation {
 spec fn all_differ<Quantity>(readings: [Reading<Quantity>]) -> Bool {
   every i in 0..readings.size {
     every j in 0..i { readings[i].draw != readings[j].draw }
+  }
+}
+
+// They're all of lines, and no two of their turns differ.
+spec fn share_a_direction<Quantity>(readings: [Reading<Quantity>]) -> Bool {
+  every a in readings {
+    every b in readings { a.direction is some(turn) and b.direction == turn }
   }
 }

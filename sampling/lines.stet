@@ -89,7 +89,8 @@ pub fn Lines.length(self) -> F64 { math.sum_of(@segments, segment => segment.len
 // spacing of its length.
 pub fn Lines.record(self, crossings: Int) -> Reading<Length> fails Problem {
   check_count(crossings, if @segments.is_empty() { 0 } else { Int.max_value() })
-  Reading<Length>.new(F64(crossings) * @spacing * pi / 2.0, @placement.for_lines())
+  length = F64(crossings) * @spacing * pi / 2.0
+  Reading<Length>.new(length, @placement.for_lines(), direction: @placement.turn)
 }
 
 // Returns each place where a path crosses a segment. A path along the region's edge crosses each

@@ -17,7 +17,7 @@ test "one placement gives a value, and no error" {
 }
 
 test "two placements give an error" {
-  estimate = Estimate.of([reading(shifted(0.1), 7), reading(shifted(0.2), 9)])
+  estimate = Estimate.of([reading(shifted(0.1), 7), reading(Placement(0.0, 0.2, 0.5), 9)])
   expect estimate.value.is_near(80.0, 1e-9) and estimate.placements == 2
   expect estimate.variation is some(variation)
     and variation.standard_deviation.is_near(200.0.sqrt(), 1e-9)
