@@ -4,7 +4,6 @@
 - Should an object count if it's exactly on an edge that has no region on either side, as where two
   holes abut or a lake was cut off along the outline? It does today, like any object on an edge,
   though a path there doesn't.
-- Should readings from different regions be refused? Today they're averaged without a word.
 - Should there be a limit on the work that a pattern takes? There's none today, so a spacing in the
   wrong unit can use up the memory. So can a budget, if holes leave very little of a large outline.
 - Should a hole be cut to the outline before the lattice is sized? Today its furthest corner sets the
@@ -15,8 +14,8 @@
 2. Clipping loses nothing else: every part of the region is as likely to be probed as any other, so
    the estimates are right on average.
 3. Frames that tile the plane credit each object in the region to exactly one frame, even on a border.
-4. An error estimate is given only when there are at least two independent placements. Lines that all
-   have the same turn aren't independent.
+4. An error estimate is given only when there are at least two independent placements over one
+   region. Lines that all have the same turn aren't independent.
 5. The same region, effort and random numbers always give the same pattern.
 6. A path's estimated length is right on average for all of it that's in the region, edges included.
 7. No crossing is counted twice.
@@ -47,8 +46,8 @@
 - It's up to the caller that placements are independent, but the same one recorded twice is refused.
   Two are the same if the random numbers that the pattern uses are, whatever the spacing. Lines don't
   use `along`. One that's typed in again with fewer digits counts as a second one.
-- Readings with different spacings may be combined, and weigh the same. Nothing checks that they're
-  from one region.
+- Readings with different spacings may be combined, and weigh the same.
+- A list with a reading from another region is refused for that, even if it repeats a placement too.
 - A count is refused if it's negative, if it's above 0 when nothing was laid, or if there are more
   hits than points.
 - Coordinates have to be within ±1e100. A region is refused as having no area if all of them are

@@ -59,7 +59,9 @@ a picture.
 - **`Estimate.of(readings)`** gives the mean as `value`. From two placements on, its `variation` has
   a `standard_deviation` and a `standard_error`. Lines that all have the same turn give no `variation`.
   Use fresh random numbers for each placement, and record every one, even if it missed the region or
-  found nothing.
+  found nothing. The first reading whose region isn't that of reading 0 is refused. Regions are the
+  same if their outlines and holes have equal corners in the same order, even if they were made
+  separately.
 
 Bad input fails with a `Problem`, which prints as a message.
 
@@ -95,9 +97,10 @@ Proved:
   time that a step of the path changes sides over an extended segment, and never two for one step and
   line. Where a step passes a line is worked out in floats, after any very far end is moved in along
   the step. That this is accurate, and is never NaN, is only tested.
-- **An estimate** is given exactly when there's a reading and no two are from the same placement. It
-  has an error exactly when there are at least two, and they aren't all lines in one direction. What
-  counts as the same placement or direction is only tested.
+- **An estimate** is given exactly when there's a reading, all are from one region, and no two are
+  from the same placement. It has an error exactly when there are at least two, and they aren't all
+  lines in one direction. What counts as the same region, placement or direction is only tested.
+  Regions are compared by a SHA-256 digest of their corners.
 
 The compiler also checks that laying a pattern depends on nothing but its arguments.
 

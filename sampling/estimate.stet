@@ -1,6 +1,7 @@
 // Combines what repeated placements found.
 
 import math
+import ./fingerprint { Fingerprint }
 import ./placement { Draw }
 import ./problem { Problem }
 
@@ -13,13 +14,19 @@ pub data Number {}
 // of how far off it may be.
 pub type Reading<Quantity> {
   pub readonly value: F64,
+  internal readonly region: Fingerprint,
   internal readonly draw: Draw,
   // The turn of a placement of lines. Points and frames have none, since they're fair at any turn.
   internal readonly direction: F64?,
 }
 
-internal fn Reading.new(value: F64, draw: Draw, direction: F64? = none) -> Reading<Quantity> {
-  Reading { value, draw, direction }
+internal fn Reading.new(
+  value: F64,
+  region: Fingerprint,
+  draw: Draw,
+  direction: F64? = none,
+) -> Reading<Quantity> {
+  Reading { value, region, draw, direction }
 }
 
 fn Reading.is_parallel_to(self, other: Reading<Quantity>) -> Bool {
@@ -53,10 +60,11 @@ Estimate is Shown {
   }
 }
 
-// Takes one reading from each placement, including those that found nothing. A placement that's
-// there twice is refused, since its readings would agree and make the error look too small.
+// Takes one reading from each placement over one region, including those that found nothing. A
+// placement that's there twice is refused, since its readings would agree and make the error look
+// too small.
 pub fn Estimate.of<Quantity>(readings: [Reading<Quantity>]) -> Estimate fails Problem {
-  claim succeeds == (readings.size > 0 and all_differ(readings))
+  claim succeeds == (readings.size > 0 and share_a_region(readings) and all_differ(readings))
   claim if succeeds { result.placements == readings.size }
   claim if succeeds {
     (result.variation is not none) == (readings.size >= 2 and not share_a_direction(readings))
@@ -66,6 +74,10 @@ pub fn Estimate.of<Quantity>(readings: [Reading<Quantity>]) -> Estimate fails Pr
   claim if succeeds and result.variation is not none { readings[0].draw != readings[1].draw }
 
   if readings.is_empty() { fail :no_readings }
+  if readings.find_where(each => each.region != readings[0].region) is some(i) {
+    fail :other_region(i)
+  }
+
   var seen = Set<Draw>()
   for i, reading in readings {
     invariant every draw: Draw {
@@ -98,6 +110,12 @@ fn variation_of(values: [F64], mean: F64) -> Variation {
 spec fn all_differ<Quantity>(readings: [Reading<Quantity>]) -> Bool {
   every i in 0..readings.size {
     every j in 0..i { readings[i].draw != readings[j].draw }
+  }
+}
+
+spec fn share_a_region<Quantity>(readings: [Reading<Quantity>]) -> Bool {
+  every a in readings {
+    every b in readings { a.region == b.region }
   }
 }
 

@@ -201,7 +201,8 @@ pub fn Frames.tally(self, objects: [Point]) -> List<Int> fails Problem {
 // dividing it by the fraction of the plane that frames cover.
 pub fn Frames.record(self, objects: Int) -> Reading<Number> fails Problem {
   check_count(objects, if @frames.is_empty() { 0 } else { Int.max_value() })
-  Reading<Number>.new(F64(objects) * (@spacing / @side).powi(2), @placement.for_grid())
+  number = F64(objects) * (@spacing / @side).powi(2)
+  Reading<Number>.new(number, @region.fingerprint, @placement.for_grid())
 }
 
 // The object's node is in the frame's cell, and the frame is whole or the region contains it.

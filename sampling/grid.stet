@@ -2,6 +2,7 @@ import math { pi }
 import ../geometry/clipping { clip_grid, is_clipped_grid }
 import ../geometry/edges { Node }
 import ./estimate { Area, Reading }
+import ./fingerprint { Fingerprint }
 import ./lattice { Lattice, margin }
 import ./layout { Effort, Layout }
 import ./placement { Placement }
@@ -15,6 +16,7 @@ pub type Grid {
   pub readonly points: List<Point>,
   pub readonly spacing: F64,
   pub readonly placement: Placement,
+  region: Fingerprint,
 }
 
 pub fn Grid.new(region: Region, effort: Effort, placement: Placement) -> Grid fails Problem
@@ -41,14 +43,14 @@ pub fn Grid.new(region: Region, effort: Effort, placement: Placement) -> Grid fa
   (rows, columns) = (layout.comb(placement.across, 1), layout.comb(placement.along, 1))
   nodes = clip_grid(layout.rings, rows, columns, margin)
   points = nodes.map(node => layout.lattice.point(F64(node.u), F64(node.v)))
-  Grid { points, spacing: layout.spacing(), placement }
+  Grid { points, spacing: layout.spacing(), placement, region: region.fingerprint }
 }
 
 // Turns the number of points that hit the cover into a reading of its area. Each point stands for
 // one square of the grid.
 pub fn Grid.record(self, hits: Int) -> Reading<Area> fails Problem {
   check_count(hits, @points.size)
-  Reading<Area>.new(F64(hits) * @spacing * @spacing, @placement.for_grid())
+  Reading<Area>.new(F64(hits) * @spacing * @spacing, @region, @placement.for_grid())
 }
 
 spec fn are_at(points: [Point], nodes: [Node], lattice: Lattice) -> Bool {

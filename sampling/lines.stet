@@ -2,6 +2,7 @@ import math { pi }
 import ../geometry/clipping { Track, are_clipped_lines, clip_lines, is_extended }
 import ../geometry/spans { Span, is_tidy }
 import ./estimate { Length, Reading }
+import ./fingerprint { Fingerprint }
 import ./lattice { Lattice, is_far, margin, slack }
 import ./layout { Effort, Layout }
 import ./placement { Placement }
@@ -20,6 +21,7 @@ pub type Lines {
   pub readonly segments: List<Segment>,
   pub readonly spacing: F64,
   pub readonly placement: Placement,
+  region: Fingerprint,
   lattice: Lattice,
   tracks: List<Track>,
 }
@@ -62,7 +64,14 @@ pub fn Lines.new(region: Region, effort: Effort, placement: Placement) -> Lines 
     }
   }
 
-  Lines { segments, spacing: layout.spacing(), placement, lattice: layout.lattice, tracks }
+  Lines {
+    segments,
+    spacing: layout.spacing(),
+    placement,
+    region: region.fingerprint,
+    lattice: layout.lattice,
+    tracks,
+  }
 }
 
 // There's one segment for each span, from its first node to its last.
@@ -90,7 +99,7 @@ pub fn Lines.length(self) -> F64 { math.sum_of(@segments, segment => segment.len
 pub fn Lines.record(self, crossings: Int) -> Reading<Length> fails Problem {
   check_count(crossings, if @segments.is_empty() { 0 } else { Int.max_value() })
   length = F64(crossings) * @spacing * pi / 2.0
-  Reading<Length>.new(length, @placement.for_lines(), direction: @placement.turn)
+  Reading<Length>.new(length, @region, @placement.for_lines(), direction: @placement.turn)
 }
 
 // Returns each place where a path crosses a segment. A path along the region's edge crosses each

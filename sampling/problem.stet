@@ -16,6 +16,8 @@ pub type Problem =
   | no_readings
   // The index of a reading whose placement an earlier one has too.
   | repeated_placement(Int)
+  // The index of the first reading whose region isn't that of reading 0.
+  | other_region(Int)
 
 Problem is Shown {
   fn text(self) -> Text {
@@ -31,6 +33,7 @@ Problem is Shown {
       :bad_count(count) => "this placement can't have given a count of {count}"
       :no_readings => "an estimate needs at least one reading"
       :repeated_placement(i) => "reading {i} is from the same placement as an earlier one"
+      :other_region(i) => "reading {i} isn't from the same region as reading 0"
     }
   }
 }

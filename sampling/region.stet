@@ -4,6 +4,7 @@ import ../geometry/comb { Comb }
 import ../geometry/edges { Node }
 import ../geometry/rings { Rings }
 import ../geometry/rows { Row, are_rows_of, outside_without_row, rows_of, same_outside }
+import ./fingerprint { Fingerprint }
 import ./lattice { Lattice, margin }
 import ./point { Point }
 import ./problem { Problem, check_points }
@@ -22,6 +23,7 @@ pub type Region {
   pub readonly outline: List<Point>,
   pub readonly holes: List<List<Point>>,
   pub readonly area: F64,
+  internal readonly fingerprint: Fingerprint,
   internal readonly lattice: Lattice,
   // The edges by height, so that contains doesn't have to look at all of them.
   strips: Comb,
@@ -54,10 +56,12 @@ pub fn Region.new(take outline: List<Point>, take holes: List<List<Point>> = [])
 
   strips = strips_for(rings)
   area = square_units * lattice.unit * lattice.unit
+  fingerprint = Fingerprint(outline, holes)
   Region {
     outline,
     holes,
     area,
+    fingerprint,
     lattice,
     strips,
     rows: rows_of(rings, strips, margin),
