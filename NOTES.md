@@ -4,8 +4,6 @@
 - Should an object count if it's exactly on an edge that has no region on either side, as where two
   holes abut or a lake was cut off along the outline? It does today, like any object on an edge,
   though a path there doesn't.
-- Should there be a limit on the work that a pattern takes? There's none today, so a spacing in the
-  wrong unit can use up the memory. So can a budget, if holes leave very little of a large outline.
 - Should a hole be cut to the outline before the lattice is sized? Today its furthest corner sets the
   margin at every edge. One that reaches to 1e14 takes 2% off the estimates for a field of 400 by 300.
 
@@ -19,6 +17,7 @@
 5. The same region, effort and random numbers always give the same pattern.
 6. A path's estimated length is right on average for all of it that's in the region, edges included.
 7. No crossing is counted twice.
+8. Whether a pattern is refused never depends on its random numbers.
 
 ## Other rules
 - A hole may overlap other holes, or stick out of the outline. It takes away all that it covers.
@@ -54,3 +53,5 @@
   within ±1e-100, or if its area is no more than that of the margin along every edge.
 - A spacing or a side has to be from about 1e-12 to 1,000 times the region's largest coordinate. It's
   rounded to the lattice, and the pattern's `spacing` and `side` give what was used.
+- The two limits on work go by the spacing before it's rounded. A bad size, or frames that overlap,
+  is reported ahead of them, and the limit on the diagonal ahead of the one on the area.

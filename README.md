@@ -66,11 +66,16 @@ a picture.
 Bad input fails with a `Problem`, which prints as a message.
 
 Time and memory grow with the number of probes, and with the number of rows across the whole outline,
-even empty ones. Neither has a limit. For a coast and 5,000 lakes with 200,000 corners in all, making
-the region, or laying 5 million points or a million frames, each takes about 0.2 s, and `contains`
-takes 2 µs. Both making a region and `contains` are slowest when a line in any direction would cross a
-large share of the edges. A star with 40,000 ragged corners takes 1 or 2 s to make, and twice the
-corners take four times as long.
+even empty ones. So there are two limits, which apply to a budget's spacing too:
+- Any pattern is refused if the diagonal of the upright box around the outline is more than a million
+  spacings.
+- Points and frames are also refused if the region's area is more than 10 million times the spacing
+  squared. A budget of exactly 10 million is allowed.
+
+For a coast and 5,000 lakes with 200,000 corners in all, making the region, or laying 5 million points
+or a million frames, each takes about 0.2 s, and `contains` takes 2 µs. Both making a region and
+`contains` are slowest when a line in any direction would cross a large share of the edges. A star
+with 40,000 ragged corners takes 1 or 2 s to make, and twice the corners take four times as long.
 
 ## What's proved, and what's tested
 

@@ -4,7 +4,7 @@ import ../geometry/comb { Period }
 import ../geometry/rings { Rings }
 import ./estimate { Number, Reading }
 import ./lattice { Lattice, margin, slack }
-import ./layout { Effort, Layout, to_period }
+import ./layout { Effort, Layout, allows_grid, check_grid_work, to_period }
 import ./placement { Placement }
 import ./point { Point }
 import ./problem { Problem, check_count, check_points }
@@ -41,7 +41,8 @@ pub type Frames {
 pub fn Frames.new(region: Region, effort: Effort, placement: Placement, side: F64? = none) -> Frames
     fails Problem uses nothing {
   claim if effort.grid_spacing(region) returns spacing
-      and Layout(region, spacing, placement.turn * pi / 2.0) returns layout {
+      and Layout(region, spacing, placement.turn * pi / 2.0) returns layout
+      and allows_grid(region, spacing) {
     if side is none {
       succeeds and result.is_tiling()
     } else if side is some(length)
@@ -73,12 +74,14 @@ pub fn Frames.new(region: Region, effort: Effort, placement: Placement, side: F6
       and result.cells.columns == layout.comb(placement.along, width)
   }
 
-  layout = Layout(region, effort.grid_spacing(region), placement.turn * pi / 2.0)
+  spacing = effort.grid_spacing(region)
+  layout = Layout(region, spacing, placement.turn * pi / 2.0)
   lattice = layout.lattice
   width = if side is some(length) { width_for(layout, length) } else { layout.period }
 
   // An object in the overlap would be in two frames.
   if width > layout.period { fail :frames_overlap(layout.spacing()) }
+  check_grid_work(region, spacing)
   cells = Cells {
     rows: layout.comb(placement.across, width),
     columns: layout.comb(placement.along, width),

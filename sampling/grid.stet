@@ -4,7 +4,7 @@ import ../geometry/edges { Node }
 import ./estimate { Area, Reading }
 import ./fingerprint { Fingerprint }
 import ./lattice { Lattice, margin }
-import ./layout { Effort, Layout }
+import ./layout { Effort, Layout, allows_grid, check_grid_work }
 import ./placement { Placement }
 import ./point { Point }
 import ./problem { Problem, check_count }
@@ -22,7 +22,8 @@ pub type Grid {
 pub fn Grid.new(region: Region, effort: Effort, placement: Placement) -> Grid fails Problem
     uses nothing {
   claim if effort.grid_spacing(region) returns spacing
-      and Layout(region, spacing, placement.turn * pi / 2.0) returns layout {
+      and Layout(region, spacing, placement.turn * pi / 2.0) returns layout
+      and allows_grid(region, spacing) {
     succeeds
       and layout.lattice.shows(region.outline, region.holes, layout.rings)
       and identical(result.spacing, layout.spacing())
@@ -39,7 +40,9 @@ pub fn Grid.new(region: Region, effort: Effort, placement: Placement) -> Grid fa
     fails
   }
 
-  layout = Layout(region, effort.grid_spacing(region), placement.turn * pi / 2.0)
+  spacing = effort.grid_spacing(region)
+  layout = Layout(region, spacing, placement.turn * pi / 2.0)
+  check_grid_work(region, spacing)
   (rows, columns) = (layout.comb(placement.across, 1), layout.comb(placement.along, 1))
   nodes = clip_grid(layout.rings, rows, columns, margin)
   points = nodes.map(node => layout.lattice.point(F64(node.u), F64(node.v)))

@@ -11,6 +11,10 @@ import ./region { Region }
 // A size is rounded to whole units of the lattice, which changes this one by at most 0.05%.
 const min_period = 1024
 
+// Without these limits, a spacing in the wrong unit would use up the memory.
+const max_rows = 1e6
+const max_probes = 1e7
+
 // How closely to probe a region.
 pub type Effort =
   // The distance between neighboring lines, points or frames.
@@ -36,6 +40,28 @@ internal fn Effort.grid_spacing(self, region: Region) -> F64 {
 fn area_for_each(region: Region, budget: F64) -> F64 {
   if not (budget.is_finite() and budget > 0.0) { fail Problem.bad_budget(budget) }
   region.area / budget
+}
+
+internal fn check_line_work(region: Region, spacing: F64) {
+  claim succeeds == allows_lines(region, spacing)
+
+  if spacing < region.diagonal / max_rows { fail Problem.too_many_rows(spacing) }
+}
+
+// The least spacing is worked out as a budget's is, so rounding can't refuse the largest budget.
+internal fn check_grid_work(region: Region, spacing: F64) {
+  claim succeeds == allows_grid(region, spacing)
+
+  check_line_work(region, spacing)
+  if spacing < (region.area / max_probes).sqrt() { fail Problem.too_many_probes(spacing) }
+}
+
+internal spec fn allows_lines(region: Region, spacing: F64) -> Bool {
+  not (spacing < region.diagonal / 1e6)
+}
+
+internal spec fn allows_grid(region: Region, spacing: F64) -> Bool {
+  allows_lines(region, spacing) and not (spacing < (region.area / 1e7).sqrt())
 }
 
 internal data Layout { lattice: Lattice, rings: Rings, period: Period }

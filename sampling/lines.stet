@@ -4,7 +4,7 @@ import ../geometry/spans { Span, is_tidy }
 import ./estimate { Length, Reading }
 import ./fingerprint { Fingerprint }
 import ./lattice { Lattice, is_far, margin, slack }
-import ./layout { Effort, Layout }
+import ./layout { Effort, Layout, allows_lines, check_line_work }
 import ./placement { Placement }
 import ./point { Point }
 import ./problem { Problem, check_count, check_points }
@@ -33,7 +33,8 @@ pub type Lines {
 pub fn Lines.new(region: Region, effort: Effort, placement: Placement) -> Lines fails Problem
     uses nothing {
   claim if effort.line_spacing(region) returns spacing
-      and Layout(region, spacing, placement.turn * pi) returns layout {
+      and Layout(region, spacing, placement.turn * pi) returns layout
+      and allows_lines(region, spacing) {
     succeeds
       and layout.lattice.shows(region.outline, region.holes, layout.rings)
       and identical((result.lattice, result.spacing), (layout.lattice, layout.spacing()))
@@ -44,7 +45,9 @@ pub fn Lines.new(region: Region, effort: Effort, placement: Placement) -> Lines 
     fails
   }
 
-  layout = Layout(region, effort.line_spacing(region), placement.turn * pi)
+  spacing = effort.line_spacing(region)
+  layout = Layout(region, spacing, placement.turn * pi)
+  check_line_work(region, spacing)
   tracks = clip_lines(layout.rings, layout.comb(placement.across, 1), margin, slack)
 
   var segments = List<Segment>()

@@ -9,6 +9,9 @@ pub type Problem =
   | bad_budget(F64)
   // A spacing or a frame's side, and the least and most that the region's coordinates can express.
   | bad_size(F64, F64, F64)
+  // A spacing that would take too many rows, or too many points or frames.
+  | too_many_rows(F64)
+  | too_many_probes(F64)
   // The spacing, which the frames' side is more than.
   | frames_overlap(F64)
   // A count that's negative, or more than the pattern could have met.
@@ -29,6 +32,10 @@ Problem is Shown {
       :bad_budget(budget) => "a budget has to be a number above 0, not {budget}"
       :bad_size(size, least, most) =>
         "a size in this region has to be {least} to {most}, not {size}"
+      :too_many_rows(spacing) =>
+        "at a spacing of {spacing}, the outline's diagonal is more than a million spacings"
+      :too_many_probes(spacing) =>
+        "at a spacing of {spacing}, the area is more than 10 million times the spacing squared"
       :frames_overlap(spacing) => "a frame's side can't be more than the spacing, {spacing}"
       :bad_count(count) => "this placement can't have given a count of {count}"
       :no_readings => "an estimate needs at least one reading"

@@ -23,6 +23,8 @@ pub type Region {
   pub readonly outline: List<Point>,
   pub readonly holes: List<List<Point>>,
   pub readonly area: F64,
+  // Of the upright box around the outline. No pattern's rows span more than this, at any turn.
+  internal readonly diagonal: F64,
   internal readonly fingerprint: Fingerprint,
   internal readonly lattice: Lattice,
   // The edges by height, so that contains doesn't have to look at all of them.
@@ -47,7 +49,9 @@ pub fn Region.new(take outline: List<Point>, take holes: List<List<Point>> = [])
   for hole in holes { largest = max(largest, largest_coordinate(hole)) }
   if largest < min_size { fail Problem.no_area }
 
-  lattice = least_crowded(Lattice(middle_of(outline), largest), outline, holes)
+  (low, high) = box_around(outline)
+  middle = Point((low.x + high.x) / 2.0, (low.y + high.y) / 2.0)
+  lattice = least_crowded(Lattice(middle, largest), outline, holes)
   rings = lattice.rings(outline, holes)
 
   // Rounding can open a sliver of area along any edge, but no probe would fit in it.
@@ -61,6 +65,7 @@ pub fn Region.new(take outline: List<Point>, take holes: List<List<Point>> = [])
     outline,
     holes,
     area,
+    diagonal: (high.x - low.x).hypot(high.y - low.y),
     fingerprint,
     lattice,
     strips,
@@ -100,15 +105,15 @@ fn largest_coordinate(ring: [Point]) -> F64 {
   largest
 }
 
-// The middle of the box around some corners.
-fn middle_of(corners: [Point]) -> Point {
+// Returns the lower left and upper right corners of the upright box around some others.
+fn box_around(corners: [Point]) -> (Point, Point) {
   var low = corners[0], high = corners[0]
   for corner in corners {
     low = Point(min(low.x, corner.x), min(low.y, corner.y))
     high = Point(max(high.x, corner.x), max(high.y, corner.y))
   }
 
-  Point((low.x + high.x) / 2.0, (low.y + high.y) / 2.0)
+  (low, high)
 }
 
 // The area and contains both go through all the edges at a height, which for a long, level road are

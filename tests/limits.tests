@@ -3,7 +3,7 @@
 import math { tau }
 import random
 import survey { Effort, Frames, Grid, Lines, Placement, Point, Region }
-import ./shapes { Scale, box, rough_region, turned }
+import ./shapes { Scale, box, field, rough_region, turned }
 
 type Pattern = lines | grid | frames
 
@@ -66,4 +66,26 @@ test "points and frames are refused once the area is 10 million squares" (seed: 
       expect pattern.outcome(region, effort, Placement.draw(edit rng)).contains(too_many)
     }
   }
+}
+
+test "the field refuses points and frames for its area, and any pattern for its diagonal" {
+  placement = Placement(0.5, 0.5, each(0.0, 0.3, 0.5))
+  for pattern in [Pattern.grid, :frames] {
+    for effort in [Effort.spacing(0.001), :spacing(0.109), :budget(10_100_000.0)] {
+      expect pattern.outcome(field(), effort, placement).contains(too_many)
+    }
+  }
+
+  expect Pattern.all.all(
+    each => each.outcome(field(), :spacing(0.00049), placement).contains(too_wide)
+  )
+}
+
+test "a bad size or an overlap is reported ahead of a limit" {
+  placement = Placement(0.5, 0.5, 0.5)
+  expect Lines(field(), :spacing(1e-11), placement) fails :bad_size(_, _, _)
+  expect Grid(field(), :budget(1e30), placement) fails :bad_size(_, _, _)
+  fine = Effort.spacing(each(0.001, 0.0001))
+  expect Frames(field(), fine, placement, side: -1.0) fails :bad_size(_, _, _)
+  expect Frames(field(), fine, placement, side: 1.0) fails :frames_overlap(_)
 }
