@@ -102,6 +102,8 @@ Proved:
   time that a step of the path changes sides over an extended segment, and never two for one step and
   line. Where a step passes a line is worked out in floats, after any very far end is moved in along
   the step. That this is accurate, and is never NaN, is only tested.
+- **Whether a pattern is refused** depends only on the region, the effort and the side, and never on
+  the placement. Measuring the diagonal and the area for the two limits is only tested.
 - **An estimate** is given exactly when there's a reading, all are from one region, and no two are
   from the same placement. It has an error exactly when there are at least two, and they aren't all
   lines in one direction. What counts as the same region, placement or direction is only tested.

@@ -40,6 +40,17 @@ pub type Frames {
 // If no side is given, it's the spacing, and the frames tile the plane.
 pub fn Frames.new(region: Region, effort: Effort, placement: Placement, side: F64? = none) -> Frames
     fails Problem uses nothing {
+  // The placement has no say in whether it's refused.
+  claim succeeds
+    == (effort.grid_spacing(region) returns spacing
+      and to_period(region.lattice, spacing) returns period
+      and allows_grid(region, spacing)
+      and if side is some(length) {
+        to_period(region.lattice, length) returns width and width <= period + margin
+      } else {
+        true
+      })
+
   claim if effort.grid_spacing(region) returns spacing
       and Layout(region, spacing, placement.turn * pi / 2.0) returns layout
       and allows_grid(region, spacing) {

@@ -4,7 +4,7 @@ import ../geometry/edges { Node }
 import ./estimate { Area, Reading }
 import ./fingerprint { Fingerprint }
 import ./lattice { Lattice, margin }
-import ./layout { Effort, Layout, allows_grid, check_grid_work }
+import ./layout { Effort, Layout, allows_grid, check_grid_work, to_period }
 import ./placement { Placement }
 import ./point { Point }
 import ./problem { Problem, check_count }
@@ -21,6 +21,12 @@ pub type Grid {
 
 pub fn Grid.new(region: Region, effort: Effort, placement: Placement) -> Grid fails Problem
     uses nothing {
+  // The placement has no say in whether it's refused.
+  claim succeeds
+    == (effort.grid_spacing(region) returns spacing
+      and to_period(region.lattice, spacing) returns _
+      and allows_grid(region, spacing))
+
   claim if effort.grid_spacing(region) returns spacing
       and Layout(region, spacing, placement.turn * pi / 2.0) returns layout
       and allows_grid(region, spacing) {

@@ -4,7 +4,7 @@ import ../geometry/spans { Span, is_tidy }
 import ./estimate { Length, Reading }
 import ./fingerprint { Fingerprint }
 import ./lattice { Lattice, is_far, margin, slack }
-import ./layout { Effort, Layout, allows_lines, check_line_work }
+import ./layout { Effort, Layout, allows_lines, check_line_work, to_period }
 import ./placement { Placement }
 import ./point { Point }
 import ./problem { Problem, check_count, check_points }
@@ -32,6 +32,12 @@ pub type Lines {
 
 pub fn Lines.new(region: Region, effort: Effort, placement: Placement) -> Lines fails Problem
     uses nothing {
+  // The placement has no say in whether it's refused.
+  claim succeeds
+    == (effort.line_spacing(region) returns spacing
+      and to_period(region.lattice, spacing) returns _
+      and allows_lines(region, spacing))
+
   claim if effort.line_spacing(region) returns spacing
       and Layout(region, spacing, placement.turn * pi) returns layout
       and allows_lines(region, spacing) {
