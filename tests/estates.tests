@@ -72,8 +72,15 @@ pub fn Estate.surrounds(self, mark: Mark) -> Bool {
   })
 }
 
-// Whether an object at a mark counts. It does on an edge, unless that's inside another hole.
+// Whether an object at a mark counts. It does if any parcel that touches it is in the region.
 pub fn Estate.counts(self, mark: Mark) -> Bool {
+  [mark.x - 1, mark.x].any(x => {
+    [mark.y - 1, mark.y].any(y => @has(x.floor_div(2), y.floor_div(2)))
+  })
+}
+
+// Whether a frame around a mark is laid. It is on any edge, unless that's inside another hole.
+pub fn Estate.has_frame(self, mark: Mark) -> Bool {
   is_in_hole = @holes.any(hole => {
     2 * hole.left < mark.x < 2 * hole.right and 2 * hole.low < mark.y < 2 * hole.high
   })

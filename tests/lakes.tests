@@ -1,8 +1,9 @@
 // Objects on edges, where the region may or may not come right up to them.
 
 import math { tau }
+import random
 import survey { Frames, Placement, Point, Region }
-import ./shapes { box, turned }
+import ./shapes { Scale, box, turned }
 
 fn points(pairs: [(F64, F64)]) -> List<Point> { pairs.map(((x, y)) => Point(x, y)) }
 
@@ -49,4 +50,81 @@ test "an object counts where two holes touch, on a slit, and at a sharp tip" {
 
   triangle = points([(0.0, 0.0), (1000.0, 0.0), (1000.0, 1.0)])
   expect_contains(triangle, [], triangle, true)
+}
+
+// Takes a map within ±1, and makes it as large as the scale, where it's turned by an angle.
+fn place(ring: [Point], scale: Scale, angle: F64) -> List<Point> {
+  scaled = ring.map(at => Point(at.x * scale.radius, at.y * scale.radius))
+  turned(scaled, angle, Point(scale.x, scale.y))
+}
+
+// 1e-15 of the largest coordinate, in the units that place takes. It's about a unit of the lattice.
+fn hair(scale: Scale) -> F64 {
+  1e-15 * (max(scale.x.abs(), scale.y.abs()) / scale.radius + 1.5)
+}
+
+// The holes have different corners along the seam, so rounding opens a sliver or an overlap.
+test "an object doesn't count anywhere across a seam, or along it until its very end" (
+  seed: u32,
+  scale: Scale,
+) {
+  var rng = random.new(seed)
+  (angle, joint) = (tau * rng.float(), 0.4 * rng.float() - 0.2)
+  holes = [box(-0.5, -0.6, 0.0, 0.7), box(0.0, -0.5, 0.5, joint), box(0.0, joint, 0.6, 0.5)]
+  outline = place(box(-1.0, -1.0, 1.0, 1.0), scale, angle)
+  region = Region(outline, holes.map(hole => place(hole, scale, angle)))
+  tiling = Frames(region, :spacing(scale.radius / 2.0), Placement.draw(edit rng))
+
+  var wet = List<Point>(), dry = List<Point>()
+  for steps in -50..=50 {
+    off = F64(steps) * hair(scale)
+    wet.extend([Point(off, 0.8 * rng.float() - 0.4), Point(off, joint), Point(0.0, joint + off)])
+    wet.push(Point(0.0, 0.5 - 150.0 * hair(scale) + off))
+    dry.push(Point(0.0, 0.5 + off.abs()))
+  }
+
+  expect not place(wet, scale, angle).any(object => region.contains(object))
+  expect tiling.tally(place(wet + dry, scale, angle)).sum() == dry.size
+}
+
+fn spoke(angle: F64, length: F64) -> Point { Point(length * angle.cos(), length * angle.sin()) }
+
+// The holes are slices of a pie, each with its own radius, and some are very thin.
+test "an object where many holes meet counts just if they leave a gap, however sharp" (
+  seed: u32,
+  scale: Scale,
+) {
+  var rng = random.new(seed)
+  sharpest = 400.0 * hair(scale)
+  gap = if rng.chance(0.5) { sharpest } else { sharpest.pow(rng.float()) }
+  thin = sharpest.pow(rng.float())
+  cuts = [0.0, gap, gap + thin, 3.0, 3.0 + rng.float(), 5.0, tau]
+  slices = List.filled_by(cuts.size - 1, i => {
+    radius = 0.5 + 0.4 * rng.float()
+    [Point(0.0, 0.0), spoke(cuts[i], radius), spoke(cuts[i + 1], radius)]
+  })
+
+  angle = tau * rng.float()
+  outline = place(box(-1.0, -1.0, 1.0, 1.0), scale, angle)
+  holes = slices.map(slice => place(slice, scale, angle))
+  (whole, cut) = (Region(outline, holes), Region(outline, holes[1..]))
+  for power in 2..60 {
+    beside_gap = place([0.0, gap].map(at => spoke(at, 1.0.ldexp(-power))), scale, angle)
+    expect beside_gap.all(object => cut.contains(object) and not whole.contains(object))
+  }
+}
+
+test "an outline's spike counts to its tip if it has any width, and not at all if it has none" (
+  seed: u32,
+  scale: Scale,
+) {
+  var rng = random.new(seed)
+  (angle, width) = (tau * rng.float(), (30.0 * hair(scale)).pow(1.0 - 0.9 * rng.float().powi(4)))
+  for (base, is_in) in [(width, true), (0.0, false)] {
+    spike = points([(0.0, 0.0), (1.0, 0.0), (0.3, 0.7 * base), (0.0, base)])
+    rest = points([(0.0, 1.0), (-1.0, 1.0), (-1.0, -1.0), (0.0, -1.0)])
+    region = Region(place(spike + rest, scale, angle))
+    objects = place(points([(1.0, 0.0), (0.999, 0.0), (0.3, 0.0), (0.1, 0.0)]), scale, angle)
+    expect objects.all(object => region.contains(object) == is_in)
+  }
 }

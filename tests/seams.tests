@@ -85,14 +85,14 @@ test "a grid on the marks keeps just those with region all around them" (seed: u
 }
 
 // Each of these frames is the middle half of a parcel, or is centered on a side or a corner.
-test "frames around the marks are kept where objects count, and whole where no edge is" (
+test "frames around the marks are kept unless one ring hides them, and whole where no edge is" (
   seed: u32,
   scale: Scale,
 ) {
   estate = estate_for(seed, scale)
   placement = Placement(0.5, 0.5, estate.angle / (pi / 2.0))
   tiling = Frames(estate.region(), :spacing(estate.parcel_side() / 2.0), placement)
-  expected = marks().filter(mark => estate.counts(mark))
+  expected = marks().filter(mark => estate.has_frame(mark))
   expect tiling.frames.size == expected.size
   for i, frame in tiling.frames {
     (a, c) = (frame.corners[0], frame.corners[2])
@@ -100,7 +100,8 @@ test "frames around the marks are kept where objects count, and whole where no e
     expect frame.is_whole == estate.surrounds(expected[i])
   }
 
-  expect tiling.tally(marks().map(mark => estate.at(mark))) == List.filled(expected.size, 1)
+  expect tiling.tally(marks().map(mark => estate.at(mark)))
+    == expected.map(mark => Int(estate.counts(mark)))
 }
 
 // The first tiling has its borders on the parcels' own, and the second is anywhere.

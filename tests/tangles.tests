@@ -1,10 +1,11 @@
 // Maps whose corners are drawn from just 25 spots. So their rings share corners and slanted edges,
 // cross themselves, and double back. What's right comes from exact arithmetic.
 
-import math { pi }
+import math { pi, tau }
 import random
 import survey { Frames, Grid, Lines, Placement, Point, Region }
-import ./exact { edges_of, is_in_region, is_in_ring, is_well_inside }
+import ./exact { edges_of, is_in_region, is_in_ring, is_well_inside, meet }
+import ./shapes { Scale, turned }
 
 // The outline starts as a triangle that spans the map, so that the map's middle is at (0, 0).
 // Returns none if the rings leave no area.
@@ -113,5 +114,35 @@ test "a tiling of a tangle credits what it contains, each to a frame that's arou
       // A ring has its left and lower borders, as a level frame does.
       if credited is some(index) { expect is_in_ring(tiling.frames[index].corners, spot) }
     }
+  }
+}
+
+// Looks all the way around a spot, in steps that are finer than the sharpest corner of any tangle.
+fn has_region_around(region: Region, spot: Point) -> Bool {
+  any step in 0..128 {
+    angle = tau * F64(step) / 128.0
+    is_in_region(region, Point(spot.x + 1e-4 * angle.cos(), spot.y + 1e-4 * angle.sin()))
+  }
+}
+
+// Moving the map rounds its corners, which opens slivers along the edges that it shares.
+test "an object on a tangle's edge counts just if some of the region comes up to it" (
+  seed: u32,
+  scale: Scale,
+) {
+  var rng = random.new(seed)
+  region = tangle(edit rng) else return
+  edges = edges_of(region)
+  objects = eighths().filter(spot => edges.any(((a, b)) => meet(a, b, spot, spot)))
+  angle = tau * rng.float()
+  moved = ([objects, region.outline] + region.holes).map(ring => {
+    scaled = ring.map(at => Point(at.x * scale.radius, at.y * scale.radius))
+    turned(scaled, angle, Point(scale.x, scale.y))
+  })
+
+  elsewhere = Region(moved[1], moved[2..])
+  for i, object in objects {
+    counts = has_region_around(region, object)
+    expect region.contains(object) == counts and elsewhere.contains(moved[0][i]) == counts
   }
 }
