@@ -1,9 +1,6 @@
 # Notes
 
 ## Open questions about the spec
-- Should an object count if it's exactly on an edge that has no region on either side, as where two
-  holes abut or a lake was cut off along the outline? It does today, like any object on an edge,
-  though a path there doesn't.
 - Should a hole be cut to the outline before the lattice is sized? Today its furthest corner sets the
   margin at every edge. One that reaches to 1e14 takes 2% off the estimates for a field of 400 by 300.
 
@@ -11,7 +8,8 @@
 1. Every survey segment and point lies within the region and outside its holes.
 2. Clipping loses nothing else: every part of the region is as likely to be probed as any other, so
    the estimates are right on average.
-3. Frames that tile the plane credit each object in the region to exactly one frame, even on a border.
+3. Frames that tile the plane credit each object in the region to exactly one frame, even on a border,
+   and credit none that's clearly outside it.
 4. An error estimate is given only when there are at least two independent placements over one
    region. Lines that all have the same turn aren't independent.
 5. The same region, effort and random numbers always give the same pattern.
@@ -24,8 +22,8 @@
 - A ring that crosses itself is read by the even-odd rule.
 - Segments and points stay off the region's edges by about 1e-14 of the largest coordinate. So a line
   that runs exactly along an edge, or a grid point that's exactly on one, is left out.
-- An object on an edge, or about that close to one, is in the region, unless it's inside another hole
-  or outside the outline. That includes an edge with no region on either side.
+- An object on an edge, or about that close to one, is in the region only if some of the region comes
+  right up to it. README.md says how that's told from rounding.
 - A path on an edge is in the region too. It's crossed once wherever a line reaches that edge, at any
   angle. It may be off the edge by as much as an object may, and up to about four times that.
 - A stretch of edge with no region on either side gives no crossings, as where two holes abut or a

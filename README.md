@@ -63,6 +63,10 @@ a picture.
   same if their outlines and holes have equal corners in the same order, even if they were made
   separately.
 
+An object on an edge is in the region only if some of the region comes right up to it. So it counts on
+an ordinary edge, at a sharp corner, on a slit and where a seam ends at the region. It doesn't where
+two holes abut, or on the outline where a lake was cut off.
+
 Bad input fails with a `Problem`, which prints as a message.
 
 Time and memory grow with the number of probes, and with the number of rows across the whole outline,
@@ -73,16 +77,26 @@ even empty ones. So there are two limits, which apply to a budget's spacing too:
   squared. A budget of exactly 10 million is allowed.
 
 For a coast and 5,000 lakes with 200,000 corners in all, making the region, or laying 5 million points
-or a million frames, each takes about 0.2 s, and `contains` takes 2 µs. Both making a region and
-`contains` are slowest when a line in any direction would cross a large share of the edges. A star
-with 40,000 ragged corners takes 1 or 2 s to make, and twice the corners take four times as long.
+or a million frames, each takes about 0.2 s, and `contains` takes 2 µs, or about ten times that on a
+seam. Both making a region and `contains` are slowest when a line in any direction would cross a large
+share of the edges. A star with 40,000 ragged corners takes 1 or 2 s to make, and twice the corners
+take four times as long.
+
+## Rounding
+
+Coordinates are rounded to a lattice of whole numbers, whose unit is 1 to 2 × 10⁻¹⁵ of the largest
+coordinate. An object that's within 8 units of an edge is taken to be on it.
+
+Rounding can open a sliver along a seam, which from close up looks like a sharp corner. So where rings
+meet, or one doubles back, a gap counts as region only if it widens to about 64 units before the edge
+on either side of it ends. That's half a micrometer on a national grid in meters. An object in a gap
+that stays narrower may be left out, and one on a seam may count within 70 units of the region.
 
 ## What's proved, and what's tested
 
-Coordinates are rounded to a lattice of whole numbers, whose unit is about 10⁻¹⁵ of the largest
-coordinate. Each pattern turns the lattice its own way, and so may the region. The proofs are about
-what the public calls return, for the region and the objects as they are on that lattice, with
-distances taken along its axes. They cover the calls that return.
+The proofs are about what the public calls return, for the region and the objects as they are on the
+lattice, with distances taken along its axes. Each pattern turns the lattice its own way, and so may
+the region. The proofs cover the calls that return.
 
 Proved:
 - **Segments and grid points** are on the placement's rows and columns, inside the outline and outside
@@ -95,8 +109,12 @@ Proved:
 - **A tiling** credits every object that the region `contains`, unless turning the lattice has put
   the object more than 32 units outside the region. That this never happens is only tested.
 - **A tally** gives each frame exactly the number of objects that `credit` gives it.
-- **`contains`** accepts a point unless it's outside the outline, or inside one hole, by more than 8
-  units. It refuses one that's out by more than 9, and never panics.
+- **`contains`** refuses a point that's outside the outline, or inside one hole, by more than 9 units,
+  and never panics. It accepts one that's out by no more than 8, except at a seam. That's where two
+  rings come within 17 units of the point, or two edges of one ring do that share a stretch. Even
+  there, it accepts the point if that, or one of eight spots 32 units from it, is in the region and
+  more than 9 units from every edge. That it refuses a point on a seam with no region beside it, and
+  accepts one in a sharp corner between rings, is only tested.
 - **`crossings`** extends each segment until its line has been out of the region for 32 units, or runs
   along an edge, and never to more than 33 units from the region or an edge. It gives one point each
   time that a step of the path changes sides over an extended segment, and never two for one step and

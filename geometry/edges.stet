@@ -119,8 +119,23 @@ pub fn brushes(ring: [Edge], node: Node, margin: u8) -> Bool {
     }
   }
 
+  ring.any(edge => edge.brushes(node, margin))
+}
+
+pub fn Edge.brushes(self, node: Node, margin: u8) -> Bool {
+  claim if result {
+    not avoids(self, node.u - margin - 1, node.u + margin + 1, node.v - margin, node.v + margin)
+  } else {
+    avoids(self, node.u - margin, node.u + margin, node.v - margin, node.v + margin)
+  }
+
+  // Most edges are well to one side, which takes no division to see.
+  if node.u + margin + 1 < min(@from.u, @to.u) or max(@from.u, @to.u) < node.u - margin {
+    return false
+  }
+
   band = Band { low: node.v - margin, high: node.v + margin }
-  ring.any(edge => edge.reach(band, margin) is some(span) and span.start <= node.u < span.end)
+  @reach(band, margin) is some(span) and span.start <= node.u < span.end
 }
 
 fn Edge.reach(self, band: Band, margin: u8) -> Span? {

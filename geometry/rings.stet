@@ -107,6 +107,19 @@ pub fn Rings.may_have(self, node: Node, margin: u8) -> Bool {
     and not @holes.any(hole => surrounds(hole, node) and not brushes(hole, node, margin))
 }
 
+// Whether surely_in has a node.
+pub fn Rings.surely_has(self, node: Node, margin: u8) -> Bool {
+  claim if result {
+    @is_clear(node.u, node.v, node.v, margin)
+  } else {
+    not @is_clear(node.u, node.v, node.v, margin + 1)
+  }
+
+  surrounds(@outline, node)
+    and not brushes(@outline, node, margin)
+    and not @holes.any(hole => surrounds(hole, node) or brushes(hole, node, margin))
+}
+
 fn widen(heights: Span, margin: u8) -> Band {
   Band { low: heights.start - margin, high: heights.end - 1 + margin }
 }

@@ -46,7 +46,9 @@ test "asking about one node agrees with listing its line" (outline: Corners, hol
   rings = Rings { outline: both[0], holes: [both[1]] }
   for v in -12..=12 {
     listed = ends(rings.maybe_in(line(v), 1))
+    clear = ends(rings.surely_in(line(v), 1))
     for u in -12..=12 {
+      expect rings.surely_has(Node { u, v }, 1) == clear.any(((start, end)) => start <= u < end)
       expect rings.may_have(Node { u, v }, 1) == listed.any(((start, end)) => start <= u < end)
     }
   }

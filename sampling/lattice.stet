@@ -37,7 +37,7 @@ internal fn Lattice.node(self, point: Point) -> Node? {
   Node { u: try nearest(u), v: try nearest(v) }
 }
 
-fn nearest(units: F64) -> Coordinate? { Coordinate.of(try units.round().to_int()) }
+internal fn nearest(units: F64) -> Coordinate? { Coordinate.of(try units.round().to_int()) }
 
 // Returns a point's u and v, before they're rounded.
 internal fn Lattice.locate(self, point: Point) -> (F64, F64) {

@@ -3,11 +3,16 @@ import ../geometry/area { area_of }
 import ../geometry/comb { Comb }
 import ../geometry/edges { Node }
 import ../geometry/rings { Rings }
-import ../geometry/rows { Row, are_rows_of, outside_without_row, rows_of, same_outside }
+import ../geometry/rows {
+  Row, are_rows_of, is_row_of, outside_without_row, rows_of, same_edges, same_nodes, same_outside,
+}
 import ./fingerprint { Fingerprint }
 import ./lattice { Lattice, margin }
 import ./point { Point }
 import ./problem { Problem, check_points }
+import ./seams {
+  is_at_seam, is_beside, may_be_seam, reach, same_seam, spots_beside, spots_between_edges,
+}
 
 // Below this, the area of a small frame would underflow an F64.
 const min_size = 1e-100
@@ -35,7 +40,7 @@ pub type Region {
 }
   claim @lattice.shows(@outline, @holes, @rings)
   claim @rows.first() is some(lowest) and lowest.tooth.abs() <= 1 << 53
-  claim @strips.width == @strips.period, are_rows_of(@rows, @rings, @strips, margin)
+  claim @strips.width == @strips.period, are_rows_of(@rows, @rings, @strips, reach)
 
 // Each ring is a list of corners, in either direction, and is closed for you. Holes may overlap
 // each other and the outline.
@@ -69,31 +74,63 @@ pub fn Region.new(take outline: List<Point>, take holes: List<List<Point>> = [])
     fingerprint,
     lattice,
     strips,
-    rows: rows_of(rings, strips, margin),
+    rows: rows_of(rings, strips, reach),
     rings: proof_only(rings),
   }
 }
 
-// Whether a point is in the region. One that's on its edge, or a hole's, is.
+// Whether a point is in the region. One on an edge is, if some of the region comes right up to it.
 pub fn Region.contains(self, point: Point) -> Bool {
   claim never panics
   claim if @lattice.node(point) is some(node) {
     if result {
       not @rings.is_out(node.u, node.v, node.v, margin + 1)
     } else {
-      @rings.is_out(node.u, node.v, node.v, margin)
+      @rings.is_out(node.u, node.v, node.v, margin) or is_stranded(@rings, node)
     }
   } else {
     not result
   }
 
   node = @lattice.node(point) else return false
+  row = @row_at(node) else return false
+  proof same_outside(row, @rings, @strips, reach, node.u, node.v, node.v, margin)
+  proof same_outside(row, @rings, @strips, reach, node.u, node.v, node.v, margin + 1)
+  if not row.rings.may_have(node, margin) { return false }
+
+  proof same_seam(row, @rings, @strips, node)
+  not may_be_seam(row.rings, node)
+    or spots_beside(node).any(spot => @is_clear(spot))
+    or spots_between_edges(row.rings, node).any(spot => @is_clear(spot))
+}
+
+// Whether a node is in the region with the margin to spare, which no node in a sliver is.
+fn Region.is_clear(self, node: Node) -> Bool {
+  claim if @rings.is_clear(node.u, node.v, node.v, margin + 1) { result }
+
+  row = @row_at(node) else return false
+  proof same_nodes(row, @rings, @strips, reach, node.u, node.v)
+  proof same_edges(row, @rings, @strips, reach, node.u, node.v, node.v, margin + 1)
+  row.rings.surely_has(node, margin)
+}
+
+fn Region.row_at(self, node: Node) -> read Row? {
+  claim if result is some(row) {
+    is_row_of(row, @rings, @strips, reach) and @strips.holds(row.tooth, node.v)
+  } else {
+    @rings.is_out(node.u, node.v, node.v, reach)
+  }
+
   strip = @strips.tooth_at(node.v) else panic("the strips have no gaps")
-  proof outside_without_row(@rows, @rings, @strips, margin, strip, node)
-  row = @rows.get(strip - @rows[0].tooth) else return false
-  proof same_outside(row, @rings, @strips, margin, node.u, node.v, node.v, margin)
-  proof same_outside(row, @rings, @strips, margin, node.u, node.v, node.v, margin + 1)
-  row.rings.may_have(node, margin)
+  proof outside_without_row(@rows, @rings, @strips, reach, strip, node)
+  @rows.get(strip - @rows[0].tooth)
+}
+
+// The node is at a seam, and neither it nor any of the spots beside it is clear.
+spec fn is_stranded(rings: Rings, node: Node) -> Bool {
+  is_at_seam(rings, node) and every spot: Node {
+    if is_beside(spot, node) { not rings.is_clear(spot.u, spot.v, spot.v, margin + 1) }
+  }
 }
 
 // Checks a ring as well.

@@ -63,14 +63,15 @@ fn hair(scale: Scale) -> F64 {
   1e-15 * (max(scale.x.abs(), scale.y.abs()) / scale.radius + 1.5)
 }
 
-// The holes have different corners along the seam, so rounding opens a sliver or an overlap.
+// The holes have different corners along the seam, and may miss each other or overlap by a hair.
 test "an object doesn't count anywhere across a seam, or along it until its very end" (
   seed: u32,
   scale: Scale,
 ) {
   var rng = random.new(seed)
   (angle, joint) = (tau * rng.float(), 0.4 * rng.float() - 0.2)
-  holes = [box(-0.5, -0.6, 0.0, 0.7), box(0.0, -0.5, 0.5, joint), box(0.0, joint, 0.6, 0.5)]
+  gap = hair(scale) * F64(rng.between(-4, 4))
+  holes = [box(-0.5, -0.6, -gap, 0.7), box(0.0, -0.5, 0.5, joint), box(0.0, joint, 0.6, 0.5)]
   outline = place(box(-1.0, -1.0, 1.0, 1.0), scale, angle)
   region = Region(outline, holes.map(hole => place(hole, scale, angle)))
   tiling = Frames(region, :spacing(scale.radius / 2.0), Placement.draw(edit rng))
