@@ -96,3 +96,18 @@ test "a path may turn, or repeat a point, far outside the region" {
   path: List<Point> = [Point(10.0, 0.0), far, far, Point(20.0, 0.0)]
   expect level_lines().crossings(path).size == 10
 }
+
+// Level lines at 5, 15 and so on, across a square with no holes.
+fn ten_lines() -> Lines {
+  Lines(Region(box(0.0, 0.0, 100.0, 100.0)), :spacing(10.0), Placement(0.0, 0.5, 0.0))
+}
+
+test "a path that climbs from far below to far above crosses each line once" {
+  found = ten_lines().crossings([Point(50.0, -1e20), Point(50.0, 45.0), Point(60.0, 1e20)])
+  expect found == List.filled_by(10, i => Point(50.0, 5.0 + 10.0 * F64(i)))
+}
+
+test "a path that goes far along a line and comes back never crosses it" {
+  (start, far) = (Point(33.3, 25.0), Point(each(200.0, 1e4, 1e21), 25.0))
+  expect ten_lines().crossings([start, far, start]) == []
+}
