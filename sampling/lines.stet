@@ -3,7 +3,7 @@ import ../geometry/clipping { Track, are_clipped_lines, clip_lines, is_extended 
 import ../geometry/spans { Span, is_tidy }
 import ./estimate { Length, Reading }
 import ./fingerprint { Fingerprint }
-import ./lattice { Lattice, is_far, margin, slack }
+import ./lattice { Lattice, margin, slack }
 import ./layout { Effort, Layout, allows_lines, check_line_work, to_period }
 import ./placement { Placement }
 import ./point { Point }
@@ -119,7 +119,7 @@ pub fn Lines.crossings(self, path: [Point]) -> List<Point> fails Problem {
     any passes: List<Pass> { @are_crossings_of(path, result, passes) }
   }
 
-  // A path on the lattice that never goes back down has no more crossings than there are lines.
+  // A path that never goes back down has no more crossings than there are lines.
   claim if succeeds and @is_climbed_by(path) { result.size <= @tracks.size }
 
   check_points(path)
@@ -269,8 +269,7 @@ spec fn Lines.can_place(self, path: [Point]) -> Bool {
 
 spec fn Lines.is_climbed_by(self, path: [Point]) -> Bool {
   every i, point in path {
-    not is_far(@lattice.locate(point))
-      and every j in 0..=i { @lattice.locate(path[j]).1 <= @lattice.locate(point).1 }
+    every j in 0..=i { @lattice.locate(path[j]).1 <= @lattice.locate(point).1 }
   }
 }
 

@@ -111,3 +111,28 @@ test "a path that goes far along a line and comes back never crosses it" {
   (start, far) = (Point(33.3, 25.0), Point(each(200.0, 1e4, 1e21), 25.0))
   expect ten_lines().crossings([start, far, start]) == []
 }
+
+// The lines are level, so it's plain which paths climb. This one stays exactly on each line, or
+// rises by a hair, while it goes far out and comes back.
+test "a path that never goes back down crosses no line twice, however far out it goes" (
+  seed: u32,
+  scale: Scale,
+) {
+  var rng = random.new(seed)
+  region = rough_region(edit rng, scale)
+  lines = Lines(region, :spacing(scale.radius / 8.0), Placement(0.0, rng.float(), 0.0))
+  var y = scale.y - scale.radius * some_distance(edit rng)
+  var path: List<Point> = [Point(scale.x, y)]
+  for segment in lines.segments {
+    y = max(y, segment.start.y)
+    for _ in 0..20 {
+      out = if rng.chance(0.5) { 1.0 } else { some_distance(edit rng) }
+      path.push(Point(scale.x + scale.radius * out * (2.0 * rng.float() - 1.0), y))
+      if rng.chance(0.05) { y += y.abs() * 2e-16 }
+    }
+  }
+
+  path.push(Point(scale.x, y + scale.radius * some_distance(edit rng)))
+  found = lines.crossings(path)
+  expect every i in 1..found.size { found[i - 1].y < found[i].y }
+}
