@@ -119,7 +119,8 @@ Proved:
   along an edge, and never to more than 33 units from the region or an edge. It gives one point each
   time that a step of the path changes sides over an extended segment, and never two for one step and
   line. Where a step passes a line is worked out in floats, after any very far end is moved in along
-  the step. That this is accurate, and is never NaN, is only tested.
+  the step. That this is accurate, and is never NaN, is only tested. A path that never goes back down
+  across the lines has no more crossings than there are lines, however far out its points are.
 - **Whether a pattern is refused** depends only on the region, the effort and the side, and never on
   the placement. Measuring the diagonal and the area for the two limits is only tested.
 - **An estimate** is given exactly when there's a reading, all are from one region, and no two are

@@ -51,19 +51,26 @@ fn Lattice.turn(self, x: F64, y: F64) -> (F64, F64) { (x * @cos + y * @sin, y * 
 internal fn Lattice.locate_step(self, from: Point, to: Point) -> ((F64, F64), (F64, F64)) {
   claim is_far(@locate(from)) or identical(result.0, @locate(from))
   claim is_far(@locate(to)) or identical(result.1, @locate(to))
+  claim if @locate(from).1 <= @locate(to).1 {
+    [result.0.1, result.1.1].all(v => @locate(from).1 <= v <= @locate(to).1)
+  }
 
   (@locate_end(from, to), @locate_end(to, from))
 }
 
 fn Lattice.locate_end(self, end: Point, other: Point) -> (F64, F64) {
   located = @locate(end)
-  if is_far(located) and end != other { @pull_in(end, other) } else { located }
+  if not is_far(located) or end == other { return located }
+
+  // Rounding mustn't take it above or below both ends, or a level step could cross its own line.
+  (u, v) = @pull_in(end, other)
+  (here, there) = (located.1, @locate(other).1)
+  (low, high) = if here <= there { (here, there) } else { (there, here) }
+  (u, v.max_ignoring_nan(low).min_ignoring_nan(high))
 }
 
 // Whether a located point is beyond the lattice, where it may have been rounded by many units.
-internal fn is_far(located: (F64, F64)) -> Bool {
-  max(located.0.abs(), located.1.abs()) > half_width
-}
+fn is_far(located: (F64, F64)) -> Bool { max(located.0.abs(), located.1.abs()) > half_width }
 
 // Goes by the line's direction and its exact distance from the origin, which are as fine for far
 // points as for near ones.
