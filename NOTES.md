@@ -1,8 +1,7 @@
 # Notes
 
 ## Open questions about the spec
-- Should a hole be cut to the outline before the lattice is sized? Today its furthest corner sets the
-  margin at every edge. One that reaches to 1e14 takes 2% off the estimates for a field of 400 by 300.
+None.
 
 ## Rules that must always hold
 1. Every survey segment and point lies within the region and outside its holes.

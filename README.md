@@ -87,8 +87,13 @@ take four times as long.
 Coordinates are rounded to a lattice of whole numbers, whose unit is 1 to 2 × 10⁻¹⁵ of the largest
 coordinate. An object that's within 8 units of an edge is taken to be on it.
 
+**Holes aren't cut to the outline, so a hole's furthest corner coarsens the rounding everywhere.** It's
+safe to let one reach out to a million times the region's width, measured where it's narrow. For a
+field of 400 by 300, a corner at 3e8 changes the estimates by less than one part in a million, but one
+at 1e14 takes about 2% off them.
+
 Rounding can open a sliver along a seam, which from close up looks like a sharp corner. So where rings
-meet, or one doubles back, a gap counts as region only if it widens to about 64 units before the edge
+meet, or one doubles back, a gap is taken for region if it widens to about 64 units before the edge
 on either side of it ends. That's half a micrometer on a national grid in meters. An object in a gap
 that stays narrower may be left out, and one on a seam may count within 70 units of the region.
 

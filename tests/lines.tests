@@ -2,7 +2,7 @@ import math { pi }
 import random
 import survey { Lines, Placement, Point, Region }
 import ./exact { is_in_region, is_well_inside }
-import ./shapes { Scale, box, courtyard, rough_region }
+import ./shapes { Scale, box, courtyard, field, rough_region }
 
 fn ends(lines: Lines) -> List<Text> {
   lines.segments.map(segment => {
@@ -112,4 +112,14 @@ test "an effort that makes no sense is refused" {
   expect Lines(courtyard(), :spacing(bad), placement) fails :bad_size(_, _, _)
   expect Lines(courtyard(), :budget(bad), placement) fails :bad_budget(_)
   expect Lines(courtyard(), :spacing(each(1e-11, 1e6)), placement) fails :bad_size(_, _, _)
+}
+
+test "a hole that reaches a million widths out costs less than a millionth of the lines" (
+  seed: u32,
+) {
+  var rng = random.new(seed)
+  placement = Placement.draw(edit rng)
+  masked = Region(field().outline, [box(500.0, -3e8, 3e8, 3e8)])
+  expected = Lines(field(), :spacing(1.0), placement).length()
+  expect Lines(masked, :spacing(1.0), placement).length().is_near(expected, expected * 1e-6)
 }
