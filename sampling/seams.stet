@@ -167,17 +167,9 @@ internal proof fn same_seam(row: Row, rings: Rings, comb: Comb, node: Node) {
 
   claim if is_at_seam(row.rings, node) { is_at_seam(rings, node) }
 
-  same_in_ring(rings.outline, comb, row.tooth, node)
   prove every hole in rings.holes {
     held = reaching(hole, comb, row.tooth, reach)
     (passes(hole, node) or not passes(held, node))
       and (is_doubled_at(hole, node) or not is_doubled_at(held, node))
-  } by {
-    same_in_ring(hole, comb, row.tooth, node)
   }
-}
-
-proof fn same_in_ring(ring: [Edge], comb: Comb, tooth: Int, node: Node) {
-  claim if passes(reaching(ring, comb, tooth, reach), node) { passes(ring, node) }
-  claim if is_doubled_at(reaching(ring, comb, tooth, reach), node) { is_doubled_at(ring, node) }
 }
