@@ -76,6 +76,9 @@ even empty ones. So there are two limits, which apply to a budget's spacing too:
 - Points and frames are also refused if the region's area is more than 10 million times the spacing
   squared. A budget of exactly 10 million is allowed.
 
+At those limits, 10 million frames take about 2 s and 1.3 GB. Lines also grow with the edges that each
+one meets, so on the map below the finest take 10 s and 2 GB or more.
+
 For a coast and 5,000 lakes with 200,000 corners in all, making the region, or laying 5 million points
 or a million frames, each takes about 0.2 s, and `contains` takes 2 µs, or about ten times that on a
 seam. Both making a region and `contains` are slowest when a line in any direction would cross a large
