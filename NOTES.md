@@ -8,13 +8,18 @@ None.
 2. Clipping loses nothing else: every part of the region is as likely to be probed as any other, so
    the estimates are right on average.
 3. Frames that tile the plane credit each object in the region to exactly one frame, even on a border,
-   and credit none that's clearly outside it.
+   and credit none that's clearly outside it. In a study, tilings of all the strata credit each object
+   in the study to exactly one frame of one stratum.
 4. An error estimate is given only when there are at least two independent placements over one
-   region. Lines that all have the same turn aren't independent.
+   region. Lines that all have the same turn aren't independent. A total has an error, an interval or
+   a plan only if that's so of every stratum.
 5. The same region, effort and random numbers always give the same pattern.
 6. A path's estimated length is right on average for all of it that's in the region, edges included.
+   In a study, a path on a shared border counts once in the total, on average.
 7. No crossing is counted twice.
 8. Whether a pattern is refused never depends on its random numbers.
+9. No two strata of a study share more than a millionth of the smaller one's area.
+10. A study lays, or refuses, a pattern just as on that stratum's region alone.
 
 ## Other rules
 - A hole may overlap other holes, or stick out of the outline. It takes away all that it covers.
@@ -52,3 +57,11 @@ None.
   rounded to the lattice, and the pattern's `spacing` and `side` give what was used.
 - The two limits on work go by the spacing before it's rounded. A bad size, or frames that overlap,
   is reported ahead of them, and the limit on the diagonal ahead of the one on the area.
+- A crossing is in an earlier stratum if that stratum's own lines would count it, so the path may be
+  as far off its edge as any path may. A seam with none of that stratum beside it isn't in it.
+- A study's area is the sum of its strata's, even where they overlap by the little that's allowed.
+- A point that isn't a number is in no stratum. A stratum that doesn't exist is reported ahead of a
+  bad effort.
+- A total whose error is 0 has no degrees of freedom, though it has an interval and a plan.
+- A plan compares errors, and what a placement takes off them, to about 12 digits. So rounding doesn't
+  break a tie, or cost a placement. A total with no error is reported ahead of a bad wanted error.
