@@ -6,6 +6,7 @@ pub module
 import ./sampling/estimate
 import ./sampling/frames
 import ./sampling/grid
+import ./sampling/interval
 import ./sampling/layout
 import ./sampling/lines
 import ./sampling/placement
@@ -19,6 +20,7 @@ pub type Estimate = estimate.Estimate
 pub type Frame = frames.Frame
 pub type Frames = frames.Frames
 pub type Grid = grid.Grid
+pub type Interval = interval.Interval
 pub type Length = estimate.Length
 pub type Lines = lines.Lines
 pub type Number = estimate.Number

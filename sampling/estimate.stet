@@ -2,6 +2,7 @@
 
 import math
 import ./fingerprint { Fingerprint }
+import ./interval { Interval, check_level }
 import ./placement { Draw }
 import ./problem { Problem }
 
@@ -95,6 +96,20 @@ pub fn Estimate.of<Quantity>(readings: [Reading<Quantity>]) -> Estimate fails Pr
   has_error = values.size >= 2 and not readings.all(each => each.is_parallel_to(readings[0]))
   variation = if has_error { some(variation_of(values, mean)) } else { none }
   Estimate { value: mean, placements: values.size, variation }
+}
+
+// Returns a confidence interval, at a level such as 0.95, or none if the estimate has no error.
+pub fn Estimate.interval(self, level: F64) -> Interval? fails Problem {
+  claim succeeds == (0.5 <= level <= 0.9999)
+  claim if succeeds {
+    (result is not none) == (@variation is not none and @placements >= 2)
+  }
+
+  check_level(level)
+
+  // A caller can fill in an estimate by hand, with an error that one placement can't have given.
+  if @placements < 2 { return none }
+  Interval(@value, (try @variation).standard_error, F64(@placements - 1), level)
 }
 
 fn variation_of(values: [F64], mean: F64) -> Variation {

@@ -21,6 +21,7 @@ pub type Problem =
   | repeated_placement(Int)
   // The index of the first reading whose region isn't that of reading 0.
   | other_region(Int)
+  | bad_level(F64)
 
 Problem is Shown {
   fn text(self) -> Text {
@@ -41,6 +42,7 @@ Problem is Shown {
       :no_readings => "an estimate needs at least one reading"
       :repeated_placement(i) => "reading {i} is from the same placement as an earlier one"
       :other_region(i) => "reading {i} isn't from the same region as reading 0"
+      :bad_level(level) => "a confidence level has to be from 0.5 to 0.9999, not {level}"
     }
   }
 }

@@ -12,6 +12,7 @@ test "a refusal says what was wrong, and with which value" {
     (Problem.bad_count(-3), "a count of -3"),
     (Problem.no_readings, "at least one reading"),
     (Problem.repeated_placement(2), "reading 2 is from the same placement"),
+    (Problem.bad_level(95.0), "from 0.5 to 0.9999, not 95"),
   )
 
   expect "{problem}".contains(words)
