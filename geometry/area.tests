@@ -44,3 +44,36 @@ test "cutting a tangle into slabs the other way gives the same area" (
   second = area_of(Rings { outline: flipped[0], holes: flipped[1..] })
   expect first.is_near(second, 1e-9)
 }
+
+fn tangle(outline: Corners, holes: [Corners]) -> Rings {
+  rings = ([outline] + holes).map(corners => ring_of(corners.map(((u, v)) => (u, v))))
+  Rings { outline: rings[0], holes: rings[1..] }
+}
+
+fn shared_area(a: Rings, b: Rings) -> F64 {
+  others = trapezoids_of(b)
+  math.sum_of(trapezoids_of(a), piece => {
+    math.sum_of(others, other => piece.area_in(other, spot => spot))
+  })
+}
+
+test "a tangle's trapezoids cover it once" (a: Corners, b: Corners, c: Corners) {
+  rings = tangle(a, [b, c])
+  expect shared_area(rings, rings).is_near(area_of(rings), 1e-9)
+}
+
+test "what a tangle shares with a ring is what it would lose to that ring as a hole" (
+  a: Corners,
+  b: Corners,
+  c: Corners,
+) {
+  lost = area_of(tangle(a, [b])) - area_of(tangle(a, [b, c]))
+  expect shared_area(tangle(a, [b]), tangle(c, [])).is_near(lost, 1e-9)
+  expect shared_area(tangle(c, []), tangle(a, [b])).is_near(lost, 1e-9)
+}
+
+test "a trapezoid isn't cut at the heights of corners that are elsewhere" {
+  outline: Corners = [(-9, -9), (9, -9), (9, 9), (-9, 9)]
+  holes: List<Corners> = [[(-8, -8), (-7, -8), (-7, 8), (-8, 8)], [(0, 0), (1, 1), (0, 2), (-1, 1)]]
+  expect trapezoids_of(tangle(outline, holes)).count(piece => piece.bottom.left == -9.0) == 3
+}
