@@ -1,0 +1,42 @@
+import random
+
+// A stick or a triangle of any size from 1e-6 to 100, or a single point.
+fn shape(edit rng: random.Rng, center: Point) -> List<Point> {
+  (x, y) = (center.x + 100.0 * rng.float(), center.y + 100.0 * rng.float())
+  size = 10.0.powi(rng.between(-6, 2))
+  List.filled_by(rng.between(1, 3), _ => Point(x + size * rng.float(), y + size * rng.float()))
+}
+
+fn tree_of(boxes: [Bounds]) -> BoundsTree<Int> {
+  BoundsTree(List.filled_by(boxes.size, i => (boxes[i], i)))
+}
+
+test "a tree finds just the boxes that trying them all does" (seed: u32, count: u8) {
+  var rng = random.new(seed)
+  center = each(Point(0.0, 0.0), Point(512_345.6, 6_712_345.7))
+  shapes = List.filled_by(count, _ => shape(edit rng, center))
+  boxes = shapes.map(corners => Bounds.around(corners, 1e-7))
+  tree = tree_of(boxes)
+  for _ in 0..20 {
+    probe = Bounds.around(shape(edit rng, center), 1e-7)
+    expect tree.meeting(probe).sorted()
+      == List.filled_by(count, i => i).filter(i => boxes[i].meets(probe))
+  }
+
+  for i, corners in shapes {
+    expect corners.all(corner => tree.meeting(Bounds.around([corner], 0.0)).has(i))
+  }
+}
+
+test "a point among slanted strips finds only its own, and a slanted stick only those it crosses" {
+  strips = List.filled_by(100, i => {
+    Bounds.around([Point(F64(i), 0.0), Point(F64(i) + 1000.0, 1000.0)], 0.3)
+  })
+
+  tree = tree_of(strips)
+  expect tree.meeting(Bounds.around([Point(540.0, 500.0)], 0.0)) == [40]
+  expect tree.meeting(Bounds.around([Point(540.5, 500.0)], 0.0)) == []
+  expect tree.meeting(Bounds.around([Point(40.5, 0.0), Point(942.5, 900.0)], 0.0)).sorted()
+    == [41, 42]
+  expect tree.meeting(Bounds.around([Point(F64.nan(), 500.0)], 0.0)) == []
+}
