@@ -13,6 +13,7 @@ import ./sampling/placement
 import ./sampling/point
 import ./sampling/problem
 import ./sampling/region
+import ./sampling/study
 
 pub type Area = estimate.Area
 pub type Effort = layout.Effort
@@ -30,6 +31,7 @@ pub type Problem = problem.Problem
 pub type Reading<Quantity> = estimate.Reading<Quantity>
 pub type Region = region.Region
 pub type Segment = lines.Segment
+pub type Study = study.Study
 pub type Variation = estimate.Variation
 
 // Returns the point by which frames count an object that has a shape, or none for an empty shape.

@@ -31,6 +31,17 @@ internal fn Lattice.turned(self, angle: F64) -> Lattice {
   Lattice { ..self, cos: angle.cos(), sin: angle.sin() }
 }
 
+// Returns the finest lattice at this origin and angle that holds some corners.
+internal fn Lattice.fitted_to(self, corners: [Point]) -> Lattice {
+  var furthest = 0.0
+  for corner in corners {
+    furthest = max(furthest, max((corner.x - @origin.x).abs(), (corner.y - @origin.y).abs()))
+  }
+
+  // A lattice reaches from a coordinate of one sign to the same of the other.
+  Lattice { ..self, unit: Lattice(@origin, furthest / 2.0).unit }
+}
+
 // Returns the node that's nearest to a point, or none if the point is beyond the lattice.
 internal fn Lattice.node(self, point: Point) -> Node? {
   (u, v) = @locate(point)
@@ -42,6 +53,13 @@ internal fn nearest(units: F64) -> Coordinate? { Coordinate.of(try units.round()
 // Returns a point's u and v, before they're rounded.
 internal fn Lattice.locate(self, point: Point) -> (F64, F64) {
   @turn((point.x - @origin.x) / @unit, (point.y - @origin.y) / @unit)
+}
+
+// Locates a spot of another lattice, without rounding it to a point on the way.
+internal fn Lattice.locate_from(self, other: Lattice, u: F64, v: F64) -> (F64, F64) {
+  origin = Point(other.origin.x - @origin.x, other.origin.y - @origin.y)
+  offset = Lattice { ..other, origin }.point(u, v)
+  @turn(offset.x / @unit, offset.y / @unit)
 }
 
 fn Lattice.turn(self, x: F64, y: F64) -> (F64, F64) { (x * @cos + y * @sin, y * @cos - x * @sin) }

@@ -22,6 +22,9 @@ pub type Problem =
   // The index of the first reading whose region isn't that of reading 0.
   | other_region(Int)
   | bad_level(F64)
+  | no_strata
+  // The first stratum that overlaps an earlier one, and the first such earlier one.
+  | strata_overlap(Int, Int)
 
 Problem is Shown {
   fn text(self) -> Text {
@@ -43,6 +46,8 @@ Problem is Shown {
       :repeated_placement(i) => "reading {i} is from the same placement as an earlier one"
       :other_region(i) => "reading {i} isn't from the same region as reading 0"
       :bad_level(level) => "a confidence level has to be from 0.5 to 0.9999, not {level}"
+      :no_strata => "a study needs at least one stratum"
+      :strata_overlap(later, earlier) => "stratum {later} overlaps stratum {earlier}"
     }
   }
 }

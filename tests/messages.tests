@@ -13,6 +13,8 @@ test "a refusal says what was wrong, and with which value" {
     (Problem.no_readings, "at least one reading"),
     (Problem.repeated_placement(2), "reading 2 is from the same placement"),
     (Problem.bad_level(95.0), "from 0.5 to 0.9999, not 95"),
+    (Problem.no_strata, "at least one stratum"),
+    (Problem.strata_overlap(2, 1), "stratum 2 overlaps stratum 1"),
   )
 
   expect "{problem}".contains(words)
