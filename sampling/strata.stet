@@ -3,11 +3,12 @@
 import ./bounds { Bounds, BoundsTree }
 import ./lattice { slack }
 import ./mosaic { Mosaic }
+import ./point { Point }
 import ./problem { Problem }
 import ./region { Region }
 
-// One of the pieces of a stratum's mosaic.
-data Part { stratum: Int, piece: Int }
+// One of the pieces of a stratum's mosaic, or else one of its edges.
+data Part { stratum: Int, piece: Int? }
 
 internal type Strata { internal readonly regions: List<Region>, parts: BoundsTree<Part> }
   claim @regions.size > 0
@@ -32,10 +33,22 @@ internal fn Strata.new(take regions: List<Region>) -> Strata fails Problem {
   Strata { regions, parts }
 }
 
+// The pieces aren't enough. Rounding can take a long tip off a very sharp corner, and an object on
+// the edges there still counts.
 fn parts_of(stratum: Int, region: Region, mosaic: Mosaic) -> List<(Bounds, Part)> {
-  List.filled_by(mosaic.pieces.size, piece => {
-    (mosaic.bounds(piece, reach_of(region)), Part { stratum, piece })
+  reach = reach_of(region)
+  var parts = List.filled_by(mosaic.pieces.size, piece => {
+    (mosaic.bounds(piece, reach), Part { stratum, piece })
   })
+
+  for ring in [region.outline] + region.holes {
+    for i, corner in ring {
+      edge = [corner, ring[(i + 1) % ring.size]]
+      parts.push((Bounds.around(edge, reach), Part { stratum, piece: none }))
+    }
+  }
+
+  parts
 }
 
 // No object or crossing that counts in a region is further than this outside it, or from its edges.
@@ -47,12 +60,29 @@ fn shared_with_earlier(stratum: Int, mosaics: [Mosaic], parts: BoundsTree<Part>)
   var shared = Map<Int, F64>()
   for piece in 0..mosaic.pieces.size {
     for other in parts.meeting(mosaic.bounds(piece, 0.0)) {
-      if other.stratum < stratum {
-        area = mosaic.shared_area(piece, mosaics[other.stratum], other.piece)
+      if other.stratum < stratum and other.piece is some(other_piece) {
+        area = mosaic.shared_area(piece, mosaics[other.stratum], other_piece)
         shared.get_or_insert(other.stratum, 0.0) += area
       }
     }
   }
 
   shared
+}
+
+// Returns the first stratum that contains an object.
+internal fn Strata.owner_of(self, object: Point) -> Int? {
+  claim if result is some(stratum) {
+    0 <= stratum < @regions.size and @regions[stratum].contains(object)
+  }
+
+  try @near(object, 0.0).first_where(stratum => @regions[stratum].contains(object))
+}
+
+// Returns the strata that may come within a distance of a point, in order.
+fn Strata.near(self, point: Point, distance: F64) -> List<Int> {
+  var found = @parts.meeting(Bounds.around([point], distance)).map(part => part.stratum)
+  found.sort()
+  found.dedup()
+  found
 }

@@ -1,4 +1,5 @@
 import math
+import ./point { Point }
 import ./problem { Problem }
 import ./region { Region }
 import ./strata { Strata }
@@ -20,3 +21,13 @@ pub fn Study.new(take strata: List<Region>) -> Study fails Problem uses nothing 
 }
 
 pub fn Study.strata(self) -> [Region] { @map.regions }
+
+// Returns the stratum that has an object. That's the first that contains it, so a border belongs to
+// the lowest-numbered stratum on it.
+pub fn Study.stratum_of(self, object: Point) -> Int? {
+  claim if result is some(stratum) {
+    0 <= stratum < @map.regions.size and @map.regions[stratum].contains(object)
+  }
+
+  @map.owner_of(object)
+}

@@ -87,3 +87,19 @@ pub fn Estate.has_frame(self, mark: Mark) -> Bool {
 
   0 <= mark.x <= 2 * parcels_across and 0 <= mark.y <= 2 * parcels_across and not is_in_hole
 }
+
+// The estate and those of its parcels that are in its holes or just outside it, as strata in a
+// random order. About a third of those parcels are left out.
+pub fn Estate.strata(self, edit rng: random.Rng) -> List<Region> {
+  var strata: List<Region> = [@region()]
+  for left in -1..=parcels_across {
+    for low in -1..=parcels_across {
+      if not @has(left, low) and rng.chance(0.7) {
+        strata.push(Region(@ring(Block { left, low, right: left + 1, high: low + 1 })))
+      }
+    }
+  }
+
+  rng.shuffle(edit strata)
+  strata
+}
