@@ -9,6 +9,7 @@ import ./placement { Placement }
 import ./point { Point }
 import ./problem { Problem, check_count, check_points }
 import ./region { Region }
+import ./strata { Stratum }
 
 pub data Frame {
   // These go counterclockwise. The two sides that meet at the first corner belong to this frame.
@@ -29,6 +30,8 @@ pub type Frames {
   lattice: Lattice,
   cells: Cells,
   indexes: Map<Cell, Size>,
+  // This is none unless a study laid the frames.
+  stratum: Stratum?,
   // For the claims: the region on this lattice, and each frame's cell.
   rings: ProofOnly<Rings>,
   kept: ProofOnly<List<Clipped>>,
@@ -85,6 +88,8 @@ pub fn Frames.new(region: Region, effort: Effort, placement: Placement, side: F6
       and result.cells.columns == layout.comb(placement.along, width)
   }
 
+  claim if succeeds { result.stratum is none }
+
   spacing = effort.grid_spacing(region)
   layout = Layout(region, spacing, placement.turn * pi / 2.0)
   lattice = layout.lattice
@@ -116,9 +121,16 @@ pub fn Frames.new(region: Region, effort: Effort, placement: Placement, side: F6
     lattice,
     cells,
     indexes,
+    stratum: none,
     rings: proof_only(layout.rings),
     kept: proof_only(kept),
   }
+}
+
+// Returns the same frames, counting only one stratum's objects.
+internal fn Frames.for_stratum(take self, take stratum: Stratum) -> Frames {
+  @stratum = stratum
+  self
 }
 
 // A budget's spacing comes from the rounded area, so a side that's meant to equal it may be a few
@@ -150,7 +162,7 @@ pub fn counting_point(shape: [Point]) -> Point? fails Problem {
 }
 
 // Returns the index of the frame that counts an object, or none if the object is between frames or
-// outside the region.
+// outside the region. Frames that a study laid count only their own stratum's objects.
 pub fn Frames.credit(self, object: Point) -> Int? fails Problem {
   claim succeeds == object.is_usable()
   claim if succeeds and result is some(index) { 0 <= index < @frames.size }
@@ -161,7 +173,7 @@ pub fn Frames.credit(self, object: Point) -> Int? fails Problem {
   }
 
   // A tiling loses no object in the region. Rounding may put it as far as the slack outside.
-  claim if succeeds and @is_tiling() and @region.contains(object) and @is_in_reach(object) {
+  claim if succeeds and @is_tiling() and @is_to_count(object) and @is_in_reach(object) {
     result is not none
   }
 
@@ -170,6 +182,9 @@ pub fn Frames.credit(self, object: Point) -> Int? fails Problem {
     @region.contains(object) or (@lattice.node(object) is some(node) and @rings.has(node.u, node.v))
   }
 
+  // Nor is one that's another stratum's, so no two strata count one object.
+  claim if succeeds and result is not none and @stratum is some(stratum) { stratum.has(object) }
+
   check_points([object])
   @frame_of(object)
 }
@@ -177,10 +192,13 @@ pub fn Frames.credit(self, object: Point) -> Int? fails Problem {
 fn Frames.frame_of(self, object: Point) -> Int? {
   claim if result is some(index) { 0 <= index < @frames.size }
   claim every i in 0..@frames.size { (result == i) == @counts(i, object) }
-  claim if @is_tiling() and @is_in_reach(object) and @region.contains(object) { result is not none }
+  claim if @is_tiling() and @is_in_reach(object) and @is_to_count(object) { result is not none }
 
   cell = try @cells.at(try @lattice.node(object))
   index = try @indexes.get(cell)
+
+  // Even a whole frame may be in the sliver that two strata are allowed to share.
+  if @stratum is some(stratum) and not stratum.has(object) { return none }
   if @frames[index].is_whole or @region.contains(object) { index } else { none }
 }
 
@@ -194,7 +212,7 @@ pub fn Frames.tally(self, objects: [Point]) -> List<Int> fails Problem {
 
   // A tiling counts at least each object that credit is sure to.
   claim if succeeds and @is_tiling() {
-    result.sum() >= objects.count(object => @is_in_reach(object) and @region.contains(object))
+    result.sum() >= objects.count(object => @is_in_reach(object) and @is_to_count(object))
   }
 
   // No object is counted twice.
@@ -220,11 +238,21 @@ pub fn Frames.record(self, objects: Int) -> Reading<Number> fails Problem {
 }
 
 // The object's node is in the frame's cell, and the frame is whole or the region contains it.
+// In a study, it's this stratum's too.
 spec fn Frames.counts(self, index: Int, object: Point) -> Bool {
   @kept.get(index) is some(each)
     and @lattice.node(object) is some(node)
     and @cells.holds(each.cell, node)
     and (each.is_whole or @region.contains(object))
+    and not @is_for_others(object)
+}
+
+spec fn Frames.is_to_count(self, object: Point) -> Bool {
+  @region.contains(object) and not @is_for_others(object)
+}
+
+spec fn Frames.is_for_others(self, object: Point) -> Bool {
+  @stratum is some(stratum) and not stratum.has(object)
 }
 
 spec fn Frames.is_tiling(self) -> Bool {

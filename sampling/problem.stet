@@ -25,6 +25,7 @@ pub type Problem =
   | no_strata
   // The first stratum that overlaps an earlier one, and the first such earlier one.
   | strata_overlap(Int, Int)
+  | no_such_stratum(Int)
 
 Problem is Shown {
   fn text(self) -> Text {
@@ -48,6 +49,7 @@ Problem is Shown {
       :bad_level(level) => "a confidence level has to be from 0.5 to 0.9999, not {level}"
       :no_strata => "a study needs at least one stratum"
       :strata_overlap(later, earlier) => "stratum {later} overlaps stratum {earlier}"
+      :no_such_stratum(stratum) => "the study has no stratum {stratum}"
     }
   }
 }

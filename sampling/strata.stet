@@ -86,3 +86,8 @@ fn Strata.near(self, point: Point, distance: F64) -> List<Int> {
   found.dedup()
   found
 }
+
+// One stratum among the others. A pattern keeps this, to leave out what belongs to them.
+internal data Stratum { strata: Frozen<Strata>, number: Int }
+
+internal fn Stratum.has(self, object: Point) -> Bool { @strata.owner_of(object) == @number }

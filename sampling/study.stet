@@ -1,8 +1,12 @@
 import math
+import ./frames { Frames }
+import ./grid { Grid }
+import ./layout { Effort }
+import ./placement { Placement }
 import ./point { Point }
 import ./problem { Problem }
 import ./region { Region }
-import ./strata { Strata }
+import ./strata { Strata, Stratum }
 
 // Several regions that are surveyed as one. They're its strata, and are numbered from 0.
 pub type Study {
@@ -30,4 +34,26 @@ pub fn Study.stratum_of(self, object: Point) -> Int? {
   }
 
   @map.owner_of(object)
+}
+
+// Lays points on one stratum, just as on that region alone.
+pub fn Study.grid(self, stratum: Int, effort: Effort, placement: Placement) -> Grid fails Problem
+    uses nothing {
+  Grid(@region(stratum), effort, placement)
+}
+
+// Lays frames on one stratum, just as on that region alone. They count only that stratum's objects.
+pub fn Study.frames(
+  self,
+  stratum: Int,
+  effort: Effort,
+  placement: Placement,
+  side: F64? = none,
+) -> Frames fails Problem uses nothing {
+  frames = Frames(@region(stratum), effort, placement, side)
+  frames.for_stratum(Stratum { strata: @map, number: stratum })
+}
+
+fn Study.region(self, stratum: Int) -> read Region {
+  @map.regions.get(stratum) else fail Problem.no_such_stratum(stratum)
 }

@@ -15,6 +15,7 @@ test "a refusal says what was wrong, and with which value" {
     (Problem.bad_level(95.0), "from 0.5 to 0.9999, not 95"),
     (Problem.no_strata, "at least one stratum"),
     (Problem.strata_overlap(2, 1), "stratum 2 overlaps stratum 1"),
+    (Problem.no_such_stratum(-1), "no stratum -1"),
   )
 
   expect "{problem}".contains(words)

@@ -1,8 +1,8 @@
-// Which stratum of a study has an object.
+// Which stratum of a study has an object, and whose frames count it.
 
 import math { tau }
 import random
-import survey { Point, Region, Study }
+import survey { Frames, Grid, Placement, Point, Region, Study }
 import ./estates { Estate, marks }
 import ./exact { edges_of }
 import ./shapes { Scale, box, rough_region, turned }
@@ -83,4 +83,69 @@ test "and at the tip of a very sharp corner between two rings" (turn: u16) {
 
   on_edge = List.filled_by(30, i => Point(30.0 + 1.0.ldexp(-i), 0.0))
   expect turned(on_edge, angle, map_origin).all(object => agrees_with_asking_each(study, object))
+}
+
+fn tallies(study: Study, points: [Point], edit rng: random.Rng) -> List<Int> {
+  List.filled_by(study.strata().size, stratum => {
+    study.frames(stratum, :spacing(20.0), Placement.draw(edit rng)).tally(points).sum()
+  })
+}
+
+test "a study's tilings tally only their own stratum's objects" (seed: u32) {
+  var rng = random.new(seed)
+  expect tallies(woods(), objects(), edit rng) == [3, 2]
+  expect tallies(Study([east(), west()]), objects(), edit rng) == [4, 1]
+  expect tallies(Study([west_with_pond(), east()]), objects(), edit rng) == [2, 3]
+
+  angle = tau * rng.float()
+  expect tallies(woods_on_map(angle), turned(objects(), angle, map_origin), edit rng) == [3, 2]
+
+  alone = [west(), east()].map(region => Frames(region, :spacing(20.0), Placement.draw(edit rng)))
+  expect alone.map(tiling => tiling.tally(objects()).sum()) == [3, 4]
+}
+
+test "tilings of all the strata credit each object in the study once" (seed: u32, scale: Scale) {
+  var rng = random.new(seed)
+  estate = Estate.draw(edit rng, scale)
+  study = Study(estate.strata(edit rng))
+  tilings = List.filled_by(study.strata().size, stratum => {
+    lined_up = Placement(0.0, 0.0, (4.0 * estate.angle / tau).floor_mod(1.0))
+    placement = if rng.chance(0.5) { lined_up } else { Placement.draw(edit rng) }
+    study.frames(stratum, :spacing(estate.parcel_side() / 2.0), placement)
+  })
+
+  for object in marks().map(mark => estate.at(mark)) {
+    is_in_study = study.strata().any(region => region.contains(object))
+    expect tilings.count(tiling => tiling.credit(object) is not none) == Int(is_in_study)
+    expect tilings.find_where(tiling => tiling.credit(object) is not none)
+      == study.stratum_of(object)
+  }
+}
+
+test "a whole frame doesn't count an object where its stratum overlaps an earlier one" {
+  study = Study([Region(box(0.0, 0.0, 200.01, 100.0)), Region(box(200.0, 99.99, 400.0, 200.0))])
+  object = Point(200.005, 99.995)
+  alone = Frames(study.strata()[1], :spacing(100.0), Placement(0.00002, 0.49997, 0.0), side: 0.005)
+  expect alone.credit(object) is some(index) and alone.frames[index].is_whole
+  expect study.frames(1, :spacing(100.0), alone.placement, side: 0.005).credit(object) is none
+}
+
+test "points and frames are laid as on the region alone" (seed: u32) {
+  var rng = random.new(seed)
+  (stratum, placement) = (rng.below(2), Placement.draw(edit rng))
+  study = woods_on_map(tau * rng.float())
+  region = study.strata()[stratum]
+  expect study.grid(stratum, :budget(50.0), placement).points
+    == Grid(region, :budget(50.0), placement).points
+  expect study.frames(stratum, :budget(50.0), placement, side: 5.0).frames
+    == Frames(region, :budget(50.0), placement, side: 5.0).frames
+}
+
+test "they're refused as on the region alone, and on a stratum that doesn't exist" {
+  (at, missing) = (Placement(0.1, 0.2, 0.3), each(2, -1, Int.min_value()))
+  expect woods().grid(1, :budget(-1.0), at) fails :bad_budget(_)
+  expect woods().grid(1, :spacing(0.04), at) fails :too_many_probes(_)
+  expect woods().frames(1, :spacing(20.0), at, side: 21.0) fails :frames_overlap(_)
+  expect woods().grid(missing, :budget(-1.0), at) fails :no_such_stratum(n) and n == missing
+  expect woods().frames(missing, :spacing(20.0), at) fails :no_such_stratum(n) and n == missing
 }
