@@ -76,6 +76,17 @@ internal fn Lattice.locate_step(self, from: Point, to: Point) -> ((F64, F64), (F
   (@locate_end(from, to), @locate_end(to, from))
 }
 
+// Locates the spot of a step that's nearest to a point.
+internal fn Lattice.locate_on_step(self, point: Point, from: Point, to: Point) -> (F64, F64) {
+  ((u, v), (start, end)) = (@locate(point), @locate_step(from, to))
+  length = (end.0 - start.0).hypot(end.1 - start.1)
+  if length == 0.0 { return start }
+
+  (run, rise) = ((end.0 - start.0) / length, (end.1 - start.1) / length)
+  along = ((u - start.0) * run + (v - start.1) * rise).clamp(0.0, length)
+  (start.0 + along * run, start.1 + along * rise)
+}
+
 fn Lattice.locate_end(self, end: Point, other: Point) -> (F64, F64) {
   located = @locate(end)
   if not is_far(located) or end == other { return located }

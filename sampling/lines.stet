@@ -9,6 +9,7 @@ import ./placement { Placement }
 import ./point { Point }
 import ./problem { Problem, check_count, check_points }
 import ./region { Region }
+import ./strata { Crossing, Stratum }
 
 // A stretch of line to walk or scan. Segments with the same line number are on the same line.
 pub data Segment { start: Point, end: Point, line: Int }
@@ -24,6 +25,8 @@ pub type Lines {
   region: Fingerprint,
   lattice: Lattice,
   tracks: List<Track>,
+  // This is none unless a study laid the lines.
+  stratum: Stratum?,
 }
   // What crossings relies on, for its two binary searches.
   claim every i, track in @tracks {
@@ -50,6 +53,8 @@ pub fn Lines.new(region: Region, effort: Effort, placement: Placement) -> Lines 
   } else {
     fails
   }
+
+  claim if succeeds { result.stratum is none }
 
   spacing = effort.line_spacing(region)
   layout = Layout(region, spacing, placement.turn * pi)
@@ -80,7 +85,14 @@ pub fn Lines.new(region: Region, effort: Effort, placement: Placement) -> Lines 
     region: region.fingerprint,
     lattice: layout.lattice,
     tracks,
+    stratum: none,
   }
+}
+
+// Returns the same lines, leaving out the crossings that are in an earlier stratum.
+internal fn Lines.for_stratum(take self, take stratum: Stratum) -> Lines {
+  @stratum = stratum
+  self
 }
 
 // There's one segment for each span, from its first node to its last.
@@ -112,7 +124,8 @@ pub fn Lines.record(self, crossings: Int) -> Reading<Length> fails Problem {
 }
 
 // Returns each place where a path crosses a segment. A path along the region's edge crosses each
-// segment that ends there. To close a loop, repeat its first point.
+// segment that ends there. To close a loop, repeat its first point. Lines that a study laid leave
+// out a crossing that's in an earlier stratum, or on its edge.
 pub fn Lines.crossings(self, path: [Point]) -> List<Point> fails Problem {
   claim succeeds == path.all(point => point.is_usable())
   claim if succeeds and @can_place(path) {
@@ -144,6 +157,8 @@ pub fn Lines.crossings(self, path: [Point]) -> List<Point> fails Problem {
       u = crossing_u(track, a, b) else continue
 
       point = @lattice.point(u, F64(track.v))
+      if @gives_up(point, path[i - 1], path[i]) { continue }
+
       found.push(point)
       spec passes = passes + [pass]
     }
@@ -159,6 +174,11 @@ pub fn Lines.crossings(self, path: [Point]) -> List<Point> fails Problem {
   }
 
   found
+}
+
+fn Lines.gives_up(self, point: Point, from: Point, to: Point) -> Bool {
+  @stratum is some(stratum)
+    and stratum.gives_up(Crossing { point, from, to, angle: @placement.turn * pi })
 }
 
 // Returns the numbers of the lines that a step passes. It has its lower end and not its upper one,
@@ -225,7 +245,8 @@ spec fn Lines.are_crossings_of(self, path: [Point], found: [Point], passes: [Pas
   @are_crossings_before(path, found, passes, Pass { step: Int.max_value(), line: 0 })
 }
 
-// Each point that's found has a pass of its own, and each pass over an extended span has a point.
+// Each point that's found has a pass of its own, and each pass over an extended span has a point,
+// unless it's an earlier stratum's.
 spec fn Lines.are_crossings_before(
   self,
   path: [Point],
@@ -248,9 +269,13 @@ spec fn Lines.are_crossings_before(
 
 spec fn Lines.must_cross(self, path: [Point], pass: Pass) -> Bool {
   if not (1 <= pass.step < path.size and 0 <= pass.line < @tracks.size) { return false }
-  (a, b) = @lattice.locate_step(path[pass.step - 1], path[pass.step])
+  (from, to) = (path[pass.step - 1], path[pass.step])
+  (a, b) = @lattice.locate_step(from, to)
   track = @tracks[pass.line]
-  changes_side(a, b, track) and reaches(track, u_between(a, b, track))
+  u = u_between(a, b, track)
+  changes_side(a, b, track)
+    and reaches(track, u)
+    and not @gives_up(@lattice.point(u, F64(track.v)), from, to)
 }
 
 spec fn Lines.is_crossing(self, path: [Point], pass: Pass, point: Point) -> Bool {

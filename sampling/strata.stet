@@ -1,7 +1,7 @@
 // The regions of a study, and which of them are where.
 
 import ./bounds { Bounds, BoundsTree }
-import ./lattice { slack }
+import ./lattice { margin, slack }
 import ./mosaic { Mosaic }
 import ./point { Point }
 import ./problem { Problem }
@@ -91,3 +91,25 @@ fn Strata.near(self, point: Point, distance: F64) -> List<Int> {
 internal data Stratum { strata: Frozen<Strata>, number: Int }
 
 internal fn Stratum.has(self, object: Point) -> Bool { @strata.owner_of(object) == @number }
+
+// Where a step of a path crosses a line, and the angle of that line in radians.
+internal data Crossing { point: Point, from: Point, to: Point, angle: F64 }
+
+// Whether a crossing of this stratum's lines is in an earlier stratum, which counts it instead.
+internal fn Stratum.gives_up(self, crossing: Crossing) -> Bool {
+  @strata.near(crossing.point, reach_of(@strata.regions[@number]))
+    .any(other => other < @number and would_count(@strata.regions[other], crossing))
+}
+
+// Whether a region's own lines would count a crossing. They reach the slack past an edge, along the
+// line and across it, where contains reaches only the margin. A path in between would count twice
+// if this just asked about the point.
+fn would_count(region: Region, crossing: Crossing) -> Bool {
+  // The point was rounded on another lattice, which may be far coarser. The step wasn't.
+  lattice = region.lattice.turned(crossing.angle)
+  (u, v) = lattice.locate_on_step(crossing.point, crossing.from, crossing.to)
+  out = F64(slack - margin)
+  [(0.0, 0.0), (out, out), (out, -out), (-out, out), (-out, -out)].any(
+    ((along, across)) => region.contains(lattice.point(u + along, v + across))
+  )
+}

@@ -2,6 +2,7 @@ import math
 import ./frames { Frames }
 import ./grid { Grid }
 import ./layout { Effort }
+import ./lines { Lines }
 import ./placement { Placement }
 import ./point { Point }
 import ./problem { Problem }
@@ -34,6 +35,14 @@ pub fn Study.stratum_of(self, object: Point) -> Int? {
   }
 
   @map.owner_of(object)
+}
+
+// Lays lines on one stratum, just as on that region alone. They leave out a crossing that's in an
+// earlier stratum, edges included.
+pub fn Study.lines(self, stratum: Int, effort: Effort, placement: Placement) -> Lines fails Problem
+    uses nothing {
+  lines = Lines(@region(stratum), effort, placement)
+  lines.for_stratum(Stratum { strata: @map, number: stratum })
 }
 
 // Lays points on one stratum, just as on that region alone.

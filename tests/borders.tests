@@ -1,0 +1,139 @@
+// Paths on and across the borders between a study's strata.
+
+import math { pi, tau }
+import random
+import survey { Effort, Lines, Placement, Point, Region, Study }
+import ./estates { Estate, parcels_across }
+import ./shapes { Scale, box, turned }
+import ./woods { east, map_origin, west, west_with_pond, woods, woods_on_map }
+
+fn road() -> List<Point> { [Point(100.0, 0.0), Point(100.0, 100.0)] }
+
+fn level() -> Placement { Placement(0.0, 0.5, 0.0) }
+
+// How often each stratum's lines cross a path.
+fn counts(study: Study, path: [Point], spacing: F64, placement: Placement) -> List<Int> {
+  List.filled_by(study.strata().size, stratum => {
+    study.lines(stratum, :spacing(spacing), placement).crossings(path).size
+  })
+}
+
+test "a road on a border is crossed only in the earlier stratum" {
+  expect counts(woods(), road(), 10.0, level()) == [10, 0]
+  expect counts(Study([east(), west()]), road(), 10.0, level()) == [10, 0]
+  expect Lines(east(), :spacing(10.0), level()).crossings(road()).size == 10
+}
+
+test "where the earlier stratum doesn't come up to the road, the later one counts it" {
+  study = Study([west_with_pond(), east()])
+  expect counts(study, road(), 10.0, level()) == [8, 2]
+  expect study.lines(1, :spacing(10.0), level()).crossings(road())
+    == [Point(100.0, 45.0), Point(100.0, 55.0)]
+}
+
+test "a ditch across a border is crossed on each side, and once if a line meets it there" {
+  expect counts(woods(), [Point(50.0, 22.0), Point(250.0, 82.0)], 10.0, level()) == [2, 4]
+  expect counts(woods(), [Point(90.0, 40.0), Point(110.0, 50.0)], 10.0, level()) == [1, 0]
+}
+
+test "a path where two strata overlap a little is the earlier one's" {
+  study = Study([west(), Region(box(99.99999, 0.0, 300.0, 100.0))])
+  expect counts(study, turned(road(), 0.0, Point(-5e-6, 0.0)), 10.0, level()) == [10, 0]
+  expect counts(study, turned(road(), 0.0, Point(5e-6, 0.0)), 10.0, level()) == [0, 10]
+}
+
+test "on a map, the earlier stratum has all of the road, and the later one none" (seed: u32) {
+  var rng = random.new(seed)
+  (angle, placement) = (tau * rng.float(), Placement.draw(edit rng))
+  (study, path) = (woods_on_map(angle), turned(road(), angle, map_origin))
+  alone = Lines(study.strata()[0], :spacing(10.0), placement).crossings(path)
+  expect counts(study, path, 10.0, placement) == [alone.size, 0]
+}
+
+test "that holds at however shallow an angle" {
+  angle = each(0.0, 0.7, 2.0)
+  (study, path) = (woods_on_map(angle), turned(road(), angle, map_origin))
+  for power in 5..54 {
+    // With no shift, a line goes through East's middle. So at this spacing, one is on the border.
+    placement = Placement(0.0, 0.0, (angle / pi + 0.5 + 1.0.ldexp(-power)).floor_mod(1.0))
+    expect study.lines(1, :spacing(100.0), placement).crossings(path) == []
+  }
+}
+
+// Each stratum's lines count a path that's a little way outside it. West's unit is 2^-43.
+test "a road counts once as it's moved off the border, a unit at a time" {
+  for units in -100..=100 {
+    path = turned(road(), 0.0, Point(F64(units).ldexp(-43), 0.0))
+    expect counts(woods(), path, 10.0, level()).sum() == 10
+  }
+}
+
+// A unit on this map is 2^-27. The two strata's lines pass from one to the other within a few.
+test "at any angle, a later stratum takes over where the earlier one's lines stop" (seed: u32) {
+  var rng = random.new(seed)
+  (angle, placement) = (tau * rng.float(), Placement.draw(edit rng))
+  study = woods_on_map(angle)
+  lines = [0, 1].map(stratum => study.lines(stratum, :spacing(0.5), placement))
+  stretch = [Point(100.0, 10.0), Point(100.0, 90.0)]
+  if lines[0].crossings(turned(stretch, angle, map_origin)).size < 2 { return }
+
+  amiss = List.filled_by(200, i => F64(i - 100).ldexp(-27)).count(offset => {
+    path = turned(turned(stretch, 0.0, Point(offset, 0.0)), angle, map_origin)
+    lines.count(each => not each.crossings(path).is_empty()) != 1
+  })
+
+  expect amiss <= 6
+}
+
+// The plain is rounded a million times as coarsely as the plot. Its own side is on the plot's only
+// to within that rounding, so it may be clearly inside the plot, or clearly outside.
+test "a border counts once between strata of very different sizes" (seed: u32) {
+  var rng = random.new(seed)
+  (angle, placement) = (tau * rng.float(), Placement.draw(edit rng))
+  plot = Region(turned(box(0.0, 0.0, 100.0, 100.0), angle))
+  plain =
+    Region(turned(box(100.0, -1e5, 1e5, 1e5), angle), [turned(box(2e4, 0.0, 1e8, 1.0), angle)])
+  lines = Study([plot, plain]).lines(1, :spacing(40.0), placement)
+  expect lines.crossings(turned(road(), angle)) == []
+
+  own = Lines(plot, :spacing(1.0), placement)
+  for offset in [-1e-9, 1e-9] {
+    path = turned([Point(100.0 + offset, 0.0), Point(100.0 + offset, 100.0)], angle)
+    alone = Lines(plain, :spacing(40.0), placement).crossings(path)
+    expect lines.crossings(path) == if offset > 0.0 { alone } else { [] }
+    expect own.crossings(path).is_empty() or offset < 0.0
+  }
+}
+
+// A stratum has a fence if it has the middle of a parcel on either side.
+test "on a map of parcels, each fence is left to the first stratum that's beside it" (
+  seed: u32,
+  scale: Scale,
+) {
+  var rng = random.new(seed)
+  estate = Estate.draw(edit rng, scale)
+  study = Study(estate.strata(edit rng))
+  stratum = rng.below(study.strata().size)
+  (effort, placement) = (Effort.spacing(0.4 * estate.parcel_side()), Placement.draw(edit rng))
+  (lines, alone) =
+    (study.lines(stratum, effort, placement), Lines(study.strata()[stratum], effort, placement))
+  expect lines.segments == alone.segments
+
+  for column in -1..=parcels_across + 1 {
+    for row in -1..=parcels_across + 1 {
+      (x, y) = (F64(column), F64(row))
+      for (dx, dy) in [(1.0, 0.0), (0.0, 1.0)] {
+        fence = [estate.point(x, y), estate.point(x + dx, y + dy)]
+        beside = [estate.point(x + 0.5, y + 0.5), estate.point(x + 0.5 - dy, y + 0.5 - dx)]
+        first = study.strata().find_where(region => beside.any(middle => region.contains(middle)))
+        expect lines.crossings(fence) == if first == stratum { alone.crossings(fence) } else { [] }
+      }
+    }
+  }
+}
+
+test "lines are refused as on the region alone, and on a stratum that doesn't exist" {
+  missing = each(2, -1)
+  expect woods().lines(1, :spacing(1e-4), level()) fails :too_many_rows(_)
+  expect woods().lines(missing, :spacing(10.0), level()) fails :no_such_stratum(n) and n == missing
+}
