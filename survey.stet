@@ -14,6 +14,7 @@ import ./sampling/point
 import ./sampling/problem
 import ./sampling/region
 import ./sampling/study
+import ./sampling/total
 
 pub type Area = estimate.Area
 pub type Effort = layout.Effort
@@ -32,6 +33,7 @@ pub type Reading<Quantity> = estimate.Reading<Quantity>
 pub type Region = region.Region
 pub type Segment = lines.Segment
 pub type Study = study.Study
+pub type Total = total.Total
 pub type Variation = estimate.Variation
 
 // Returns the point by which frames count an object that has a shape, or none for an empty shape.

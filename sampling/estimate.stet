@@ -79,6 +79,19 @@ pub fn Estimate.of<Quantity>(readings: [Reading<Quantity>]) -> Estimate fails Pr
     fail :other_region(i)
   }
 
+  check_placements(readings)
+  values = readings.map(reading => reading.value)
+  mean = math.exact_sum(values) / F64(values.size)
+
+  // Lines in one direction all misjudge a path alike, so their spread says nothing of the error.
+  has_error = values.size >= 2 and not readings.all(each => each.is_parallel_to(readings[0]))
+  variation = if has_error { some(variation_of(values, mean)) } else { none }
+  Estimate { value: mean, placements: values.size, variation }
+}
+
+internal fn check_placements<Quantity>(readings: [Reading<Quantity>]) fails Problem {
+  claim succeeds == all_differ(readings)
+
   var seen = Set<Draw>()
   for i, reading in readings {
     invariant every draw: Draw {
@@ -88,14 +101,6 @@ pub fn Estimate.of<Quantity>(readings: [Reading<Quantity>]) -> Estimate fails Pr
     if seen.has(reading.draw) { fail :repeated_placement(i) }
     seen.add(reading.draw)
   }
-
-  values = readings.map(reading => reading.value)
-  mean = math.exact_sum(values) / F64(values.size)
-
-  // Lines in one direction all misjudge a path alike, so their spread says nothing of the error.
-  has_error = values.size >= 2 and not readings.all(each => each.is_parallel_to(readings[0]))
-  variation = if has_error { some(variation_of(values, mean)) } else { none }
-  Estimate { value: mean, placements: values.size, variation }
 }
 
 // Returns a confidence interval, at a level such as 0.95, or none if the estimate has no error.
@@ -122,7 +127,7 @@ fn variation_of(values: [F64], mean: F64) -> Variation {
   Variation { standard_deviation, standard_error: standard_deviation / F64(values.size).sqrt() }
 }
 
-spec fn all_differ<Quantity>(readings: [Reading<Quantity>]) -> Bool {
+internal spec fn all_differ<Quantity>(readings: [Reading<Quantity>]) -> Bool {
   every i in 0..readings.size {
     every j in 0..i { readings[i].draw != readings[j].draw }
   }

@@ -26,6 +26,10 @@ pub type Problem =
   // The first stratum that overlaps an earlier one, and the first such earlier one.
   | strata_overlap(Int, Int)
   | no_such_stratum(Int)
+  // The index of the first reading whose region isn't one of the study's strata.
+  | outside_study(Int)
+  // The first stratum that has no reading.
+  | unread_stratum(Int)
 
 Problem is Shown {
   fn text(self) -> Text {
@@ -50,6 +54,8 @@ Problem is Shown {
       :no_strata => "a study needs at least one stratum"
       :strata_overlap(later, earlier) => "stratum {later} overlaps stratum {earlier}"
       :no_such_stratum(stratum) => "the study has no stratum {stratum}"
+      :outside_study(i) => "reading {i} isn't from any stratum of the study"
+      :unread_stratum(stratum) => "stratum {stratum} has no reading"
     }
   }
 }

@@ -1,4 +1,6 @@
 import math
+import ./estimate { Estimate, Reading, check_placements }
+import ./fingerprint { Fingerprint }
 import ./frames { Frames }
 import ./grid { Grid }
 import ./layout { Effort }
@@ -8,12 +10,15 @@ import ./point { Point }
 import ./problem { Problem }
 import ./region { Region }
 import ./strata { Strata, Stratum }
+import ./total { Total }
 
 // Several regions that are surveyed as one. They're its strata, and are numbered from 0.
 pub type Study {
   // The sum of the strata's areas.
   pub readonly area: F64,
   map: Frozen<Strata>,
+  // No two strata are the same region, since they would overlap.
+  numbers: Map<Fingerprint, Int>,
 }
 
 // Strata may lie apart, share edges or corners, or fill each other's holes. Two that share more
@@ -22,7 +27,8 @@ pub fn Study.new(take strata: List<Region>) -> Study fails Problem uses nothing 
   claim if succeeds { identical(result.map.regions, old strata) }
 
   area = math.exact_sum(strata.map(region => region.area))
-  Study { area, map: Frozen.of(Strata(strata)) }
+  numbers = Map.of_pairs(List.filled_by(strata.size, i => (strata[i].fingerprint, i)))
+  Study { area, map: Frozen.of(Strata(strata)), numbers }
 }
 
 pub fn Study.strata(self) -> [Region] { @map.regions }
@@ -65,4 +71,19 @@ pub fn Study.frames(
 
 fn Study.region(self, stratum: Int) -> read Region {
   @map.regions.get(stratum) else fail Problem.no_such_stratum(stratum)
+}
+
+// Takes the readings of all the strata, in any order. Each belongs to the stratum whose region it's
+// from. Even in different strata, no two may be from one placement, since their errors are added up
+// as if they were independent.
+pub fn Study.total<Quantity>(self, readings: [Reading<Quantity>]) -> Total fails Problem {
+  var groups = List.filled(@map.regions.size, List<Reading<Quantity>>())
+  for i, reading in readings {
+    stratum = @numbers.get(reading.region) else fail :outside_study(i)
+    groups[stratum].push(reading)
+  }
+
+  check_placements(readings)
+  if groups.find_where(group => group.is_empty()) is some(stratum) { fail :unread_stratum(stratum) }
+  Total(groups.map(group => Estimate.of(group)))
 }

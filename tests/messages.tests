@@ -16,6 +16,8 @@ test "a refusal says what was wrong, and with which value" {
     (Problem.no_strata, "at least one stratum"),
     (Problem.strata_overlap(2, 1), "stratum 2 overlaps stratum 1"),
     (Problem.no_such_stratum(-1), "no stratum -1"),
+    (Problem.outside_study(5), "reading 5 isn't from any stratum"),
+    (Problem.unread_stratum(1), "stratum 1 has no reading"),
   )
 
   expect "{problem}".contains(words)

@@ -1,6 +1,6 @@
 // The stands that the tests of studies share.
 
-import survey { Point, Region, Study }
+import survey { Area, Grid, Placement, Point, Reading, Region, Study }
 import ./shapes { box, turned }
 
 pub fn pond() -> List<Point> { box(80.0, 40.0, 100.0, 60.0) }
@@ -19,4 +19,16 @@ pub const map_origin = Point { x: 512_345.6, y: 6_712_345.7 }
 pub fn woods_on_map(angle: F64) -> Study {
   outlines = [west().outline, east().outline + [Point(100.0, 37.0)]]
   Study(outlines.map(outline => Region(turned(outline, angle, map_origin))))
+}
+
+// Three grids in West, and then two in East. The last is laid without the study.
+pub fn cover() -> List<Reading<Area>> {
+  study = woods()
+  [
+    study.grid(0, :spacing(10.0), Placement(0.1, 0.2, 0.3)).record(40),
+    study.grid(0, :spacing(10.0), Placement(0.4, 0.5, 0.6)).record(44),
+    study.grid(0, :spacing(10.0), Placement(0.7, 0.8, 0.9)).record(48),
+    study.grid(1, :spacing(20.0), Placement(0.2, 0.3, 0.4)).record(10),
+    Grid(east(), :spacing(20.0), Placement(0.5, 0.6, 0.7)).record(14),
+  ]
 }

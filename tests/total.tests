@@ -1,0 +1,160 @@
+// The total of a study's strata.
+
+import math { tau }
+import random
+import survey {
+  Area, Estimate, Grid, Interval, Length, Placement, Point, Reading, Region, Study, Total,
+}
+import ./shapes { box, turned }
+import ./woods { cover, east, map_origin, pond, west, woods, woods_on_map }
+
+fn is_about(estimate: Estimate, value: F64, error: F64) -> Bool {
+  estimate.value.is_near(value, 1e-9)
+    and estimate.variation is some(variation)
+    and variation.standard_error.is_near(error, 0.005)
+}
+
+fn spans(found: Interval?, low: F64, high: F64) -> Bool {
+  found is some(interval) and interval.low.is_near(low, 0.05) and interval.high.is_near(high, 0.05)
+}
+
+test "a total adds up its strata's values and squared errors, in any order" (seed: u32) {
+  var rng = random.new(seed), readings = cover()
+  rng.shuffle(edit readings)
+  total = woods().total(readings)
+  expect is_about(total.strata[0], 4400.0, 230.94) and is_about(total.strata[1], 4800.0, 800.0)
+  expect total.value == 9200.0
+  expect total.standard_error is some(error) and error.is_near(832.67, 0.005)
+  expect total.degrees_of_freedom is some(freedom) and freedom.is_near(1.16955, 5e-6)
+  expect "{total}".starts_with("9200 ± 832.66")
+  expect "{total}".ends_with("(standard error, from 2 strata)")
+}
+
+test "a total has an interval, and so has each of its strata" {
+  total = woods().total(cover())
+  expect total.strata == [Estimate.of(cover()[..3]), Estimate.of(cover()[3..])]
+  expect spans(total.interval(0.95), 1637.1, 16_762.9)
+  expect spans(total.interval(0.8), 6998.1, 11_401.9)
+  expect spans(total.strata[0].interval(0.95), 3406.3, 5393.7)
+  expect spans(total.strata[1].interval(0.95), 0.0, 14_965.0)
+  expect each(total, woods().total(cover()[..4])).interval(each(0.49, 1.0, 95.0)) fails :bad_level(
+    _
+  )
+}
+
+test "if a stratum has one placement, the total has no error and no interval" {
+  total = woods().total(cover()[..4])
+  expect total.value == 8400.0 and total.standard_error is none and total.degrees_of_freedom is none
+  expect total.interval(0.95) is none
+  expect "{total}" == "8400 (stratum 1 has no error, so the total's is unknown)"
+  expect "{woods().total(cover()[2..4])}".contains("stratum 0 has no error")
+}
+
+test "nor has it if a stratum's lines all have one turn" {
+  study = woods()
+  laid = [(0, 0.1, 0.2), (0, 0.2, each(0.3, 0.5)), (1, 0.3, 0.5), (1, 0.4, 0.5), (1, 0.5, 0.5)]
+  total = study.total(laid.map(((stratum, across, turn)) => {
+    study.lines(stratum, :spacing(10.0), Placement(0.0, across, turn)).record(3)
+  }))
+
+  expect total.strata[0].variation is not none and total.standard_error is none
+  expect total.interval(0.95) is none and "{total}".contains("stratum 1 has no error")
+}
+
+test "a stray reading is refused first, then a repeated placement, then a stratum with none" {
+  expect woods().total(cover()[..3]) fails :unread_stratum(1)
+  expect woods().total(List<Reading<Area>>()) fails :unread_stratum(0)
+
+  var readings = cover()
+  readings[3] = Grid(east(), :spacing(20.0), Placement(0.1, 0.2, 0.3)).record(10)
+  expect woods().total(readings) fails :repeated_placement(3)
+  expect woods().total(readings[..3] + readings[..2]) fails :repeated_placement(3)
+
+  stray = Grid(Region(pond()), :spacing(5.0), Placement(0.9, 0.9, 0.9)).record(1)
+  expect woods().total(readings + [stray, stray]) fails :outside_study(5)
+  expect woods().total([stray]) fails :outside_study(0)
+}
+
+// The strata are squares of one size, and each has a grid for each of its counts.
+fn total_of(hits: [List<Int>], size: F64) -> Total {
+  study = Study(List.filled_by(hits.size, i => {
+    Region(box(F64(i) * size, 0.0, F64(i + 1) * size, size))
+  }))
+
+  var rng = random.new(1), readings = List<Reading<Area>>()
+  for stratum, counts in hits {
+    for count in counts {
+      grid = study.grid(stratum, :spacing(size / 8.0), Placement.draw(edit rng))
+      readings.push(grid.record(count))
+    }
+  }
+
+  study.total(readings)
+}
+
+test "an error of 0 gives the value at both ends" {
+  total = total_of([[3, 3], [0, 0, 0]], 8.0)
+  expect total.standard_error == 0.0 and total.degrees_of_freedom is none
+  expect total.interval(0.9999) == Interval { low: 3.0, high: 3.0 }
+}
+
+test "a stratum whose error is 0 leaves the other's degrees of freedom as they are" {
+  total = total_of([[3, 3], [20, 24, 25, 29]], 8.0)
+  own = total.strata[1].interval(0.9) else panic("it has four placements")
+  expect total.degrees_of_freedom == 3.0
+  expect spans(total.interval(0.9), own.low + 3.0, own.high + 3.0)
+}
+
+test "errors add up alike however large or small the areas are" {
+  size = each(8.0, 8e90, 8e-90)
+  total = total_of([[10, 14], [20, 24]], size)
+  expect total.standard_error is some(error)
+    and (error / (size / 8.0).powi(2)).is_near(8.0.sqrt(), 1e-9)
+  expect total.degrees_of_freedom is some(freedom) and freedom.is_near(2.0, 1e-9)
+}
+
+fn survey_path(study: Study, paths: [List<Point>], placements: Size) -> Total {
+  var rng = random.new(1), readings = List<Reading<Length>>()
+  for stratum in 0..study.strata().size {
+    for _ in 0..placements {
+      lines = study.lines(stratum, :spacing(10.0), Placement.draw(edit rng))
+      readings.push(lines.record(paths.sum(path => lines.crossings(path).size)))
+    }
+  }
+
+  study.total(readings)
+}
+
+test "a road on a border counts once in the total, on average" {
+  angle = tau * each(0.0, 0.11, 0.25, 0.6)
+  road = turned([Point(100.0, 0.0), Point(100.0, 100.0)], angle, map_origin)
+  total = survey_path(woods_on_map(angle), [road], 2000)
+  expect total.strata[1].value == 0.0
+  expect total.standard_error is some(error)
+    and error < 1.2
+    and total.value.is_near(100.0, 3.0 * error)
+}
+
+test "so do roads that meet where four stands do" {
+  study = Study([(0.0, 0.0), (100.0, 100.0), (100.0, 0.0), (0.0, 100.0)].map(((x, y)) => {
+    Region(turned(box(x, y, x + 100.0, y + 100.0), 0.4, map_origin))
+  }))
+
+  roads = [[Point(100.0, -50.0), Point(100.0, 250.0)], [Point(0.0, 100.0), Point(200.0, 100.0)]]
+  total = survey_path(study, roads.map(road => turned(road, 0.4, map_origin)), 500)
+  expect total.standard_error is some(error)
+    and error < 2.0
+    and total.value.is_near(400.0, 3.0 * error)
+}
+
+test "tilings give the exact number of objects in the study" {
+  study = woods()
+  objects = List.filled_by(33 * 3, i => Point(F64(i / 3) * 10.0, F64(i % 3) * 50.0))
+  var rng = random.new(1)
+  total = study.total([0, 1, 1, 0].map(stratum => {
+    tiling = study.frames(stratum, :spacing(20.0), Placement.draw(edit rng))
+    tiling.record(tiling.tally(objects).sum())
+  }))
+
+  expect total.value == 31.0 * 3.0 and total.standard_error == 0.0
+}
