@@ -30,6 +30,10 @@ pub type Problem =
   | outside_study(Int)
   // The first stratum that has no reading.
   | unread_stratum(Int)
+  // The first stratum that has no error, which a plan needs of each.
+  | no_error(Int)
+  | bad_wanted_error(F64)
+  | too_many_placements
 
 Problem is Shown {
   fn text(self) -> Text {
@@ -56,6 +60,9 @@ Problem is Shown {
       :no_such_stratum(stratum) => "the study has no stratum {stratum}"
       :outside_study(i) => "reading {i} isn't from any stratum of the study"
       :unread_stratum(stratum) => "stratum {stratum} has no reading"
+      :no_error(stratum) => "stratum {stratum} has no error, so there's nothing to plan from"
+      :bad_wanted_error(error) => "a wanted error has to be a finite number above 0, not {error}"
+      :too_many_placements => "that error would take more than a million further placements"
     }
   }
 }

@@ -3,6 +3,7 @@
 import math
 import ./estimate { Estimate, Variation }
 import ./interval { Interval, check_level }
+import ./plan { Spread, further_placements }
 import ./problem { Problem }
 
 pub type Total {
@@ -68,4 +69,36 @@ pub fn Total.interval(self, level: F64) -> Interval? fails Problem {
   error = try @standard_error
   freedom = @degrees_of_freedom else return Interval { low: @value, high: @value }
   Interval(@value, error, freedom, level)
+}
+
+// Returns how many further placements each stratum needs, for the total's standard error to be no
+// more than wanted. It takes each stratum's standard deviation as it stands.
+pub fn Total.plan(self, wanted: F64) -> List<Int> fails Problem {
+  claim if succeeds {
+    wanted.is_finite() and wanted > 0.0 and every each in @strata { each.variation is not none }
+  }
+
+  claim if succeeds {
+    result.size == @strata.size and result.all(count => count >= 0)
+  }
+
+  claim if succeeds { result.sum() <= 1_000_000 }
+  claim if @standard_error is some(error)
+      and error <= wanted
+      and wanted.is_finite()
+      and wanted > 0.0 {
+    succeeds and result.all(count => count == 0)
+  }
+
+  error = @standard_error else fail :no_error(@first_without_error())
+  if not (wanted.is_finite() and wanted > 0.0) { fail :bad_wanted_error(wanted) }
+  if error <= wanted { return List.filled(@strata.size, 0) }
+
+  spreads = List.filled_by(@strata.size, stratum => Spread {
+    stratum,
+    deviation: variation_of(@strata[stratum]).standard_deviation / error,
+    placements: @strata[stratum].placements,
+  })
+
+  further_placements(spreads, wanted / error)
 }

@@ -18,6 +18,9 @@ test "a refusal says what was wrong, and with which value" {
     (Problem.no_such_stratum(-1), "no stratum -1"),
     (Problem.outside_study(5), "reading 5 isn't from any stratum"),
     (Problem.unread_stratum(1), "stratum 1 has no reading"),
+    (Problem.no_error(1), "stratum 1 has no error"),
+    (Problem.bad_wanted_error(-4.0), "above 0, not -4"),
+    (Problem.too_many_placements, "more than a million further placements"),
   )
 
   expect "{problem}".contains(words)

@@ -6,7 +6,7 @@ import survey {
   Area, Estimate, Grid, Interval, Length, Placement, Point, Reading, Region, Study, Total,
 }
 import ./shapes { box, turned }
-import ./woods { cover, east, map_origin, pond, west, woods, woods_on_map }
+import ./woods { cover, east, map_origin, pond, total_of, woods, woods_on_map }
 
 fn is_about(estimate: Estimate, value: F64, error: F64) -> Bool {
   estimate.value.is_near(value, 1e-9)
@@ -73,23 +73,6 @@ test "a stray reading is refused first, then a repeated placement, then a stratu
   stray = Grid(Region(pond()), :spacing(5.0), Placement(0.9, 0.9, 0.9)).record(1)
   expect woods().total(readings + [stray, stray]) fails :outside_study(5)
   expect woods().total([stray]) fails :outside_study(0)
-}
-
-// The strata are squares of one size, and each has a grid for each of its counts.
-fn total_of(hits: [List<Int>], size: F64) -> Total {
-  study = Study(List.filled_by(hits.size, i => {
-    Region(box(F64(i) * size, 0.0, F64(i + 1) * size, size))
-  }))
-
-  var rng = random.new(1), readings = List<Reading<Area>>()
-  for stratum, counts in hits {
-    for count in counts {
-      grid = study.grid(stratum, :spacing(size / 8.0), Placement.draw(edit rng))
-      readings.push(grid.record(count))
-    }
-  }
-
-  study.total(readings)
 }
 
 test "an error of 0 gives the value at both ends" {

@@ -1,6 +1,7 @@
 // The stands that the tests of studies share.
 
-import survey { Area, Grid, Placement, Point, Reading, Region, Study }
+import random
+import survey { Area, Grid, Placement, Point, Reading, Region, Study, Total }
 import ./shapes { box, turned }
 
 pub fn pond() -> List<Point> { box(80.0, 40.0, 100.0, 60.0) }
@@ -31,4 +32,21 @@ pub fn cover() -> List<Reading<Area>> {
     study.grid(1, :spacing(20.0), Placement(0.2, 0.3, 0.4)).record(10),
     Grid(east(), :spacing(20.0), Placement(0.5, 0.6, 0.7)).record(14),
   ]
+}
+
+// The strata are squares of one size, and each has a grid for each of its counts.
+pub fn total_of(hits: [List<Int>], size: F64) -> Total {
+  study = Study(List.filled_by(hits.size, i => {
+    Region(box(F64(i) * size, 0.0, F64(i + 1) * size, size))
+  }))
+
+  var rng = random.new(1), readings = List<Reading<Area>>()
+  for stratum, counts in hits {
+    for count in counts {
+      grid = study.grid(stratum, :spacing(size / 8.0), Placement.draw(edit rng))
+      readings.push(grid.record(count))
+    }
+  }
+
+  study.total(readings)
 }
