@@ -116,9 +116,21 @@ fn Bounds.middle(self, direction: Direction) -> F64 {
 
 // Returns the items whose boxes meet another, in no particular order.
 internal fn BoundsTree.meeting<T: Plain>(self, bounds: Bounds) -> List<T> {
+  @search(other => other.meets(bounds))
+}
+
+// The same for the boxes that would hold a point if they were a margin larger. It's much quicker.
+internal fn BoundsTree.near<T: Plain>(self, point: Point, margin: F64) -> List<T> {
+  @search(bounds => {
+    bounds.across.meets(point_extent(point, bounds.axis.sideways(), margin))
+      and bounds.along.meets(point_extent(point, bounds.axis, margin))
+  })
+}
+
+fn BoundsTree.search<T: Plain>(self, is_wanted: fn(Bounds) -> Bool) -> List<T> {
   var found = List<T>(), at = 0
   while @nodes.get(at) is some(node) {
-    if node.bounds.meets(bounds) {
+    if is_wanted(node.bounds) {
       if node.item is some(item) { found.push(item) }
       at += 1
     } else {

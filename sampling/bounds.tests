@@ -25,6 +25,7 @@ test "a tree finds just the boxes that trying them all does" (seed: u32, count: 
 
   for i, corners in shapes {
     expect corners.all(corner => tree.meeting(Bounds.around([corner], 0.0)).has(i))
+    expect corners.all(corner => tree.near(Point(corner.x + 0.5, corner.y), 0.5).has(i))
   }
 }
 
@@ -35,6 +36,8 @@ test "a point among slanted strips finds only its own, and a slanted stick only 
 
   tree = tree_of(strips)
   expect tree.meeting(Bounds.around([Point(540.0, 500.0)], 0.0)) == [40]
+  expect tree.near(Point(540.5, 500.0), 0.1).sorted() == [40, 41]
+  expect tree.near(Point(540.5, 500.0), 0.0) == []
   expect tree.meeting(Bounds.around([Point(540.5, 500.0)], 0.0)) == []
   expect tree.meeting(Bounds.around([Point(40.5, 0.0), Point(942.5, 900.0)], 0.0)).sorted()
     == [41, 42]

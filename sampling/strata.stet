@@ -81,7 +81,7 @@ internal fn Strata.owner_of(self, object: Point) -> Int? {
 
 // Returns the strata that may come within a distance of a point, in order.
 fn Strata.near(self, point: Point, distance: F64) -> List<Int> {
-  var found = @parts.meeting(Bounds.around([point], distance)).map(part => part.stratum)
+  var found = @parts.near(point, distance).map(part => part.stratum)
   found.sort()
   found.dedup()
   found
