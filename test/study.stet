@@ -76,7 +76,8 @@ fn islands() -> Chart {
   [[coast] + holes] + holes.map(hole => [hole])
 }
 
-fn survey_chart(title: Str, chart: Chart, edit rng: random.Rng) {
+// Returns how long it took.
+fn survey_chart(title: Str, chart: Chart, limit: Duration, edit rng: random.Rng) -> Duration {
   corners = chart.sum(rings => rings.sum(ring => ring.size))
   if corners != 200_000 { panic("{title} has {corners} corners") }
   objects = List.filled_by(1_000_000, _ => on_map(2.0 * rng.float() - 1.0, 2.0 * rng.float() - 1.0))
@@ -102,7 +103,7 @@ fn survey_chart(title: Str, chart: Chart, edit rng: random.Rng) {
       + "{(end - found).ms()} ms to lay and total"
   )
 
-  if end - start > 10s { panic("{title} took {end - start}") }
+  if end - start > limit { panic("{title} took {end - start}") }
   error = total.standard_error else panic("each stratum has three placements")
   if not total.value.is_near(study.area, 4.0 * error) { panic("{title} gave {total}") }
   for i, object in objects[..2000] {
@@ -110,13 +111,18 @@ fn survey_chart(title: Str, chart: Chart, edit rng: random.Rng) {
       panic("{title} has {object} in the wrong stratum")
     }
   }
+
+  end - start
 }
 
 fn main() {
   var rng = random.new(1)
-  survey_chart("stands", stands(), edit rng)
-  survey_chart("zigzag strips", strips(), edit rng)
-  survey_chart("contour bands", contours(), edit rng)
-  survey_chart("slices of a pie", slices(), edit rng)
-  survey_chart("islands", islands(), edit rng)
+
+  // The awkward maps are compared with the usual one, since the gate runs other scripts beside
+  // this.
+  limit = survey_chart("stands", stands(), 10s, edit rng) * 5
+  _ = survey_chart("zigzag strips", strips(), limit, edit rng)
+  _ = survey_chart("contour bands", contours(), limit, edit rng)
+  _ = survey_chart("slices of a pie", slices(), limit, edit rng)
+  _ = survey_chart("islands", islands(), limit, edit rng)
 }
