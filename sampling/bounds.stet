@@ -82,7 +82,12 @@ internal fn BoundsTree.new<T: Plain>(take items: List<(Bounds, T)>) -> BoundsTre
   BoundsTree { nodes }
 }
 
+// allow(deep-input): each level halves the items.
 fn add_nodes<T: Plain>(edit nodes: List<Node<T>>, edit items: [(Bounds, T)]) {
+  require items.size > 0
+
+  claim terminates
+
   at = nodes.size
   if items is [(bounds, item)] {
     nodes.push(Node { bounds, end: at + 1, item })

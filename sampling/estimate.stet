@@ -133,7 +133,7 @@ internal spec fn all_differ<Quantity>(readings: [Reading<Quantity>]) -> Bool {
   }
 }
 
-spec fn share_a_region<Quantity>(readings: [Reading<Quantity>]) -> Bool {
+internal spec fn share_a_region<Quantity>(readings: [Reading<Quantity>]) -> Bool {
   every a in readings {
     every b in readings { a.region == b.region }
   }

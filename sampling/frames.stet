@@ -129,6 +129,8 @@ pub fn Frames.new(region: Region, effort: Effort, placement: Placement, side: F6
 
 // Returns the same frames, counting only one stratum's objects.
 internal fn Frames.for_stratum(take self, take stratum: Stratum) -> Frames {
+  claim identical(result, Frames { ..old self, stratum: old stratum })
+
   @stratum = stratum
   self
 }

@@ -91,6 +91,8 @@ pub fn Lines.new(region: Region, effort: Effort, placement: Placement) -> Lines 
 
 // Returns the same lines, leaving out the crossings that are in an earlier stratum.
 internal fn Lines.for_stratum(take self, take stratum: Stratum) -> Lines {
+  claim identical(result, Lines { ..old self, stratum: old stratum })
+
   @stratum = stratum
   self
 }

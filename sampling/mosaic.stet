@@ -21,8 +21,14 @@ internal fn Mosaic.bounds(self, piece: Int, margin: F64) -> Bounds {
 // Returns the area that a piece of this mosaic shares with a piece of another.
 internal fn Mosaic.shared_area(self, piece: Int, other: Mosaic, other_piece: Int) -> F64 {
   // A small region could shrink to nothing on a large one's lattice.
-  if other.lattice.unit < @lattice.unit { return other.shared_area(other_piece, self, piece) }
+  if @lattice.unit <= other.lattice.unit {
+    @area_in(piece, other, other_piece)
+  } else {
+    other.area_in(other_piece, self, piece)
+  }
+}
 
+fn Mosaic.area_in(self, piece: Int, other: Mosaic, other_piece: Int) -> F64 {
   square_units = @pieces[piece].area_in(other.pieces[other_piece], spot => {
     (u, v) = other.lattice.locate_from(@lattice, spot.u, spot.v)
     Spot { u, v }
