@@ -2,7 +2,8 @@
 
 A Stet package that lays randomly shifted and rotated lines, points or counting frames over a region
 with holes. It turns the crossings, hits and counts that you record into estimates of total length,
-covered area and number of objects, with an error from repeated placements.
+covered area and number of objects, with an error from repeated placements. Several regions can be
+surveyed as one study, with one total.
 
 Add it to your program with `stet add PATH_TO_THIS_FOLDER local/survey`. It uses no ports.
 
@@ -57,11 +58,12 @@ a picture.
   `credit(object)` says which frame counts one. An object is a point, so for one with a shape use
   `counting_point(shape)`.
 - **`Estimate.of(readings)`** gives the mean as `value`. From two placements on, its `variation` has
-  a `standard_deviation` and a `standard_error`. Lines that all have the same turn give no `variation`.
-  Use fresh random numbers for each placement, and record every one, even if it missed the region or
-  found nothing. The first reading whose region isn't that of reading 0 is refused. Regions are the
-  same if their outlines and holes have equal corners in the same order, even if they were made
-  separately.
+  a `standard_deviation` and a `standard_error`. Lines that all have the same turn give no
+  `variation`. Use fresh random numbers for each placement, and record every one, even if it missed
+  the region or found nothing. The first reading whose region isn't that of reading 0 is refused.
+  Regions are the same if their outlines and holes have equal corners in the same order, even if they
+  were made separately.
+- **`estimate.interval(level)`** gives a confidence interval, as a study's total does below.
 
 An object on an edge is in the region only if some of the region comes right up to it. So it counts on
 an ordinary edge, at a sharp corner, on a slit and where a seam ends at the region. It doesn't where
@@ -85,20 +87,112 @@ seam. Both making a region and `contains` are slowest when a line in any directi
 share of the edges. A star with 40,000 ragged corners takes 1 or 2 s to make, and twice the corners
 take four times as long.
 
+## A study of several strata
+
+A forest is surveyed stand by stand. Adding the stands up by hand counts a road between two of them
+twice, so make them the strata of one study.
+
+```stet
+import random
+import local/survey { Length, Placement, Point, Reading, Region, Study }
+
+fn main() {
+  west = Region([Point(0.0, 0.0), Point(100.0, 0.0), Point(100.0, 100.0), Point(0.0, 100.0)])
+  east = Region([Point(100.0, 0.0), Point(300.0, 0.0), Point(300.0, 100.0), Point(100.0, 100.0)])
+  study = Study([west, east])
+
+  // It's 300 long, and 60 of that is on the border.
+  road = [Point(20.0, 20.0), Point(100.0, 20.0), Point(100.0, 80.0), Point(260.0, 80.0)]
+
+  var rng = random.new(1), readings = List<Reading<Length>>()
+  for stratum in 0..study.strata().size {
+    for _ in 0..6 {
+      lines = study.lines(stratum, :spacing(10.0), Placement.draw(edit rng))
+      readings.push(lines.record(lines.crossings(road).size))
+    }
+  }
+
+  total = study.total(readings)
+  Console.print("{total}")
+  if total.interval(0.95) is some(interval) { Console.print("95%: {interval}") }
+  Console.print("For an error of 20, add {total.plan(20.0)}")
+}
+```
+
+It prints:
+
+```text
+329.8672286269283 ± 37.793532269157865 (standard error, from 2 strata)
+95%: 234.88389935324722 to 424.8505579006094
+For an error of 20, add [0, 18]
+```
+
+- **`Study(regions)`** takes one or more strata, numbered from 0, and has their total `area`. They
+  may lie apart, share edges or corners, or fill each other's holes. Two that share more than a
+  millionth of the smaller one's area are refused.
+- **`stratum_of(object)`** gives the first stratum that contains an object, or none.
+- **`lines`, `grid` and `frames`** take a stratum's number, and then an effort and a placement of its
+  own. They lay, or refuse, just what they would on that region alone. But those frames credit and
+  tally only their stratum's objects, and those lines leave out a crossing that's in an earlier
+  stratum, edges included.
+- **`total(readings)`** takes one list of readings, in any order. Each belongs to the stratum whose
+  region it's from, even if it was laid without the study. It refuses a reading from no stratum, then
+  a placement that's repeated, even in another stratum, and then a stratum with no reading. The total
+  has each stratum's estimate in `strata`, their sum as `value`, and a `standard_error`, which is the
+  root of the sum of their squared errors. If any stratum has no error, neither has the total.
+- **`total.interval(level)`** gives `low` and `high` at a level from 0.5 to 0.9999, or none if there's
+  no error. It's the value plus and minus Student's t times the error, and never goes below 0. An
+  estimate from n placements has n − 1 degrees of freedom, and a total has Welch and Satterthwaite's
+  `degrees_of_freedom`.
+- **`total.plan(wanted)`** gives the further placements that each stratum needs, at the same effort,
+  to bring the standard error down to what's wanted. It takes each standard deviation as it stands,
+  and adds one placement at a time where that helps most, in the lowest-numbered stratum on a tie.
+  It's refused if the total has no error, if what's wanted isn't a finite number above 0, or if it
+  takes over a million.
+
+**Rare finds can make an interval too narrow.** Student's t assumes that readings vary in a bell
+shape. If most placements find nothing, or just the same few things, the error may come out far too
+small, or even 0, which gives the value at both ends. A plan then asks for too little as well. Probe
+more closely, or use more placements, until the counts really vary.
+
+### Counting on a border in the field
+
+A border belongs to the lowest-numbered stratum that comes up to it. So take a map with the strata's
+numbers, and wherever something is on a border, look at what's on the other side:
+
+- **A lower-numbered stratum:** don't count it. That stratum's survey stands for it, even if none of
+  its own lines or frames fell there.
+- **A higher-numbered stratum, or no stratum:** count it. For a path along the border, that's once at
+  each place where one of your segments ends on it. A lower-numbered stratum's pond or other hole
+  isn't part of that stratum.
+
+At a corner, count it only if yours is the lowest number that meets there. Go by an object's counting
+point, and never count one that's across the border, even if it's inside your frame. The total can't
+mend a count afterward, so if the program does the counting, lay the patterns with the study.
+
+For 1,000 strata with 200,000 corners in all, making the study takes about 1 s, and `stratum_of` takes
+1 to 4 µs, whether they're blocks, slanted strips or rings.
+
 ## Rounding
 
 Coordinates are rounded to a lattice of whole numbers, whose unit is 1 to 2 × 10⁻¹⁵ of the largest
 coordinate. An object that's within 8 units of an edge is taken to be on it.
 
-**Holes aren't cut to the outline, so a hole's furthest corner coarsens the rounding everywhere.** It's
-safe to let one reach out to a million times the region's width, measured where it's narrow. For a
-field of 400 by 300, a corner at 3e8 changes the estimates by less than one part in a million, but one
-at 1e14 takes about 2% off them.
+**Holes aren't cut to the outline, so a hole's furthest corner coarsens the rounding everywhere.**
+It's safe to let one reach out to a million times the region's width, measured where it's narrow. For
+a field of 400 by 300, a corner at 3e8 changes the estimates by less than one part in a million, but
+one at 1e14 takes about 2% off them.
 
 Rounding can open a sliver along a seam, which from close up looks like a sharp corner. So where rings
 meet, or one doubles back, a gap is taken for region if it widens to about 64 units before the edge
 on either side of it ends. That's half a micrometer on a national grid in meters. An object in a gap
 that stays narrower may be left out, and one on a seam may count within 70 units of the region.
+
+In a study, each stratum keeps its own lattice. A stratum's lines count a path that's up to 32 to 45
+units outside it, depending on their angle, so later strata leave such a path to it. Within a few
+units of where that ends, a crossing may count in both or in neither. Overlaps are measured more
+finely, to about 10⁻¹⁵ of a stratum's width with its holes. So a stratum may be refused for rounding
+alone if it's under a billionth as wide as a neighbor.
 
 ## What's proved, and what's tested
 
@@ -112,10 +206,12 @@ Proved:
   more than 9 units from every edge is kept, once.
 - **A frame** is kept, once, if any of it is in the region or on its edge. One that's marked
   `is_whole` is all in the region.
-- **`credit`** names a frame exactly when the object is in that frame, and either the frame is whole or
-  the region `contains` the object. No object is in two frames, even on a border.
-- **A tiling** credits every object that the region `contains`, unless turning the lattice has put
-  the object more than 32 units outside the region. That this never happens is only tested.
+- **`credit`** names a frame exactly when the object is in that frame, and either the frame is whole
+  or the region `contains` the object. In a study, `stratum_of` has to name the frames' stratum too.
+  No object is in two frames, even on a border, and no two strata's frames credit one object.
+- **A tiling** credits every object that the region `contains`, or in a study every one that
+  `stratum_of` gives its stratum, unless turning the lattice has put the object more than 32 units
+  outside the region. That this never happens is only tested.
 - **A tally** gives each frame exactly the number of objects that `credit` gives it.
 - **`contains`** refuses a point that's outside the outline, or inside one hole, by more than 9 units,
   and never panics. It accepts one that's out by no more than 8, except at a seam. That's where two
@@ -128,28 +224,49 @@ Proved:
   time that a step of the path changes sides over an extended segment, and never two for one step and
   line. Where a step passes a line is worked out in floats, after any very far end is moved in along
   the step. That this is accurate, and is never NaN, is only tested. A path that never goes back down
-  across the lines has no more crossings than there are lines, however far out its points are.
+  across the lines has no more crossings than there are lines, however far out its points are. A
+  study's lines give those same points, less the ones that they judge to be an earlier stratum's. That
+  they judge rightly, so that a border counts once, is only tested.
 - **Whether a pattern is refused** depends only on the region, the effort and the side, and never on
   the placement. Measuring the diagonal and the area for the two limits is only tested.
 - **An estimate** is given exactly when there's a reading, all are from one region, and no two are
   from the same placement. It has an error exactly when there are at least two, and they aren't all
   lines in one direction. What counts as the same region, placement or direction is only tested.
   Regions are compared by a SHA-256 digest of their corners.
+- **A study's patterns** are those of the stratum's region alone, and are refused exactly when those
+  are or the stratum doesn't exist.
+- **`stratum_of`** names only a stratum that `contains` the object. That it finds the first, and
+  misses none, is only tested, against asking each stratum in turn.
+- **A total** is given only if each reading is from a stratum and no two are from the same placement,
+  and then exactly when each stratum has one. Each stratum's estimate is `Estimate.of` its own
+  readings. The total has an error and an interval exactly when all of those have an error, and a
+  plan only then. So none of them rests on one placement in any stratum.
+- **An interval** is refused exactly when its level isn't from 0.5 to 0.9999, and there's none without
+  an error.
+- **A plan** has a count for each stratum, none negative and at most a million in all. They're all 0
+  if the error is already small enough.
 
 The compiler also checks that laying a pattern depends on nothing but its arguments.
 
 Three things are checked at run time, by a panic: that every corner fits on the lattice, that a ring
 crosses each line an even number of times, and that a placement's numbers convert to whole steps.
+A study has a few more, for lookups that can't fail unless it has a bug.
 Indexes and overflow keep their guards too, where those aren't proved.
 
 The rest is only tested:
 - The rounding to the lattice and back, including the turn and the spacing, and that it moves a point
-  by less than 4 units. The segments and points that you get are checked by exact arithmetic, including
-  on lines that graze edges and corners, and on maps whose rings share edges and corners or cross
-  themselves.
+  by less than 4 units. The segments and points that you get are checked by exact arithmetic,
+  including on lines that graze edges and corners, and on maps whose rings share edges and corners or
+  cross themselves.
 - That a path along an edge is crossed once by each line that reaches it, and not at all where it has
   no region on either side, or where the line runs along it.
 - A region's area, budgets, `counting_point`, and which regions, spacings and sides are refused.
 - That a survey takes about as long whichever way its map faces, and however far a hole sticks out.
 - What `record` makes of a count, that estimates are right on average, and that the standard error
   matches their real spread.
+- Which strata are refused as overlapping, a study's area, and which reading or stratum a refusal
+  names.
+- The arithmetic of a total, its degrees of freedom and its interval. Student's t is checked to seven
+  digits against values that were worked out another way.
+- That a plan reaches the wanted error by the rule above, against a plain version that finds ties
+  exactly.

@@ -1,5 +1,5 @@
 // Lays randomly shifted lines, points and counting frames over a region with holes, and turns what
-// they met into estimates of length, area and number.
+// they met into estimates of length, area and number. A study totals those over several regions.
 
 pub module
 

@@ -141,3 +141,12 @@ test "tilings give the exact number of objects in the study" {
 
   expect total.value == 31.0 * 3.0 and total.standard_error == 0.0
 }
+
+test "the README's study prints what it says" {
+  road = [Point(20.0, 20.0), Point(100.0, 20.0), Point(100.0, 80.0), Point(260.0, 80.0)]
+  total = survey_path(woods(), [road], 6)
+  expect "{total}" == "329.8672286269283 ± 37.793532269157865 (standard error, from 2 strata)"
+  expect total.interval(0.95) is some(interval)
+    and "{interval}" == "234.88389935324722 to 424.8505579006094"
+  expect total.plan(20.0) == [0, 18]
+}
