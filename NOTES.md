@@ -15,11 +15,15 @@ None.
    a plan only if that's so of every stratum.
 5. The same region, effort and random numbers always give the same pattern.
 6. A path's estimated length is right on average for all of it that's in the region, edges included.
-   In a study, a path on a shared border counts once in the total, on average.
+   In a study, a path on a shared border counts once in the total, on average, with or without a
+   tolerance.
 7. No crossing is counted twice.
 8. Whether a pattern is refused never depends on its random numbers.
 9. No two strata of a study share more than a millionth of the smaller one's area.
 10. A study lays, or refuses, a pattern just as on that stratum's region alone.
+11. A path that's within its tolerance of the region is found at any angle to the lines, by each line
+    that has a segment. In a study, rule 6 comes first, so only one stratum has it.
+12. Nothing further than the tolerance from the region counts, beyond rounding.
 
 ## Other rules
 - A hole may overlap other holes, or stick out of the outline. It takes away all that it covers.
@@ -32,7 +36,10 @@ None.
   angle. It may be off the edge by as much as an object may, and up to about four times that.
 - A stretch of edge with no region on either side gives no crossings, as where two holes abut or a
   hole runs along the outline. One with region on both sides, such as a slit, counts once.
-- Nothing crosses a line where it's left out for running along an edge, or a line with no segments.
+- Nothing crosses a line with no segments. Without a tolerance, nothing crosses a line where it's
+  left out for running along an edge either.
+- A tolerance is measured to what the region contains, so not to an edge with no region on either
+  side. It has no upper limit. A bad one is reported ahead of a bad point.
 - An object with a shape is counted by one point of it, which also decides whether it's in the region.
 - Clipping keeps or drops a frame, and doesn't cut its square. One that only touches an edge is kept,
   and so is one that's hidden by several holes, or by a hole and the outside, together. `is_whole` is
@@ -59,6 +66,8 @@ None.
   is reported ahead of them, and the limit on the diagonal ahead of the one on the area.
 - A crossing is in an earlier stratum if that stratum's own lines would count it, so the path may be
   as far off its edge as any path may. A seam with none of that stratum beside it isn't in it.
+- So a crossing that's within the tolerance of an earlier stratum is that one's, even if it's inside
+  a later one. But if its line would have no segment in the earlier one, the later one keeps it.
 - A study's area is the sum of its strata's, even where they overlap by the little that's allowed.
 - A point that isn't a number is in no stratum. A stratum that doesn't exist is reported ahead of a
   bad effort.
