@@ -3,16 +3,11 @@ import ../geometry/area { area_of }
 import ../geometry/comb { Comb }
 import ../geometry/edges { Node }
 import ../geometry/rings { Rings }
-import ../geometry/rows {
-  Row, are_rows_of, is_row_of, outside_without_row, rows_of, same_edges, same_nodes, same_outside,
-}
 import ./fingerprint { Fingerprint }
+import ./ground { Ground, is_stranded }
 import ./lattice { Lattice, margin }
 import ./point { Point }
 import ./problem { Problem, check_points }
-import ./seams {
-  is_at_seam, is_beside, may_be_seam, reach, same_seam, spots_beside, spots_between_edges,
-}
 
 // Below this, the area of a small frame would underflow an F64.
 const min_size = 1e-100
@@ -32,15 +27,10 @@ pub type Region {
   internal readonly diagonal: F64,
   internal readonly fingerprint: Fingerprint,
   internal readonly lattice: Lattice,
-  // The edges by height, so that contains doesn't have to look at all of them.
-  strips: Comb,
-  rows: List<Row>,
-  // All the edges on the lattice, which the claims speak of.
-  internal readonly rings: ProofOnly<Rings>,
+  // Lines keep this too. Copying it could take longer than laying them.
+  internal readonly ground: Frozen<Ground>,
 }
-  claim @lattice.shows(@outline, @holes, @rings)
-  claim @rows.first() is some(lowest) and lowest.tooth.abs() <= 1 << 53
-  claim @strips.width == @strips.period, are_rows_of(@rows, @rings, @strips, reach)
+  claim @lattice.shows(@outline, @holes, @ground.rings), identical(@ground.lattice, @lattice)
 
 // Each ring is a list of corners, in either direction, and is closed for you. Holes may overlap
 // each other and the outline.
@@ -63,7 +53,6 @@ pub fn Region.new(take outline: List<Point>, take holes: List<List<Point>> = [])
   square_units = area_of(rings)
   if square_units <= F64(margin) * length_of_edges(rings) { fail Problem.no_area }
 
-  strips = strips_for(rings)
   area = square_units * lattice.unit * lattice.unit
   fingerprint = Fingerprint(outline, holes)
   Region {
@@ -73,9 +62,7 @@ pub fn Region.new(take outline: List<Point>, take holes: List<List<Point>> = [])
     diagonal: (high.x - low.x).hypot(high.y - low.y),
     fingerprint,
     lattice,
-    strips,
-    rows: rows_of(rings, strips, reach),
-    rings: proof_only(rings),
+    ground: Frozen.of(Ground(lattice, rings, strips_for(rings))),
   }
 }
 
@@ -84,53 +71,15 @@ pub fn Region.contains(self, point: Point) -> Bool {
   claim never panics
   claim if @lattice.node(point) is some(node) {
     if result {
-      not @rings.is_out(node.u, node.v, node.v, margin + 1)
+      not @ground.rings.is_out(node.u, node.v, node.v, margin + 1)
     } else {
-      @rings.is_out(node.u, node.v, node.v, margin) or is_stranded(@rings, node)
+      @ground.rings.is_out(node.u, node.v, node.v, margin) or is_stranded(@ground.rings, node)
     }
   } else {
     not result
   }
 
-  node = @lattice.node(point) else return false
-  row = @row_at(node) else return false
-  proof same_outside(row, @rings, @strips, reach, node.u, node.v, node.v, margin)
-  proof same_outside(row, @rings, @strips, reach, node.u, node.v, node.v, margin + 1)
-  if not row.rings.may_have(node, margin) { return false }
-
-  proof same_seam(row, @rings, @strips, node)
-  not may_be_seam(row.rings, node)
-    or spots_beside(node).any(spot => @is_clear(spot))
-    or spots_between_edges(row.rings, node).any(spot => @is_clear(spot))
-}
-
-// Whether a node is in the region with the margin to spare, which no node in a sliver is.
-fn Region.is_clear(self, node: Node) -> Bool {
-  claim if @rings.is_clear(node.u, node.v, node.v, margin + 1) { result }
-
-  row = @row_at(node) else return false
-  proof same_nodes(row, @rings, @strips, reach, node.u, node.v)
-  proof same_edges(row, @rings, @strips, reach, node.u, node.v, node.v, margin + 1)
-  row.rings.surely_has(node, margin)
-}
-
-fn Region.row_at(self, node: Node) -> read Row? {
-  claim if result is some(row) {
-    is_row_of(row, @rings, @strips, reach) and @strips.holds(row.tooth, node.v)
-  } else {
-    @rings.is_out(node.u, node.v, node.v, reach)
-  }
-
-  strip = @strips.tooth_at(node.v) else panic("the strips have no gaps")
-  proof outside_without_row(@rows, @rings, @strips, reach, strip, node)
-  @rows.get(strip - @rows[0].tooth)
-}
-
-// The node is at a seam, and neither it nor any of the spots beside it is clear.
-spec fn is_stranded(rings: Rings, node: Node) -> Bool {
-  is_at_seam(rings, node) and every spot: Node {
-    if is_beside(spot, node) { not rings.is_clear(spot.u, spot.v, spot.v, margin + 1) }
-  }
+  @lattice.node(point) is some(node) and @ground.has(node)
 }
 
 // Checks a ring as well.
@@ -202,6 +151,8 @@ fn extents(rings: Rings) -> List<(Int, Int)> {
 
 // A strip is as high as the average edge, so the strips hold about two copies of each edge in all.
 fn strips_for(rings: Rings) -> Comb {
+  claim result.width == result.period
+
   rises = extents(rings).map(((_, rise)) => i128(rise))
   height = Int(rises.sum() / rises.size) + 1
   Comb { offset: 0, period: height, width: height }

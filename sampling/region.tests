@@ -6,7 +6,7 @@ fn square(x: F64, y: F64, side: F64) -> List<Point> {
 
 // The most edges that one call of contains looks at.
 fn Region.most_edges(self) -> Int {
-  @rows.map(row => row.rings.edges().size).max() else panic("a region has a row")
+  @ground.rows.map(row => row.rings.edges().size).max() else panic("a region has a row")
 }
 
 test "one more hole, however large or far away, doesn't slow contains down" (seed: u32) {
