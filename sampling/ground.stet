@@ -72,6 +72,22 @@ fn Ground.row_at(self, node: Node) -> read Row? {
   @rows.get(strip - @rows[0].tooth)
 }
 
+// Whether any row within a distance of height v passes a test. The nearest are tried first.
+internal fn Ground.any_row(self, v: F64, distance: F64, passes: fn(Rings) -> Bool) -> Bool {
+  (low, middle, high) = (@row_nearest(v - distance), @row_nearest(v), @row_nearest(v + distance))
+  for away in 0..=max(middle - low, high - middle) {
+    if middle + away <= high and passes(@rows[middle + away].rings) { return true }
+    if low <= middle - away < middle and passes(@rows[middle - away].rings) { return true }
+  }
+
+  false
+}
+
+fn Ground.row_nearest(self, v: F64) -> Int {
+  strip = ((v - F64(@strips.offset)) / F64(@strips.period)).floor()
+  (strip - F64(@rows[0].tooth)).to_int_clamped(0, @rows.size - 1)
+}
+
 // The node is at a seam, and neither it nor any of the spots beside it is clear.
 internal spec fn is_stranded(rings: Rings, node: Node) -> Bool {
   is_at_seam(rings, node) and every spot: Node {
