@@ -3,8 +3,10 @@ import ../geometry/clipping { Track, are_clipped_lines, clip_lines, is_extended 
 import ../geometry/spans { Span, is_tidy }
 import ./estimate { Length, Reading }
 import ./fingerprint { Fingerprint }
+import ./ground { Ground }
 import ./lattice { Lattice, margin, slack }
 import ./layout { Effort, Layout, allows_lines, check_line_work, to_period }
+import ./nearness { has_edge_within }
 import ./placement { Placement }
 import ./point { Point }
 import ./problem { Problem, check_count, check_points }
@@ -23,6 +25,7 @@ pub type Lines {
   pub readonly spacing: F64,
   pub readonly placement: Placement,
   region: Fingerprint,
+  ground: Frozen<Ground>,
   lattice: Lattice,
   tracks: List<Track>,
   // This is none unless a study laid the lines.
@@ -54,7 +57,9 @@ pub fn Lines.new(region: Region, effort: Effort, placement: Placement) -> Lines 
     fails
   }
 
-  claim if succeeds { result.stratum is none }
+  claim if succeeds {
+    result.stratum is none and identical(result.ground, region.ground)
+  }
 
   spacing = effort.line_spacing(region)
   layout = Layout(region, spacing, placement.turn * pi)
@@ -83,6 +88,7 @@ pub fn Lines.new(region: Region, effort: Effort, placement: Placement) -> Lines 
     spacing: layout.spacing(),
     placement,
     region: region.fingerprint,
+    ground: region.ground,
     lattice: layout.lattice,
     tracks,
     stratum: none,
@@ -128,22 +134,27 @@ pub fn Lines.record(self, crossings: Int) -> Reading<Length> fails Problem {
 // Returns each place where a path crosses a segment. A path along the region's edge crosses each
 // segment that ends there. To close a loop, repeat its first point. Lines that a study laid leave
 // out a crossing that's in an earlier stratum, or on its edge.
-pub fn Lines.crossings(self, path: [Point]) -> List<Point> fails Problem {
-  claim succeeds == path.all(point => point.is_usable())
+//
+// The tolerance is how far off the path may be, in the map's unit. A line that has a segment is
+// also crossed outside the region, if that's no further than this from the nearest part of it.
+pub fn Lines.crossings(self, path: [Point], tolerance: F64 = 0.0) -> List<Point> fails Problem {
+  claim succeeds
+    == (tolerance.is_finite() and tolerance >= 0.0 and path.all(point => point.is_usable()))
   claim if succeeds and @can_place(path) {
-    any passes: List<Pass> { @are_crossings_of(path, result, passes) }
+    any passes: List<Pass> { @are_crossings_of(path, tolerance, result, passes) }
   }
 
   // A path that never goes back down has no more crossings than there are lines.
   claim if succeeds and @is_climbed_by(path) { result.size <= @tracks.size }
 
+  if not (tolerance.is_finite() and tolerance >= 0.0) { fail :bad_tolerance(tolerance) }
   check_points(path)
   spec is_placed = @can_place(path)
   spec var passes: [Pass] = []
   var found = List<Point>()
   for i in 1..path.size {
     invariant if is_placed {
-      @are_crossings_before(path, found, passes, Pass { step: i, line: 0 })
+      @are_crossings_before(path, tolerance, found, passes, Pass { step: i, line: 0 })
     }
 
     (a, b) = @lattice.locate_step(path[i - 1], path[i])
@@ -151,14 +162,14 @@ pub fn Lines.crossings(self, path: [Point]) -> List<Point> fails Problem {
 
     for line in lines.start..lines.end {
       invariant if is_placed {
-        @are_crossings_before(path, found, passes, Pass { step: i, line })
+        @are_crossings_before(path, tolerance, found, passes, Pass { step: i, line })
       }
 
       track = @tracks[line]
       spec pass = Pass { step: i, line }
-      u = crossing_u(track, a, b) else continue
-
+      u = crossing_u(track, a, b)
       point = @lattice.point(u, F64(track.v))
+      if not (has(track, u) or @tolerates(track, point, tolerance)) { continue }
       if @gives_up(point, path[i - 1], path[i]) { continue }
 
       found.push(point)
@@ -176,6 +187,11 @@ pub fn Lines.crossings(self, path: [Point]) -> List<Point> fails Problem {
   }
 
   found
+}
+
+// Whether a point on a line counts, though it's off the line's extended spans.
+fn Lines.tolerates(self, track: Track, point: Point, tolerance: F64) -> Bool {
+  tolerance > 0.0 and not track.spans.is_empty() and has_edge_within(@ground, point, tolerance)
 }
 
 fn Lines.gives_up(self, point: Point, from: Point, to: Point) -> Bool {
@@ -212,19 +228,12 @@ fn lines_between(tracks: [Track], a: (F64, F64), b: (F64, F64)) -> Span {
   Span { start, end }
 }
 
-// Returns where a step passes a line, or none if that's off its extended spans.
-fn crossing_u(track: Track, a: (F64, F64), b: (F64, F64)) -> F64? {
-  proved require is_tidy(track.extended)
-
-  claim if result is some(u) {
-    reaches(track, u) and identical(u, u_between(a, b, track))
-  } else {
-    not reaches(track, u_between(a, b, track))
-  }
+// Returns where a step passes a line.
+fn crossing_u(track: Track, a: (F64, F64), b: (F64, F64)) -> F64 {
+  claim identical(result, u_between(a, b, track))
 
   ((low_u, low_v), (high_u, high_v)) = if a.1 <= b.1 { (a, b) } else { (b, a) }
-  u = low_u + (high_u - low_u) * ((F64(track.v) - low_v) / (high_v - low_v))
-  if has(track, u) { u } else { none }
+  low_u + (high_u - low_u) * ((F64(track.v) - low_v) / (high_v - low_v))
 }
 
 fn has(track: Track, u: F64) -> Bool {
@@ -243,15 +252,22 @@ spec fn Pass.is_before(self, other: Pass) -> Bool {
   @step < other.step or (@step == other.step and @line < other.line)
 }
 
-spec fn Lines.are_crossings_of(self, path: [Point], found: [Point], passes: [Pass]) -> Bool {
-  @are_crossings_before(path, found, passes, Pass { step: Int.max_value(), line: 0 })
+spec fn Lines.are_crossings_of(
+  self,
+  path: [Point],
+  tolerance: F64,
+  found: [Point],
+  passes: [Pass],
+) -> Bool {
+  @are_crossings_before(path, tolerance, found, passes, Pass { step: Int.max_value(), line: 0 })
 }
 
-// Each point that's found has a pass of its own, and each pass over an extended span has a point,
-// unless it's an earlier stratum's.
+// Each point that's found has a pass of its own, and each pass over an extended span or within the
+// tolerance has a point, unless it's an earlier stratum's.
 spec fn Lines.are_crossings_before(
   self,
   path: [Point],
+  tolerance: F64,
   found: [Point],
   passes: [Pass],
   next: Pass,
@@ -259,29 +275,31 @@ spec fn Lines.are_crossings_before(
   passes.size == found.size
     and every i, pass in passes {
       pass.is_before(next)
-        and @is_crossing(path, pass, found[i])
+        and @is_crossing(path, tolerance, pass, found[i])
         and every j in 0..i { passes[j].is_before(pass) }
     }
     and every pass: Pass {
-      if pass.is_before(next) and @must_cross(path, pass) {
+      if pass.is_before(next) and @must_cross(path, tolerance, pass) {
         any each in passes { each == pass }
       }
     }
 }
 
-spec fn Lines.must_cross(self, path: [Point], pass: Pass) -> Bool {
+spec fn Lines.must_cross(self, path: [Point], tolerance: F64, pass: Pass) -> Bool {
   if not (1 <= pass.step < path.size and 0 <= pass.line < @tracks.size) { return false }
   (from, to) = (path[pass.step - 1], path[pass.step])
   (a, b) = @lattice.locate_step(from, to)
   track = @tracks[pass.line]
   u = u_between(a, b, track)
+  point = @lattice.point(u, F64(track.v))
   changes_side(a, b, track)
-    and reaches(track, u)
-    and not @gives_up(@lattice.point(u, F64(track.v)), from, to)
+    and (reaches(track, u)
+      or (tolerance > 0.0 and track.spans.size > 0 and has_edge_within(@ground, point, tolerance)))
+    and not @gives_up(point, from, to)
 }
 
-spec fn Lines.is_crossing(self, path: [Point], pass: Pass, point: Point) -> Bool {
-  if not @must_cross(path, pass) { return false }
+spec fn Lines.is_crossing(self, path: [Point], tolerance: F64, pass: Pass, point: Point) -> Bool {
+  if not @must_cross(path, tolerance, pass) { return false }
   (a, b) = @lattice.locate_step(path[pass.step - 1], path[pass.step])
   track = @tracks[pass.line]
   identical(point, @lattice.point(u_between(a, b, track), F64(track.v)))

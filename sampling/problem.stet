@@ -34,6 +34,7 @@ pub type Problem =
   | no_error(Int)
   | bad_wanted_error(F64)
   | too_many_placements
+  | bad_tolerance(F64)
 
 Problem is Shown {
   fn text(self) -> Text {
@@ -63,6 +64,8 @@ Problem is Shown {
       :no_error(stratum) => "stratum {stratum} has no error, so there's nothing to plan from"
       :bad_wanted_error(error) => "a wanted error has to be a finite number above 0, not {error}"
       :too_many_placements => "that error would take more than a million further placements"
+      :bad_tolerance(tolerance) =>
+        "a tolerance has to be a finite number of 0 or more, not {tolerance}"
     }
   }
 }

@@ -21,6 +21,7 @@ test "a refusal says what was wrong, and with which value" {
     (Problem.no_error(1), "stratum 1 has no error"),
     (Problem.bad_wanted_error(-4.0), "above 0, not -4"),
     (Problem.too_many_placements, "more than a million further placements"),
+    (Problem.bad_tolerance(-0.01), "0 or more, not -0.01"),
   )
 
   expect "{problem}".contains(words)
