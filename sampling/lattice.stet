@@ -62,7 +62,10 @@ internal fn Lattice.locate_from(self, other: Lattice, u: F64, v: F64) -> (F64, F
   @turn(offset.x / @unit, offset.y / @unit)
 }
 
-fn Lattice.turn(self, x: F64, y: F64) -> (F64, F64) { (x * @cos + y * @sin, y * @cos - x * @sin) }
+// Turns a vector from the map's axes to the lattice's.
+internal fn Lattice.turn(self, x: F64, y: F64) -> (F64, F64) {
+  (x * @cos + y * @sin, y * @cos - x * @sin)
+}
 
 // Locates both ends of a step. An end that's too far out to be located finely is first moved along
 // the step, to a spot that's still outside every region on the lattice.

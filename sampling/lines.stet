@@ -136,7 +136,8 @@ pub fn Lines.record(self, crossings: Int) -> Reading<Length> fails Problem {
 // out a crossing that's in an earlier stratum, or on its edge.
 //
 // The tolerance is how far off the path may be, in the map's unit. A line that has a segment is
-// also crossed outside the region, if that's no further than this from the nearest part of it.
+// also crossed outside the region, if that's no further than this from the nearest part of it. In a
+// study, it applies to the earlier strata too, so give a path the same one in each.
 pub fn Lines.crossings(self, path: [Point], tolerance: F64 = 0.0) -> List<Point> fails Problem {
   claim succeeds
     == (tolerance.is_finite() and tolerance >= 0.0 and path.all(point => point.is_usable()))
@@ -170,7 +171,7 @@ pub fn Lines.crossings(self, path: [Point], tolerance: F64 = 0.0) -> List<Point>
       u = crossing_u(track, a, b)
       point = @lattice.point(u, F64(track.v))
       if not (has(track, u) or @tolerates(track, point, tolerance)) { continue }
-      if @gives_up(point, path[i - 1], path[i]) { continue }
+      if @gives_up(point, path[i - 1], path[i], tolerance) { continue }
 
       found.push(point)
       spec passes = passes + [pass]
@@ -194,9 +195,9 @@ fn Lines.tolerates(self, track: Track, point: Point, tolerance: F64) -> Bool {
   tolerance > 0.0 and not track.spans.is_empty() and has_edge_within(@ground, point, tolerance)
 }
 
-fn Lines.gives_up(self, point: Point, from: Point, to: Point) -> Bool {
+fn Lines.gives_up(self, point: Point, from: Point, to: Point, tolerance: F64) -> Bool {
   @stratum is some(stratum)
-    and stratum.gives_up(Crossing { point, from, to, angle: @placement.turn * pi })
+    and stratum.gives_up(Crossing { point, from, to, angle: @placement.turn * pi, tolerance })
 }
 
 // Returns the numbers of the lines that a step passes. It has its lower end and not its upper one,
@@ -295,7 +296,7 @@ spec fn Lines.must_cross(self, path: [Point], tolerance: F64, pass: Pass) -> Boo
   changes_side(a, b, track)
     and (reaches(track, u)
       or (tolerance > 0.0 and track.spans.size > 0 and has_edge_within(@ground, point, tolerance)))
-    and not @gives_up(point, from, to)
+    and not @gives_up(point, from, to, tolerance)
 }
 
 spec fn Lines.is_crossing(self, path: [Point], tolerance: F64, pass: Pass, point: Point) -> Bool {

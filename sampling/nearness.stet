@@ -5,7 +5,7 @@
 import ../geometry/edges { Edge, Node }
 import ../geometry/trapezoids { Spot }
 import ./ground { Ground }
-import ./lattice { nearest, slack }
+import ./lattice { margin, nearest, slack }
 import ./point { Point }
 
 // Whether the region comes up to an edge within a distance of a point, measured straight.
@@ -15,6 +15,22 @@ internal fn has_edge_within(ground: Ground, point: Point, distance: F64) -> Bool
   ground.any_row(v, radius, rings => {
     edges = rings.edges().filter(edge => passes_within(edge, spot, radius))
     any_candidate(edges, spot, node => distance_to(node, spot) <= radius and ground.has(node))
+  })
+}
+
+// Whether the endless line through a point would have a segment in the region, which takes a margin
+// of it on each side. The line's angle is in radians.
+internal fn meets_line(ground: Ground, point: Point, angle: F64) -> Bool {
+  (u, v) = ground.lattice.locate(point)
+  (run, rise) = ground.lattice.turn(angle.cos(), angle.sin())
+  [-F64(margin), F64(margin)].all(aside => {
+    ground.any_row(v, F64.infinity(), rings => {
+      rings.edges().any(edge => {
+        before = (F64(edge.from.v) - v) * run - (F64(edge.from.u) - u) * rise - aside
+        after = (F64(edge.to.v) - v) * run - (F64(edge.to.u) - u) * rise - aside
+        (before > 0.0) != (after > 0.0) and ground.has(node_along(edge, before / (before - after)))
+      })
+    })
   })
 }
 

@@ -3,6 +3,7 @@
 import ./bounds { Bounds, BoundsTree }
 import ./lattice { margin, slack }
 import ./mosaic { Mosaic }
+import ./nearness { has_edge_within, meets_line }
 import ./point { Point }
 import ./problem { Problem }
 import ./region { Region }
@@ -51,7 +52,8 @@ fn parts_of(stratum: Int, region: Region, mosaic: Mosaic) -> List<(Bounds, Part)
   parts
 }
 
-// No object or crossing that counts in a region is further than this outside it, or from its edges.
+// No object that counts in a region is further than this outside it, or from its edges. Nor is a
+// crossing, apart from its tolerance.
 fn reach_of(region: Region) -> F64 { 2.0 * F64(slack) * region.lattice.unit }
 
 // Returns the area that a stratum shares with each earlier one that comes near it.
@@ -92,12 +94,13 @@ internal data Stratum { strata: Frozen<Strata>, number: Int }
 
 internal fn Stratum.has(self, object: Point) -> Bool { @strata.owner_of(object) == @number }
 
-// Where a step of a path crosses a line, and the angle of that line in radians.
-internal data Crossing { point: Point, from: Point, to: Point, angle: F64 }
+// Where a step of a path crosses a line, the angle of that line in radians, and how far off the
+// path may be.
+internal data Crossing { point: Point, from: Point, to: Point, angle: F64, tolerance: F64 }
 
 // Whether a crossing of this stratum's lines is in an earlier stratum, which counts it instead.
 internal fn Stratum.gives_up(self, crossing: Crossing) -> Bool {
-  @strata.near(crossing.point, reach_of(@strata.regions[@number]))
+  @strata.near(crossing.point, reach_of(@strata.regions[@number]) + crossing.tolerance)
     .any(other => other < @number and would_count(@strata.regions[other], crossing))
 }
 
@@ -111,5 +114,12 @@ fn would_count(region: Region, crossing: Crossing) -> Bool {
   out = F64(slack - margin)
   [(0.0, 0.0), (out, out), (out, -out), (-out, out), (-out, -out)].any(
     ((along, across)) => region.contains(lattice.point(u + along, v + across))
-  )
+  ) or would_tolerate(region, lattice.point(u, v), crossing)
+}
+
+// A line that misses the region has no crossings there, so the later stratum has to keep this one.
+fn would_tolerate(region: Region, point: Point, crossing: Crossing) -> Bool {
+  crossing.tolerance > 0.0
+    and has_edge_within(region.ground, point, crossing.tolerance)
+    and meets_line(region.ground, point, crossing.angle)
 }

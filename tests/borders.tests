@@ -2,7 +2,7 @@
 
 import math { pi, tau }
 import random
-import survey { Effort, Lines, Placement, Point, Region, Study }
+import survey { Effort, Length, Lines, Placement, Point, Reading, Region, Study }
 import ./estates { Estate, parcels_across }
 import ./shapes { Scale, box, turned }
 import ./woods { east, map_origin, west, west_with_pond, woods, woods_on_map }
@@ -136,4 +136,89 @@ test "lines are refused as on the region alone, and on a stratum that doesn't ex
   missing = each(2, -1)
   expect woods().lines(1, :spacing(1e-4), level()) fails :too_many_rows(_)
   expect woods().lines(missing, :spacing(10.0), level()) fails :no_such_stratum(n) and n == missing
+}
+
+fn counts_within(study: Study, path: [Point], tolerance: F64, placement: Placement) -> List<Int> {
+  List.filled_by(study.strata().size, stratum => {
+    study.lines(stratum, :spacing(10.0), placement).crossings(path, tolerance).size
+  })
+}
+
+fn fence(x: F64) -> List<Point> { [Point(x, 0.0), Point(x, 100.0)] }
+
+test "a fence just outside a study is crossed in the stratum that it's beside" {
+  expect counts_within(woods(), fence(300.004), 0.01, level()) == [0, 10]
+  expect counts_within(woods(), fence(-0.004), 0.01, level()) == [10, 0]
+}
+
+test "a road within the tolerance of a border is the earlier stratum's, on either side of it" {
+  path = fence(each(99.99, 99.996, 100.0, 100.004, 100.01))
+  study = each(woods(), Study([east(), west()]))
+  expect counts_within(study, path, 0.01, level()) == [10, 0]
+}
+
+test "a road that's further from the border is in the stratum that it's in" {
+  expect counts_within(woods(), fence(100.011), 0.01, level()) == [0, 10]
+  expect counts_within(Study([east(), west()]), fence(99.989), 0.01, level()) == [0, 10]
+}
+
+test "a road in a gap between strata goes to the first that's within the tolerance" {
+  study = Study([west(), Region(box(101.0, 0.0, 300.0, 100.0))])
+  (tolerance, expected) = each((0.1, [0, 0]), (0.5, [0, 10]), (0.9, [10, 0]))
+  expect counts_within(study, fence(100.8), tolerance, level()) == expected
+}
+
+test "the tolerance doesn't give a road to an earlier stratum that doesn't come up to it" {
+  study = Study([west_with_pond(), east()])
+  expect counts_within(study, fence(each(99.996, 100.0, 100.004)), 0.01, level()) == [8, 2]
+}
+
+// The line along y = 45 has no segment in the earlier stratum, though it passes close or touches.
+test "a later stratum keeps a crossing whose line misses the earlier one" {
+  earlier = each(
+    Region(box(0.0, 0.0, 100.0, 44.5)),
+    Region(box(0.0, 0.0, 100.0, 45.0)),
+    Region(box(0.0, 45.0, 100.0, 100.0)),
+    Region(west().outline, [box(-1.0, 44.5, 100.0, 45.5)]),
+  )
+
+  lines = Study([earlier, east()]).lines(1, :spacing(10.0), level())
+  expect lines.crossings([Point(100.5, 40.0), Point(100.5, 50.0)], 1.0) == [Point(100.5, 45.0)]
+}
+
+// All of the ditch is in the later stratum, and within the tolerance of a plot that many lines
+// miss.
+test "a path's total is right on average, even with a tolerance that's large for a stratum" {
+  set_time_limit(120s)
+  study = Study([Region(box(80.0, 40.0, 100.0, 60.0)), east()])
+  ditch = [Point(100.0, 50.0), Point(130.0, 50.0), Point(110.0, 80.0)]
+  var rng = random.new(1), readings = List<Reading<Length>>()
+  for i in 0..3000 {
+    lines = study.lines(i % 2, :spacing(10.0), Placement.draw(edit rng))
+    readings.push(lines.record(lines.crossings(ditch, 30.0).size))
+  }
+
+  total = study.total(readings)
+  error = total.standard_error else panic("there are many placements")
+  expect error < 1.0 and total.value.is_near(30.0 + 20.0.hypot(30.0), 3.0 * error)
+}
+
+// The strata have one middle, so their lines coincide. The earlier one is in the other's hole.
+test "with a tolerance, two strata have each crossing of their whole once" (
+  seed: u32,
+  scale: Scale,
+) {
+  var rng = random.new(seed)
+  (center, size, angle) = (Point(scale.x, scale.y), scale.radius, tau * rng.float())
+  (width, height) = (size * (0.05 + 0.4 * rng.float()), size * (0.05 + 0.4 * rng.float()))
+  inner = turned(box(-width, -height, width, height), angle, center)
+  outer = turned(box(-size / 2.0, -size / 2.0, size / 2.0, size / 2.0), angle, center)
+  study = Study([Region(inner), Region(outer, [inner])])
+
+  (effort, placement) = (Effort.spacing(size / 20.0), Placement.draw(edit rng))
+  (path, tolerance) = (List.filled_by(12, _ => scale.point(edit rng)), size * rng.float().powi(3))
+  whole = Lines(Region(outer), effort, placement).crossings(path, tolerance)
+  found = [0, 1].flat_map(i => study.lines(i, effort, placement).crossings(path, tolerance))
+  expect found.size == whole.size
+  expect whole.all(a => found.any(b => (a.x - b.x).hypot(a.y - b.y) < size * 1e-4))
 }
