@@ -68,20 +68,35 @@ internal fn Lattice.turn(self, x: F64, y: F64) -> (F64, F64) {
 }
 
 // Locates both ends of a step. An end that's too far out to be located finely is first moved along
-// the step, to a spot that's still outside every region on the lattice.
-internal fn Lattice.locate_step(self, from: Point, to: Point) -> ((F64, F64), (F64, F64)) {
-  claim is_far(@locate(from)) or identical(result.0, @locate(from))
-  claim is_far(@locate(to)) or identical(result.1, @locate(to))
+// the step, to a spot that's still more than the tolerance outside every region on the lattice.
+internal fn Lattice.locate_step(
+  self,
+  from: Point,
+  to: Point,
+  tolerance: F64,
+) -> ((F64, F64), (F64, F64)) {
+  claim is_far(@locate(from), @horizon(tolerance)) or identical(result.0, @locate(from))
+  claim is_far(@locate(to), @horizon(tolerance)) or identical(result.1, @locate(to))
   claim if @locate(from).1 <= @locate(to).1 {
     [result.0.1, result.1.1].all(v => @locate(from).1 <= v <= @locate(to).1)
   }
 
-  (@locate_end(from, to), @locate_end(to, from))
+  horizon = @horizon(tolerance)
+  (@locate_end(from, to, horizon), @locate_end(to, from, horizon))
 }
 
+// How many units from the origin a step has to be followed.
+fn Lattice.horizon(self, tolerance: F64) -> F64 { half_width + tolerance / @unit }
+
 // Locates the spot of a step that's nearest to a point.
-internal fn Lattice.locate_on_step(self, point: Point, from: Point, to: Point) -> (F64, F64) {
-  ((u, v), (start, end)) = (@locate(point), @locate_step(from, to))
+internal fn Lattice.locate_on_step(
+  self,
+  point: Point,
+  from: Point,
+  to: Point,
+  tolerance: F64,
+) -> (F64, F64) {
+  ((u, v), (start, end)) = (@locate(point), @locate_step(from, to, tolerance))
   length = (end.0 - start.0).hypot(end.1 - start.1)
   if length == 0.0 { return start }
 
@@ -90,23 +105,25 @@ internal fn Lattice.locate_on_step(self, point: Point, from: Point, to: Point) -
   (start.0 + along * run, start.1 + along * rise)
 }
 
-fn Lattice.locate_end(self, end: Point, other: Point) -> (F64, F64) {
+fn Lattice.locate_end(self, end: Point, other: Point, horizon: F64) -> (F64, F64) {
   located = @locate(end)
-  if not is_far(located) or end == other { return located }
+  if not is_far(located, horizon) or end == other { return located }
 
   // Rounding mustn't take it above or below both ends, or a level step could cross its own line.
-  (u, v) = @pull_in(end, other)
+  (u, v) = @pull_in(end, other, horizon)
   (here, there) = (located.1, @locate(other).1)
   (low, high) = if here <= there { (here, there) } else { (there, here) }
   (u, v.max_ignoring_nan(low).min_ignoring_nan(high))
 }
 
-// Whether a located point is beyond the lattice, where it may have been rounded by many units.
-fn is_far(located: (F64, F64)) -> Bool { max(located.0.abs(), located.1.abs()) > half_width }
+// Whether a located point is beyond the horizon, where it may have been rounded by many units.
+fn is_far(located: (F64, F64), horizon: F64) -> Bool {
+  max(located.0.abs(), located.1.abs()) > horizon
+}
 
 // Goes by the line's direction and its exact distance from the origin, which are as fine for far
 // points as for near ones.
-fn Lattice.pull_in(self, end: Point, other: Point) -> (F64, F64) {
+fn Lattice.pull_in(self, end: Point, other: Point, horizon: F64) -> (F64, F64) {
   length = (other.x - end.x).hypot(other.y - end.y)
   (run, rise) = @turn((other.x - end.x) / length, (other.y - end.y) / length)
   twice_area = math.exact_dot(
@@ -115,7 +132,7 @@ fn Lattice.pull_in(self, end: Point, other: Point) -> (F64, F64) {
   )
 
   (u, v) = @locate(end)
-  along = (u * run + v * rise).clamp(-half_width, half_width)
+  along = (u * run + v * rise).clamp(-horizon, horizon)
   aside = twice_area / length / @unit
   (along * run + aside * rise, along * rise - aside * run)
 }

@@ -141,7 +141,7 @@ pub fn Lines.record(self, crossings: Int) -> Reading<Length> fails Problem {
 pub fn Lines.crossings(self, path: [Point], tolerance: F64 = 0.0) -> List<Point> fails Problem {
   claim succeeds
     == (tolerance.is_finite() and tolerance >= 0.0 and path.all(point => point.is_usable()))
-  claim if succeeds and @can_place(path) {
+  claim if succeeds and @can_place(path, tolerance) {
     any passes: List<Pass> { @are_crossings_of(path, tolerance, result, passes) }
   }
 
@@ -150,7 +150,7 @@ pub fn Lines.crossings(self, path: [Point], tolerance: F64 = 0.0) -> List<Point>
 
   if not (tolerance.is_finite() and tolerance >= 0.0) { fail :bad_tolerance(tolerance) }
   check_points(path)
-  spec is_placed = @can_place(path)
+  spec is_placed = @can_place(path, tolerance)
   spec var passes: [Pass] = []
   var found = List<Point>()
   for i in 1..path.size {
@@ -158,7 +158,7 @@ pub fn Lines.crossings(self, path: [Point], tolerance: F64 = 0.0) -> List<Point>
       @are_crossings_before(path, tolerance, found, passes, Pass { step: i, line: 0 })
     }
 
-    (a, b) = @lattice.locate_step(path[i - 1], path[i])
+    (a, b) = @lattice.locate_step(path[i - 1], path[i], tolerance)
     lines = lines_between(@tracks, a, b)
 
     for line in lines.start..lines.end {
@@ -289,7 +289,7 @@ spec fn Lines.are_crossings_before(
 spec fn Lines.must_cross(self, path: [Point], tolerance: F64, pass: Pass) -> Bool {
   if not (1 <= pass.step < path.size and 0 <= pass.line < @tracks.size) { return false }
   (from, to) = (path[pass.step - 1], path[pass.step])
-  (a, b) = @lattice.locate_step(from, to)
+  (a, b) = @lattice.locate_step(from, to, tolerance)
   track = @tracks[pass.line]
   u = u_between(a, b, track)
   point = @lattice.point(u, F64(track.v))
@@ -301,14 +301,14 @@ spec fn Lines.must_cross(self, path: [Point], tolerance: F64, pass: Pass) -> Boo
 
 spec fn Lines.is_crossing(self, path: [Point], tolerance: F64, pass: Pass, point: Point) -> Bool {
   if not @must_cross(path, tolerance, pass) { return false }
-  (a, b) = @lattice.locate_step(path[pass.step - 1], path[pass.step])
+  (a, b) = @lattice.locate_step(path[pass.step - 1], path[pass.step], tolerance)
   track = @tracks[pass.line]
   identical(point, @lattice.point(u_between(a, b, track), F64(track.v)))
 }
 
-spec fn Lines.can_place(self, path: [Point]) -> Bool {
+spec fn Lines.can_place(self, path: [Point], tolerance: F64) -> Bool {
   every i in 1..path.size {
-    (a, b) = @lattice.locate_step(path[i - 1], path[i])
+    (a, b) = @lattice.locate_step(path[i - 1], path[i], tolerance)
     not a.1.is_nan() and not b.1.is_nan()
   }
 }

@@ -110,7 +110,7 @@ internal fn Stratum.gives_up(self, crossing: Crossing) -> Bool {
 fn would_count(region: Region, crossing: Crossing) -> Bool {
   // The point was rounded on another lattice, which may be far coarser. The step wasn't.
   lattice = region.lattice.turned(crossing.angle)
-  (u, v) = lattice.locate_on_step(crossing.point, crossing.from, crossing.to)
+  (u, v) = lattice.locate_on_step(crossing.point, crossing.from, crossing.to, crossing.tolerance)
   out = F64(slack - margin)
   [(0.0, 0.0), (out, out), (out, -out), (-out, out), (-out, -out)].any(
     ((along, across)) => region.contains(lattice.point(u + along, v + across))

@@ -222,3 +222,9 @@ test "with a tolerance, two strata have each crossing of their whole once" (
   expect found.size == whole.size
   expect whole.all(a => found.any(b => (a.x - b.x).hypot(a.y - b.y) < size * 1e-4))
 }
+
+test "a crossing far outside a study counts once, if the tolerance reaches that far" {
+  path = [Point(0.0, 0.0), Point(1e6, 100.0)]
+  expect counts_within(woods(), path, 1e6, level()) == [10, 0]
+  expect counts_within(woods(), path, 449_800.0, level()) == [4, 1]
+}

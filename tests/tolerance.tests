@@ -121,3 +121,33 @@ test "a tolerance that's negative, infinite or not a number is refused, whatever
   expect level_lines(square()).crossings(path, tolerance) fails :bad_tolerance(given)
     and given.bits() == tolerance.bits()
 }
+
+test "a tolerance may be far larger than the region" {
+  (lines, far) = (level_lines(square()), each(300.0, 1e3, 1e6, 1e12))
+  path = points([(0.0, 0.0), (100.0 * far, 100.0)])
+  for reached in 0..=10 {
+    found = lines.crossings(path, max(10.0 * F64(reached) * far - 100.0, 1.0))
+    expect found.size == reached
+    for i, point in found {
+      expect point.x.is_near((5.0 + 10.0 * F64(i)) * far, far * 1e-9)
+    }
+  }
+}
+
+test "the largest tolerance takes in the furthest path, on the smallest region too" {
+  side = each(1e-100, 1.0, 1e99)
+  lines =
+    Lines(Region(box(-side, -side, side, side)), :spacing(side / 2.0), Placement(0.0, 0.5, 0.0))
+  expect lines.crossings(points([(1e100, -1e100), (1e100, 1e100)]), F64.max_value()).size == 4
+  expect lines.crossings(points([(1e100, -1e100), (1e100, 1e100)]), 1e99) == []
+}
+
+test "a road just outside is crossed, however far away its ends are" {
+  far = each(1e3, 1e20, 1e100)
+  road = points([(-0.004, -far), (-0.004, far)])
+  expect_at(
+    level_lines(square()).crossings(road, 0.005),
+    level_lines(square()).crossings(fence(-0.004), 0.005),
+  )
+  expect level_lines(square()).crossings(road, 0.003) == []
+}
