@@ -9,7 +9,7 @@ import ./shapes { Scale, turned }
 
 // The outline starts as a triangle that spans the map, so that the map's middle is at (0, 0).
 // Returns none if the rings leave no area.
-fn tangle(edit rng: random.Rng) -> Region? {
+pub fn tangle(edit rng: random.Rng) -> Region? {
   var outline = spots(edit rng, rng.below(4))
   outline.extend([Point(-2.0, -2.0), Point(2.0, -2.0), Point(2.0, 2.0)])
   holes = List.filled_by(rng.below(4), _ => spots(edit rng, rng.between(3, 5)))

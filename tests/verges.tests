@@ -6,7 +6,7 @@ import survey { Frames, Lines, Placement, Point, Region }
 import ./exact { edges_of, is_in_region, side_of }
 import ./shapes { Scale }
 
-fn verge(edit rng: random.Rng, scale: Scale) -> Region {
+pub fn verge(edit rng: random.Rng, scale: Scale) -> Region {
   step = scale.radius / 1000.0
   ragged = List.filled_by(1000, i => {
     Point(scale.x + F64(i) * step, scale.y + step * (F64(i % 2) + rng.float()))
