@@ -2,7 +2,7 @@
 
 import math { tau }
 import random
-import survey { Frames, Grid, Lines, Placement, Point, Region }
+import survey { Frames, Grid, Lines, Placement, Point, Region, Study }
 
 const center = Point { x: 500_000.0, y: 6_700_000.0 }
 
@@ -32,6 +32,35 @@ fn check(title: Str, found: F64, expected: F64, tolerance: F64) {
   if not (found / expected).is_near(1.0, tolerance) { panic("{title} is {found}, not {expected}") }
 }
 
+// A closed path whose points are up to 0.005 off a ring's corners.
+fn mapped(edit rng: random.Rng, ring: [Point]) -> List<Point> {
+  path = ring.map(corner => {
+    (off, angle) = (0.005 * rng.float(), tau * rng.float())
+    Point(corner.x + off * angle.cos(), corner.y + off * angle.sin())
+  })
+
+  path + [path[0]]
+}
+
+fn cross_mapped_shores(edit rng: random.Rng, region: Region, placement: Placement) {
+  shores = ([region.outline] + region.holes).map(ring => mapped(edit rng, ring))
+  lines = Lines(region, :spacing(3.9), placement)
+  check("the number of segments", F64(lines.segments.size), 1e5, 0.05)
+
+  start = Clock.monotonic()
+  crossings = timed("crossings of every shore, with a tolerance", () => {
+    shores.sum(shore => lines.crossings(shore, tolerance: 0.01).size)
+  })
+
+  if Clock.monotonic() - start > 10s { panic("a tolerance is too slow") }
+  check("the mapped shores' crossings", F64(crossings), 2.0 * F64(lines.segments.size), 1e-3)
+
+  sea = Region(coast(0.0, 0.0, 20_000.0, 10), [region.outline])
+  inland = Study([sea, region]).lines(1, :spacing(3.9), placement)
+  kept = timed("leaving the coast to the sea", () => inland.crossings(shores[0], 0.01))
+  if not kept.is_empty() { panic("the coast counts twice at {kept[0]}") }
+}
+
 fn main() {
   var rng = random.new(1)
   outline = coast(0.0, 0.0, 10_000.0, 100_000)
@@ -55,6 +84,7 @@ fn main() {
   crossings =
     timed("crossings of every shore", () => shores.sum(shore => lines.crossings(shore).size))
   check("the shores' crossings", F64(crossings), 2.0 * F64(lines.segments.size), 0.0)
+  cross_mapped_shores(edit rng, region, placement)
 
   grid = timed("5 million points", () => Grid(region, :budget(5e6), placement))
   check("the number of points", F64(grid.points.size), 5e6, 1e-3)
