@@ -5,11 +5,18 @@
 import ../geometry/edges { Edge, Node }
 import ../geometry/trapezoids { Spot }
 import ./ground { Ground }
-import ./lattice { margin, nearest, slack }
+import ./lattice { Lattice, margin, nearest, slack }
 import ./point { Point }
 
 // Whether the region comes up to an edge within a distance of a point, measured straight.
 internal fn has_edge_within(ground: Ground, point: Point, distance: F64) -> Bool {
+  // Nothing that's further from the region gets in, whatever edges are nearer.
+  claim if result {
+    any node: Node {
+      ground.has(node) and is_within(ground.lattice, node, point, distance)
+    }
+  }
+
   (u, v) = ground.lattice.locate(point)
   (spot, radius) = (Spot { u, v }, radius_for(distance / ground.lattice.unit))
   ground.any_row(v, radius, rings => {
@@ -93,4 +100,11 @@ fn node_along(edge: Edge, fraction: F64) -> Node {
     u: nearest(F64(from.u) + fraction * F64(to.u - from.u)) else panic("it's between two nodes"),
     v: nearest(F64(from.v) + fraction * F64(to.v - from.v)) else panic("it's between two nodes"),
   }
+}
+
+// Rounding may add 32 units, and 8 epsilons of the distance.
+spec fn is_within(lattice: Lattice, node: Node, point: Point, distance: F64) -> Bool {
+  (u, v) = lattice.locate(point)
+  (F64(node.u) - u).hypot(F64(node.v) - v)
+    <= distance / lattice.unit * (1.0 + 8.0 * F64.epsilon()) + 32.0
 }
