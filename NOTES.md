@@ -15,8 +15,8 @@ None.
    a plan only if that's so of every stratum.
 5. The same region, effort and random numbers always give the same pattern.
 6. A path's estimated length is right on average for all of it that's in the region, edges included.
-   In a study, a path on a shared border counts once in the total, on average, with or without a
-   tolerance.
+   In a study, a path on a shared border counts once in the total, on average, so long as it has
+   the same tolerance in each stratum.
 7. No crossing is counted twice.
 8. Whether a pattern is refused never depends on its random numbers.
 9. No two strata of a study share more than a millionth of the smaller one's area.

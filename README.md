@@ -53,7 +53,8 @@ a picture.
   with a turn of 0 too, but lines need a random one.
 - **A path** is a list of points, and `lines.crossings(path)` finds where it crosses the segments. One
   that runs along an edge, as a shore or a boundary fence does, is in the region and counts in full.
-  If you count in the field, count it once at each place where a segment ends on it.
+  If you count in the field, count it once at each place where a segment ends on it. A mapped one is
+  never exactly on the edge, so give it a tolerance, as below.
 - **Frames** tile the plane if you leave out `side`. `tally(objects)` gives each frame's count, and
   `credit(object)` says which frame counts one. An object is a point, so for one with a shape use
   `counting_point(shape)`.
@@ -86,6 +87,36 @@ or a million frames, each takes about 0.2 s, and `contains` takes 2 µs, or abou
 seam. Both making a region and `contains` are slowest when a line in any direction would cross a large
 share of the edges. A star with 40,000 ragged corners takes 1 or 2 s to make, and twice the corners
 take four times as long.
+
+## A path that's a little off the edge
+
+Whatever falls outside the region is left out, even by a millimeter. So a pond's shore of 285, saved to
+the centimeter, measures about 143. Say how accurate the path is, in the map's unit, and it measures 285:
+
+```stet
+crossings = lines.crossings(shore, tolerance: 0.01)
+```
+
+A place where the path crosses a line then also counts if it's outside the region by no more than that,
+at the outline or at a hole. The distance is measured straight to the nearest part of the region, at
+any angle to the lines. The crossing is given where the path meets the line, so it may not be on a
+segment. A line with no segments still has none. A tolerance that's negative, infinite or not a number
+is refused, and the default is 0.
+
+**Choose the furthest that the path can be from the edge that it follows,** and not its usual error.
+- For coordinates that were only rounded, take the step that they were rounded to, such as 0.01 for
+  centimeters on a map in meters. If the region's corners were rounded too, take twice that.
+- For a measured path, add its largest error to that of the region's edges.
+- For a path that was simplified, add how far it may cut a corner.
+
+**Too large a tolerance takes in things that are really outside,** such as a road just beyond the fence,
+and the estimate comes out too high. Even a path that only leaves the region is followed until it's
+that far from it. So give each path its own tolerance, and none to one that doesn't follow an edge.
+
+On the map above, with 100,000 segments, crossing every shore takes about 0.4 s with a tolerance of
+0.01, and 0.03 s without. Each crossing that's outside takes longer the more edges are within the
+tolerance of it, above all if holes hide them. A tolerance that takes in a hundred edges can make that
+10 s, and one as large as the map a minute or more.
 
 ## A study of several strata
 
@@ -135,6 +166,10 @@ For an error of 20, add [0, 18]
   own. They lay, or refuse, just what they would on that region alone. But those frames credit and
   tally only their stratum's objects, and those lines leave out a crossing that's in an earlier
   stratum, edges included.
+- **A tolerance** applies to the earlier strata too, so give a path the same one in every stratum. A
+  crossing that's within it of several strata is the first one's, even if it's inside a later one. So
+  a mapped road on a border still counts once. A later stratum keeps a crossing if that line would
+  have no segment in the earlier one.
 - **`total(readings)`** takes one list of readings, in any order. Each belongs to the stratum whose
   region it's from, even if it was laid without the study. It refuses a reading from no stratum, then
   a placement that's repeated, even in another stratum, and then a stratum with no reading. The total
@@ -183,16 +218,20 @@ It's safe to let one reach out to a million times the region's width, measured w
 a field of 400 by 300, a corner at 3e8 changes the estimates by less than one part in a million, but
 one at 1e14 takes about 2% off them.
 
+A tolerance is measured with 32 units to spare, so a path that's exactly that far out counts. One that's
+far larger than the map adds rounding of about 10⁻¹⁵ of itself, to distances and to where a step from
+that far away is crossed.
+
 Rounding can open a sliver along a seam, which from close up looks like a sharp corner. So where rings
 meet, or one doubles back, a gap is taken for region if it widens to about 64 units before the edge
 on either side of it ends. That's half a micrometer on a national grid in meters. An object in a gap
 that stays narrower may be left out, and one on a seam may count within 70 units of the region.
 
 In a study, each stratum keeps its own lattice. A stratum's lines count a path that's up to 32 to 45
-units outside it, depending on their angle, so later strata leave such a path to it. Within a few
-units of where that ends, a crossing may count in both or in neither. Overlaps are measured more
-finely, to about 10⁻¹⁵ of a stratum's width with its holes. So a stratum may be refused for rounding
-alone if it's under a billionth as wide as a neighbor.
+units outside it, depending on their angle, or 32 beyond its tolerance. So later strata leave such a
+path to it. Within a few units of where that ends, a crossing may count in both or in neither.
+Overlaps are measured more finely, to about 10⁻¹⁵ of a stratum's width with its holes. So a stratum may
+be refused for rounding alone if it's under a billionth as wide as a neighbor.
 
 ## What's proved, and what's tested
 
@@ -227,6 +266,11 @@ Proved:
   across the lines has no more crossings than there are lines, however far out its points are. A
   study's lines give those same points, less the ones that they judge to be an earlier stratum's. That
   they judge rightly, so that a border counts once, is only tested.
+- **A tolerance** is refused exactly when it's negative, infinite or not a number. It adds a crossing
+  only if it's above 0, the line has a segment, and a spot that the region `contains` is within it of
+  the crossing, measured straight in floats, with the rounding above. There's still at most one for
+  each step and line. That it finds every crossing that's so near is only tested, against a plain
+  version, on maps whose holes overlap, abut and stick out.
 - **Whether a pattern is refused** depends only on the region, the effort and the side, and never on
   the placement. Measuring the diagonal and the area for the two limits is only tested.
 - **An estimate** is given exactly when there's a reading, all are from one region, and no two are
@@ -250,7 +294,7 @@ The compiler also checks that laying a pattern depends on nothing but its argume
 
 Three things are checked at run time, by a panic: that every corner fits on the lattice, that a ring
 crosses each line an even number of times, and that a placement's numbers convert to whole steps.
-A study has a few more, for lookups that can't fail unless it has a bug.
+A study and a tolerance have a few more, for steps that can't fail unless there's a bug.
 Indexes and overflow keep their guards too, where those aren't proved.
 
 The rest is only tested:
