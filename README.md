@@ -235,60 +235,72 @@ be refused for rounding alone if it's under a billionth as wide as a neighbor.
 
 ## What's proved, and what's tested
 
-The proofs are about what the public calls return, for the region and the objects as they are on the
-lattice, with distances taken along its axes. Each pattern turns the lattice its own way, and so may
-the region. The proofs cover the calls that return.
+The proofs cover the calls that return. They're about the map, objects and paths after rounding, and a
+unit is the lattice's, about 10⁻¹⁵ of the largest coordinate. Distances in units are taken along the
+lattice's axes, which turn with each pattern.
 
-Proved:
+Proved about patterns:
 - **Segments and grid points** are on the placement's rows and columns, inside the outline and outside
   every hole, and more than 8 units from every edge. Each spot of the pattern that's in the region and
   more than 9 units from every edge is kept, once.
 - **A frame** is kept, once, if any of it is in the region or on its edge. One that's marked
   `is_whole` is all in the region.
+- **Whether a pattern is refused** depends only on the region, the effort and the side, and never on
+  the placement. Measuring the diagonal and the area for the two limits is only tested.
+- **A study's patterns** are those of the stratum's region alone, and are refused exactly when those
+  are or the stratum doesn't exist.
+
+Proved about objects:
+- **`contains`** accepts a point that's inside the region by more than 9 units. It refuses one that's
+  outside the outline, or inside one hole, by more than that. Except at a seam (see below), it also
+  accepts one that's on an edge of the region, or out by up to 8 units. It never panics.
+- **`stratum_of`** names only a stratum that `contains` the object. That it finds the first, and
+  misses none, is only tested, against asking each stratum in turn.
 - **`credit`** names a frame exactly when the object is in that frame, and either the frame is whole
   or the region `contains` the object. In a study, `stratum_of` has to name the frames' stratum too.
   No object is in two frames, even on a border, and no two strata's frames credit one object.
 - **A tiling** credits every object that the region `contains`, or in a study every one that
-  `stratum_of` gives its stratum, unless turning the lattice has put the object more than 32 units
-  outside the region. That this never happens is only tested.
+  `stratum_of` gives its stratum. That assumes that rounding never puts such an object more than 32
+  units outside, which is only tested.
 - **A tally** gives each frame exactly the number of objects that `credit` gives it.
-- **`contains`** refuses a point that's outside the outline, or inside one hole, by more than 9 units,
-  and never panics. It accepts one that's out by no more than 8, except at a seam. That's where two
-  rings come within 17 units of the point, or two edges of one ring do that share a stretch. Even
-  there, it accepts the point if that, or one of eight spots 32 units from it, is in the region and
-  more than 9 units from every edge. That it refuses a point on a seam with no region beside it, and
-  accepts one in a sharp corner between rings, is only tested.
-- **`crossings`** extends each segment until its line has been out of the region for 32 units, or runs
-  along an edge, and never to more than 33 units from the region or an edge. It gives one point each
-  time that a step of the path changes sides over an extended segment, and never two for one step and
-  line. Where a step passes a line is worked out in floats, after any very far end is moved in along
-  the step. That this is accurate, and is never NaN, is only tested. A path that never goes back down
-  across the lines has no more crossings than there are lines, however far out its points are. A
-  study's lines give those same points, less the ones that they judge to be an earlier stratum's. That
-  they judge rightly, so that a border counts once, is only tested.
+
+Proved about paths:
+- **`crossings`** gives one point each time that a step of the path passes from one side of a segment
+  to the other, and never two for one step and line. So that a path on an edge is found, a segment
+  counts as going on for 32 units outside the region, unless its line runs along the edge. Without a
+  tolerance, nothing counts that's more than 33 units from both the region and every edge.
+- **A path that never heads back toward lower-numbered lines** has no more crossings than there are
+  lines. That's judged after rounding, so it doesn't cover a straight path that lies right along a
+  line. Rounding can make that one weave from side to side, and be crossed many times.
 - **A tolerance** is refused exactly when it's negative, infinite or not a number. It adds a crossing
-  only if it's above 0, the line has a segment, and a spot that the region `contains` is within it of
-  the crossing, measured straight in floats, with the rounding above. There's still at most one for
-  each step and line. That it finds every crossing that's so near is only tested, against a plain
-  version, on maps whose holes overlap, abut and stick out.
-- **Whether a pattern is refused** depends only on the region, the effort and the side, and never on
-  the placement. Measuring the diagonal and the area for the two limits is only tested.
+  only on a line that has a segment, and only within that distance of a spot that the region
+  `contains`. The distance is measured straight, with the 32 units to spare. That it finds every
+  crossing that's so near is only tested, against a plain version.
+- **A study's lines** give the same crossings, less those that they judge to be an earlier stratum's.
+  That they judge rightly, so that a border counts once, is only tested.
+
+Proved about estimates:
 - **An estimate** is given exactly when there's a reading, all are from one region, and no two are
   from the same placement. It has an error exactly when there are at least two, and they aren't all
-  lines in one direction. What counts as the same region, placement or direction is only tested.
-  Regions are compared by a SHA-256 digest of their corners.
-- **A study's patterns** are those of the stratum's region alone, and are refused exactly when those
-  are or the stratum doesn't exist.
-- **`stratum_of`** names only a stratum that `contains` the object. That it finds the first, and
-  misses none, is only tested, against asking each stratum in turn.
-- **A total** is given only if each reading is from a stratum and no two are from the same placement,
-  and then exactly when each stratum has one. Each stratum's estimate is `Estimate.of` its own
-  readings. The total has an error and an interval exactly when all of those have an error, and a
-  plan only then. So none of them rests on one placement in any stratum.
+  lines in one direction.
+- **A total** is given exactly when each reading is from a stratum, each stratum has one, and no two
+  are from the same placement. Each stratum's estimate is `Estimate.of` its own readings. The total
+  has an error and an interval exactly when all of those have an error, and a plan only then. So none
+  of them rests on one placement in any stratum.
 - **An interval** is refused exactly when its level isn't from 0.5 to 0.9999, and there's none without
   an error.
 - **A plan** has a count for each stratum, none negative and at most a million in all. They're all 0
   if the error is already small enough.
+
+Several of those rules rest on three things that are only tested:
+- **What counts at a seam.** That's where two rings come within 17 units of a point, or one doubles
+  back on itself there. An object or a path there should count just if some of the region comes up to
+  it, with or without a tolerance. The proofs don't rule out counting one where two holes abut, or
+  missing an object in a sharp corner between rings.
+- **Where a step of a path meets a line.** It's worked out in floats, and the proofs take that answer
+  as it is. They also assume that it's never NaN, however far away the step's ends are.
+- **What counts as the same region, placement or direction,** in an estimate or a total. Regions are
+  compared by a SHA-256 digest of their corners.
 
 The compiler also checks that laying a pattern depends on nothing but its arguments.
 
