@@ -24,6 +24,7 @@ None.
 11. A path that's within its tolerance of the region is found at any angle to the lines, by each line
     that has a segment. In a study, rule 6 comes first, so only one stratum has it.
 12. Nothing further than the tolerance from the region counts, beyond rounding.
+13. A straight path crosses a line once at most, however many points it's given by.
 
 ## Other rules
 - A hole may overlap other holes, or stick out of the outline. It takes away all that it covers.
@@ -49,8 +50,11 @@ None.
   part. It's refused if frames of the given side would have to overlap.
 - A side that differs from the spacing by no more than the margin at the edges is taken as the
   spacing, so those frames tile the plane.
-- A path that only touches a line at one of its points crosses it twice or not at all, depending on
-  the side that it comes from.
+- A point that's on a line is on the side of the lower-numbered lines. So a path that only touches a
+  line, or follows it and turns back, crosses it twice or not at all, depending on the side that it
+  comes from.
+- A stretch that's on a line is crossed at the end where the path joins the higher-numbered side. That
+  place alone decides whether the crossing is in the region, and in which stratum.
 - It's up to the caller that placements are independent, but the same one recorded twice is refused.
   Two are the same if the random numbers that the pattern uses are, whatever the spacing. Lines don't
   use `along`. One that's typed in again with fewer digits counts as a second one.

@@ -55,6 +55,9 @@ a picture.
   that runs along an edge, as a shore or a boundary fence does, is in the region and counts in full.
   If you count in the field, count it once at each place where a segment ends on it. A mapped one is
   never exactly on the edge, so give it a tolerance, as below.
+- **A stretch of path that stays on a line** counts like a single point on it, however many points it
+  has. It's crossed once if the path goes on to the other side, twice or not at all if it turns back,
+  and once at most if the path begins or ends there. "Rounding", below, says how near is on the line.
 - **Frames** tile the plane if you leave out `side`. `tally(objects)` gives each frame's count, and
   `credit(object)` says which frame counts one. An object is a point, so for one with a shape use
   `counting_point(shape)`.
@@ -213,6 +216,11 @@ For 1,000 strata with 200,000 corners in all, making the study takes about 1 s, 
 Coordinates are rounded to a lattice of whole numbers, whose unit is 1 to 2 × 10⁻¹⁵ of the largest
 coordinate. An object that's within 8 units of an edge is taken to be on it.
 
+**A path is on a line while it's within 8 units of it.** That's 10⁻¹² on a square of 100, and 0.06
+micrometers on a national grid in meters. A move of up to 8 units across the lines is taken for rounding
+too, until such moves add up to more. So a path that weaves to more than 16 units on each side of a line
+is crossed every time.
+
 **Holes aren't cut to the outline, so a hole's furthest corner coarsens the rounding everywhere.**
 It's safe to let one reach out to a million times the region's width, measured where it's narrow. For
 a field of 400 by 300, a corner at 3e8 changes the estimates by less than one part in a million, but
@@ -220,7 +228,7 @@ one at 1e14 takes about 2% off them.
 
 A tolerance is measured with 32 units to spare, so a path that's exactly that far out counts. One that's
 far larger than the map adds rounding of about 10⁻¹⁵ of itself, to distances and to where a step from
-that far away is crossed.
+that far away is crossed. A path that goes that far out may also move by 4 × 10⁻¹⁵ of it unnoticed.
 
 Rounding can open a sliver along a seam, which from close up looks like a sharp corner. So where rings
 meet, or one doubles back, a gap is taken for region if it widens to about 64 units before the edge
@@ -266,12 +274,13 @@ Proved about objects:
 
 Proved about paths:
 - **`crossings`** gives one point each time that a step of the path passes from one side of a segment
-  to the other, and never two for one step and line. So that a path on an edge is found, a segment
-  counts as going on for 32 units outside the region, unless its line runs along the edge. Without a
-  tolerance, nothing counts that's more than 33 units from both the region and every edge.
-- **A path that never heads back toward lower-numbered lines** has no more crossings than there are
-  lines. That's judged after rounding, so it doesn't cover a straight path that lies right along a
-  line. Rounding can make that one weave from side to side, and be crossed many times.
+  to the other, and never two for one step and line. Sides are judged to within rounding, as above. So
+  that a path on an edge is found, a segment counts as going on for 32 units outside the region, unless
+  its line runs along the edge. Without a tolerance, nothing counts that's more than 33 units from both
+  the region and every edge.
+- **A path that goes one way across the lines, or along them,** crosses no line twice, so long as it
+  never heads back by more than 8 units. That rounding bends a straight path by no more than that is
+  only tested. So is a straight path that goes far outside the map.
 - **A tolerance** is refused exactly when it's negative, infinite or not a number. It adds a crossing
   only on a line that has a segment, and only within that distance of a spot that the region
   `contains`. The distance is measured straight, with the 32 units to spare. That it finds every
@@ -316,6 +325,7 @@ The rest is only tested:
   cross themselves.
 - That a path along an edge is crossed once by each line that reaches it, and not at all where it has
   no region on either side, or where the line runs along it.
+- That a stretch of path on a line counts like a single point on it.
 - A region's area, budgets, `counting_point`, and which regions, spacings and sides are refused.
 - That a survey takes about as long whichever way its map faces, and however far a hole sticks out.
 - What `record` makes of a count, that estimates are right on average, and that the standard error

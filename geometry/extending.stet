@@ -115,8 +115,7 @@ fn past_any_edges(rings: Rings, kept: [Span], v: Int, margin: u8, slack: u8) -> 
 
   close = beside_region(rings, v, slack)
 
-  // A line that runs along an edge stays left out, apart from the corners. Otherwise a path on that
-  // edge would cross it each time that rounding changed its side.
+  // A line that runs along an edge stays left out, apart from the corners.
   band = Band { low: v - slack, high: v + slack }
   var level = level_in(rings.outline, band, margin)
   for hole in rings.holes {

@@ -78,11 +78,16 @@ internal fn Lattice.locate_step(
   claim is_far(@locate(from), @horizon(tolerance)) or identical(result.0, @locate(from))
   claim is_far(@locate(to), @horizon(tolerance)) or identical(result.1, @locate(to))
   claim if @locate(from).1 <= @locate(to).1 {
-    [result.0.1, result.1.1].all(v => @locate(from).1 <= v <= @locate(to).1)
+    @locate(from).1 <= result.0.1 <= result.1.1 <= @locate(to).1
+  }
+
+  claim if @locate(to).1 <= @locate(from).1 {
+    @locate(to).1 <= result.1.1 <= result.0.1 <= @locate(from).1
   }
 
   horizon = @horizon(tolerance)
-  (@locate_end(from, to, horizon), @locate_end(to, from, horizon))
+  start = @locate_end(from, to, @locate(to).1, horizon)
+  (start, @locate_end(to, from, start.1, horizon))
 }
 
 // How many units from the origin a step has to be followed.
@@ -105,14 +110,14 @@ internal fn Lattice.locate_on_step(
   (start.0 + along * run, start.1 + along * rise)
 }
 
-fn Lattice.locate_end(self, end: Point, other: Point, horizon: F64) -> (F64, F64) {
+// The step's other end is at the height other_v.
+fn Lattice.locate_end(self, end: Point, other: Point, other_v: F64, horizon: F64) -> (F64, F64) {
   located = @locate(end)
   if not is_far(located, horizon) or end == other { return located }
 
   // Rounding mustn't take it above or below both ends, or a level step could cross its own line.
   (u, v) = @pull_in(end, other, horizon)
-  (here, there) = (located.1, @locate(other).1)
-  (low, high) = if here <= there { (here, there) } else { (there, here) }
+  (low, high) = if located.1 <= other_v { (located.1, other_v) } else { (other_v, located.1) }
   (u, v.max_ignoring_nan(low).min_ignoring_nan(high))
 }
 

@@ -1,6 +1,7 @@
 import math { pi }
 import ../geometry/clipping { Track, are_clipped_lines, clip_lines, is_extended }
 import ../geometry/spans { Span, is_tidy }
+import ./course { Step, climbs, descends, steps_of }
 import ./estimate { Length, Reading }
 import ./fingerprint { Fingerprint }
 import ./ground { Ground }
@@ -133,7 +134,8 @@ pub fn Lines.record(self, crossings: Int) -> Reading<Length> fails Problem {
 
 // Returns each place where a path crosses a segment. A path along the region's edge crosses each
 // segment that ends there. To close a loop, repeat its first point. Lines that a study laid leave
-// out a crossing that's in an earlier stratum, or on its edge.
+// out a crossing that's in an earlier stratum, or on its edge. A stretch that stays on a line, to
+// within rounding, counts like a single point on it.
 //
 // The tolerance is how far off the path may be, in the map's unit. A line that has a segment is
 // also crossed outside the region, if that's no further than this from the nearest part of it. In a
@@ -141,51 +143,52 @@ pub fn Lines.record(self, crossings: Int) -> Reading<Length> fails Problem {
 pub fn Lines.crossings(self, path: [Point], tolerance: F64 = 0.0) -> List<Point> fails Problem {
   claim succeeds
     == (tolerance.is_finite() and tolerance >= 0.0 and path.all(point => point.is_usable()))
-  claim if succeeds and @can_place(path, tolerance) {
-    any passes: List<Pass> { @are_crossings_of(path, tolerance, result, passes) }
+  claim if succeeds and steps_of(@lattice, path, tolerance) returns steps and can_place(steps) {
+    any passes: List<Pass> { @are_crossings_of(path, steps, tolerance, result, passes) }
   }
 
-  // A path that never goes back down has no more crossings than there are lines.
-  claim if succeeds and @is_climbed_by(path) { result.size <= @tracks.size }
+  // A straight path has no more crossings than there are lines, however many points it has.
+  claim if succeeds and @is_straight(path) { result.size <= @tracks.size }
 
   if not (tolerance.is_finite() and tolerance >= 0.0) { fail :bad_tolerance(tolerance) }
   check_points(path)
-  spec is_placed = @can_place(path, tolerance)
+  steps = steps_of(@lattice, path, tolerance)
+  spec is_placed = can_place(steps)
   spec var passes: [Pass] = []
   var found = List<Point>()
-  for i in 1..path.size {
+  for i, step in steps {
     invariant if is_placed {
-      @are_crossings_before(path, tolerance, found, passes, Pass { step: i, line: 0 })
+      @are_crossings_before(path, steps, tolerance, found, passes, Pass { step: i, line: 0 })
     }
 
-    (a, b) = @lattice.locate_step(path[i - 1], path[i], tolerance)
-    lines = lines_between(@tracks, a, b)
+    lines = lines_between(@tracks, step.from_height, step.to_height)
 
     for line in lines.start..lines.end {
       invariant if is_placed {
-        @are_crossings_before(path, tolerance, found, passes, Pass { step: i, line })
+        @are_crossings_before(path, steps, tolerance, found, passes, Pass { step: i, line })
       }
 
       track = @tracks[line]
       spec pass = Pass { step: i, line }
-      u = crossing_u(track, a, b)
+      u = crossing_u(track, step.from, step.to)
       point = @lattice.point(u, F64(track.v))
       if not (has(track, u) or @tolerates(track, point, tolerance)) { continue }
-      if @gives_up(point, path[i - 1], path[i], tolerance) { continue }
+      if @gives_up(point, path[i], path[i + 1], tolerance) { continue }
 
       found.push(point)
       spec passes = passes + [pass]
     }
   }
 
-  prove if @is_climbed_by(path) { passes.size <= @tracks.size } by {
-    // Once it's above a line, it stays there.
-    prove every i, pass in passes {
-      every j in 0..i { passes[j].line != pass.line }
-    }
-
+  prove if @is_straight(path) {
+    are_on_different_lines(passes) and passes.size <= @tracks.size
+  } by {
+    // Once it's past a line, it stays there.
+    prove are_on_different_lines(passes)
     pigeonhole_in_range(passes, pass => pass.line, 0, @tracks.size)
   }
+
+  prove if is_placed { @are_crossings_of(path, steps, tolerance, found, passes) }
 
   found
 }
@@ -200,41 +203,48 @@ fn Lines.gives_up(self, point: Point, from: Point, to: Point, tolerance: F64) ->
     and stratum.gives_up(Crossing { point, from, to, angle: @placement.turn * pi, tolerance })
 }
 
-// Returns the numbers of the lines that a step passes. It has its lower end and not its upper one,
-// so a path that passes through a line at one of its own points crosses it once.
-fn lines_between(tracks: [Track], a: (F64, F64), b: (F64, F64)) -> Span {
+// Returns the numbers of the lines that a step passes, given the heights of its ends. It has its
+// lower end and not its upper one, so a path that passes through a line at one of its own points
+// crosses it once.
+fn lines_between(tracks: [Track], a: F64, b: F64) -> Span {
   proved require every i, track in tracks {
     every j in 0..i { tracks[j].v < track.v }
   }
 
   claim 0 <= result.start <= result.end <= tracks.size
-  claim if not a.1.is_nan() and not b.1.is_nan() {
+  claim if not a.is_nan() and not b.is_nan() {
     every line, track in tracks {
       (result.start <= line < result.end) == changes_side(a, b, track)
     }
   }
 
-  (low, high) = if a.1 <= b.1 { (a.1, b.1) } else { (b.1, a.1) }
+  (low, high) = if a <= b { (a, b) } else { (b, a) }
   prove every i, track in tracks {
-    every j in 0..i { F64(tracks[j].v) <= F64(track.v) }
+    every j in 0..i { top_of(tracks[j]) <= top_of(track) }
   } by {
     floats_keep_order(tracks[j].v, track.v)
   }
 
-  start = tracks.partition_point(track => F64(track.v) < low)
-  prove every line, track in tracks { (line < start) == (F64(track.v) < low) }
+  start = tracks.partition_point(track => top_of(track) < low)
+  prove every line, track in tracks { (line < start) == (top_of(track) < low) }
   var end = start
-  while end < tracks.size and F64(tracks[end].v) < high { end += 1 }
+  while end < tracks.size and top_of(tracks[end]) < high { end += 1 }
 
   Span { start, end }
 }
 
-// Returns where a step passes a line.
+// The greatest height that's on a line, to within rounding.
+fn top_of(track: Track) -> F64 { F64(track.v) + F64(margin) }
+
+// Returns where a step passes a line, or its nearer end if that's only on the line by rounding.
 fn crossing_u(track: Track, a: (F64, F64), b: (F64, F64)) -> F64 {
   claim identical(result, u_between(a, b, track))
 
   ((low_u, low_v), (high_u, high_v)) = if a.1 <= b.1 { (a, b) } else { (b, a) }
-  low_u + (high_u - low_u) * ((F64(track.v) - low_v) / (high_v - low_v))
+  v = F64(track.v)
+  if v <= low_v { return low_u }
+  if high_v <= v { return high_u }
+  low_u + (high_u - low_u) * ((v - low_v) / (high_v - low_v))
 }
 
 fn has(track: Track, u: F64) -> Bool {
@@ -246,7 +256,7 @@ fn has(track: Track, u: F64) -> Bool {
   track.extended.get(first) is some(span) and F64(span.start) <= u
 }
 
-// The step of a path that ends at one of its points, and a line that it may cross.
+// The step of a path that starts at one of its points, and a line that it may cross.
 data Pass { step: Int, line: Int }
 
 spec fn Pass.is_before(self, other: Pass) -> Bool {
@@ -256,11 +266,14 @@ spec fn Pass.is_before(self, other: Pass) -> Bool {
 spec fn Lines.are_crossings_of(
   self,
   path: [Point],
+  steps: [Step],
   tolerance: F64,
   found: [Point],
   passes: [Pass],
 ) -> Bool {
-  @are_crossings_before(path, tolerance, found, passes, Pass { step: Int.max_value(), line: 0 })
+  end = Pass { step: Int.max_value(), line: 0 }
+  @are_crossings_before(path, steps, tolerance, found, passes, end)
+    and if @is_straight(path) { are_on_different_lines(passes) }
 }
 
 // Each point that's found has a pass of its own, and each pass over an extended span or within the
@@ -268,6 +281,7 @@ spec fn Lines.are_crossings_of(
 spec fn Lines.are_crossings_before(
   self,
   path: [Point],
+  steps: [Step],
   tolerance: F64,
   found: [Point],
   passes: [Pass],
@@ -276,57 +290,71 @@ spec fn Lines.are_crossings_before(
   passes.size == found.size
     and every i, pass in passes {
       pass.is_before(next)
-        and @is_crossing(path, tolerance, pass, found[i])
+        and @is_crossing(path, steps, tolerance, pass, found[i])
         and every j in 0..i { passes[j].is_before(pass) }
     }
     and every pass: Pass {
-      if pass.is_before(next) and @must_cross(path, tolerance, pass) {
+      if pass.is_before(next) and @must_cross(path, steps, tolerance, pass) {
         any each in passes { each == pass }
       }
     }
 }
 
-spec fn Lines.must_cross(self, path: [Point], tolerance: F64, pass: Pass) -> Bool {
-  if not (1 <= pass.step < path.size and 0 <= pass.line < @tracks.size) { return false }
-  (from, to) = (path[pass.step - 1], path[pass.step])
-  (a, b) = @lattice.locate_step(from, to, tolerance)
-  track = @tracks[pass.line]
-  u = u_between(a, b, track)
+spec fn Lines.must_cross(self, path: [Point], steps: [Step], tolerance: F64, pass: Pass) -> Bool {
+  if not (0 <= pass.step < steps.size < path.size and 0 <= pass.line < @tracks.size) {
+    return false
+  }
+
+  (from, to) = (path[pass.step], path[pass.step + 1])
+  (step, track) = (steps[pass.step], @tracks[pass.line])
+  u = u_between(step.from, step.to, track)
   point = @lattice.point(u, F64(track.v))
-  changes_side(a, b, track)
+  changes_side(step.from_height, step.to_height, track)
     and (reaches(track, u)
       or (tolerance > 0.0 and track.spans.size > 0 and has_edge_within(@ground, point, tolerance)))
     and not @gives_up(point, from, to, tolerance)
 }
 
-spec fn Lines.is_crossing(self, path: [Point], tolerance: F64, pass: Pass, point: Point) -> Bool {
-  if not @must_cross(path, tolerance, pass) { return false }
-  (a, b) = @lattice.locate_step(path[pass.step - 1], path[pass.step], tolerance)
-  track = @tracks[pass.line]
-  identical(point, @lattice.point(u_between(a, b, track), F64(track.v)))
+spec fn Lines.is_crossing(
+  self,
+  path: [Point],
+  steps: [Step],
+  tolerance: F64,
+  pass: Pass,
+  point: Point,
+) -> Bool {
+  if not @must_cross(path, steps, tolerance, pass) { return false }
+  (step, track) = (steps[pass.step], @tracks[pass.line])
+  identical(point, @lattice.point(u_between(step.from, step.to, track), F64(track.v)))
 }
 
-spec fn Lines.can_place(self, path: [Point], tolerance: F64) -> Bool {
-  every i in 1..path.size {
-    (a, b) = @lattice.locate_step(path[i - 1], path[i], tolerance)
-    not a.1.is_nan() and not b.1.is_nan()
+spec fn can_place(steps: [Step]) -> Bool {
+  every step in steps {
+    not step.from_height.is_nan() and not step.to_height.is_nan()
   }
 }
 
-spec fn Lines.is_climbed_by(self, path: [Point]) -> Bool {
-  every i, point in path {
-    every j in 0..=i { @lattice.locate(path[j]).1 <= @lattice.locate(point).1 }
+// It goes one way across the lines, or along them, to within rounding.
+spec fn Lines.is_straight(self, path: [Point]) -> Bool {
+  climbs(@lattice, path) or descends(@lattice, path)
+}
+
+spec fn are_on_different_lines(passes: [Pass]) -> Bool {
+  every i, pass in passes {
+    every j in 0..i { passes[j].line != pass.line }
   }
 }
 
-// A point on a line is on its lower side. So a path that goes through a line changes side once,
-// however many of its points are on it.
-spec fn changes_side(a: (F64, F64), b: (F64, F64), track: Track) -> Bool {
-  (a.1 > F64(track.v)) != (b.1 > F64(track.v))
+// A point that's on a line, to within 8 units, is on its lower side. So a path that goes through a
+// line changes side once, however many of its points are on it.
+spec fn changes_side(a: F64, b: F64, track: Track) -> Bool {
+  (a > F64(track.v) + 8.0) != (b > F64(track.v) + 8.0)
 }
 
 spec fn u_between(a: (F64, F64), b: (F64, F64), track: Track) -> F64 {
   (low, high) = if a.1 <= b.1 { (a, b) } else { (b, a) }
+  if F64(track.v) <= low.1 { return low.0 }
+  if high.1 <= F64(track.v) { return high.0 }
   low.0 + (high.0 - low.0) * ((F64(track.v) - low.1) / (high.1 - low.1))
 }
 

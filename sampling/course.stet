@@ -1,0 +1,134 @@
+// Follows a path across a lattice's lines. Rounding makes a path that runs along a line weave from
+// side to side, and a wider line would just move that to its edge. So a path is taken to keep its
+// height until it has really moved.
+
+import ./lattice { Lattice, margin }
+import ./point { Point }
+
+// The located ends of a step, and the heights that say which side of a line each is on.
+internal data Step { from: (F64, F64), to: (F64, F64), from_height: F64, to_height: F64 }
+
+internal fn steps_of(lattice: Lattice, path: [Point], tolerance: F64) -> List<Step> {
+  claim result.size == max(path.size - 1, 0)
+  claim every i, step in result {
+    identical((step.from, step.to), lattice.locate_step(path[i], path[i + 1], tolerance))
+  }
+
+  // Nothing but rounding is smoothed away.
+  claim every step in result {
+    blur = blur_of(lattice, path, tolerance)
+    stands_for(step.from_height, step.from.1, blur) and stands_for(step.to_height, step.to.1, blur)
+  }
+
+  // A point has one height for both of its steps, so no crossing falls between them.
+  claim every i in 1..result.size {
+    if identical(result[i].from, result[i - 1].to) {
+      identical(result[i].from_height, result[i - 1].to_height)
+    }
+  }
+
+  claim if climbs(lattice, path) { goes_up(result) }
+  claim if descends(lattice, path) { goes_down(result) }
+
+  blur = blur_of(lattice, path, tolerance)
+  var steps = List<Step>()
+  for i in 1..path.size {
+    invariant if climbs(lattice, path) {
+      goes_up(steps)
+        and if steps.last() is some(last) {
+          every k in i - 1..path.size { last.to_height <= lattice.locate(path[k]).1 + 8.0 }
+        }
+    }
+
+    invariant if descends(lattice, path) {
+      goes_down(steps)
+        and if steps.last() is some(last) {
+          every k in i - 1..path.size { lattice.locate(path[k]).1 <= last.to_height + 8.0 }
+        }
+    }
+
+    (from, to) = lattice.locate_step(path[i - 1], path[i], tolerance)
+    spec before = lattice.locate(path[i - 1]).1
+    spec after = lattice.locate(path[i]).1
+    prove every a: F64 {
+      every b: F64 {
+        if a <= b { a <= b + 8.0 and a + 8.0 <= b + 8.0 }
+      }
+    } by {
+      room_keeps_order(a, b)
+    }
+
+    prove if climbs(lattice, path) or descends(lattice, path) {
+      before <= from.1 <= to.1 <= after or after <= to.1 <= from.1 <= before
+    }
+
+    from_height = settle(steps.last()?.to_height else from.1, from.1, blur)
+    to_height = settle(from_height, to.1, blur)
+    prove if climbs(lattice, path) {
+      from_height <= to_height and if steps.last() is some(last) { last.to_height <= from_height }
+    }
+
+    prove if descends(lattice, path) {
+      to_height <= from_height and if steps.last() is some(last) { from_height <= last.to_height }
+    }
+
+    steps.push(Step { from, to, from_height, to_height })
+  }
+
+  steps
+}
+
+fn settle(height: F64, v: F64, blur: F64) -> F64 {
+  claim identical(result, height) or identical(result, v)
+  claim if blur >= 8.0 and height <= v + 8.0 { height <= result }
+  claim if blur >= 8.0 and v <= height + 8.0 { result <= height }
+
+  if height <= v + blur and v <= height + blur { height } else { v }
+}
+
+// How many units rounding may move a path aside. That's more where a large tolerance follows it far
+// beyond the lattice.
+fn blur_of(lattice: Lattice, path: [Point], tolerance: F64) -> F64 {
+  claim result >= 8.0
+  claim if tolerance == 0.0 and lattice.unit > 0.0 { result == 8.0 }
+
+  var furthest = 0.0
+  for point in path { furthest = max(furthest, max(point.x.abs(), point.y.abs())) }
+  units = min(furthest, tolerance) / lattice.unit
+  F64(margin).max_ignoring_nan(2.0 * F64(margin) * F64.epsilon() * units)
+}
+
+spec fn stands_for(height: F64, v: F64, blur: F64) -> Bool {
+  identical(height, v) or (height <= v + blur and v <= height + blur)
+}
+
+// The path never heads back down by more than the margin.
+internal spec fn climbs(lattice: Lattice, path: [Point]) -> Bool {
+  every i, point in path {
+    every j in 0..=i { lattice.locate(path[j]).1 <= lattice.locate(point).1 + 8.0 }
+  }
+}
+
+internal spec fn descends(lattice: Lattice, path: [Point]) -> Bool {
+  every i, point in path {
+    every j in 0..=i { lattice.locate(point).1 <= lattice.locate(path[j]).1 + 8.0 }
+  }
+}
+
+internal spec fn goes_up(steps: [Step]) -> Bool {
+  every i, step in steps {
+    step.from_height <= step.to_height
+      and every j in 0..i { steps[j].to_height <= step.from_height }
+  }
+}
+
+internal spec fn goes_down(steps: [Step]) -> Bool {
+  every i, step in steps {
+    step.to_height <= step.from_height
+      and every j in 0..i { step.from_height <= steps[j].to_height }
+  }
+}
+
+proof fn room_keeps_order(a: F64, b: F64) {
+  claim if a <= b { a <= b + 8.0 and a + 8.0 <= b + 8.0 }
+}
