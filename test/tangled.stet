@@ -1,5 +1,7 @@
 // Times small maps whose edges cross each other millions of times.
 
+import math { tau }
+import random
 import survey { Point, Study }
 import ./maps { Chart, box, check, timed }
 
@@ -19,6 +21,37 @@ fn tracks() -> Chart {
   Chart { rings: [box(0.0, 0.0, 20_000.0, 20_000.0)] + north + east }
 }
 
+fn somewhere(edit rng: random.Rng) -> Point { Point(1000.0 * rng.float(), 1000.0 * rng.float()) }
+
+fn on_circle(center: Point, radius: F64, turns: F64) -> Point {
+  Point(center.x + radius * (tau * turns).cos(), center.y + radius * (tau * turns).sin())
+}
+
+// Edges cross within one ring or between many, scattered or at just a few heights and spots.
+type Tangle = scribble | star | sticks | circles | spokes
+
+// Each has a few thousand corners, and about half a million crossings.
+fn Tangle.chart(self, edit rng: random.Rng) -> Chart {
+  (field, middle) = (box(0.0, 0.0, 1000.0, 1000.0), Point(500.0, 500.0))
+  rings: List<List<Point>> = match self {
+    :scribble => [List.filled_by(2000, _ => somewhere(edit rng))]
+    :star => [List.filled_by(1001, i => on_circle(middle, 500.0, F64(i * 499) / 1001.0))]
+    :sticks => [field] + List.filled_by(1000, _ => {
+      (a, b) = (somewhere(edit rng), somewhere(edit rng))
+      [a, b, Point(b.x + 0.1, b.y + 0.1)]
+    })
+    :circles => [field] + List.filled_by(1000, _ => {
+      center = somewhere(edit rng)
+      List.filled_by(8, i => on_circle(Point(center.x / 2.0, center.y / 2.0), 300.0, F64(i) / 8.0))
+    })
+    :spokes => [
+      List.filled_by(2000, i => on_circle(middle, 500.0, F64(i / 2) / 2e3 + F64(i) / 2.0)),
+    ]
+  }
+
+  Chart { rings }
+}
+
 fn main() {
   walk = timed("a walk with an hour's break", 10s, () => walk_with_a_break(3600).region(0.0))
   study = timed("a study of it", 10s, () => Study([walk]))
@@ -27,4 +60,13 @@ fn main() {
 
   forest = timed("crossing tracks, turned", 10s, () => tracks().region(0.3))
   check("the area between the tracks", forest.area, 256_000_000.0, 0.5)
+
+  // A crossing should cost about the same however many edges there are.
+  var rng = random.new(1)
+  for tangle in Tangle.all {
+    (chart, angle) = (tangle.chart(edit rng), tau * rng.float())
+    for turn in [0.0, angle] {
+      _ = timed("a study of the {tangle}, turned by {turn}", 10s, () => Study([chart.region(turn)]))
+    }
+  }
 }
