@@ -1,4 +1,5 @@
-import ./edges { Coordinate, Node, ring_through }
+import random
+import ./edges { Coordinate, Edge, Node, ring_through }
 
 fn ring_of(corners: [(Coordinate, Coordinate)]) -> List<Edge> {
   ring_through(corners.map(((u, v)) => Node { u, v }))
@@ -76,4 +77,25 @@ test "a trapezoid isn't cut at the heights of corners that are elsewhere" {
   outline: Corners = [(-9, -9), (9, -9), (9, 9), (-9, 9)]
   holes: List<Corners> = [[(-8, -8), (-7, -8), (-7, 8), (-8, 8)], [(0, 0), (1, 1), (0, 2), (-1, 1)]]
   expect trapezoids_of(tangle(outline, holes)).count(piece => piece.bottom.left == -9.0) == 3
+}
+
+// Its corners are within a few units of a coarse grid that fills the lattice. So edges nearly
+// coincide, nearly meet at one spot, and rise by just a unit or two as they cross many others.
+fn wide_ring(edit rng: random.Rng) -> List<(Int, Int)> {
+  List.filled_by(rng.between(3, 12), _ => {
+    ((rng.between(-2, 2) << 50) + rng.below(3), (rng.between(-2, 2) << 50) + rng.below(3))
+  })
+}
+
+// Rounding the corners to the coarse grid moves no edge by more than 3 units.
+test "a tangle of nearly level edges has the area that it would if they were level" (seed: u32) {
+  var rng = random.new(seed)
+  rings = List.filled_by(rng.between(1, 4), _ => wide_ring(edit rng))
+  (wide, small) = (
+    rings.map(ring => ring_through(ring.map(((u, v)) => Node { u, v }))),
+    rings.map(ring => ring_through(ring.map(((u, v)) => Node { u: v >> 50, v: u >> 50 }))),
+  )
+
+  expected = area_of(Rings { outline: small[0], holes: small[1..] })
+  expect area_of(Rings { outline: wide[0], holes: wide[1..] }).ldexp(-100).is_near(expected, 1e-11)
 }

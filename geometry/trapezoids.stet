@@ -8,6 +8,12 @@ pub data Rung { v: F64, left: F64, right: F64 }
 
 pub data Trapezoid { bottom: Rung, top: Rung }
 
+pub fn Trapezoid.height(self) -> F64 { @top.v - @bottom.v }
+
+pub fn Trapezoid.mean_width(self) -> F64 {
+  ((@bottom.right - @bottom.left) + (@top.right - @top.left)) / 2.0
+}
+
 // These go counterclockwise. Two of them are equal for a triangle.
 pub fn Trapezoid.corners(self) -> [Spot; 4] {
   [

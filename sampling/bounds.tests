@@ -8,7 +8,7 @@ fn shape(edit rng: random.Rng, center: Point) -> List<Point> {
 }
 
 fn tree_of(boxes: [Bounds]) -> BoundsTree<Int> {
-  BoundsTree(List.filled_by(boxes.size, i => (boxes[i], i)))
+  BoundsTree(List.filled_by(boxes.size, i => (boxes[i], i)), i => i)
 }
 
 test "a tree finds just the boxes that trying them all does" (seed: u32, count: u8) {
@@ -19,12 +19,13 @@ test "a tree finds just the boxes that trying them all does" (seed: u32, count: 
   tree = tree_of(boxes)
   for _ in 0..20 {
     probe = Bounds.around(shape(edit rng, center), 1e-7)
-    expect tree.meeting(probe).sorted()
-      == List.filled_by(count, i => i).filter(i => boxes[i].meets(probe))
+    below = if rng.chance(0.5) { Int(count) } else { rng.below(Int(count) + 1) }
+    expect tree.meeting(probe, below).sorted()
+      == List.filled_by(count, i => i).filter(i => i < below and boxes[i].meets(probe))
   }
 
   for i, corners in shapes {
-    expect corners.all(corner => tree.meeting(Bounds.around([corner], 0.0)).has(i))
+    expect corners.all(corner => tree.meeting(Bounds.around([corner], 0.0), count).has(i))
     expect corners.all(corner => tree.near(Point(corner.x + 0.5, corner.y), 0.5).has(i))
   }
 }
@@ -35,11 +36,11 @@ test "a point among slanted strips finds only its own, and a slanted stick only 
   })
 
   tree = tree_of(strips)
-  expect tree.meeting(Bounds.around([Point(540.0, 500.0)], 0.0)) == [40]
+  expect tree.meeting(Bounds.around([Point(540.0, 500.0)], 0.0), 100) == [40]
   expect tree.near(Point(540.5, 500.0), 0.1).sorted() == [40, 41]
   expect tree.near(Point(540.5, 500.0), 0.0) == []
-  expect tree.meeting(Bounds.around([Point(540.5, 500.0)], 0.0)) == []
-  expect tree.meeting(Bounds.around([Point(40.5, 0.0), Point(942.5, 900.0)], 0.0)).sorted()
+  expect tree.meeting(Bounds.around([Point(540.5, 500.0)], 0.0), 100) == []
+  expect tree.meeting(Bounds.around([Point(40.5, 0.0), Point(942.5, 900.0)], 0.0), 100).sorted()
     == [41, 42]
-  expect tree.meeting(Bounds.around([Point(F64.nan(), 500.0)], 0.0)) == []
+  expect tree.meeting(Bounds.around([Point(F64.nan(), 500.0)], 0.0), 100) == []
 }

@@ -21,11 +21,17 @@ internal fn Strata.new(take regions: List<Region>) -> Strata fails Problem {
   mosaics = regions.map(region => Mosaic(region))
   var items = List<(Bounds, Part)>()
   for stratum, region in regions { items.append(parts_of(stratum, region, mosaics[stratum])) }
-  parts = BoundsTree(items)
 
-  for later, region in regions {
+  // Pieces are ranked by stratum and edges come last, so a search for overlaps sees no edges.
+  parts = BoundsTree(items, part => if part.piece is none { regions.size } else { part.stratum })
+
+  for later in 1..regions.size {
     overlapped = shared_with_earlier(later, mosaics, parts).filter_map((earlier, area) => {
-      if area * 1e6 > min(region.area, regions[earlier].area) { some(earlier) } else { none }
+      if area * 1e6 > min(regions[later].area, regions[earlier].area) {
+        some(earlier)
+      } else {
+        none
+      }
     })
 
     if overlapped.min() is some(earlier) { fail :strata_overlap(later, earlier) }
@@ -61,8 +67,8 @@ fn shared_with_earlier(stratum: Int, mosaics: [Mosaic], parts: BoundsTree<Part>)
   mosaic = mosaics[stratum]
   var shared = Map<Int, F64>()
   for piece in 0..mosaic.pieces.size {
-    for other in parts.meeting(mosaic.bounds(piece, 0.0)) {
-      if other.stratum < stratum and other.piece is some(other_piece) {
+    for other in parts.meeting(mosaic.bounds(piece, 0.0), stratum) {
+      if other.piece is some(other_piece) {
         area = mosaic.shared_area(piece, mosaics[other.stratum], other_piece)
         shared.get_or_insert(other.stratum, 0.0) += area
       }

@@ -22,7 +22,9 @@ pub fn box(left: F64, low: F64, right: F64, high: F64, steps: Size = 1) -> List<
 pub fn Chart.region(self, angle: F64) -> Region {
   (cos, sin) = (angle.cos(), angle.sin())
   rings = @rings.map(ring => {
-    ring.map(at => Point(at.x * cos - at.y * sin + 500_000.0, at.x * sin + at.y * cos + 6_700_000.0))
+    ring.map(
+      at => Point(at.x * cos - at.y * sin + 500_000.0, at.x * sin + at.y * cos + 6_700_000.0)
+    )
   })
 
   Region(rings[0], rings[1..])

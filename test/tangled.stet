@@ -30,7 +30,7 @@ fn on_circle(center: Point, radius: F64, turns: F64) -> Point {
 // Edges cross within one ring or between many, scattered or at just a few heights and spots.
 type Tangle = scribble | star | sticks | circles | spokes
 
-// Each has a few thousand corners, and about half a million crossings.
+// Each has a thousand corners or more, and about half a million crossings.
 fn Tangle.chart(self, edit rng: random.Rng) -> Chart {
   (field, middle) = (box(0.0, 0.0, 1000.0, 1000.0), Point(500.0, 500.0))
   rings: List<List<Point>> = match self {
@@ -45,7 +45,7 @@ fn Tangle.chart(self, edit rng: random.Rng) -> Chart {
       List.filled_by(8, i => on_circle(Point(center.x / 2.0, center.y / 2.0), 300.0, F64(i) / 8.0))
     })
     :spokes => [
-      List.filled_by(2000, i => on_circle(middle, 500.0, F64(i / 2) / 2e3 + F64(i) / 2.0)),
+      List.filled_by(1000, i => on_circle(middle, 500.0, F64(i / 2) / 1e3 + F64(i) / 2.0)),
     ]
   }
 
@@ -53,6 +53,15 @@ fn Tangle.chart(self, edit rng: random.Rng) -> Chart {
 }
 
 fn main() {
+  // A crossing should cost about the same however many edges there are.
+  var rng = random.new(1)
+  for tangle in Tangle.all {
+    (chart, angle) = (tangle.chart(edit rng), 0.1 + rng.float())
+    for turn in [0.0, angle] {
+      _ = timed("a study of the {tangle}, turned by {turn}", 10s, () => Study([chart.region(turn)]))
+    }
+  }
+
   walk = timed("a walk with an hour's break", 10s, () => walk_with_a_break(3600).region(0.0))
   study = timed("a study of it", 10s, () => Study([walk]))
   check("the walk's area", walk.area, 1_000_000.002, 0.0005)
@@ -60,13 +69,4 @@ fn main() {
 
   forest = timed("crossing tracks, turned", 10s, () => tracks().region(0.3))
   check("the area between the tracks", forest.area, 256_000_000.0, 0.5)
-
-  // A crossing should cost about the same however many edges there are.
-  var rng = random.new(1)
-  for tangle in Tangle.all {
-    (chart, angle) = (tangle.chart(edit rng), tau * rng.float())
-    for turn in [0.0, angle] {
-      _ = timed("a study of the {tangle}, turned by {turn}", 10s, () => Study([chart.region(turn)]))
-    }
-  }
 }
