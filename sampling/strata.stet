@@ -26,15 +26,9 @@ internal fn Strata.new(take regions: List<Region>) -> Strata fails Problem {
   parts = BoundsTree(items, part => if part.piece is none { regions.size } else { part.stratum })
 
   for later in 1..regions.size {
-    overlapped = shared_with_earlier(later, mosaics, parts).filter_map((earlier, area) => {
-      if area * 1e6 > min(regions[later].area, regions[earlier].area) {
-        some(earlier)
-      } else {
-        none
-      }
-    })
-
-    if overlapped.min() is some(earlier) { fail :strata_overlap(later, earlier) }
+    if first_overlapped(later, regions, mosaics, parts) is some(earlier) {
+      fail :strata_overlap(later, earlier)
+    }
   }
 
   Strata { regions, parts }
@@ -62,20 +56,30 @@ fn parts_of(stratum: Int, region: Region, mosaic: Mosaic) -> List<(Bounds, Part)
 // crossing, apart from its tolerance.
 fn reach_of(region: Region) -> F64 { 2.0 * F64(slack) * region.lattice.unit }
 
-// Returns the area that a stratum shares with each earlier one that comes near it.
-fn shared_with_earlier(stratum: Int, mosaics: [Mosaic], parts: BoundsTree<Part>) -> Map<Int, F64> {
+// Returns the first earlier stratum that this one shares too much with. Once one does, only those
+// before it are measured further, since every piece of one stratum may cross every piece of
+// another.
+fn first_overlapped(
+  stratum: Int,
+  regions: [Region],
+  mosaics: [Mosaic],
+  parts: BoundsTree<Part>,
+) -> Int? {
   mosaic = mosaics[stratum]
-  var shared = Map<Int, F64>()
+  var shared = Map<Int, F64>(), first = stratum
   for piece in 0..mosaic.pieces.size {
-    for other in parts.meeting(mosaic.bounds(piece, 0.0), stratum) {
-      if other.piece is some(other_piece) {
-        area = mosaic.shared_area(piece, mosaics[other.stratum], other_piece)
-        shared.get_or_insert(other.stratum, 0.0) += area
+    for other in parts.meeting(mosaic.bounds(piece, 0.0), below: first) {
+      if other.stratum < first and other.piece is some(other_piece) {
+        edit area = shared.get_or_insert(other.stratum, 0.0)
+        area += mosaic.shared_area(piece, mosaics[other.stratum], other_piece)
+        if area * 1e6 > min(regions[stratum].area, regions[other.stratum].area) {
+          first = other.stratum
+        }
       }
     }
   }
 
-  shared
+  if first < stratum { first } else { none }
 }
 
 // Returns the first stratum that contains an object.
