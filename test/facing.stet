@@ -1,0 +1,50 @@
+// Times maps with long, straight sides, which are slow if their edges are kept in the wrong order.
+
+import survey { Lines, Placement, Point, Study }
+import ./maps { Chart, box, check, timed }
+
+// A closed path that's a little off a ring.
+fn fence(ring: [Point]) -> List<Point> {
+  (ring + [ring[0]]).map(at => Point(at.x + 0.003, at.y + 0.003))
+}
+
+fn count(lines: Lines, ring: [Point]) -> Int { lines.crossings(fence(ring), 0.01).size }
+
+fn check_count(title: Str, found: Int, expected: Int) { check(title, F64(found), F64(expected)) }
+
+fn nearly_level_sides() {
+  plot = Chart { rings: [box(0.0, 0.0, 20_000.0, 20_000.0, 50_000)] }.region(0.00001)
+  lines = Lines(plot, :spacing(0.27), Placement(0.0, 0.3, 0.3))
+  check_count("the number of segments", lines.segments.size, 103_467)
+  check_count(
+    "the count",
+    timed("a nearly level fence", 10s, () => count(lines, plot.outline)),
+    206_934,
+  )
+  if not timed("its corners", 10s, () => plot.outline.all(corner => plot.contains(corner))) {
+    panic("a corner is outside")
+  }
+
+  halves = [0.0, 10_000.0].map(low => {
+    Chart { rings: [box(0.0, low, 20_000.0, low + 10_000.0, 25_000)] }.region(0.00001)
+  })
+
+  upper = Study(copy halves).lines(1, :spacing(0.22), Placement(0.0, 0.3, 0.4))
+  check_count("the count", timed("in a study", 10s, () => count(upper, halves[1].outline)), 114_552)
+}
+
+fn slanted_ditches() {
+  ditches =
+    List.filled_by(2000, i => box(10.0 * F64(i) + 5.0, 100.0, 10.0 * F64(i) + 7.0, 19_900.0, 25))
+  timed("slanted ditches", 10s, () => {
+    fen = Chart { rings: [box(0.0, 0.0, 20_000.0, 20_000.0)] + ditches }.region(0.3)
+    check("the area", fen.area, 320_800_000.0, 0.5)
+    lines = Lines(fen, :spacing(280.0), Placement(0.0, 0.3, 0.25))
+    check_count("the count", fen.holes.sum(ditch => count(lines, ditch)), 250_202)
+  })
+}
+
+fn main() {
+  nearly_level_sides()
+  slanted_ditches()
+}
