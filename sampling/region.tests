@@ -1,4 +1,6 @@
+import math { pi, tau }
 import random
+import ../tests/shapes { box, turned }
 
 fn square(x: F64, y: F64, side: F64) -> List<Point> {
   [Point(x, y), Point(x + side, y), Point(x + side, y + side), Point(x, y + side)]
@@ -30,4 +32,68 @@ test "a region's lattice is turned only if a level line would meet many edges" {
   (level, upright) = (Region(zigzag), Region(zigzag.map(at => Point(at.y, at.x))))
   expect level.most_edges() < 20 and upright.most_edges() < 20
   expect upright.area == 9500.0 and level.area.is_near(9500.0, 1e-8)
+}
+
+fn in_steps(corners: [Point], steps: Size) -> List<Point> {
+  List.filled_by(corners.size * steps, i => {
+    (a, b) = (corners[i / steps], corners[(i / steps + 1) % corners.size])
+    share = F64(i % steps) / F64(steps)
+    Point(a.x + (b.x - a.x) * share, a.y + (b.y - a.y) * share)
+  })
+}
+
+// In a bad direction, a line along or across one of these meets a thousand edges or more.
+type Chart = triangle | ditches | long_ditches | terraces | comb
+
+// Returns the outline, and then the holes.
+fn Chart.rings(self) -> List<List<Point>> {
+  field = square(0.0, 0.0, 1000.0)
+  match self {
+    // Its sides run at 0, 1 and 2 radians.
+    :triangle => {
+      apex = Point(1000.0 * 2.0.sin() / 1.0.tan(), 1000.0 * 2.0.sin())
+      [in_steps([Point(0.0, 0.0), Point(1000.0, 0.0), apex], 2000)]
+    }
+    :ditches => [field] + List.filled_by(600, i => {
+      in_steps(box(F64(i) * 1.6 + 1.0, 5.0, F64(i) * 1.6 + 1.5, 995.0), 2)
+    })
+    :long_ditches => [box(0.0, 0.0, 10.0, 1000.0)] + List.filled_by(600, i => {
+      box(F64(i) * 0.016 + 0.1, 5.0, F64(i) * 0.016 + 0.105, 995.0)
+    })
+    // No edge runs the way that these do.
+    :terraces => [field] + List.filled_by(600, i => {
+      bank = List.filled_by(5, j => Point(F64(i) * 1.5 + [9.0, 19.0][j % 2], 10.0 + 245.0 * F64(j)))
+      bank + turned(bank.reversed(), 0.0, Point(0.5, 0.0))
+    })
+    :comb => {
+      teeth = List.filled_by(2401, i => Point(F64(i) * 0.4, [10.0, 1000.0][i % 2]))
+      [teeth + [Point(960.0, 0.0), Point(0.0, 0.0)]]
+    }
+  }
+}
+
+// How many edges contains looks at for a corner, on average over every seventh one.
+fn Region.edges_per_corner(self) -> Int {
+  corners = @outline + @holes.flat_map(hole => hole)
+  var edges = 0
+  for i in 0..corners.size by 7 {
+    _ = @ground.any_row(@lattice.locate(corners[i]).1, 0.0, rings => {
+      edges += rings.outline.size + rings.holes.sum(hole => hole.size)
+      true
+    })
+  }
+
+  edges * 7 / corners.size
+}
+
+test "whichever way a map faces, a point is tried against few of its edges" (
+  seed: u32,
+  chart: Chart,
+) {
+  var rng = random.new(seed)
+  round =
+    rng.choice([0.0, pi / 2.0, -1.0, -2.0, 1.0, tau * rng.float()]) else panic("there are six")
+  angle = round + (rng.float() - 0.5) * 10.0.powi(-rng.below(12))
+  rings = chart.rings().map(ring => turned(ring, angle, Point(500_000.0, 6_700_000.0)))
+  expect Region(rings[0], rings[1..]).edges_per_corner() < 500
 }
