@@ -3,6 +3,7 @@ import ../geometry/area { area_of }
 import ../geometry/comb { Comb }
 import ../geometry/edges { Node }
 import ../geometry/rings { Rings }
+import ./crowding { better_angle, length_of }
 import ./fingerprint { Fingerprint }
 import ./ground { Ground, is_stranded }
 import ./lattice { Lattice, margin }
@@ -11,12 +12,6 @@ import ./problem { Problem, check_points }
 
 // Below this, the area of a small frame would underflow an F64.
 const min_size = 1e-100
-
-// In radians. Maps seldom have long, straight edges at one of these, let alone at both.
-const oblique_angles = [1.0, 2.0]
-
-// With this few edges at a height, looking for a better angle would take longer than it saves.
-const few_edges = 32
 
 // What's inside an outline, and inside none of its holes.
 pub type Region {
@@ -46,8 +41,11 @@ pub fn Region.new(take outline: List<Point>, take holes: List<List<Point>> = [])
 
   (low, high) = box_around(outline)
   middle = Point((low.x + high.x) / 2.0, (low.y + high.y) / 2.0)
-  lattice = least_crowded(Lattice(middle, largest), outline, holes)
-  rings = lattice.rings(outline, holes)
+  var lattice = Lattice(middle, largest), rings = lattice.rings(outline, holes)
+  if better_angle(rings, extents(rings)) is some(angle) {
+    lattice = lattice.turned(angle)
+    rings = lattice.rings(outline, holes)
+  }
 
   // Rounding can open a sliver of area along any edge, but no probe would fit in it.
   square_units = area_of(rings)
@@ -102,36 +100,7 @@ fn box_around(corners: [Point]) -> (Point, Point) {
   (low, high)
 }
 
-// The area and contains both go through all the edges at a height, which for a long, level road are
-// most of them. So this turns the lattice if that's much quicker. Otherwise it's left level, where
-// round coordinates give an exact area.
-fn least_crowded(level: Lattice, outline: [Point], holes: [List<Point>]) -> Lattice {
-  var best = level, to_beat = crowding(level.rings(outline, holes)) / 8
-  for angle in oblique_angles {
-    if to_beat <= few_edges { break }
-    turned = level.turned(angle)
-    edges = crowding(turned.rings(outline, holes))
-    if edges < to_beat { (best, to_beat) = (turned, edges) }
-  }
-
-  best
-}
-
-// How many edges a level line through a corner meets, on average.
-fn crowding(rings: Rings) -> Int {
-  edges = rings.edges()
-  var heights = edges.flat_map(edge => [edge.from.v, edge.to.v])
-  heights.sort()
-  meetings = edges.sum(edge => {
-    heights.partition_point(v => v <= edge.to.v) - heights.partition_point(v => v < edge.from.v)
-  })
-
-  meetings / heights.size
-}
-
-fn length_of_edges(rings: Rings) -> F64 {
-  math.sum_of(extents(rings), ((run, rise)) => F64(run).hypot(F64(rise)))
-}
+fn length_of_edges(rings: Rings) -> F64 { math.sum_of(extents(rings), length_of) }
 
 // Returns how far each edge goes along u and v, within the box around the outline. A hole may reach
 // any distance outside that, where it has no bearing on the region.
