@@ -44,7 +44,29 @@ fn slanted_ditches() {
   })
 }
 
+// A finely drawn stand fills a hole in a forest. Their border may graze the pieces of either one.
+fn shared_border() {
+  stand = box(0.0, 0.0, 20_000.0, 20_000.0, 25_000)
+  charts = [
+    Chart { rings: [box(-30_000.0, -30_000.0, 50_000.0, 50_000.0), copy stand] },
+    Chart { rings: [stand] },
+  ]
+
+  var limit = 10s
+  for i, angle in [0.7, 0.0, 1e-9, 1e-5, 5e-4, 1e-3, 2e-3, 1e-2, 1.001, 1.57] {
+    start = Clock.monotonic()
+    timed("a shared border, turned by {angle}", limit, () => {
+      study = Study(charts.map(chart => chart.region(angle)))
+      lines = study.lines(1, :spacing(1.0), Placement(0.0, 0.3, 0.4))
+      check_count("the count", count(lines, study.strata()[1].outline), 0)
+    })
+
+    if i == 0 { limit = (Clock.monotonic() - start) * 4 + 1s }
+  }
+}
+
 fn main() {
+  shared_border()
   nearly_level_sides()
   slanted_ditches()
 }
