@@ -1,7 +1,6 @@
 // Finds which of many shapes may meet another, without trying them all. The boxes around them lie
 // at any angle, since upright ones around long, slanted strips would all overlap.
 
-import sorted { select_nth }
 import ./point { Point }
 
 // An item that's this many times the average size is kept apart from the rest.
@@ -21,17 +20,14 @@ fn Extent.length(self) -> F64 { @high - @low }
 
 fn Extent.meets(self, other: Extent) -> Bool { @low <= other.high and other.low <= @high }
 
-// How far some things reach together, and the sum of how far each one does.
-data Spread { all: Extent = Extent { low: F64.infinity(), high: -F64.infinity() }, sum: F64 = 0.0 }
+fn Extent.middle(self) -> F64 { (@low + @high) / 2.0 }
 
-fn Spread.add(edit self, extent: Extent) {
-  if extent.low < @all.low { @all.low = extent.low }
-  if extent.high > @all.high { @all.high = extent.high }
-  @sum += extent.length()
+const nowhere = Extent { low: F64.infinity(), high: -F64.infinity() }
+
+fn Extent.take_in(edit self, other: Extent) {
+  @low = if other.low < @low { other.low } else { @low }
+  @high = if other.high > @high { other.high } else { @high }
 }
-
-// How many of them a cut passes through, on average.
-fn Spread.crowding(self) -> F64 { @sum / @all.length() }
 
 // A box at any angle.
 internal type Bounds { axis: Direction, along: Extent, across: Extent }
@@ -49,13 +45,13 @@ internal fn Bounds.around(corners: [Point], margin: F64) -> Bounds {
     }
   }
 
-  var along = Spread {}, across = Spread {}
+  var along = nowhere, across = nowhere
   for corner in corners {
-    along.add(point_extent(corner, axis, margin))
-    across.add(point_extent(corner, axis.sideways(), margin))
+    along.take_in(point_extent(corner, axis, margin))
+    across.take_in(point_extent(corner, axis.sideways(), margin))
   }
 
-  Bounds { axis, along: along.all, across: across.all }
+  Bounds { axis, along, across }
 }
 
 fn point_extent(point: Point, direction: Direction, margin: F64) -> Extent {
@@ -66,14 +62,9 @@ fn point_extent(point: Point, direction: Direction, margin: F64) -> Extent {
 fn Bounds.extent(self, direction: Direction) -> Extent {
   cos = @axis.dot(direction.cos, direction.sin)
   sin = @axis.sideways().dot(direction.cos, direction.sin)
+  middle = cos * @along.middle() + sin * @across.middle()
   half = (cos.abs() * @along.length() + sin.abs() * @across.length()) / 2.0
-  Extent { low: @middle(direction) - half, high: @middle(direction) + half }
-}
-
-fn Bounds.middle(self, direction: Direction) -> F64 {
-  cos = @axis.dot(direction.cos, direction.sin)
-  sin = @axis.sideways().dot(direction.cos, direction.sin)
-  (cos * (@along.low + @along.high) + sin * (@across.low + @across.high)) / 2.0
+  Extent { low: middle - half, high: middle + half }
 }
 
 // If two boxes are apart, a side of one of them shows it.
@@ -99,7 +90,7 @@ internal fn BoundsTree.new<T: Plain>(
   BoundsTree { nodes }
 }
 
-// allow(deep-input): each level halves the items, or parts those of very different lengths.
+// allow(deep-input): each level about halves the items, how far they spread or how long they are.
 fn add_nodes<T: Plain>(
   edit nodes: List<Node<T>>,
   edit items: [(Bounds, T)],
@@ -116,26 +107,29 @@ fn add_nodes<T: Plain>(
   }
 
   longest = items.max_by(((bounds, _)) => bounds.along.length()) else panic("there are items")
-  axis = longest.0.axis
-  var along = Spread {}, across = Spread {}
+  (axis, most) = (longest.0.axis, longest.0.along.length())
+  var all = Group {}, size = 0.0, center = (0.0, 0.0)
+  share = 1.0 / F64(items.size)
   for (bounds, _) in items {
-    along.add(bounds.extent(axis))
-    across.add(bounds.extent(axis.sideways()))
+    (along, across) = (bounds.extent(axis), bounds.extent(axis.sideways()))
+    all.add(along, across)
+    size += share * (along.length() + across.length())
+    center = (center.0 + share * along.middle(), center.1 + share * across.middle())
   }
 
-  bounds = Bounds { axis, along: along.all, across: across.all }
+  bounds = Bounds { axis, along: all.along, across: all.across }
   nodes.push(Node { bounds, end: at, rank: 0, item: none })
 
   // A few long items would stretch all the boxes around the short ones, as a tangle's edges do
-  // among its pieces. Without those, the cut goes where it's likely to pass through fewer items.
-  limit = far_longer * (along.sum + across.sum) / F64(items.size)
-  var cut = if longest.0.along.length() > limit { put_first_over(edit items, limit) } else { 0 }
-  if not (0 < cut < items.size) {
-    direction = if along.crowding() < across.crowding() { axis } else { axis.sideways() }
-    cut = items.size / 2
-    select_nth(edit items, cut, (a, b) => a.0.middle(direction) < b.0.middle(direction))
+  // among its pieces.
+  var cut = if most > far_longer * size {
+    put_first(edit items, each => each.along.length() > far_longer * size)
+  } else {
+    (direction, middle) = better_cut(items, axis, center)
+    put_first(edit items, each => each.extent(direction).middle() < middle)
   }
 
+  if not (0 < cut < items.size) { cut = items.size / 2 }
   add_nodes(edit nodes, edit items[..cut], rank_of)
   second = nodes.size
   add_nodes(edit nodes, edit items[cut..], rank_of)
@@ -143,11 +137,42 @@ fn add_nodes<T: Plain>(
   nodes[at].rank = min(nodes[at + 1].rank, nodes[second].rank)
 }
 
-// Moves the items that are longer than a limit to the front, and returns how many there are.
-fn put_first_over<T>(edit items: [(Bounds, T)], limit: F64) -> Int {
+// Of the two cuts through the center, returns the one that leaves smaller boxes. That parts slivers
+// on opposite sides of a hole, whose boxes would be in the way of all that's in it.
+fn better_cut<T>(items: [(Bounds, T)], axis: Direction, center: (F64, F64)) -> (Direction, F64) {
+  var ends = [Group {}; 2], sides = [Group {}; 2]
+  for (bounds, _) in items {
+    (along, across) = (bounds.extent(axis), bounds.extent(axis.sideways()))
+    ends[Int(along.middle() < center.0)].add(along, across)
+    sides[Int(across.middle() < center.1)].add(along, across)
+  }
+
+  if ends[0].cost() + ends[1].cost() < sides[0].cost() + sides[1].cost() {
+    (axis, center.0)
+  } else {
+    (axis.sideways(), center.1)
+  }
+}
+
+// How far some items reach, and how many there are.
+data Group { along: Extent = nowhere, across: Extent = nowhere, count: F64 = 0.0 }
+
+fn Group.add(edit self, along: Extent, across: Extent) {
+  @along.take_in(along)
+  @across.take_in(across)
+  @count += 1.0
+}
+
+// A cut that leaves one side empty is no use.
+fn Group.cost(self) -> F64 {
+  if @count == 0.0 { F64.infinity() } else { @count * @along.length() * @across.length() }
+}
+
+// Moves the items that pass a test to the front, and returns how many there are.
+fn put_first<T>(edit items: [(Bounds, T)], passes: fn(Bounds) -> Bool) -> Int {
   var count = 0
   for i in 0..items.size {
-    if items[i].0.along.length() > limit {
+    if passes(items[i].0) {
       items.swap(i, count)
       count += 1
     }

@@ -44,3 +44,22 @@ test "a point among slanted strips finds only its own, and a slanted stick only 
     == [41, 42]
   expect tree.meeting(Bounds.around([Point(F64.nan(), 500.0)], 0.0), 100) == []
 }
+
+test "a stick in the gap between two stacks of slivers is tried against few boxes" {
+  slivers = List.filled_by(2000, i => {
+    (x, y) = (F64(i % 2) * 1100.0, F64(i / 2))
+    Bounds.around(
+      [Point(x, y), Point(x + 1000.0, y), Point(x + 1000.0, y + 1.0), Point(x, y + 1.0)],
+      0.0,
+    )
+  })
+
+  stick = Bounds.around([Point(1040.0, 0.0), Point(1060.0, 1000.0)], 0.0)
+  var tried = 0
+  found = tree_of(slivers).search(node => {
+    tried += 1
+    node.bounds.meets(stick)
+  })
+
+  expect found == [] and tried < 10
+}
