@@ -2,16 +2,53 @@ import ../geometry/area { trapezoids_of }
 import ../geometry/trapezoids { Spot, Trapezoid }
 import ./bounds { Bounds }
 import ./lattice { Lattice }
+import ./point { Point }
 import ./region { Region }
+
+// In radians. One of these is well away from every long side of a region.
+const other_angles = [0.2, 0.6, 1.0, 1.4, 1.8, 2.2, 2.6, 3.0]
+
+// A ring's direction is taken across this many corners, which evens out a ragged side.
+const chord = 16
+
+// For each corner. A circle comes to about 5, at any angle.
+const little_grazing = 8.0
 
 // A region that's cut into pieces.
 internal type Mosaic { lattice: Lattice, internal readonly pieces: List<Trapezoid> }
 
 // At map coordinates, the region's own lattice would round a narrow plot into its neighbor by more
-// than is allowed. So this takes a finer one, at the same angle.
+// than is allowed. So this takes a finer one, at the same angle unless that grazes the region's
+// sides.
 internal fn Mosaic.new(region: Region) -> Mosaic {
-  lattice = region.lattice.fitted_to(region.outline + region.holes.flat_map(hole => hole))
+  rings = [region.outline] + region.holes
+  corners = rings.flat_map(ring => ring)
+  var lattice = region.lattice.fitted_to(corners), least = grazing(lattice, rings)
+  for angle in other_angles {
+    if least <= little_grazing * F64(corners.size) { break }
+    turned = lattice.turned(angle)
+    overlaps = grazing(turned, rings)
+    if overlaps < least { (lattice, least) = (turned, overlaps) }
+  }
+
   Mosaic { lattice, pieces: trapezoids_of(lattice.rings(region.outline, region.holes)) }
+}
+
+// Each corner starts a piece. Along a side that's nearly level those are thin slivers, and the box
+// around a neighbor's piece reaches into many of them. This estimates how many, over all the
+// corners.
+fn grazing(lattice: Lattice, rings: [List<Point>]) -> F64 {
+  var total = 0.0
+  for ring in rings {
+    // A side has only so many corners, and one level chord mustn't outweigh all the others.
+    most = min(F64(ring.size) / 4.0, 1000.0)
+    for i in chord..ring.size {
+      (run, rise) = lattice.turn(ring[i].x - ring[i - chord].x, ring[i].y - ring[i - chord].y)
+      if rise != 0.0 { total += min((run / rise).abs(), most) }
+    }
+  }
+
+  total
 }
 
 internal fn Mosaic.bounds(self, piece: Int, margin: F64) -> Bounds {
