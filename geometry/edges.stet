@@ -52,7 +52,15 @@ pub fn inside(ring: [Edge], v: Int) -> List<Span> {
 pub fn surrounds(ring: [Edge], node: Node) -> Bool {
   claim result == is_inside(ring, node.u, node.v)
 
-  ring.count(edge => edge.from.v <= node.v < edge.to.v and edge.u_at(node.v) <= node.u) % 2 == 1
+  ring.count(edge => edge.from.v <= node.v < edge.to.v and edge.is_left_at(node)) % 2 == 1
+}
+
+fn Edge.is_left_at(self, node: Node) -> Bool {
+  require @from.v <= node.v < @to.v
+
+  claim result == is_left_of(self, node.u, node.v)
+
+  i128(@to.u - @from.u) * (node.v - @from.v) <= i128(node.u - @from.u) * (@to.v - @from.v)
 }
 
 // Returns the spans from the first crossing to the second, the third to the fourth, and so on.

@@ -13,6 +13,18 @@ pub data Rings { outline: List<Edge>, holes: List<List<Edge>> }
 
 pub fn Rings.edges(self) -> List<Edge> { @outline + @holes.flat_map(hole => hole) }
 
+// Filters the edges without copying them all first.
+pub fn Rings.edges_where(self, is_wanted: fn(Edge) -> Bool) -> List<Edge> {
+  var found = @outline.filter(is_wanted)
+  for hole in @holes {
+    for edge in hole {
+      if is_wanted(edge) { found.push(edge) }
+    }
+  }
+
+  found
+}
+
 // Returns the positions at height v that are in the region, with no margin.
 pub fn Rings.at_height(self, v: Int) -> List<Span> {
   claim is_tidy(result)

@@ -20,7 +20,7 @@ internal fn has_edge_within(ground: Ground, point: Point, distance: F64) -> Bool
   (u, v) = ground.lattice.locate(point)
   (spot, radius) = (Spot { u, v }, radius_for(distance / ground.lattice.unit))
   ground.any_row(v, radius, rings => {
-    edges = rings.edges().filter(edge => passes_within(edge, spot, radius))
+    edges = rings.edges_where(edge => passes_within(edge, spot, radius))
     any_candidate(edges, spot, node => distance_to(node, spot) <= radius and ground.has(node))
   })
 }
