@@ -6,6 +6,9 @@ import ./point { Point }
 // An item that's this many times the average size is kept apart from the rest.
 const far_longer = 16.0
 
+// Cutting this few would take longer than trying each one.
+const few_items = 6
+
 // A unit vector.
 data Direction { cos: F64, sin: F64 }
 
@@ -74,7 +77,7 @@ fn Bounds.is_faced_by(self, other: Bounds) -> Bool {
   @across.meets(other.extent(@axis.sideways())) and @along.meets(other.extent(@axis))
 }
 
-// Each node is followed by its two parts, and then end is the next node. A leaf holds one item.
+// Each node is followed by its parts, and then end is the next node. A leaf holds one item.
 // A node's rank is the lowest of its items'.
 data Node<T> { bounds: Bounds, end: Int, rank: Int, item: T? }
 
@@ -101,40 +104,41 @@ fn add_nodes<T: Plain>(
   claim terminates
 
   at = nodes.size
-  if items is [(bounds, item)] {
-    nodes.push(Node { bounds, end: at + 1, rank: rank_of(item), item })
-    return
-  }
-
   longest = items.max_by(((bounds, _)) => bounds.along.length()) else panic("there are items")
   (axis, most) = (longest.0.axis, longest.0.along.length())
-  var all = Group {}, size = 0.0, center = (0.0, 0.0)
+  var all = Group {}, size = 0.0, center = (0.0, 0.0), rank = Int.max_value()
   share = 1.0 / F64(items.size)
-  for (bounds, _) in items {
+  for (bounds, item) in items {
     (along, across) = (bounds.extent(axis), bounds.extent(axis.sideways()))
     all.add(along, across)
+    rank = min(rank, rank_of(item))
     size += share * (along.length() + across.length())
     center = (center.0 + share * along.middle(), center.1 + share * across.middle())
   }
 
   bounds = Bounds { axis, along: all.along, across: all.across }
-  nodes.push(Node { bounds, end: at, rank: 0, item: none })
+  nodes.push(Node { bounds, end: at, rank, item: none })
 
-  // A few long items would stretch all the boxes around the short ones, as a tangle's edges do
-  // among its pieces.
-  var cut = if most > far_longer * size {
-    put_first(edit items, each => each.along.length() > far_longer * size)
+  if items.size <= few_items {
+    for (own, item) in items {
+      nodes.push(Node { bounds: own, end: nodes.size + 1, rank: rank_of(item), item })
+    }
   } else {
-    (direction, middle) = better_cut(items, axis, center)
-    put_first(edit items, each => each.extent(direction).middle() < middle)
+    // A few long items would stretch all the boxes around the short ones, as a tangle's edges do
+    // among its pieces.
+    var cut = if most > far_longer * size {
+      put_first(edit items, each => each.along.length() > far_longer * size)
+    } else {
+      (direction, middle) = better_cut(items, axis, center)
+      put_first(edit items, each => each.extent(direction).middle() < middle)
+    }
+
+    if not (0 < cut < items.size) { cut = items.size / 2 }
+    add_nodes(edit nodes, edit items[..cut], rank_of)
+    add_nodes(edit nodes, edit items[cut..], rank_of)
   }
 
-  if not (0 < cut < items.size) { cut = items.size / 2 }
-  add_nodes(edit nodes, edit items[..cut], rank_of)
-  second = nodes.size
-  add_nodes(edit nodes, edit items[cut..], rank_of)
   nodes[at].end = nodes.size
-  nodes[at].rank = min(nodes[at + 1].rank, nodes[second].rank)
 }
 
 // Of the two cuts through the center, returns the one that leaves smaller boxes. That parts slivers
@@ -172,10 +176,10 @@ fn Group.cost(self) -> F64 {
 fn put_first<T>(edit items: [(Bounds, T)], passes: fn(Bounds) -> Bool) -> Int {
   var count = 0
   for i in 0..items.size {
-    if passes(items[i].0) {
-      items.swap(i, count)
-      count += 1
-    }
+    // Swapping either way is quicker than a branch that can't be predicted.
+    is_first = passes(items[i].0)
+    items.swap(i, count)
+    count += Int(is_first)
   }
 
   count
