@@ -74,6 +74,13 @@ pub fn Estimate.of<Quantity>(readings: [Reading<Quantity>]) -> Estimate fails Pr
   // Nobody is shown an error that rests on one placement.
   claim if succeeds and result.variation is not none { readings[0].draw != readings[1].draw }
 
+  // Readings that don't vary are their own mean, and have no error above 0.
+  claim if succeeds and readings.all(each => each.value.is_finite() and each.value == readings[0].value) {
+    result.value == readings[0].value and if result.variation is some(variation) {
+      variation.standard_deviation == 0.0 and variation.standard_error == 0.0
+    }
+  }
+
   if readings.is_empty() { fail :no_readings }
   if readings.find_where(each => each.region != readings[0].region) is some(i) {
     fail :other_region(i)

@@ -141,3 +141,23 @@ test "three readings of 3 crossings have an error of 0, and their total no degre
   expect varied.standard_error is some(error) and error.is_near(5.236, 0.0005)
   expect varied.degrees_of_freedom is some(freedom) and freedom.is_near(2.0, 1e-9)
 }
+
+fn expect_no_spread<Quantity>(region: Region, readings: [Reading<Quantity>]) {
+  (estimate, total) = (Estimate.of(readings), Study([copy region]).total(readings))
+  expect estimate.value == readings[0].value
+  expect estimate.variation == Variation { standard_deviation: 0.0, standard_error: 0.0 }
+  expect total.standard_error == 0.0 and total.degrees_of_freedom is none
+}
+
+test "equal readings of any kind, size and number have an error of exactly 0" (seed: u32) {
+  var rng = random.new(seed)
+  size = 10.0.powi(rng.between(-90, 90))
+  region = Region(box(0.0, 0.0, size, size))
+  (spacing, count) = (size * (0.1 + 0.05 * rng.float()), rng.below(20))
+  laid = List.filled_by(rng.between(2, 12), _ => Placement.draw(edit rng))
+  expect_no_spread(region, laid.map(at => Lines(region, :spacing(spacing), at).record(count)))
+  expect_no_spread(region, laid.map(at => Grid(region, :spacing(spacing), at).record(count)))
+  expect_no_spread(region, laid.map(at => {
+    Frames(region, :spacing(spacing), at, side: size / 20.0).record(count)
+  }))
+}
