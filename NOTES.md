@@ -25,6 +25,8 @@ None.
     that has a segment. In a study, rule 6 comes first, so only one stratum has it.
 12. Nothing further than the tolerance from the region counts, beyond rounding.
 13. A straight path crosses a line once at most, however many points it's given by.
+14. No map is slow just because of the way that it faces.
+15. Readings that are all equal never have an error above 0.
 
 ## Other rules
 - A hole may overlap other holes, or stick out of the outline. It takes away all that it covers.

@@ -62,9 +62,10 @@ a picture.
   `credit(object)` says which frame counts one. An object is a point, so for one with a shape use
   `counting_point(shape)`.
 - **`Estimate.of(readings)`** gives the mean as `value`. From two placements on, its `variation` has
-  a `standard_deviation` and a `standard_error`. Lines that all have the same turn give no
-  `variation`. Use fresh random numbers for each placement, and record every one, even if it missed
-  the region or found nothing. The first reading whose region isn't that of reading 0 is refused.
+  a `standard_deviation` and a `standard_error`, which are exactly 0 if the readings are all equal.
+  Lines that all have the same turn give no `variation`. Use fresh random numbers for each placement,
+  and record every one, even if it missed the region or found nothing.
+  The first reading whose region isn't that of reading 0 is refused.
   Regions are the same if their outlines and holes have equal corners in the same order, even if they
   were made separately.
 - **`estimate.interval(level)`** gives a confidence interval, as a study's total does below.
@@ -291,7 +292,7 @@ Proved about paths:
 Proved about estimates:
 - **An estimate** is given exactly when there's a reading, all are from one region, and no two are
   from the same placement. It has an error exactly when there are at least two, and they aren't all
-  lines in one direction.
+  lines in one direction. If the readings are all equal, that's its value, and any error is exactly 0.
 - **A total** is given exactly when each reading is from a stratum, each stratum has one, and no two
   are from the same placement. Each stratum's estimate is `Estimate.of` its own readings. The total
   has an error and an interval exactly when all of those have an error, and a plan only then. So none

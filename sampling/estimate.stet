@@ -75,10 +75,11 @@ pub fn Estimate.of<Quantity>(readings: [Reading<Quantity>]) -> Estimate fails Pr
   claim if succeeds and result.variation is not none { readings[0].draw != readings[1].draw }
 
   // Readings that don't vary are their own mean, and have no error above 0.
-  claim if succeeds and readings.all(each => each.value.is_finite() and each.value == readings[0].value) {
-    result.value == readings[0].value and if result.variation is some(variation) {
-      variation.standard_deviation == 0.0 and variation.standard_error == 0.0
-    }
+  claim if succeeds and readings.all(each => each.value == readings[0].value) {
+    result.value == readings[0].value
+      and if result.variation is some(variation) {
+        variation.standard_deviation == 0.0 and variation.standard_error == 0.0
+      }
   }
 
   if readings.is_empty() { fail :no_readings }
@@ -88,7 +89,7 @@ pub fn Estimate.of<Quantity>(readings: [Reading<Quantity>]) -> Estimate fails Pr
 
   check_placements(readings)
   values = readings.map(reading => reading.value)
-  mean = math.exact_sum(values) / F64(values.size)
+  mean = mean_of(values)
 
   // Lines in one direction all misjudge a path alike, so their spread says nothing of the error.
   has_error = values.size >= 2 and not readings.all(each => each.is_parallel_to(readings[0]))
@@ -124,12 +125,27 @@ pub fn Estimate.interval(self, level: F64) -> Interval? fails Problem {
   Interval(@value, (try @variation).standard_error, F64(@placements - 1), level)
 }
 
+// Dividing the sum of equal values needn't give that value back, and they'd all seem to be off it.
+fn mean_of(values: [F64]) -> F64 {
+  require values.size >= 1
+
+  if values.all(value => value == values[0]) { return values[0] }
+  math.exact_sum(values) / F64(values.size)
+}
+
 fn variation_of(values: [F64], mean: F64) -> Variation {
   require values.size >= 2
 
+  claim if values.all(value => value == mean) {
+    result.standard_deviation == 0.0 and result.standard_error == 0.0
+  }
+
   // hypot adds up the squares without overflowing or underflowing.
   var distance = 0.0
-  for value in values { distance = distance.hypot(value - mean) }
+  for value in values {
+    if value != mean { distance = distance.hypot(value - mean) }
+  }
+
   standard_deviation = distance / F64(values.size - 1).sqrt()
   Variation { standard_deviation, standard_error: standard_deviation / F64(values.size).sqrt() }
 }
