@@ -32,6 +32,7 @@ internal fn steps_of(lattice: Lattice, path: [Point], tolerance: F64) -> List<St
 
   blur = blur_of(lattice, path, tolerance)
   var steps = List<Step>()
+  steps.reserve(path.size)
   for i in 1..path.size {
     invariant if climbs(lattice, path) {
       goes_up(steps)
@@ -90,12 +91,14 @@ fn settle(height: F64, v: F64, blur: F64) -> F64 {
 // beyond the lattice.
 fn blur_of(lattice: Lattice, path: [Point], tolerance: F64) -> F64 {
   claim result >= 8.0
-  claim if tolerance == 0.0 and lattice.unit > 0.0 { result == 8.0 }
+  claim if tolerance == 0.0 { result == 8.0 }
+
+  per_length = 2.0 * F64(margin) * F64.epsilon() / lattice.unit
+  if not (tolerance * per_length > F64(margin)) { return F64(margin) }
 
   var furthest = 0.0
   for point in path { furthest = max(furthest, max(point.x.abs(), point.y.abs())) }
-  units = min(furthest, tolerance) / lattice.unit
-  F64(margin).max_ignoring_nan(2.0 * F64(margin) * F64.epsilon() * units)
+  F64(margin).max_ignoring_nan(min(furthest, tolerance) * per_length)
 }
 
 spec fn stands_for(height: F64, v: F64, blur: F64) -> Bool {

@@ -19,6 +19,8 @@ const finest_step = 1e-5
 // Returns the angle to turn a lattice by, or none unless that's much quicker. Round coordinates
 // give an exact area if it's left level. The extents say how far each edge runs and rises.
 internal fn better_angle(rings: Rings, extents: [(Int, Int)]) -> F64? {
+  if F64(extents.size) <= few_edges { return none }
+
   census = Census(rings, extents)
   level = census.try_angle(0.0)
   if level.edges <= few_edges { return none }
