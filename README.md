@@ -64,15 +64,21 @@ a picture.
 - **`Estimate.of(readings)`** gives the mean as `value`. From two placements on, its `variation` has
   a `standard_deviation` and a `standard_error`, which are exactly 0 if the readings are all equal.
   Lines that all have the same turn give no `variation`. Use fresh random numbers for each placement,
-  and record every one, even if it missed the region or found nothing.
-  The first reading whose region isn't that of reading 0 is refused.
-  Regions are the same if their outlines and holes have equal corners in the same order, even if they
-  were made separately.
+  and record every one, even if it missed the region or found nothing. The first reading whose region
+  isn't that of reading 0 is refused. Regions are the same if their outlines and holes have equal
+  corners in the same order, even if they were made separately.
 - **`estimate.interval(level)`** gives a confidence interval, as a study's total does below.
 
 An object on an edge is in the region only if some of the region comes right up to it. So it counts on
 an ordinary edge, at a sharp corner, on a slit and where a seam ends at the region. It doesn't where
 two holes abut, or on the outline where a lake was cut off.
+
+**Some frames may hold none of the region.** Frames are kept along a seam where two holes abut, and where
+a hole runs along the outline, even in open water. Nothing marks them, and they count nothing, so the
+estimate is still right. But they waste a visit, and a map that's mostly abutting holes can get
+thousands of times its budget. To avoid them, draw holes that abut as one ring, and cut a hole that's on
+the outline out of the outline itself. Or let each hole reach past the seam or the outline by more than
+a frame's diagonal.
 
 Bad input fails with a `Problem`, which prints as a message.
 
@@ -88,9 +94,21 @@ one meets, so on the map below the finest take 10 s and 2 GB or more.
 
 For a coast and 5,000 lakes with 200,000 corners in all, making the region, or laying 5 million points
 or a million frames, each takes about 0.2 s, and `contains` takes 2 µs, or about ten times that on a
-seam. Both making a region and `contains` are slowest when a line in any direction would cross a large
-share of the edges. A star with 40,000 ragged corners takes 1 or 2 s to make, and twice the corners
-take four times as long.
+seam. So it goes with long, straight sides, or thousands of ditches that run one way. Turning a map
+makes it a few times slower at most. The exception is a grid of crossing tracks, which is made about
+ten times quicker when it's exactly level.
+
+These kinds of map are slow, whichever way they face:
+- **Edges that cross each other very often.** Each million crossings takes under 1 s in a region, about
+  3 s in a study, and about 15 s and 800 MB where two strata share them. An hour of GPS jitter at one spot
+  has 1.5 million, so it's worth leaving out.
+- **A line in any direction crosses thousands of edges,** as on a ragged star, or where long ditches or
+  tracks run in several directions. `contains` then takes about 10 µs for each thousand edges on such a
+  line. So does an object near an edge in a tally or a study, and a crossing that needs its tolerance
+  takes two or three times that. A star with 80,000 ragged corners takes 0.6 s to make, and twice the
+  corners take up to four times as long.
+- **A pattern's rows cross thousands of edges each.** Laying 10,000 frames across 20,000 ditches takes
+  3 s, and along them 0.02 s.
 
 ## A path that's a little off the edge
 
@@ -210,7 +228,8 @@ point, and never count one that's across the border, even if it's inside your fr
 mend a count afterward, so if the program does the counting, lay the patterns with the study.
 
 For 1,000 strata with 200,000 corners in all, making the study takes about 1 s, and `stratum_of` takes
-1 to 4 µs, whether they're blocks, slanted strips or rings.
+1 to 4 µs, whether they're blocks, slanted strips or rings. Refusing strata that overlap takes about as
+long as making the study would.
 
 ## Rounding
 
@@ -292,7 +311,7 @@ Proved about paths:
 Proved about estimates:
 - **An estimate** is given exactly when there's a reading, all are from one region, and no two are
   from the same placement. It has an error exactly when there are at least two, and they aren't all
-  lines in one direction. If the readings are all equal, that's its value, and any error is exactly 0.
+  lines in one direction. If the readings are all equal, it has their value, and any error is exactly 0.
 - **A total** is given exactly when each reading is from a stratum, each stratum has one, and no two
   are from the same placement. Each stratum's estimate is `Estimate.of` its own readings. The total
   has an error and an interval exactly when all of those have an error, and a plan only then. So none
@@ -316,7 +335,7 @@ The compiler also checks that laying a pattern depends on nothing but its argume
 
 Three things are checked at run time, by a panic: that every corner fits on the lattice, that a ring
 crosses each line an even number of times, and that a placement's numbers convert to whole steps.
-A study and a tolerance have a few more, for steps that can't fail unless there's a bug.
+A region, a study and a tolerance have a few more, for steps that can't fail unless there's a bug.
 Indexes and overflow keep their guards too, where those aren't proved.
 
 The rest is only tested:
@@ -328,7 +347,8 @@ The rest is only tested:
   no region on either side, or where the line runs along it.
 - That a stretch of path on a line counts like a single point on it.
 - A region's area, budgets, `counting_point`, and which regions, spacings and sides are refused.
-- That a survey takes about as long whichever way its map faces, and however far a hole sticks out.
+- That no map is slow for the way that it faces or how far a hole sticks out, and the times for maps
+  whose edges cross and for strata that overlap.
 - What `record` makes of a count, that estimates are right on average, and that the standard error
   matches their real spread.
 - Which strata are refused as overlapping, a study's area, and which reading or stratum a refusal

@@ -179,3 +179,13 @@ test "a budget of frames that just fills a plot tiles it" (seed: u32, scale: Sca
   expect Frames(plot, :budget(budget), placement, side * (1.0 + 1e-7)) fails :frames_overlap(_)
   expect Frames(plot, :budget(budget), placement, side * (1.0 - 1e-7)).side < frames.spacing
 }
+
+// README.md gives this way to draw a lake in two halves, or one that's on the outline.
+test "holes that reach past a seam by a frame's diagonal leave no frames along it" (seed: u32) {
+  var rng = random.new(seed)
+  halves: List<List<Point>> = [box(-8.0, 20.0, 58.0, 80.0), box(42.0, 20.0, 80.0, 80.0)]
+  region = Region(box(0.0, 0.0, 100.0, 100.0), halves)
+  for frame in Frames(region, :spacing(5.0), Placement.draw(edit rng)).frames {
+    expect not frame.corners.all(corner => corner.x < 79.0 and 21.0 < corner.y < 79.0)
+  }
+}
