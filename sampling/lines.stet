@@ -271,6 +271,8 @@ spec fn Lines.are_crossings_of(
   found: [Point],
   passes: [Pass],
 ) -> Bool {
+  opaque
+
   end = Pass { step: Int.max_value(), line: 0 }
   @are_crossings_before(path, steps, tolerance, found, passes, end)
     and if @is_straight(path) { are_on_different_lines(passes) }
