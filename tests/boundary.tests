@@ -57,6 +57,18 @@ test "a track is crossed where it follows the edge" {
   }
 }
 
+test "the README's first survey prints what it says" {
+  ditch = path_of([(20.0, 20.0), (180.0, 140.0), (380.0, 140.0)])
+  var rng = random.new(1)
+  readings = List.filled_by(10, _ => {
+    lines = Lines(field(), :spacing(25.0), Placement.draw(edit rng))
+    lines.record(lines.crossings(ditch).size)
+  })
+
+  expect "{Estimate.of(readings)}"
+    == "428.0419990516093 ± 46.996453901767985 (standard error, from 10 placements)"
+}
+
 test "a shore's length and a track's are right on average" {
   shift = each(Point(0.0, 0.0), Point(512_345.6, 6_712_345.7))
   region = field(shift)
@@ -82,6 +94,17 @@ test "a path isn't crossed where two holes abut" {
   expect lines.crossings(path_of([(20.0, 0.0), (20.0, 100.0)])).size == 5
   expect lines.crossings(path_of([(50.0, 0.0), (50.0, 100.0)]))
     == path_of([(50.0, 10.0), (50.0, 90.0)])
+}
+
+test "a hole that's given twice, once in each direction, is one hole with one shore" {
+  hole = box(40.0, 40.0, 60.0, 60.0)
+  region = Region(box(0.0, 0.0, 100.0, 100.0), [hole, hole.reversed()])
+  expect region.area == 9600.0
+  expect region.contains(Point(40.0, 50.0)) and not region.contains(Point(50.0, 50.0))
+
+  lines = Lines(region, :spacing(10.0), Placement(0.0, 0.5, 0.0))
+  expect lines.segments.size == 12 and lines.length().is_near(960.0, 1e-9)
+  expect lines.crossings(closed(hole)).size == 4
 }
 
 fn between(a: Point, b: Point, fraction: F64) -> Point {

@@ -49,6 +49,19 @@ test "the same random numbers at another spacing aren't a second placement" {
   expect Estimate.of([reading(shifted(0.5), 7), wider.record(2)]) fails :repeated_placement(1)
 }
 
+test "readings with different spacings weigh the same" {
+  region = Region(box(0.0, 0.0, 100.0, 100.0))
+  estimate = Estimate.of([
+    Grid(region, :spacing(10.0), Placement(0.1, 0.2, 0.3)).record(40),
+    Grid(region, :spacing(20.0), Placement(0.4, 0.5, 0.6)).record(12),
+  ])
+
+  expect estimate.value == 4400.0
+  expect estimate.variation is some(variation)
+    and variation.standard_deviation.is_near(565.685, 0.0005)
+    and variation.standard_error.is_near(400.0, 1e-9)
+}
+
 // Of this path, 80 is in the region. It's straight, so only a fair turn gets that right.
 fn survey_straight_path(edit rng: random.Rng, placements: Size) -> Estimate {
   region = courtyard()

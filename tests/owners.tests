@@ -28,6 +28,12 @@ test "a border with none of the earlier stratum beside it belongs to the later o
   expect owners(study, [Point(100.0, 50.0), Point(80.0, 50.0), Point(90.0, 50.0)]) == [1, 0, 2]
 }
 
+test "a sliver that two strata share is in the area twice, and its objects are the first one's" {
+  study = Study([west(), Region(box(99.99999, 0.0, 300.0, 100.0))])
+  expect study.area.is_near(30_000.001, 1e-9)
+  expect owners(study, [Point(99.999995, 50.0), Point(100.000005, 50.0)]) == [0, 1]
+}
+
 test "a point that's far away, or isn't a number, is in no stratum" {
   expect woods().stratum_of(Point(50.0, each(1e100, 1e308, F64.infinity(), F64.nan()))) is none
 }

@@ -4,6 +4,7 @@ import math { pi }
 import random
 import survey { Lines, Placement, Point, Region, Study }
 import ./shapes { Scale, box, turned }
+import ./woods { woods }
 
 fn square() -> Region { Region(box(0.0, 0.0, 100.0, 100.0)) }
 
@@ -116,4 +117,31 @@ test "a path that weaves by a little more than rounding is crossed each time" (
   plot = Plot.draw(edit rng, scale)
   path = List.filled_by(100, i => plot.point(0.2 + F64(i) / 200.0, [20.0, -2.0][i % 2]))
   expect plot.lines.crossings(path).size == 99
+}
+
+// Each of these follows the level line at y = 45 from inside the square to outside it.
+fn joins_above_outside() -> List<Point> {
+  [Point(50.0, 40.0), Point(50.0, 45.0), Point(120.0, 45.0), Point(120.0, 50.0)]
+}
+
+fn joins_above_inside() -> List<Point> {
+  [Point(50.0, 50.0), Point(50.0, 45.0), Point(120.0, 45.0), Point(120.0, 40.0)]
+}
+
+fn expect_either_way(lines: Lines, path: [Point], expected: [Point]) {
+  expect lines.crossings(path) == expected and lines.crossings(path.reversed()) == expected
+}
+
+test "a stretch on a line counts only if it joins the higher-numbered side in the region" {
+  lines = Lines(square(), :spacing(10.0), Placement(0.0, 0.5, 0.0))
+  expect_either_way(lines, joins_above_outside(), [])
+  expect_either_way(lines, joins_above_inside(), [Point(50.0, 45.0)])
+}
+
+test "a stretch on a line belongs to the stratum where it joins the higher-numbered side" {
+  lines = [0, 1].map(stratum => woods().lines(stratum, :spacing(10.0), Placement(0.0, 0.5, 0.0)))
+  expect_either_way(lines[0], joins_above_outside(), [])
+  expect_either_way(lines[1], joins_above_outside(), [Point(120.0, 45.0)])
+  expect_either_way(lines[0], joins_above_inside(), [Point(50.0, 45.0)])
+  expect_either_way(lines[1], joins_above_inside(), [])
 }

@@ -30,6 +30,22 @@ test "a total adds up its strata's values and squared errors, in any order" (see
   expect "{total}".ends_with("(standard error, from 2 strata)")
 }
 
+test "each stratum may have its own spacing and its own size of frame" {
+  study = woods()
+  total = study.total([
+    study.frames(0, :spacing(20.0), Placement(0.1, 0.1, 0.1), side: 5.0).record(3),
+    study.frames(0, :spacing(20.0), Placement(0.2, 0.2, 0.2), side: 5.0).record(5),
+    study.frames(1, :spacing(30.0), Placement(0.3, 0.3, 0.3), side: 10.0).record(10),
+    study.frames(1, :spacing(30.0), Placement(0.4, 0.4, 0.4), side: 10.0).record(14),
+  ])
+
+  expect is_about(total.strata[0], 64.0, 16.0) and is_about(total.strata[1], 108.0, 18.0)
+  expect total.value == 172.0
+  expect total.standard_error is some(error) and error.is_near(24.083, 0.0005)
+  expect total.degrees_of_freedom is some(freedom) and freedom.is_near(1.973, 0.0005)
+  expect total.plan(15.0) == [3, 4]
+}
+
 test "a total has an interval, and so has each of its strata" {
   total = woods().total(cover())
   expect total.strata == [Estimate.of(cover()[..3]), Estimate.of(cover()[3..])]
