@@ -1,7 +1,7 @@
 // The pieces that a region is cut into, for measuring how much of it another one covers. They're in
 // units of the lattice, but their corners may fall between its nodes.
 
-pub data Spot { u: F64, v: F64 }
+import ./spot { Spot }
 
 // A stretch of the level line at height v.
 pub data Rung { v: F64, left: F64, right: F64 }
@@ -17,10 +17,10 @@ pub fn Trapezoid.mean_width(self) -> F64 {
 // These go counterclockwise. Two of them are equal for a triangle.
 pub fn Trapezoid.corners(self) -> [Spot; 4] {
   [
-    Spot { u: @bottom.left, v: @bottom.v },
-    Spot { u: @bottom.right, v: @bottom.v },
-    Spot { u: @top.right, v: @top.v },
-    Spot { u: @top.left, v: @top.v },
+    Spot(@bottom.left, @bottom.v),
+    Spot(@bottom.right, @bottom.v),
+    Spot(@top.right, @top.v),
+    Spot(@top.left, @top.v),
   ]
 }
 
@@ -46,10 +46,12 @@ fn clip(shape: [Spot], depth: fn(Spot) -> F64) -> List<Spot> {
     after = depth(to)
     if (before < 0.0) != (after < 0.0) {
       // Dividing last keeps round numbers exact.
-      kept.push(Spot {
-        u: from.u + (to.u - from.u) * before / (before - after),
-        v: from.v + (to.v - from.v) * before / (before - after),
-      })
+      kept.push(
+        Spot(
+          from.u + (to.u - from.u) * before / (before - after),
+          from.v + (to.v - from.v) * before / (before - after),
+        )
+      )
     }
 
     if after >= 0.0 { kept.push(to) }

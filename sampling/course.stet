@@ -2,27 +2,28 @@
 // side to side, and a wider line would just move that to its edge. So a path is taken to keep its
 // height until it has really moved.
 
-import ./lattice { Lattice, margin }
+import ./lattice { Ends, Lattice, margin }
 import ./point { Point }
 
 // The located ends of a step, and the heights that say which side of a line each is on.
-internal data Step { from: (F64, F64), to: (F64, F64), from_height: F64, to_height: F64 }
+internal data Step { ends: Ends, from_height: F64, to_height: F64 }
 
 internal fn steps_of(lattice: Lattice, path: [Point], tolerance: F64) -> List<Step> {
   claim result.size == max(path.size - 1, 0)
   claim every i, step in result {
-    identical((step.from, step.to), lattice.locate_step(path[i], path[i + 1], tolerance))
+    identical(step.ends, lattice.locate_step(path[i], path[i + 1], tolerance))
   }
 
   // Nothing but rounding is smoothed away.
   claim every step in result {
     blur = blur_of(lattice, path, tolerance)
-    stands_for(step.from_height, step.from.1, blur) and stands_for(step.to_height, step.to.1, blur)
+    stands_for(step.from_height, step.ends.from.v, blur)
+      and stands_for(step.to_height, step.ends.to.v, blur)
   }
 
   // A point has one height for both of its steps, so no crossing falls between them.
   claim every i in 1..result.size {
-    if identical(result[i].from, result[i - 1].to) {
+    if identical(result[i].ends.from, result[i - 1].ends.to) {
       identical(result[i].from_height, result[i - 1].to_height)
     }
   }
@@ -37,20 +38,20 @@ internal fn steps_of(lattice: Lattice, path: [Point], tolerance: F64) -> List<St
     invariant if climbs(lattice, path) {
       goes_up(steps)
         and if steps.last() is some(last) {
-          every k in i - 1..path.size { last.to_height <= lattice.locate(path[k]).1 + 8.0 }
+          every k in i - 1..path.size { last.to_height <= lattice.locate(path[k]).v + 8.0 }
         }
     }
 
     invariant if descends(lattice, path) {
       goes_down(steps)
         and if steps.last() is some(last) {
-          every k in i - 1..path.size { lattice.locate(path[k]).1 <= last.to_height + 8.0 }
+          every k in i - 1..path.size { lattice.locate(path[k]).v <= last.to_height + 8.0 }
         }
     }
 
-    (from, to) = lattice.locate_step(path[i - 1], path[i], tolerance)
-    spec before = lattice.locate(path[i - 1]).1
-    spec after = lattice.locate(path[i]).1
+    ends = lattice.locate_step(path[i - 1], path[i], tolerance)
+    spec before = lattice.locate(path[i - 1]).v
+    spec after = lattice.locate(path[i]).v
     prove every a: F64 {
       every b: F64 {
         if a <= b { a <= b + 8.0 and a + 8.0 <= b + 8.0 }
@@ -60,11 +61,11 @@ internal fn steps_of(lattice: Lattice, path: [Point], tolerance: F64) -> List<St
     }
 
     prove if climbs(lattice, path) or descends(lattice, path) {
-      before <= from.1 <= to.1 <= after or after <= to.1 <= from.1 <= before
+      before <= ends.from.v <= ends.to.v <= after or after <= ends.to.v <= ends.from.v <= before
     }
 
-    from_height = settle(steps.last()?.to_height else from.1, from.1, blur)
-    to_height = settle(from_height, to.1, blur)
+    from_height = settle(steps.last()?.to_height else ends.from.v, ends.from.v, blur)
+    to_height = settle(from_height, ends.to.v, blur)
     prove if climbs(lattice, path) {
       from_height <= to_height and if steps.last() is some(last) { last.to_height <= from_height }
     }
@@ -73,7 +74,7 @@ internal fn steps_of(lattice: Lattice, path: [Point], tolerance: F64) -> List<St
       to_height <= from_height and if steps.last() is some(last) { from_height <= last.to_height }
     }
 
-    steps.push(Step { from, to, from_height, to_height })
+    steps.push(Step { ends, from_height, to_height })
   }
 
   steps
@@ -108,13 +109,13 @@ spec fn stands_for(height: F64, v: F64, blur: F64) -> Bool {
 // The path never heads back down by more than the margin.
 internal spec fn climbs(lattice: Lattice, path: [Point]) -> Bool {
   every i, point in path {
-    every j in 0..=i { lattice.locate(path[j]).1 <= lattice.locate(point).1 + 8.0 }
+    every j in 0..=i { lattice.locate(path[j]).v <= lattice.locate(point).v + 8.0 }
   }
 }
 
 internal spec fn descends(lattice: Lattice, path: [Point]) -> Bool {
   every i, point in path {
-    every j in 0..=i { lattice.locate(point).1 <= lattice.locate(path[j]).1 + 8.0 }
+    every j in 0..=i { lattice.locate(point).v <= lattice.locate(path[j]).v + 8.0 }
   }
 }
 

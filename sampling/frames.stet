@@ -2,6 +2,7 @@ import math { pi }
 import ../geometry/cells { Cell, Cells, Clipped }
 import ../geometry/comb { Period }
 import ../geometry/rings { Rings }
+import ../geometry/spot { Spot }
 import ./estimate { Number, Reading }
 import ./lattice { Lattice, margin, slack }
 import ./layout { Effort, Layout, allows_grid, check_grid_work, to_period }
@@ -148,10 +149,10 @@ fn corners_of(cell: Cell, cells: Cells, lattice: Lattice) -> [Point; 4] {
   (us, vs) = (cells.columns.tooth(cell.column), cells.rows.tooth(cell.row))
   (left, right, low, high) = (F64(us.start), F64(us.end), F64(vs.start), F64(vs.end))
   [
-    lattice.point(left, low),
-    lattice.point(right, low),
-    lattice.point(right, high),
-    lattice.point(left, high),
+    lattice.point(Spot(left, low)),
+    lattice.point(Spot(right, low)),
+    lattice.point(Spot(right, high)),
+    lattice.point(Spot(left, high)),
   ]
 }
 
@@ -277,10 +278,10 @@ spec fn are_drawn(frames: [Frame], kept: [Clipped], cells: Cells, lattice: Latti
 spec fn are_corners_of(corners: [Point; 4], cell: Cell, cells: Cells, lattice: Lattice) -> Bool {
   (left, low) = (cells.columns.start(cell.column), cells.rows.start(cell.row))
   (right, high) = (left + cells.columns.width, low + cells.rows.width)
-  identical(corners[0], lattice.point(F64(left), F64(low)))
-    and identical(corners[1], lattice.point(F64(right), F64(low)))
-    and identical(corners[2], lattice.point(F64(right), F64(high)))
-    and identical(corners[3], lattice.point(F64(left), F64(high)))
+  identical(corners[0], lattice.point(Spot(F64(left), F64(low))))
+    and identical(corners[1], lattice.point(Spot(F64(right), F64(low))))
+    and identical(corners[2], lattice.point(Spot(F64(right), F64(high))))
+    and identical(corners[3], lattice.point(Spot(F64(left), F64(high))))
 }
 
 spec fn is_index_of(indexes: Map<Cell, Size>, kept: [Clipped]) -> Bool {

@@ -1,6 +1,7 @@
 import math { pi }
 import ../geometry/clipping { clip_grid, is_clipped_grid }
 import ../geometry/edges { Node }
+import ../geometry/spot { Spot }
 import ./estimate { Area, Reading }
 import ./fingerprint { Fingerprint }
 import ./lattice { Lattice, margin }
@@ -51,7 +52,7 @@ pub fn Grid.new(region: Region, effort: Effort, placement: Placement) -> Grid fa
   check_grid_work(region, spacing)
   (rows, columns) = (layout.comb(placement.across, 1), layout.comb(placement.along, 1))
   nodes = clip_grid(layout.rings, rows, columns, margin)
-  points = nodes.map(node => layout.lattice.point(F64(node.u), F64(node.v)))
+  points = nodes.map(node => layout.lattice.point(Spot(F64(node.u), F64(node.v))))
   Grid { points, spacing: layout.spacing(), placement, region: region.fingerprint }
 }
 
@@ -64,6 +65,6 @@ pub fn Grid.record(self, hits: Int) -> Reading<Area> fails Problem {
 
 spec fn are_at(points: [Point], nodes: [Node], lattice: Lattice) -> Bool {
   points.size == nodes.size and every i, node in nodes {
-    identical(points[i], lattice.point(F64(node.u), F64(node.v)))
+    identical(points[i], lattice.point(Spot(F64(node.u), F64(node.v))))
   }
 }

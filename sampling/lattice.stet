@@ -3,6 +3,7 @@
 import math
 import ../geometry/edges { Coordinate, Edge, Node, is_closed, joins, ring_through }
 import ../geometry/rings { Rings }
+import ../geometry/spot { Spot }
 import ./point { Point }
 
 // The trip to the lattice and back moves a point by less than 4 units. Lines and points keep this
@@ -44,22 +45,24 @@ internal fn Lattice.fitted_to(self, corners: [Point]) -> Lattice {
 
 // Returns the node that's nearest to a point, or none if the point is beyond the lattice.
 internal fn Lattice.node(self, point: Point) -> Node? {
-  (u, v) = @locate(point)
-  Node { u: try nearest(u), v: try nearest(v) }
+  spot = @locate(point)
+  Node { u: try nearest(spot.u), v: try nearest(spot.v) }
 }
 
 internal fn nearest(units: F64) -> Coordinate? { Coordinate.of(try units.round().to_int()) }
 
-// Returns a point's u and v, before they're rounded.
-internal fn Lattice.locate(self, point: Point) -> (F64, F64) {
-  @turn((point.x - @origin.x) / @unit, (point.y - @origin.y) / @unit)
+// Returns where a point is on the lattice, before it's rounded.
+internal fn Lattice.locate(self, point: Point) -> Spot {
+  (u, v) = @turn((point.x - @origin.x) / @unit, (point.y - @origin.y) / @unit)
+  Spot { u, v }
 }
 
 // Locates a spot of another lattice, without rounding it to a point on the way.
-internal fn Lattice.locate_from(self, other: Lattice, u: F64, v: F64) -> (F64, F64) {
+internal fn Lattice.locate_from(self, other: Lattice, spot: Spot) -> Spot {
   origin = Point(other.origin.x - @origin.x, other.origin.y - @origin.y)
-  offset = Lattice { ..other, origin }.point(u, v)
-  @turn(offset.x / @unit, offset.y / @unit)
+  offset = Lattice { ..other, origin }.point(spot)
+  (u, v) = @turn(offset.x / @unit, offset.y / @unit)
+  Spot { u, v }
 }
 
 // Turns a vector from the map's axes to the lattice's.
@@ -67,27 +70,24 @@ internal fn Lattice.turn(self, x: F64, y: F64) -> (F64, F64) {
   (x * @cos + y * @sin, y * @cos - x * @sin)
 }
 
+internal data Ends { from: Spot, to: Spot }
+
 // Locates both ends of a step. An end that's too far out to be located finely is first moved along
 // the step, to a spot that's still more than the tolerance outside every region on the lattice.
-internal fn Lattice.locate_step(
-  self,
-  from: Point,
-  to: Point,
-  tolerance: F64,
-) -> ((F64, F64), (F64, F64)) {
-  claim is_far(@locate(from), @horizon(tolerance)) or identical(result.0, @locate(from))
-  claim is_far(@locate(to), @horizon(tolerance)) or identical(result.1, @locate(to))
-  claim if @locate(from).1 <= @locate(to).1 {
-    @locate(from).1 <= result.0.1 <= result.1.1 <= @locate(to).1
+internal fn Lattice.locate_step(self, from: Point, to: Point, tolerance: F64) -> Ends {
+  claim is_far(@locate(from), @horizon(tolerance)) or identical(result.from, @locate(from))
+  claim is_far(@locate(to), @horizon(tolerance)) or identical(result.to, @locate(to))
+  claim if @locate(from).v <= @locate(to).v {
+    @locate(from).v <= result.from.v <= result.to.v <= @locate(to).v
   }
 
-  claim if @locate(to).1 <= @locate(from).1 {
-    @locate(to).1 <= result.1.1 <= result.0.1 <= @locate(from).1
+  claim if @locate(to).v <= @locate(from).v {
+    @locate(to).v <= result.to.v <= result.from.v <= @locate(from).v
   }
 
   horizon = @horizon(tolerance)
-  start = @locate_end(from, to, @locate(to).1, horizon)
-  (start, @locate_end(to, from, start.1, horizon))
+  start = @locate_end(from, to, @locate(to).v, horizon)
+  Ends { from: start, to: @locate_end(to, from, start.v, horizon) }
 }
 
 // How many units from the origin a step has to be followed.
@@ -100,35 +100,34 @@ internal fn Lattice.locate_on_step(
   from: Point,
   to: Point,
   tolerance: F64,
-) -> (F64, F64) {
-  ((u, v), (start, end)) = (@locate(point), @locate_step(from, to, tolerance))
-  length = (end.0 - start.0).hypot(end.1 - start.1)
+) -> Spot {
+  Spot { u, v } = @locate(point)
+  Ends { from: start, to: end } = @locate_step(from, to, tolerance)
+  length = (end.u - start.u).hypot(end.v - start.v)
   if length == 0.0 { return start }
 
-  (run, rise) = ((end.0 - start.0) / length, (end.1 - start.1) / length)
-  along = ((u - start.0) * run + (v - start.1) * rise).clamp(0.0, length)
-  (start.0 + along * run, start.1 + along * rise)
+  (run, rise) = ((end.u - start.u) / length, (end.v - start.v) / length)
+  along = ((u - start.u) * run + (v - start.v) * rise).clamp(0.0, length)
+  Spot(start.u + along * run, start.v + along * rise)
 }
 
 // The step's other end is at the height other_v.
-fn Lattice.locate_end(self, end: Point, other: Point, other_v: F64, horizon: F64) -> (F64, F64) {
+fn Lattice.locate_end(self, end: Point, other: Point, other_v: F64, horizon: F64) -> Spot {
   located = @locate(end)
   if not is_far(located, horizon) or end == other { return located }
 
   // Rounding mustn't take it above or below both ends, or a level step could cross its own line.
-  (u, v) = @pull_in(end, other, horizon)
-  (low, high) = if located.1 <= other_v { (located.1, other_v) } else { (other_v, located.1) }
-  (u, v.max_ignoring_nan(low).min_ignoring_nan(high))
+  Spot { u, v } = @pull_in(end, other, horizon)
+  (low, high) = if located.v <= other_v { (located.v, other_v) } else { (other_v, located.v) }
+  Spot(u, v.max_ignoring_nan(low).min_ignoring_nan(high))
 }
 
 // Whether a located point is beyond the horizon, where it may have been rounded by many units.
-fn is_far(located: (F64, F64), horizon: F64) -> Bool {
-  max(located.0.abs(), located.1.abs()) > horizon
-}
+fn is_far(located: Spot, horizon: F64) -> Bool { max(located.u.abs(), located.v.abs()) > horizon }
 
 // Goes by the line's direction and its exact distance from the origin, which are as fine for far
 // points as for near ones.
-fn Lattice.pull_in(self, end: Point, other: Point, horizon: F64) -> (F64, F64) {
+fn Lattice.pull_in(self, end: Point, other: Point, horizon: F64) -> Spot {
   length = (other.x - end.x).hypot(other.y - end.y)
   (run, rise) = @turn((other.x - end.x) / length, (other.y - end.y) / length)
   twice_area = math.exact_dot(
@@ -136,14 +135,15 @@ fn Lattice.pull_in(self, end: Point, other: Point, horizon: F64) -> (F64, F64) {
     [other.y, other.x, @origin.y, @origin.x, end.y, end.x],
   )
 
-  (u, v) = @locate(end)
+  Spot { u, v } = @locate(end)
   along = (u * run + v * rise).clamp(-horizon, horizon)
   aside = twice_area / length / @unit
-  (along * run + aside * rise, along * rise - aside * run)
+  Spot(along * run + aside * rise, along * rise - aside * run)
 }
 
 // The opposite of locate.
-internal fn Lattice.point(self, u: F64, v: F64) -> Point {
+internal fn Lattice.point(self, spot: Spot) -> Point {
+  Spot { u, v } = spot
   Point(@origin.x + (u * @cos - v * @sin) * @unit, @origin.y + (u * @sin + v * @cos) * @unit)
 }
 

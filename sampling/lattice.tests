@@ -28,7 +28,7 @@ test "the trip to the lattice and back moves a point by less than half of the ma
     for _ in 0..200 {
       point = somewhere(edit rng, largest)
       node = lattice.node(point) else panic("the lattice holds every such point")
-      back = lattice.point(F64(node.u), F64(node.v))
+      back = lattice.point(Spot(F64(node.u), F64(node.v)))
       expect (back.x - point.x).hypot(back.y - point.y) / lattice.unit < F64(margin) / 2.0
     }
   }
@@ -44,7 +44,7 @@ test "points that are within a margin on one lattice are within the slack on ano
       point = somewhere(edit rng, largest)
       beside = Point(point.x + reach, point.y + if rng.chance(0.5) { reach } else { -reach })
       (a, b) = (lattice.locate(point), lattice.locate(beside))
-      expect max((a.0 - b.0).abs(), (a.1 - b.1).abs()) + F64(margin) < F64(slack)
+      expect max((a.u - b.u).abs(), (a.v - b.v).abs()) + F64(margin) < F64(slack)
     }
   }
 }

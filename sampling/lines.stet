@@ -1,11 +1,12 @@
 import math { pi }
 import ../geometry/clipping { Track, are_clipped_lines, clip_lines, is_extended }
 import ../geometry/spans { Span, is_tidy }
+import ../geometry/spot { Spot }
 import ./course { Step, climbs, descends, steps_of }
 import ./estimate { Length, Reading }
 import ./fingerprint { Fingerprint }
 import ./ground { Ground }
-import ./lattice { Lattice, margin, slack }
+import ./lattice { Ends, Lattice, margin, slack }
 import ./layout { Effort, Layout, allows_lines, check_line_work, to_period }
 import ./nearness { has_edge_within }
 import ./placement { Placement }
@@ -78,8 +79,8 @@ pub fn Lines.new(region: Region, effort: Effort, placement: Placement) -> Lines 
           + track.spans[..i].map(each => segment_of(each, track.v, line, layout.lattice)),
       )
 
-      start = layout.lattice.point(F64(span.start), F64(track.v))
-      end = layout.lattice.point(F64(span.end - 1), F64(track.v))
+      start = layout.lattice.point(Spot(F64(span.start), F64(track.v)))
+      end = layout.lattice.point(Spot(F64(span.end - 1), F64(track.v)))
       segments.push(Segment { start, end, line })
     }
   }
@@ -114,8 +115,8 @@ spec fn segments_of(tracks: [Track], lattice: Lattice) -> [Segment] {
 
 spec fn segment_of(span: Span, v: Int, line: Int, lattice: Lattice) -> Segment {
   Segment {
-    start: lattice.point(F64(span.start), F64(v)),
-    end: lattice.point(F64(span.end - 1), F64(v)),
+    start: lattice.point(Spot(F64(span.start), F64(v))),
+    end: lattice.point(Spot(F64(span.end - 1), F64(v))),
     line,
   }
 }
@@ -170,8 +171,8 @@ pub fn Lines.crossings(self, path: [Point], tolerance: F64 = 0.0) -> List<Point>
 
       track = @tracks[line]
       spec pass = Pass { step: i, line }
-      u = crossing_u(track, step.from, step.to)
-      point = @lattice.point(u, F64(track.v))
+      u = crossing_u(track, step.ends)
+      point = @lattice.point(Spot(u, F64(track.v)))
       if not (has(track, u) or @tolerates(track, point, tolerance)) { continue }
       if @gives_up(point, path[i], path[i + 1], tolerance) { continue }
 
@@ -237,14 +238,15 @@ fn lines_between(tracks: [Track], a: F64, b: F64) -> Span {
 fn top_of(track: Track) -> F64 { F64(track.v) + F64(margin) }
 
 // Returns where a step passes a line, or its nearer end if that's only on the line by rounding.
-fn crossing_u(track: Track, a: (F64, F64), b: (F64, F64)) -> F64 {
-  claim identical(result, u_between(a, b, track))
+fn crossing_u(track: Track, ends: Ends) -> F64 {
+  claim identical(result, u_between(ends, track))
 
-  ((low_u, low_v), (high_u, high_v)) = if a.1 <= b.1 { (a, b) } else { (b, a) }
+  Ends { from, to } = ends
+  (low, high) = if from.v <= to.v { (from, to) } else { (to, from) }
   v = F64(track.v)
-  if v <= low_v { return low_u }
-  if high_v <= v { return high_u }
-  low_u + (high_u - low_u) * ((v - low_v) / (high_v - low_v))
+  if v <= low.v { return low.u }
+  if high.v <= v { return high.u }
+  low.u + (high.u - low.u) * ((v - low.v) / (high.v - low.v))
 }
 
 fn has(track: Track, u: F64) -> Bool {
@@ -309,8 +311,8 @@ spec fn Lines.must_cross(self, path: [Point], steps: [Step], tolerance: F64, pas
 
   (from, to) = (path[pass.step], path[pass.step + 1])
   (step, track) = (steps[pass.step], @tracks[pass.line])
-  u = u_between(step.from, step.to, track)
-  point = @lattice.point(u, F64(track.v))
+  u = u_between(step.ends, track)
+  point = @lattice.point(Spot(u, F64(track.v)))
   changes_side(step.from_height, step.to_height, track)
     and (reaches(track, u)
       or (tolerance > 0.0 and track.spans.size > 0 and has_edge_within(@ground, point, tolerance)))
@@ -327,7 +329,7 @@ spec fn Lines.is_crossing(
 ) -> Bool {
   if not @must_cross(path, steps, tolerance, pass) { return false }
   (step, track) = (steps[pass.step], @tracks[pass.line])
-  identical(point, @lattice.point(u_between(step.from, step.to, track), F64(track.v)))
+  identical(point, @lattice.point(Spot(u_between(step.ends, track), F64(track.v))))
 }
 
 spec fn can_place(steps: [Step]) -> Bool {
@@ -353,11 +355,11 @@ spec fn changes_side(a: F64, b: F64, track: Track) -> Bool {
   (a > F64(track.v) + 8.0) != (b > F64(track.v) + 8.0)
 }
 
-spec fn u_between(a: (F64, F64), b: (F64, F64), track: Track) -> F64 {
-  (low, high) = if a.1 <= b.1 { (a, b) } else { (b, a) }
-  if F64(track.v) <= low.1 { return low.0 }
-  if high.1 <= F64(track.v) { return high.0 }
-  low.0 + (high.0 - low.0) * ((F64(track.v) - low.1) / (high.1 - low.1))
+spec fn u_between(ends: Ends, track: Track) -> F64 {
+  (low, high) = if ends.from.v <= ends.to.v { (ends.from, ends.to) } else { (ends.to, ends.from) }
+  if F64(track.v) <= low.v { return low.u }
+  if high.v <= F64(track.v) { return high.u }
+  low.u + (high.u - low.u) * ((F64(track.v) - low.v) / (high.v - low.v))
 }
 
 spec fn reaches(track: Track, u: F64) -> Bool {

@@ -1,5 +1,5 @@
 import ../geometry/area { trapezoids_of }
-import ../geometry/trapezoids { Spot, Trapezoid }
+import ../geometry/trapezoids { Trapezoid }
 import ./bounds { Bounds }
 import ./lattice { Lattice }
 import ./point { Point }
@@ -52,7 +52,7 @@ fn grazing(lattice: Lattice, rings: [List<Point>]) -> F64 {
 }
 
 internal fn Mosaic.bounds(self, piece: Int, margin: F64) -> Bounds {
-  Bounds.around(@pieces[piece].corners().map(spot => @lattice.point(spot.u, spot.v)), margin)
+  Bounds.around(@pieces[piece].corners().map(spot => @lattice.point(spot)), margin)
 }
 
 // Returns the area that a piece of this mosaic shares with a piece of another.
@@ -67,8 +67,7 @@ internal fn Mosaic.shared_area(self, piece: Int, other: Mosaic, other_piece: Int
 
 fn Mosaic.area_in(self, piece: Int, other: Mosaic, other_piece: Int) -> F64 {
   square_units = @pieces[piece].area_in(other.pieces[other_piece], spot => {
-    (u, v) = other.lattice.locate_from(@lattice, spot.u, spot.v)
-    Spot { u, v }
+    other.lattice.locate_from(@lattice, spot)
   })
 
   square_units * @lattice.unit * @lattice.unit

@@ -1,9 +1,9 @@
 // Whether a region comes near a point that's outside it. Being near an edge isn't enough, since any
 // stretch of one may have no region on either side. So this proposes the places on the edges that
-// could be nearest, and asks the region about each. A spot is in the lattice's units.
+// could be nearest, and asks the region about each.
 
 import ../geometry/edges { Edge, Node }
-import ../geometry/trapezoids { Spot }
+import ../geometry/spot { Spot }
 import ./ground { Ground }
 import ./lattice { Lattice, margin, nearest, slack }
 import ./point { Point }
@@ -17,9 +17,8 @@ internal fn has_edge_within(ground: Ground, point: Point, distance: F64) -> Bool
     }
   }
 
-  (u, v) = ground.lattice.locate(point)
-  (spot, radius) = (Spot { u, v }, radius_for(distance / ground.lattice.unit))
-  ground.any_row(v, radius, rings => {
+  (spot, radius) = (ground.lattice.locate(point), radius_for(distance / ground.lattice.unit))
+  ground.any_row(spot.v, radius, rings => {
     edges = rings.edges_where(edge => passes_within(edge, spot, radius))
     any_candidate(edges, spot, node => distance_to(node, spot) <= radius and ground.has(node))
   })
@@ -28,7 +27,7 @@ internal fn has_edge_within(ground: Ground, point: Point, distance: F64) -> Bool
 // Whether the endless line through a point would have a segment in the region, which takes a margin
 // of it on each side. The line's angle is in radians.
 internal fn meets_line(ground: Ground, point: Point, angle: F64) -> Bool {
-  (u, v) = ground.lattice.locate(point)
+  Spot { u, v } = ground.lattice.locate(point)
   (run, rise) = ground.lattice.turn(angle.cos(), angle.sin())
   [-F64(margin), F64(margin)].all(aside => {
     ground.any_row(v, F64.infinity(), rings => {
@@ -104,7 +103,7 @@ fn node_along(edge: Edge, fraction: F64) -> Node {
 
 // Rounding may add 32 units, and 8 epsilons of the distance.
 spec fn is_within(lattice: Lattice, node: Node, point: Point, distance: F64) -> Bool {
-  (u, v) = lattice.locate(point)
+  Spot { u, v } = lattice.locate(point)
   (F64(node.u) - u).hypot(F64(node.v) - v)
     <= distance / lattice.unit * (1.0 + 8.0 * F64.epsilon()) + 32.0
 }

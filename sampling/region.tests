@@ -77,7 +77,7 @@ fn Region.edges_per_corner(self) -> Int {
   corners = @outline + @holes.flat_map(hole => hole)
   var edges = 0
   for i in 0..corners.size by 7 {
-    _ = @ground.any_row(@lattice.locate(corners[i]).1, 0.0, rings => {
+    _ = @ground.any_row(@lattice.locate(corners[i]).v, 0.0, rings => {
       edges += rings.outline.size + rings.holes.sum(hole => hole.size)
       true
     })

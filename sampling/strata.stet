@@ -1,5 +1,6 @@
 // The regions of a study, and which of them are where.
 
+import ../geometry/spot { Spot }
 import ./bounds { Bounds, BoundsTree }
 import ./lattice { margin, slack }
 import ./mosaic { Mosaic }
@@ -120,11 +121,11 @@ internal fn Stratum.gives_up(self, crossing: Crossing) -> Bool {
 fn would_count(region: Region, crossing: Crossing) -> Bool {
   // The point was rounded on another lattice, which may be far coarser. The step wasn't.
   lattice = region.lattice.turned(crossing.angle)
-  (u, v) = lattice.locate_on_step(crossing.point, crossing.from, crossing.to, crossing.tolerance)
+  spot = lattice.locate_on_step(crossing.point, crossing.from, crossing.to, crossing.tolerance)
   out = F64(slack - margin)
   [(0.0, 0.0), (out, out), (out, -out), (-out, out), (-out, -out)].any(
-    ((along, across)) => region.contains(lattice.point(u + along, v + across))
-  ) or would_tolerate(region, lattice.point(u, v), crossing)
+    ((along, across)) => region.contains(lattice.point(Spot(spot.u + along, spot.v + across)))
+  ) or would_tolerate(region, lattice.point(spot), crossing)
 }
 
 // A line that misses the region has no crossings there, so the later stratum has to keep this one.
