@@ -1,6 +1,6 @@
 // Cuts a region into trapezoids, by moving a level line up across it and keeping the edges that it
-// meets in order. The line stops at each corner and each crossing, and deals only with the edges
-// that change places there.
+// meets in order. The line stops at each corner and each intersection, and deals only with the
+// edges that change places there.
 
 import ./edges { Edge, Node }
 import ./rings { Rings }
@@ -27,9 +27,9 @@ data End { node: Node, side: Int }
 type Gap { side: Int, ring: Int, depth: Int, since: Height }
 
 // Two neighboring sides, and where they change places.
-data Crossing { at: Height, left: Int, right: Int }
+data Intersection { at: Height, left: Int, right: Int }
 
-fn is_lower(a: Crossing, b: Crossing) -> Bool {
+fn is_lower(a: Intersection, b: Intersection) -> Bool {
   a.at.corner < b.at.corner or (a.at.corner == b.at.corner and a.at.above < b.at.above)
 }
 
@@ -43,12 +43,12 @@ type Sweep {
   gaps: List<Gap> = [],
   places: List<Int?>,
   // Some of these may no longer be neighbors.
-  crossings: Heap<Crossing> = Heap(),
+  intersections: Heap<Intersection> = Heap(),
   finished: List<Trapezoid> = [],
 }
 
 // The trapezoids don't overlap. Each goes on up for as long as it's between the same two sides, so
-// there are one or two for each corner and each crossing.
+// there are one or two for each corner and each intersection.
 pub fn visit_trapezoids(rings: Rings, visit: fn(Trapezoid)) {
   var sides = sides_of(rings.outline, 0)
   for i, hole in rings.holes { sides.append(sides_of(hole, i + 1)) }
@@ -90,8 +90,9 @@ fn sides_of(edges: [Edge], ring: Int) -> List<Side> {
 fn Sweep.rise_to(edit self, v: Int) {
   if @reached > 0 and @now.corner == v { return }
 
-  while @crossings.peek() is some(crossing) and crossing.at.corner < v {
-    Crossing { at, left, right } = @crossings.pop(is_lower) else panic("there's a first one")
+  while @intersections.peek() is some(intersection) and intersection.at.corner < v {
+    Intersection { at, left, right } =
+      @intersections.pop(is_lower) else panic("there's a first one")
     if @places[left] is some(place) and @places[right] == place + 1 {
       @now.above = max(@now.above, at.above)
       @shift(place, place + 1)
@@ -221,7 +222,7 @@ fn Sweep.watch(edit self, place: Int) {
   (low, high) = (@heights[next - 1], @heights[next])
   apart = max(width_at(a, b, low), 0.0)
   at = Height { corner: low, above: F64(high - low) * (apart / (apart - width_at(a, b, high))) }
-  @crossings.push(Crossing { at, left, right }, is_lower)
+  @intersections.push(Intersection { at, left, right }, is_lower)
 }
 
 fn Sweep.depth_before(self, place: Int) -> Int {

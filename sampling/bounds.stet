@@ -77,25 +77,25 @@ fn Bounds.is_faced_by(self, other: Bounds) -> Bool {
   @across.meets(other.extent(@axis.sideways())) and @along.meets(other.extent(@axis))
 }
 
-// Each node is followed by its parts, and then end is the next node. A leaf holds one item.
-// A node's rank is the lowest of its items'.
-data Node<T> { bounds: Bounds, end: Int, rank: Int, item: T? }
+// Each branch is followed by its parts, and then end is the next branch. A leaf holds one item.
+// A branch's rank is the lowest of its items'.
+data Branch<T> { bounds: Bounds, end: Int, rank: Int, item: T? }
 
-internal type BoundsTree<T> { nodes: List<Node<T>> }
+internal type BoundsTree<T> { branches: List<Branch<T>> }
 
 // A search can pass over all the items from some rank up, however many of them are in its way.
 internal fn BoundsTree.new<T: Plain>(
   take items: List<(Bounds, T)>,
   rank_of: fn(T) -> Int,
 ) -> BoundsTree<T> {
-  var nodes = List<Node<T>>()
-  if not items.is_empty() { add_nodes(edit nodes, edit items, rank_of) }
-  BoundsTree { nodes }
+  var branches = List<Branch<T>>()
+  if not items.is_empty() { add_branches(edit branches, edit items, rank_of) }
+  BoundsTree { branches }
 }
 
 // allow(deep-input): each level about halves the items, how far they spread or how long they are.
-fn add_nodes<T: Plain>(
-  edit nodes: List<Node<T>>,
+fn add_branches<T: Plain>(
+  edit branches: List<Branch<T>>,
   edit items: [(Bounds, T)],
   rank_of: fn(T) -> Int,
 ) {
@@ -103,7 +103,7 @@ fn add_nodes<T: Plain>(
 
   claim terminates
 
-  at = nodes.size
+  at = branches.size
   longest = items.max_by(((bounds, _)) => bounds.along.length()) else panic("there are items")
   (axis, most) = (longest.0.axis, longest.0.along.length())
   var all = Group {}, size = 0.0, center = (0.0, 0.0), rank = Int.max_value()
@@ -117,11 +117,11 @@ fn add_nodes<T: Plain>(
   }
 
   bounds = Bounds { axis, along: all.along, across: all.across }
-  nodes.push(Node { bounds, end: at, rank, item: none })
+  branches.push(Branch { bounds, end: at, rank, item: none })
 
   if items.size <= few_items {
     for (own, item) in items {
-      nodes.push(Node { bounds: own, end: nodes.size + 1, rank: rank_of(item), item })
+      branches.push(Branch { bounds: own, end: branches.size + 1, rank: rank_of(item), item })
     }
   } else {
     // A few long items would stretch all the boxes around the short ones, as a tangle's edges do
@@ -134,11 +134,11 @@ fn add_nodes<T: Plain>(
     }
 
     if not (0 < cut < items.size) { cut = items.size / 2 }
-    add_nodes(edit nodes, edit items[..cut], rank_of)
-    add_nodes(edit nodes, edit items[cut..], rank_of)
+    add_branches(edit branches, edit items[..cut], rank_of)
+    add_branches(edit branches, edit items[cut..], rank_of)
   }
 
-  nodes[at].end = nodes.size
+  branches[at].end = branches.size
 }
 
 // Of the two cuts through the center, returns the one that leaves smaller boxes. That parts slivers
@@ -187,26 +187,26 @@ fn put_first<T>(edit items: [(Bounds, T)], passes: fn(Bounds) -> Bool) -> Int {
 
 // Returns the items below a rank whose boxes meet another, in no particular order.
 internal fn BoundsTree.meeting<T: Plain>(self, bounds: Bounds, below: Int) -> List<T> {
-  @search(node => node.rank < below and node.bounds.meets(bounds))
+  @search(branch => branch.rank < below and branch.bounds.meets(bounds))
 }
 
 // Returns all those whose boxes would hold a point if they were a margin larger. It's much quicker.
 internal fn BoundsTree.near<T: Plain>(self, point: Point, margin: F64) -> List<T> {
-  @search(node => {
-    bounds = node.bounds
+  @search(branch => {
+    bounds = branch.bounds
     bounds.across.meets(point_extent(point, bounds.axis.sideways(), margin))
       and bounds.along.meets(point_extent(point, bounds.axis, margin))
   })
 }
 
-fn BoundsTree.search<T: Plain>(self, is_wanted: fn(Node<T>) -> Bool) -> List<T> {
+fn BoundsTree.search<T: Plain>(self, is_wanted: fn(Branch<T>) -> Bool) -> List<T> {
   var found = List<T>(), at = 0
-  while @nodes.get(at) is some(node) {
-    if is_wanted(node) {
-      if node.item is some(item) { found.push(item) }
+  while @branches.get(at) is some(branch) {
+    if is_wanted(branch) {
+      if branch.item is some(item) { found.push(item) }
       at += 1
     } else {
-      at = node.end
+      at = branch.end
     }
   }
 

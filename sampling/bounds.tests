@@ -56,9 +56,9 @@ test "a stick in the gap between two stacks of slivers is tried against few boxe
 
   stick = Bounds.around([Point(1040.0, 0.0), Point(1060.0, 1000.0)], 0.0)
   var tried = 0
-  found = tree_of(slivers).search(node => {
+  found = tree_of(slivers).search(branch => {
     tried += 1
-    node.bounds.meets(stick)
+    branch.bounds.meets(stick)
   })
 
   expect found == [] and tried < 10

@@ -8,7 +8,7 @@ import ../geometry/rows {
 }
 import ./lattice { Lattice, margin }
 import ./seams {
-  is_at_seam, is_beside, may_be_seam, reach, same_seam, spots_beside, spots_between_edges,
+  is_at_seam, is_beside, may_be_seam, nodes_beside, nodes_between_edges, reach, same_seam,
 }
 
 internal type Ground {
@@ -46,8 +46,8 @@ internal fn Ground.has(self, node: Node) -> Bool {
 
   proof same_seam(row, @rings, @strips, node)
   not may_be_seam(row.rings, node)
-    or spots_beside(node).any(spot => @is_clear(spot))
-    or spots_between_edges(row.rings, node).any(spot => @is_clear(spot))
+    or nodes_beside(node).any(other => @is_clear(other))
+    or nodes_between_edges(row.rings, node).any(other => @is_clear(other))
 }
 
 // Whether a node is in the region with the margin to spare, which no node in a sliver is.
@@ -88,9 +88,9 @@ fn Ground.row_nearest(self, v: F64) -> Int {
   (strip - F64(@rows[0].tooth)).to_int_clamped(0, @rows.size - 1)
 }
 
-// The node is at a seam, and neither it nor any of the spots beside it is clear.
+// The node is at a seam, and neither it nor any of the nodes beside it is clear.
 internal spec fn is_stranded(rings: Rings, node: Node) -> Bool {
-  is_at_seam(rings, node) and every spot: Node {
-    if is_beside(spot, node) { not rings.is_clear(spot.u, spot.v, spot.v, margin + 1) }
+  is_at_seam(rings, node) and every other: Node {
+    if is_beside(other, node) { not rings.is_clear(other.u, other.v, other.v, margin + 1) }
   }
 }

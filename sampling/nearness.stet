@@ -58,7 +58,7 @@ fn any_candidate(edges: [Edge], spot: Spot, passes: fn(Node) -> Bool) -> Bool {
 
   for i, edge in edges {
     for other in edges[..i] {
-      if crossing_of(edge, other) is some(node) and passes(node) { return true }
+      if intersection_of(edge, other) is some(node) and passes(node) { return true }
     }
   }
 
@@ -75,9 +75,9 @@ fn nearest_on(edge: Edge, spot: Spot) -> Node {
   node_along(edge, (along / (run * run + rise * rise)).clamp(0.0, 1.0))
 }
 
-// Returns none if the edges don't cross, or only meet at an end. Exact areas keep the crossing in
+// Returns none if the edges don't cross, or only meet at an end. Exact areas keep the answer in
 // its place, however shallow the angle is.
-fn crossing_of(edge: Edge, other: Edge) -> Node? {
+fn intersection_of(edge: Edge, other: Edge) -> Node? {
   (before, after) = (twice_area(other, edge.from), twice_area(other, edge.to))
   if before * after < 0.0 and twice_area(edge, other.from) * twice_area(edge, other.to) < 0.0 {
     node_along(edge, before / (before - after))

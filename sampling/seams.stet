@@ -1,6 +1,6 @@
 // An edge may have no region on either side, as where two holes abut. Rounding can open a sliver
 // along such a seam, and from close up that looks just like a sharp corner. The difference is that
-// a corner's sides draw apart, until there's a spot between them that's clear of both.
+// a corner's sides draw apart, until there's a node between them that's clear of both.
 
 import math { pi, tau }
 import ../geometry/comb { Comb }
@@ -12,7 +12,7 @@ import ./lattice { margin, nearest, slack }
 // An object may be a margin from one side of a seam, and the other side a margin further.
 const seam_reach: u8 = 2 * margin
 
-// No edge that's further than this from a node has a bearing on the spots beside it.
+// No edge that's further than this from a node has a bearing on the nodes beside it.
 internal const reach: u8 = slack + 2 * margin
 
 // Whether two rings come near a node, or one doubles back there. Anywhere else, an edge that isn't
@@ -46,43 +46,43 @@ fn run_together(a: Edge, b: Edge) -> Bool {
 }
 
 // Returns a node and the eight that are the slack away. One of them is in any blunt corner there.
-internal fn spots_beside(node: Node) -> List<Node> {
-  claim every spot: Node {
-    if is_beside(spot, node) { result.has(spot) }
+internal fn nodes_beside(node: Node) -> List<Node> {
+  claim every other: Node {
+    if is_beside(other, node) { result.has(other) }
   }
 
   steps = [0, -Int(slack), Int(slack)]
-  var spots = List<Node>()
+  var found = List<Node>()
   for u in steps.filter_map(step => Coordinate.of(node.u + step)) {
-    for v in steps.filter_map(step => Coordinate.of(node.v + step)) { spots.push(Node { u, v }) }
+    for v in steps.filter_map(step => Coordinate.of(node.v + step)) { found.push(Node { u, v }) }
   }
 
-  spots
+  found
 }
 
 // One way that an edge leaves a node, and how far it goes before it ends.
 data Arm { angle: F64, length: F64 }
 
-// Returns a spot in each angle between the edges that pass a node, where it's the slack from both
+// Returns a node in each angle between the edges that pass a node, where it's the slack from both
 // sides. There's none if a side ends before that, as it does for the two sides of a seam.
-internal fn spots_between_edges(rings: Rings, node: Node) -> List<Node> {
+internal fn nodes_between_edges(rings: Rings, node: Node) -> List<Node> {
   var arms = arms_of(rings.outline, node)
   for hole in rings.holes { arms.append(arms_of(hole, node)) }
   arms.sort_by(arm => arm.angle)
 
-  var spots = List<Node>()
+  var found = List<Node>()
   for i, arm in arms {
     next = arms.get(i + 1) else Arm { ..arms[0], angle: arms[0].angle + tau }
     opening = next.angle - arm.angle
     along = F64(slack) / (opening / 2.0).tan()
     if 0.0 < opening < pi
         and along <= min(arm.length, next.length)
-        and arm.spot(node, along) is some(spot) {
-      spots.push(spot)
+        and arm.node_beside(node, along) is some(other) {
+      found.push(other)
     }
   }
 
-  spots
+  found
 }
 
 // An end that's within reach gives no arm, since the ring's next edge carries on from there.
@@ -99,7 +99,7 @@ fn arm_toward(end: Node, start: Node, node: Node) -> Arm {
 }
 
 // Goes along the arm, and then the slack to its left. Returns none if that's beyond the lattice.
-fn Arm.spot(self, node: Node, along: F64) -> Node? {
+fn Arm.node_beside(self, node: Node, along: F64) -> Node? {
   (cos, sin) = (@angle.cos(), @angle.sin())
   Node {
     u: try nearest(F64(node.u) + (along * cos - F64(slack) * sin)),
@@ -107,9 +107,9 @@ fn Arm.spot(self, node: Node, along: F64) -> Node? {
   }
 }
 
-internal spec fn is_beside(spot: Node, node: Node) -> Bool {
-  (spot.u == node.u or (spot.u - node.u).abs() == slack)
-    and (spot.v == node.v or (spot.v - node.v).abs() == slack)
+internal spec fn is_beside(other: Node, node: Node) -> Bool {
+  (other.u == node.u or (other.u - node.u).abs() == slack)
+    and (other.v == node.v or (other.v - node.v).abs() == slack)
 }
 
 // The outline and a hole come near the node, or two different holes do, or a ring is doubled there.

@@ -38,7 +38,7 @@ internal fn Total.new(take strata: List<Estimate>) -> Total {
 
   // hypot adds up the squares without overflowing or underflowing.
   var error = 0.0
-  for each in strata { error = error.hypot(variation_of(each).standard_error) }
+  for each in strata { error = error.hypot(known_variation(each).standard_error) }
   degrees_of_freedom = if error > 0.0 { some(freedom_of(strata, error)) } else { none }
   Total { strata, value, standard_error: error, degrees_of_freedom }
 }
@@ -46,11 +46,11 @@ internal fn Total.new(take strata: List<Estimate>) -> Total {
 // Each error is taken as a share of the total's, since its fourth power could overflow.
 fn freedom_of(strata: [Estimate], error: F64) -> F64 {
   1.0 / math.sum_of(strata, each => {
-    (variation_of(each).standard_error / error).powi(4) / F64(each.placements - 1)
+    (known_variation(each).standard_error / error).powi(4) / F64(each.placements - 1)
   })
 }
 
-fn variation_of(stratum: Estimate) -> Variation {
+fn known_variation(stratum: Estimate) -> Variation {
   stratum.variation else panic("a total with an error has one for each stratum")
 }
 
@@ -96,7 +96,7 @@ pub fn Total.plan(self, wanted: F64) -> List<Int> fails Problem {
 
   spreads = List.filled_by(@strata.size, stratum => Spread {
     stratum,
-    deviation: variation_of(@strata[stratum]).standard_deviation / error,
+    deviation: known_variation(@strata[stratum]).standard_deviation / error,
     placements: @strata[stratum].placements,
   })
 
