@@ -1,9 +1,14 @@
-// Follows a path across a lattice's lines. Rounding makes a path that runs along a line weave from
-// side to side, and a wider line would just move that to its edge. So a path is taken to keep its
-// height until it has really moved.
+// Follows a path on a lattice, a step at a time. Floats get in the way of that twice:
+// - A step may end too far out to be located finely. So it's cut short at a horizon.
+// - Rounding makes a path that runs along a line weave from side to side, and a wider line would
+//   just move that to its edge. So a path is taken to keep its height until it has really moved.
 
-import ./lattice { Ends, Lattice, margin }
+import math
+import ../geometry/spot { Spot }
+import ./lattice { Lattice, half_width, margin }
 import ./point { Point }
+
+internal data Ends { from: Spot, to: Spot }
 
 // The located ends of a step, and the heights that say which side of a line each is on.
 internal data Step { ends: Ends, from_height: F64, to_height: F64 }
@@ -11,7 +16,7 @@ internal data Step { ends: Ends, from_height: F64, to_height: F64 }
 internal fn steps_of(lattice: Lattice, path: [Point], tolerance: F64) -> List<Step> {
   claim result.size == max(path.size - 1, 0)
   claim every i, step in result {
-    identical(step.ends, lattice.locate_step(path[i], path[i + 1], tolerance))
+    identical(step.ends, locate_step(lattice, path[i], path[i + 1], tolerance))
   }
 
   // Nothing but rounding is smoothed away.
@@ -49,7 +54,7 @@ internal fn steps_of(lattice: Lattice, path: [Point], tolerance: F64) -> List<St
         }
     }
 
-    ends = lattice.locate_step(path[i - 1], path[i], tolerance)
+    ends = locate_step(lattice, path[i - 1], path[i], tolerance)
     spec before = lattice.locate(path[i - 1]).v
     spec after = lattice.locate(path[i]).v
     prove every a: F64 {
@@ -102,6 +107,74 @@ fn blur_of(lattice: Lattice, path: [Point], tolerance: F64) -> F64 {
   F64(margin).max_ignoring_nan(min(furthest, tolerance) * per_length)
 }
 
+// Returns the spot of a step that's nearest to a point.
+internal fn nearest_on_step(
+  lattice: Lattice,
+  point: Point,
+  from: Point,
+  to: Point,
+  tolerance: F64,
+) -> Spot {
+  Spot { u, v } = lattice.locate(point)
+  Ends { from: start, to: end } = locate_step(lattice, from, to, tolerance)
+  length = (end.u - start.u).hypot(end.v - start.v)
+  if length == 0.0 { return start }
+
+  (run, rise) = ((end.u - start.u) / length, (end.v - start.v) / length)
+  along = ((u - start.u) * run + (v - start.v) * rise).clamp(0.0, length)
+  Spot(start.u + along * run, start.v + along * rise)
+}
+
+// Locates both ends of a step. An end that's too far out to be located finely is first moved along
+// the step, to a spot that's still more than the tolerance outside every region on the lattice.
+fn locate_step(lattice: Lattice, from: Point, to: Point, tolerance: F64) -> Ends {
+  spec start = lattice.locate(from)
+  spec end = lattice.locate(to)
+
+  claim is_far(start, horizon_of(lattice, tolerance)) or identical(result.from, start)
+  claim is_far(end, horizon_of(lattice, tolerance)) or identical(result.to, end)
+  claim if start.v <= end.v { start.v <= result.from.v <= result.to.v <= end.v }
+  claim if end.v <= start.v { end.v <= result.to.v <= result.from.v <= start.v }
+
+  horizon = horizon_of(lattice, tolerance)
+  first = locate_end(lattice, from, to, lattice.locate(to).v, horizon)
+  Ends { from: first, to: locate_end(lattice, to, from, first.v, horizon) }
+}
+
+// How many units from the origin a step has to be followed.
+fn horizon_of(lattice: Lattice, tolerance: F64) -> F64 { half_width + tolerance / lattice.unit }
+
+// Whether a spot is beyond the horizon, where it may have been rounded by many units.
+fn is_far(spot: Spot, horizon: F64) -> Bool { max(spot.u.abs(), spot.v.abs()) > horizon }
+
+// The step's other end is at the height other_v.
+fn locate_end(lattice: Lattice, end: Point, other: Point, other_v: F64, horizon: F64) -> Spot {
+  located = lattice.locate(end)
+  if not is_far(located, horizon) or end == other { return located }
+
+  // Rounding mustn't take it above or below both ends, or a level step could cross its own line.
+  Spot { u, v } = pull_in(lattice, end, other, horizon)
+  (low, high) = if located.v <= other_v { (located.v, other_v) } else { (other_v, located.v) }
+  Spot(u, v.max_ignoring_nan(low).min_ignoring_nan(high))
+}
+
+// Goes by the line's direction and its exact distance from the origin, which are as fine for far
+// points as for near ones.
+fn pull_in(lattice: Lattice, end: Point, other: Point, horizon: F64) -> Spot {
+  length = (other.x - end.x).hypot(other.y - end.y)
+  (run, rise) = lattice.turn((other.x - end.x) / length, (other.y - end.y) / length)
+  origin = lattice.origin
+  twice_area = math.exact_dot(
+    [end.x, -end.y, other.x, -other.y, origin.x, -origin.y],
+    [other.y, other.x, origin.y, origin.x, end.y, end.x],
+  )
+
+  Spot { u, v } = lattice.locate(end)
+  along = (u * run + v * rise).clamp(-horizon, horizon)
+  aside = twice_area / length / lattice.unit
+  Spot(along * run + aside * rise, along * rise - aside * run)
+}
+
 spec fn stands_for(height: F64, v: F64, blur: F64) -> Bool {
   identical(height, v) or (height <= v + blur and v <= height + blur)
 }
@@ -119,14 +192,14 @@ internal spec fn descends(lattice: Lattice, path: [Point]) -> Bool {
   }
 }
 
-internal spec fn goes_up(steps: [Step]) -> Bool {
+spec fn goes_up(steps: [Step]) -> Bool {
   every i, step in steps {
     step.from_height <= step.to_height
       and every j in 0..i { steps[j].to_height <= step.from_height }
   }
 }
 
-internal spec fn goes_down(steps: [Step]) -> Bool {
+spec fn goes_down(steps: [Step]) -> Bool {
   every i, step in steps {
     step.to_height <= step.from_height
       and every j in 0..i { step.from_height <= steps[j].to_height }

@@ -1,6 +1,5 @@
 // Converts between the user's floats and whole numbers, in which clipping and counting are exact.
 
-import math
 import ../geometry/edges { Coordinate, Edge, Node, is_closed, joins, ring_through }
 import ../geometry/rings { Rings }
 import ../geometry/spot { Spot }
@@ -15,10 +14,15 @@ internal const margin: u8 = 8
 internal const slack: u8 = 4 * margin
 
 // How many units the lattice reaches from its origin. A region reaches at most 71% as far.
-const half_width = F64(1 << 52)
+internal const half_width = F64(1 << 52)
 
 // A very fine square grid. Its u axis points along (cos, sin).
-internal type Lattice { origin: Point, internal readonly unit: F64, cos: F64, sin: F64 }
+internal type Lattice {
+  internal readonly origin: Point,
+  internal readonly unit: F64,
+  cos: F64,
+  sin: F64,
+}
 
 // Returns a lattice that holds every point with no coordinate above largest, as the origin has to
 // be. Its unit is 8 of the smallest steps that an F64 of that size can take.
@@ -68,77 +72,6 @@ internal fn Lattice.locate_from(self, other: Lattice, spot: Spot) -> Spot {
 // Turns a vector from the map's axes to the lattice's.
 internal fn Lattice.turn(self, x: F64, y: F64) -> (F64, F64) {
   (x * @cos + y * @sin, y * @cos - x * @sin)
-}
-
-internal data Ends { from: Spot, to: Spot }
-
-// Locates both ends of a step. An end that's too far out to be located finely is first moved along
-// the step, to a spot that's still more than the tolerance outside every region on the lattice.
-internal fn Lattice.locate_step(self, from: Point, to: Point, tolerance: F64) -> Ends {
-  claim is_far(@locate(from), @horizon(tolerance)) or identical(result.from, @locate(from))
-  claim is_far(@locate(to), @horizon(tolerance)) or identical(result.to, @locate(to))
-  claim if @locate(from).v <= @locate(to).v {
-    @locate(from).v <= result.from.v <= result.to.v <= @locate(to).v
-  }
-
-  claim if @locate(to).v <= @locate(from).v {
-    @locate(to).v <= result.to.v <= result.from.v <= @locate(from).v
-  }
-
-  horizon = @horizon(tolerance)
-  start = @locate_end(from, to, @locate(to).v, horizon)
-  Ends { from: start, to: @locate_end(to, from, start.v, horizon) }
-}
-
-// How many units from the origin a step has to be followed.
-fn Lattice.horizon(self, tolerance: F64) -> F64 { half_width + tolerance / @unit }
-
-// Locates the spot of a step that's nearest to a point.
-internal fn Lattice.locate_on_step(
-  self,
-  point: Point,
-  from: Point,
-  to: Point,
-  tolerance: F64,
-) -> Spot {
-  Spot { u, v } = @locate(point)
-  Ends { from: start, to: end } = @locate_step(from, to, tolerance)
-  length = (end.u - start.u).hypot(end.v - start.v)
-  if length == 0.0 { return start }
-
-  (run, rise) = ((end.u - start.u) / length, (end.v - start.v) / length)
-  along = ((u - start.u) * run + (v - start.v) * rise).clamp(0.0, length)
-  Spot(start.u + along * run, start.v + along * rise)
-}
-
-// The step's other end is at the height other_v.
-fn Lattice.locate_end(self, end: Point, other: Point, other_v: F64, horizon: F64) -> Spot {
-  located = @locate(end)
-  if not is_far(located, horizon) or end == other { return located }
-
-  // Rounding mustn't take it above or below both ends, or a level step could cross its own line.
-  Spot { u, v } = @pull_in(end, other, horizon)
-  (low, high) = if located.v <= other_v { (located.v, other_v) } else { (other_v, located.v) }
-  Spot(u, v.max_ignoring_nan(low).min_ignoring_nan(high))
-}
-
-// Whether a located point is beyond the horizon, where it may have been rounded by many units.
-fn is_far(located: Spot, horizon: F64) -> Bool { max(located.u.abs(), located.v.abs()) > horizon }
-
-// Goes by the line's direction and its exact distance from the origin, which are as fine for far
-// points as for near ones.
-fn Lattice.pull_in(self, end: Point, other: Point, horizon: F64) -> Spot {
-  length = (other.x - end.x).hypot(other.y - end.y)
-  (run, rise) = @turn((other.x - end.x) / length, (other.y - end.y) / length)
-  twice_area = math.exact_dot(
-    [end.x, -end.y, other.x, -other.y, @origin.x, -@origin.y],
-    [other.y, other.x, @origin.y, @origin.x, end.y, end.x],
-  )
-
-  Spot { u, v } = @locate(end)
-  along = (u * run + v * rise).clamp(-horizon, horizon)
-  aside = twice_area / length / @unit
-  Spot(along * run + aside * rise, along * rise - aside * run)
 }
 
 // The opposite of locate.

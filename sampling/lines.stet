@@ -2,11 +2,11 @@ import math { pi }
 import ../geometry/clipping { Track, are_clipped_lines, clip_lines, is_extended }
 import ../geometry/spans { Span, is_tidy }
 import ../geometry/spot { Spot }
-import ./course { Step, climbs, descends, steps_of }
+import ./course { Ends, Step, climbs, descends, steps_of }
 import ./estimate { Length, Reading }
 import ./fingerprint { Fingerprint }
 import ./ground { Ground }
-import ./lattice { Ends, Lattice, margin, slack }
+import ./lattice { Lattice, margin, slack }
 import ./layout { Effort, Layout, allows_lines, check_line_work, to_period }
 import ./nearness { has_edge_within }
 import ./placement { Placement }

@@ -2,6 +2,7 @@
 
 import ../geometry/spot { Spot }
 import ./bounds { Bounds, BoundsTree }
+import ./course { nearest_on_step }
 import ./lattice { margin, slack }
 import ./mosaic { Mosaic }
 import ./nearness { has_edge_within, meets_line }
@@ -121,7 +122,7 @@ internal fn Stratum.gives_up(self, crossing: Crossing) -> Bool {
 fn would_count(region: Region, crossing: Crossing) -> Bool {
   // The point was rounded on another lattice, which may be far coarser. The step wasn't.
   lattice = region.lattice.turned(crossing.angle)
-  spot = lattice.locate_on_step(crossing.point, crossing.from, crossing.to, crossing.tolerance)
+  spot = nearest_on_step(lattice, crossing.point, crossing.from, crossing.to, crossing.tolerance)
   out = F64(slack - margin)
   [(0.0, 0.0), (out, out), (out, -out), (-out, out), (-out, -out)].any(
     ((along, across)) => region.contains(lattice.point(Spot(spot.u + along, spot.v + across)))
