@@ -1,3 +1,7 @@
+// Lays parallel lines on a region. crossings.stet finds where a path crosses them.
+
+part crossings
+
 import math { pi }
 import ../geometry/clipping { Track, are_clipped_lines, clip_lines, is_extended }
 import ../geometry/spans { Span, is_tidy }
@@ -105,6 +109,18 @@ internal fn Lines.for_stratum(take self, take stratum: Stratum) -> Lines {
   self
 }
 
+// The length of all the segments together.
+pub fn Lines.length(self) -> F64 { math.sum_of(@segments, segment => segment.length()) }
+
+// Turns the number of crossings on all the segments into a reading of the total length of what was
+// crossed. This is Buffon's needle: a curve crosses lines at a random angle 2 / pi times for each
+// spacing of its length.
+pub fn Lines.record(self, crossings: Int) -> Reading<Length> fails Problem {
+  check_count(crossings, if @segments.is_empty() { 0 } else { Int.max_value() })
+  length = F64(crossings) * @spacing * pi / 2.0
+  Reading<Length>.new(length, @region, @placement.for_lines(), direction: @placement.turn)
+}
+
 // There's one segment for each span, from its first node to its last.
 spec fn segments_of(tracks: [Track], lattice: Lattice) -> [Segment] {
   last = tracks.last() else return []
@@ -119,255 +135,4 @@ spec fn segment_of(span: Span, v: Int, line: Int, lattice: Lattice) -> Segment {
     end: lattice.point(Spot(F64(span.end - 1), F64(v))),
     line,
   }
-}
-
-// The length of all the segments together.
-pub fn Lines.length(self) -> F64 { math.sum_of(@segments, segment => segment.length()) }
-
-// Turns the number of crossings on all the segments into a reading of the total length of what was
-// crossed. This is Buffon's needle: a curve crosses lines at a random angle 2 / pi times for each
-// spacing of its length.
-pub fn Lines.record(self, crossings: Int) -> Reading<Length> fails Problem {
-  check_count(crossings, if @segments.is_empty() { 0 } else { Int.max_value() })
-  length = F64(crossings) * @spacing * pi / 2.0
-  Reading<Length>.new(length, @region, @placement.for_lines(), direction: @placement.turn)
-}
-
-// Returns each place where a path crosses a segment. A path along the region's edge crosses each
-// segment that ends there. To close a loop, repeat its first point. Lines that a study laid leave
-// out a crossing that's in an earlier stratum, or on its edge. A stretch that stays on a line, to
-// within rounding, counts like a single point on it.
-//
-// The tolerance is how far off the path may be, in the map's unit. A line that has a segment is
-// also crossed outside the region, if that's no further than this from the nearest part of it. In a
-// study, it applies to the earlier strata too, so give a path the same one in each.
-pub fn Lines.crossings(self, path: [Point], tolerance: F64 = 0.0) -> List<Point> fails Problem {
-  claim succeeds
-    == (tolerance.is_finite() and tolerance >= 0.0 and path.all(point => point.is_usable()))
-  claim if succeeds and steps_of(@lattice, path, tolerance) returns steps and can_place(steps) {
-    any passes: List<Pass> { @are_crossings_of(path, steps, tolerance, result, passes) }
-  }
-
-  // A straight path has no more crossings than there are lines, however many points it has.
-  claim if succeeds and @is_straight(path) { result.size <= @tracks.size }
-
-  if not (tolerance.is_finite() and tolerance >= 0.0) { fail :bad_tolerance(tolerance) }
-  check_points(path)
-  steps = steps_of(@lattice, path, tolerance)
-  spec is_placed = can_place(steps)
-  spec var passes: [Pass] = []
-  var found = List<Point>()
-  for i, step in steps {
-    invariant if is_placed {
-      @are_crossings_before(path, steps, tolerance, found, passes, Pass { step: i, line: 0 })
-    }
-
-    lines = lines_between(@tracks, step.from_height, step.to_height)
-
-    for line in lines.start..lines.end {
-      invariant if is_placed {
-        @are_crossings_before(path, steps, tolerance, found, passes, Pass { step: i, line })
-      }
-
-      track = @tracks[line]
-      spec pass = Pass { step: i, line }
-      u = crossing_u(track, step.ends)
-      point = @lattice.point(Spot(u, F64(track.v)))
-      if not (has(track, u) or @tolerates(track, point, tolerance)) { continue }
-      if @gives_up(point, path[i], path[i + 1], tolerance) { continue }
-
-      found.push(point)
-      spec passes = passes + [pass]
-    }
-  }
-
-  prove if @is_straight(path) {
-    are_on_different_lines(passes) and passes.size <= @tracks.size
-  } by {
-    // Once it's past a line, it stays there.
-    prove are_on_different_lines(passes)
-    pigeonhole_in_range(passes, pass => pass.line, 0, @tracks.size)
-  }
-
-  prove if is_placed { @are_crossings_of(path, steps, tolerance, found, passes) }
-
-  found
-}
-
-// Whether a point on a line counts, though it's off the line's extended spans.
-fn Lines.tolerates(self, track: Track, point: Point, tolerance: F64) -> Bool {
-  tolerance > 0.0 and not track.spans.is_empty() and has_edge_within(@ground, point, tolerance)
-}
-
-fn Lines.gives_up(self, point: Point, from: Point, to: Point, tolerance: F64) -> Bool {
-  @stratum is some(stratum)
-    and stratum.gives_up(Crossing { point, from, to, angle: @placement.turn * pi, tolerance })
-}
-
-// Returns the numbers of the lines that a step passes, given the heights of its ends. It has its
-// lower end and not its upper one, so a path that passes through a line at one of its own points
-// crosses it once.
-fn lines_between(tracks: [Track], a: F64, b: F64) -> Span {
-  proved require every i, track in tracks {
-    every j in 0..i { tracks[j].v < track.v }
-  }
-
-  claim 0 <= result.start <= result.end <= tracks.size
-  claim if not a.is_nan() and not b.is_nan() {
-    every line, track in tracks {
-      (result.start <= line < result.end) == changes_side(a, b, track)
-    }
-  }
-
-  (low, high) = if a <= b { (a, b) } else { (b, a) }
-  prove every i, track in tracks {
-    every j in 0..i { top_of(tracks[j]) <= top_of(track) }
-  } by {
-    floats_keep_order(tracks[j].v, track.v)
-  }
-
-  start = tracks.partition_point(track => top_of(track) < low)
-  prove every line, track in tracks { (line < start) == (top_of(track) < low) }
-  var end = start
-  while end < tracks.size and top_of(tracks[end]) < high { end += 1 }
-
-  Span { start, end }
-}
-
-// The greatest height that's on a line, to within rounding.
-fn top_of(track: Track) -> F64 { F64(track.v) + F64(margin) }
-
-// Returns where a step passes a line, or its nearer end if that's only on the line by rounding.
-fn crossing_u(track: Track, ends: Ends) -> F64 {
-  claim identical(result, u_between(ends, track))
-
-  Ends { from, to } = ends
-  (low, high) = if from.v <= to.v { (from, to) } else { (to, from) }
-  v = F64(track.v)
-  if v <= low.v { return low.u }
-  if high.v <= v { return high.u }
-  low.u + (high.u - low.u) * ((v - low.v) / (high.v - low.v))
-}
-
-fn has(track: Track, u: F64) -> Bool {
-  proved require is_tidy(track.extended)
-
-  claim result == reaches(track, u)
-
-  first = track.extended.partition_point(span => F64(span.end - 1) < u)
-  track.extended.get(first) is some(span) and F64(span.start) <= u
-}
-
-// The step of a path that starts at one of its points, and a line that it may cross.
-data Pass { step: Int, line: Int }
-
-spec fn Pass.is_before(self, other: Pass) -> Bool {
-  @step < other.step or (@step == other.step and @line < other.line)
-}
-
-spec fn Lines.are_crossings_of(
-  self,
-  path: [Point],
-  steps: [Step],
-  tolerance: F64,
-  found: [Point],
-  passes: [Pass],
-) -> Bool {
-  opaque
-
-  end = Pass { step: Int.max_value(), line: 0 }
-  @are_crossings_before(path, steps, tolerance, found, passes, end)
-    and if @is_straight(path) { are_on_different_lines(passes) }
-}
-
-// Each point that's found has a pass of its own, and each pass over an extended span or within the
-// tolerance has a point, unless it's an earlier stratum's.
-spec fn Lines.are_crossings_before(
-  self,
-  path: [Point],
-  steps: [Step],
-  tolerance: F64,
-  found: [Point],
-  passes: [Pass],
-  next: Pass,
-) -> Bool {
-  passes.size == found.size
-    and every i, pass in passes {
-      pass.is_before(next)
-        and @is_crossing(path, steps, tolerance, pass, found[i])
-        and every j in 0..i { passes[j].is_before(pass) }
-    }
-    and every pass: Pass {
-      if pass.is_before(next) and @must_cross(path, steps, tolerance, pass) {
-        any each in passes { each == pass }
-      }
-    }
-}
-
-spec fn Lines.must_cross(self, path: [Point], steps: [Step], tolerance: F64, pass: Pass) -> Bool {
-  if not (0 <= pass.step < steps.size < path.size and 0 <= pass.line < @tracks.size) {
-    return false
-  }
-
-  (from, to) = (path[pass.step], path[pass.step + 1])
-  (step, track) = (steps[pass.step], @tracks[pass.line])
-  u = u_between(step.ends, track)
-  point = @lattice.point(Spot(u, F64(track.v)))
-  changes_side(step.from_height, step.to_height, track)
-    and (reaches(track, u)
-      or (tolerance > 0.0 and track.spans.size > 0 and has_edge_within(@ground, point, tolerance)))
-    and not @gives_up(point, from, to, tolerance)
-}
-
-spec fn Lines.is_crossing(
-  self,
-  path: [Point],
-  steps: [Step],
-  tolerance: F64,
-  pass: Pass,
-  point: Point,
-) -> Bool {
-  if not @must_cross(path, steps, tolerance, pass) { return false }
-  (step, track) = (steps[pass.step], @tracks[pass.line])
-  identical(point, @lattice.point(Spot(u_between(step.ends, track), F64(track.v))))
-}
-
-spec fn can_place(steps: [Step]) -> Bool {
-  every step in steps {
-    not step.from_height.is_nan() and not step.to_height.is_nan()
-  }
-}
-
-// It goes one way across the lines, or along them, to within rounding.
-spec fn Lines.is_straight(self, path: [Point]) -> Bool {
-  climbs(@lattice, path) or descends(@lattice, path)
-}
-
-spec fn are_on_different_lines(passes: [Pass]) -> Bool {
-  every i, pass in passes {
-    every j in 0..i { passes[j].line != pass.line }
-  }
-}
-
-// A point that's on a line, to within 8 units, is on its lower side. So a path that goes through a
-// line changes side once, however many of its points are on it.
-spec fn changes_side(a: F64, b: F64, track: Track) -> Bool {
-  (a > F64(track.v) + 8.0) != (b > F64(track.v) + 8.0)
-}
-
-spec fn u_between(ends: Ends, track: Track) -> F64 {
-  (low, high) = if ends.from.v <= ends.to.v { (ends.from, ends.to) } else { (ends.to, ends.from) }
-  if F64(track.v) <= low.v { return low.u }
-  if high.v <= F64(track.v) { return high.u }
-  low.u + (high.u - low.u) * ((F64(track.v) - low.v) / (high.v - low.v))
-}
-
-spec fn reaches(track: Track, u: F64) -> Bool {
-  any span in track.extended { F64(span.start) <= u <= F64(span.end - 1) }
-}
-
-proof fn floats_keep_order(a: Int, b: Int) {
-  require -9_223_372_036_854_775_808 <= a < b <= 9_223_372_036_854_775_807
-
-  claim F64(a) <= F64(b)
 }
