@@ -13,7 +13,18 @@ internal data Ends { from: Spot, to: Spot }
 // The located ends of a step, and the heights that say which side of a line each is on.
 internal data Step { ends: Ends, from_height: F64, to_height: F64 }
 
-internal fn steps_of(lattice: Lattice, path: [Point], tolerance: F64) -> List<Step> {
+// A path with its tolerance. Step i goes from point i to the next.
+internal data Course { path: [Point], tolerance: F64, steps: List<Step> }
+
+internal fn Course.new(lattice: Lattice, path: [Point], tolerance: F64) -> Course {
+  // The spec of crossings reads these from here, so they have to be the caller's own.
+  claim identical(result.path, path), identical(result.tolerance, tolerance)
+  claim identical(result.steps, steps_of(lattice, path, tolerance))
+
+  Course { path, tolerance, steps: steps_of(lattice, path, tolerance) }
+}
+
+fn steps_of(lattice: Lattice, path: [Point], tolerance: F64) -> List<Step> {
   claim result.size == max(path.size - 1, 0)
   claim every i, step in result {
     identical(step.ends, locate_step(lattice, path[i], path[i + 1], tolerance))
@@ -179,14 +190,27 @@ spec fn stands_for(height: F64, v: F64, blur: F64) -> Bool {
   identical(height, v) or (height <= v + blur and v <= height + blur)
 }
 
+// Each height is a number, so it's on one side of a line or the other.
+internal spec fn Course.has_heights(self) -> Bool {
+  every step in @steps {
+    not step.from_height.is_nan() and not step.to_height.is_nan()
+  }
+}
+
+// The path goes one way across the lines, or along them, to within rounding. It may wind as it
+// likes, so long as it never heads back. A straight path is one such.
+internal spec fn goes_one_way(lattice: Lattice, path: [Point]) -> Bool {
+  climbs(lattice, path) or descends(lattice, path)
+}
+
 // The path never heads back down by more than the margin.
-internal spec fn climbs(lattice: Lattice, path: [Point]) -> Bool {
+spec fn climbs(lattice: Lattice, path: [Point]) -> Bool {
   every i, point in path {
     every j in 0..=i { lattice.locate(path[j]).v <= lattice.locate(point).v + 8.0 }
   }
 }
 
-internal spec fn descends(lattice: Lattice, path: [Point]) -> Bool {
+spec fn descends(lattice: Lattice, path: [Point]) -> Bool {
   every i, point in path {
     every j in 0..=i { lattice.locate(point).v <= lattice.locate(path[j]).v + 8.0 }
   }

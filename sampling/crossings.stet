@@ -13,29 +13,33 @@ part of lines
 pub fn Lines.crossings(self, path: [Point], tolerance: F64 = 0.0) -> List<Point> fails Problem {
   claim succeeds
     == (tolerance.is_finite() and tolerance >= 0.0 and path.all(point => point.is_usable()))
-  claim if succeeds and steps_of(@lattice, path, tolerance) returns steps and can_place(steps) {
-    any passes: List<Pass> { @are_crossings_of(path, steps, tolerance, result, passes) }
+
+  // It finds each crossing once, and a path that goes one way crosses no line twice.
+  claim if succeeds and Course(@lattice, path, tolerance) returns course and course.has_heights() {
+    any passes: List<Pass> {
+      @are_crossings_of(course, result, passes)
+        and if goes_one_way(@lattice, path) { are_on_different_lines(passes) }
+    }
   }
 
-  // A straight path has no more crossings than there are lines, however many points it has.
-  claim if succeeds and @is_straight(path) { result.size <= @tracks.size }
+  // So such a path has no more crossings than there are lines, however many points it has.
+  claim if succeeds and goes_one_way(@lattice, path) { result.size <= @tracks.size }
 
   if not (tolerance.is_finite() and tolerance >= 0.0) { fail :bad_tolerance(tolerance) }
   check_points(path)
-  steps = steps_of(@lattice, path, tolerance)
-  spec is_placed = can_place(steps)
+  course = Course(@lattice, path, tolerance)
   spec var passes: [Pass] = []
   var found = List<Point>()
-  for i, step in steps {
-    invariant if is_placed {
-      @are_crossings_before(path, steps, tolerance, found, passes, Pass { step: i, line: 0 })
+  for i, step in course.steps {
+    invariant if course.has_heights() {
+      @are_crossings_before(course, found, passes, Pass { step: i, line: 0 })
     }
 
     lines = lines_between(@tracks, step.from_height, step.to_height)
 
     for line in lines.start..lines.end {
-      invariant if is_placed {
-        @are_crossings_before(path, steps, tolerance, found, passes, Pass { step: i, line })
+      invariant if course.has_heights() {
+        @are_crossings_before(course, found, passes, Pass { step: i, line })
       }
 
       track = @tracks[line]
@@ -50,7 +54,7 @@ pub fn Lines.crossings(self, path: [Point], tolerance: F64 = 0.0) -> List<Point>
     }
   }
 
-  prove if @is_straight(path) {
+  prove if goes_one_way(@lattice, path) {
     are_on_different_lines(passes) and passes.size <= @tracks.size
   } by {
     // Once it's past a line, it stays there.
@@ -58,7 +62,7 @@ pub fn Lines.crossings(self, path: [Point], tolerance: F64 = 0.0) -> List<Point>
     pigeonhole_in_range(passes, pass => pass.line, 0, @tracks.size)
   }
 
-  prove if is_placed { @are_crossings_of(path, steps, tolerance, found, passes) }
+  prove if course.has_heights() { @are_crossings_of(course, found, passes) }
 
   found
 }
@@ -134,28 +138,18 @@ spec fn Pass.is_before(self, other: Pass) -> Bool {
   @step < other.step or (@step == other.step and @line < other.line)
 }
 
-spec fn Lines.are_crossings_of(
-  self,
-  path: [Point],
-  steps: [Step],
-  tolerance: F64,
-  found: [Point],
-  passes: [Pass],
-) -> Bool {
+// The points are all of a path's crossings, in order, and each is made by the pass at its index.
+spec fn Lines.are_crossings_of(self, course: Course, found: [Point], passes: [Pass]) -> Bool {
   opaque
 
-  end = Pass { step: Int.max_value(), line: 0 }
-  @are_crossings_before(path, steps, tolerance, found, passes, end)
-    and if @is_straight(path) { are_on_different_lines(passes) }
+  @are_crossings_before(course, found, passes, Pass { step: Int.max_value(), line: 0 })
 }
 
 // Each point that's found has a pass of its own, and each pass over an extended span or within the
 // tolerance has a point, unless it's an earlier stratum's.
 spec fn Lines.are_crossings_before(
   self,
-  path: [Point],
-  steps: [Step],
-  tolerance: F64,
+  course: Course,
   found: [Point],
   passes: [Pass],
   next: Pass,
@@ -163,17 +157,18 @@ spec fn Lines.are_crossings_before(
   passes.size == found.size
     and every i, pass in passes {
       pass.is_before(next)
-        and @is_crossing(path, steps, tolerance, pass, found[i])
+        and @is_crossing(course, pass, found[i])
         and every j in 0..i { passes[j].is_before(pass) }
     }
     and every pass: Pass {
-      if pass.is_before(next) and @must_cross(path, steps, tolerance, pass) {
+      if pass.is_before(next) and @must_cross(course, pass) {
         any each in passes { each == pass }
       }
     }
 }
 
-spec fn Lines.must_cross(self, path: [Point], steps: [Step], tolerance: F64, pass: Pass) -> Bool {
+spec fn Lines.must_cross(self, course: Course, pass: Pass) -> Bool {
+  Course { path, tolerance, steps } = course
   if not (0 <= pass.step < steps.size < path.size and 0 <= pass.line < @tracks.size) {
     return false
   }
@@ -188,28 +183,10 @@ spec fn Lines.must_cross(self, path: [Point], steps: [Step], tolerance: F64, pas
     and not @gives_up(point, from, to, tolerance)
 }
 
-spec fn Lines.is_crossing(
-  self,
-  path: [Point],
-  steps: [Step],
-  tolerance: F64,
-  pass: Pass,
-  point: Point,
-) -> Bool {
-  if not @must_cross(path, steps, tolerance, pass) { return false }
-  (step, track) = (steps[pass.step], @tracks[pass.line])
+spec fn Lines.is_crossing(self, course: Course, pass: Pass, point: Point) -> Bool {
+  if not @must_cross(course, pass) { return false }
+  (step, track) = (course.steps[pass.step], @tracks[pass.line])
   identical(point, @lattice.point(Spot(u_between(step.ends, track), F64(track.v))))
-}
-
-spec fn can_place(steps: [Step]) -> Bool {
-  every step in steps {
-    not step.from_height.is_nan() and not step.to_height.is_nan()
-  }
-}
-
-// It goes one way across the lines, or along them, to within rounding.
-spec fn Lines.is_straight(self, path: [Point]) -> Bool {
-  climbs(@lattice, path) or descends(@lattice, path)
 }
 
 spec fn are_on_different_lines(passes: [Pass]) -> Bool {

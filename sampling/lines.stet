@@ -6,7 +6,7 @@ import math { pi }
 import ../geometry/clipping { Track, are_clipped_lines, clip_lines, is_extended }
 import ../geometry/spans { Span, is_tidy }
 import ../geometry/spot { Spot }
-import ./course { Ends, Step, climbs, descends, steps_of }
+import ./course { Course, Ends, goes_one_way }
 import ./estimate { Length, Reading }
 import ./fingerprint { Fingerprint }
 import ./ground { Ground }
