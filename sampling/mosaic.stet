@@ -20,6 +20,10 @@ internal type Mosaic { lattice: Lattice, internal readonly pieces: List<Trapezoi
 // At map coordinates, the region's own lattice would round a narrow plot into its neighbor by more
 // than is allowed. So this takes a finer one, at the same angle unless that grazes the region's
 // sides.
+//
+// The region's own search, better_angle, won't do for that. It counts the edges in a strip, and
+// leaves a map level unless there are hundreds. A side that's tilted a little may have fewer than
+// that, and still be cut into slivers. One that's exactly level has the most, and no slivers.
 internal fn Mosaic.new(region: Region) -> Mosaic {
   rings = [region.outline] + region.holes
   corners = rings.flat_map(ring => ring)

@@ -1,14 +1,13 @@
 import math
 import ../geometry/area { area_of }
-import ../geometry/comb { Comb }
-import ../geometry/edges { Node }
 import ../geometry/rings { Rings }
-import ./crowding { better_angle, length_of }
+import ../geometry/travel { travels_of }
 import ./fingerprint { Fingerprint }
 import ./ground { Ground, is_stranded }
 import ./lattice { Lattice, margin }
 import ./point { Point }
 import ./problem { Problem, check_points }
+import ./strips { better_angle, strips_for }
 
 // Below this, the area of a small frame would underflow an F64.
 const min_size = 1e-100
@@ -42,7 +41,7 @@ pub fn Region.new(take outline: List<Point>, take holes: List<List<Point>> = [])
   (low, high) = box_around(outline)
   middle = Point((low.x + high.x) / 2.0, (low.y + high.y) / 2.0)
   var lattice = Lattice(middle, largest), rings = lattice.rings(outline, holes)
-  if better_angle(rings, extents(rings)) is some(angle) {
+  if better_angle(rings) is some(angle) {
     lattice = lattice.turned(angle)
     rings = lattice.rings(outline, holes)
   }
@@ -100,29 +99,4 @@ fn box_around(corners: [Point]) -> (Point, Point) {
   (low, high)
 }
 
-fn length_of_edges(rings: Rings) -> F64 { math.sum_of(extents(rings), length_of) }
-
-// Returns how far each edge goes along u and v, within the box around the outline. A hole may reach
-// any distance outside that, where it has no bearing on the region.
-fn extents(rings: Rings) -> List<(Int, Int)> {
-  var low = rings.outline[0].from, high = low
-  for edge in rings.outline {
-    low = Node { u: min(low.u, min(edge.from.u, edge.to.u)), v: min(low.v, edge.from.v) }
-    high = Node { u: max(high.u, max(edge.from.u, edge.to.u)), v: max(high.v, edge.to.v) }
-  }
-
-  rings.edges().map(edge => {
-    run = edge.to.u.clamp(low.u, high.u) - edge.from.u.clamp(low.u, high.u)
-    rise = edge.to.v.clamp(low.v, high.v) - edge.from.v.clamp(low.v, high.v)
-    (run, rise)
-  })
-}
-
-// A strip is as high as the average edge, so the strips hold about two copies of each edge in all.
-fn strips_for(rings: Rings) -> Comb {
-  claim result.width == result.period
-
-  rises = extents(rings).map(((_, rise)) => i128(rise))
-  height = Int(rises.sum() / rises.size) + 1
-  Comb { offset: 0, period: height, width: height }
-}
+fn length_of_edges(rings: Rings) -> F64 { math.sum_of(travels_of(rings), each => each.length()) }

@@ -1,6 +1,8 @@
 import math { pi, tau }
 import random
-import ../tests/shapes { box, turned }
+import ../tests/shapes { Scale, box, rough_region, turned }
+import ./point { Point }
+import ./region { Region }
 
 fn square(x: F64, y: F64, side: F64) -> List<Point> {
   [Point(x, y), Point(x + side, y), Point(x + side, y + side), Point(x, y + side)]
@@ -32,6 +34,22 @@ test "a region's lattice is turned only if a level line would meet many edges" {
   (level, upright) = (Region(zigzag), Region(zigzag.map(at => Point(at.y, at.x))))
   expect level.most_edges() < 20 and upright.most_edges() < 20
   expect upright.area == 9500.0 and level.area.is_near(9500.0, 1e-8)
+}
+
+// A rough region's holes may stick out, which both heights have to leave aside.
+test "the search for an angle foresees the height that the strips would have" (
+  seed: u32,
+  scale: Scale,
+) {
+  var rng = random.new(seed)
+  (region, angle) = (rough_region(edit rng, scale), tau * rng.float())
+  rings = region.lattice.rings(region.outline, region.holes)
+  census = Census(rings, travels_of(rings))
+  spans = census.spans_at(angle)
+  (bottom, top) = census.outline_span(spans)
+
+  strips = strips_for(region.lattice.turned(angle).rings(region.outline, region.holes))
+  expect strip_height(spans, bottom, top).is_near(F64(strips.period), 8.0)
 }
 
 fn in_steps(corners: [Point], steps: Size) -> List<Point> {

@@ -1,10 +1,14 @@
+// Decides how high a region's strips are, and which way they run.
+//
 // A region keeps its edges in level strips, and a question about a point goes through all those in
 // its strip. Along a straight road, or across many ditches, that's most of them. So this looks for
 // a direction in which the strips hold few, going by the map and not by the way that it faces.
 
 import math
+import ../geometry/comb { Comb }
 import ../geometry/edges { Edge, Node }
 import ../geometry/rings { Rings }
+import ../geometry/travel { Travel, travels_of }
 
 // With this few edges to a strip, looking for a better angle would take longer than it saves.
 const few_edges = 256.0
@@ -16,16 +20,27 @@ const very_few_edges = 16.0
 const coarse_step = 0.4
 const finest_step = 1e-5
 
-// Returns the angle to turn a lattice by, or none unless that's much quicker. Round coordinates
-// give an exact area if it's left level. The extents say how far each edge runs and rises.
-internal fn better_angle(rings: Rings, extents: [(Int, Int)]) -> F64? {
-  if F64(extents.size) <= few_edges { return none }
+// A strip is as high as the average edge, so the strips hold about two copies of each edge in all.
+// The search for an angle foresees this height by strip_height, so change the two together.
+internal fn strips_for(rings: Rings) -> Comb {
+  claim result.width == result.period
 
-  census = Census(rings, extents)
+  rises = travels_of(rings).map(travel => i128(travel.rise))
+  height = Int(rises.sum() / rises.size) + 1
+  Comb { offset: 0, period: height, width: height }
+}
+
+// Returns the angle to turn a lattice by, or none unless that's much quicker. Round coordinates
+// give an exact area if it's left level.
+internal fn better_angle(rings: Rings) -> F64? {
+  travels = travels_of(rings)
+  if F64(travels.size) <= few_edges { return none }
+
+  census = Census(rings, travels)
   level = census.try_angle(0.0)
   if level.edges <= few_edges { return none }
 
-  grain = grain_of(extents)
+  grain = grain_of(travels)
   var best = copy level
   for i in 0..8 { census.improve(edit best, grain + F64(i) * coarse_step) }
 
@@ -40,18 +55,16 @@ internal fn better_angle(rings: Rings, extents: [(Int, Int)]) -> F64? {
 }
 
 // The direction that the edges mostly run in. Doubling their angles makes opposite ones agree.
-fn grain_of(extents: [(Int, Int)]) -> F64 {
+fn grain_of(travels: [Travel]) -> F64 {
   var cos = 0.0, sin = 0.0
-  for extent in extents.filter(extent => extent != (0, 0)) {
-    (run, rise) = (F64(extent.0), F64(extent.1))
-    cos += (run * run - rise * rise) / length_of(extent)
-    sin += 2.0 * run * rise / length_of(extent)
+  for travel in travels.filter(travel => travel != Travel { run: 0, rise: 0 }) {
+    (run, rise) = (F64(travel.run), F64(travel.rise))
+    cos += (run * run - rise * rise) / travel.length()
+    sin += 2.0 * run * rise / travel.length()
   }
 
   sin.atan2(cos) / 2.0
 }
-
-internal fn length_of(extent: (Int, Int)) -> F64 { F64(extent.0).hypot(F64(extent.1)) }
 
 // How many edges a question would go through, on average, with the strips at an angle.
 data Trial { angle: F64, edges: F64 }
@@ -60,8 +73,8 @@ data Trial { angle: F64, edges: F64 }
 type Census { edges: List<Edge>, outline_size: Size, shares: List<F64> }
 
 // Half of the questions are taken to be at corners, and half at crossings, which go by length.
-fn Census.new(rings: Rings, extents: [(Int, Int)]) -> Census {
-  lengths = extents.map(extent => length_of(extent) + 1.0)
+fn Census.new(rings: Rings, travels: [Travel]) -> Census {
+  lengths = travels.map(travel => travel.length() + 1.0)
   total = math.sum(lengths)
   Census {
     edges: rings.edges(),
@@ -79,16 +92,9 @@ fn Census.improve(self, edit best: Trial, angle: F64) {
 
 // Counts the edges in each strip, without dealing them out.
 fn Census.try_angle(self, angle: F64) -> Trial {
-  (cos, sin) = (angle.cos(), angle.sin())
-  spans = @edges.map(edge => {
-    (a, b) = (height_of(edge.from, cos, sin), height_of(edge.to, cos, sin))
-    if a <= b { (a, b) } else { (b, a) }
-  })
-
-  var (bottom, top) = spans[0]
-  for (low, high) in spans[..@outline_size] { (bottom, top) = (min(bottom, low), max(top, high)) }
-  rise = math.sum_of(spans, ((low, high)) => high.clamp(bottom, top) - low.clamp(bottom, top))
-  per_unit = 1.0 / (rise / F64(spans.size) + 1.0)
+  spans = @spans_at(angle)
+  (bottom, top) = @outline_span(spans)
+  per_unit = 1.0 / strip_height(spans, bottom, top)
   last = ((top - bottom) * per_unit).to_int() else panic("there are fewer strips than edges")
 
   // How many more edges each strip has than the one below, and its share of the questions.
@@ -109,6 +115,28 @@ fn Census.try_angle(self, angle: F64) -> Trial {
   }
 
   Trial { angle, edges }
+}
+
+// Returns each edge's lowest and highest v, on the lattice as it would be at an angle.
+fn Census.spans_at(self, angle: F64) -> List<(F64, F64)> {
+  (cos, sin) = (angle.cos(), angle.sin())
+  @edges.map(edge => {
+    (a, b) = (height_of(edge.from, cos, sin), height_of(edge.to, cos, sin))
+    if a <= b { (a, b) } else { (b, a) }
+  })
+}
+
+fn Census.outline_span(self, spans: [(F64, F64)]) -> (F64, F64) {
+  var (bottom, top) = spans[0]
+  for (low, high) in spans[..@outline_size] { (bottom, top) = (min(bottom, low), max(top, high)) }
+  (bottom, top)
+}
+
+// This has to agree with strips_for, to within rounding, or the search would judge other strips
+// than the region gets. Calling that would take rounding the whole map again for each angle.
+fn strip_height(spans: [(F64, F64)], bottom: F64, top: F64) -> F64 {
+  rise = math.sum_of(spans, ((low, high)) => high.clamp(bottom, top) - low.clamp(bottom, top))
+  rise / F64(spans.size) + 1.0
 }
 
 fn height_of(node: Node, cos: F64, sin: F64) -> F64 { F64(node.v) * cos - F64(node.u) * sin }
