@@ -47,10 +47,10 @@ pub fn Frames.new(region: Region, effort: Effort, placement: Placement, side: F6
   // The placement has no say in whether it's refused.
   claim succeeds
     == (effort.grid_spacing(region) returns spacing
-      and to_period(region.lattice, spacing) returns period
+      and to_period(region.lattice(), spacing) returns period
       and allows_grid(region, spacing)
       and if side is some(length) {
-        to_period(region.lattice, length) returns width and width <= period + margin
+        to_period(region.lattice(), length) returns width and width <= period + margin
       } else {
         true
       })

@@ -25,7 +25,7 @@ pub fn Grid.new(region: Region, effort: Effort, placement: Placement) -> Grid fa
   // The placement has no say in whether it's refused.
   claim succeeds
     == (effort.grid_spacing(region) returns spacing
-      and to_period(region.lattice, spacing) returns _
+      and to_period(region.lattice(), spacing) returns _
       and allows_grid(region, spacing))
 
   claim if effort.grid_spacing(region) returns spacing

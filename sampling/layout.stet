@@ -71,7 +71,7 @@ internal fn Layout.new(region: Region, spacing: F64, angle: F64) -> Layout {
     result.lattice.shows(region.outline, region.holes, result.rings)
   }
 
-  lattice = region.lattice.turned(angle)
+  lattice = region.lattice().turned(angle)
   period = to_period(lattice, spacing)
   Layout { lattice, rings: lattice.rings(region.outline, region.holes), period }
 }

@@ -47,7 +47,7 @@ pub fn Lines.new(region: Region, effort: Effort, placement: Placement) -> Lines 
   // The placement has no say in whether it's refused.
   claim succeeds
     == (effort.line_spacing(region) returns spacing
-      and to_period(region.lattice, spacing) returns _
+      and to_period(region.lattice(), spacing) returns _
       and allows_lines(region, spacing))
 
   claim if effort.line_spacing(region) returns spacing

@@ -27,7 +27,7 @@ internal type Mosaic { lattice: Lattice, internal readonly pieces: List<Trapezoi
 internal fn Mosaic.new(region: Region) -> Mosaic {
   rings = [region.outline] + region.holes
   corners = rings.flat_map(ring => ring)
-  var lattice = region.lattice.fitted_to(corners), least = grazing(lattice, rings)
+  var lattice = region.lattice().fitted_to(corners), least = grazing(lattice, rings)
   for angle in other_angles {
     if least <= little_grazing * F64(corners.size) { break }
     turned = lattice.turned(angle)

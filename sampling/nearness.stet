@@ -18,7 +18,7 @@ internal fn has_edge_within(ground: Ground, point: Point, distance: F64) -> Bool
   }
 
   (spot, radius) = (ground.lattice.locate(point), radius_for(distance / ground.lattice.unit))
-  ground.any_row(spot.v, radius, rings => {
+  ground.any_strip(spot.v, radius, rings => {
     edges = rings.edges_where(edge => passes_within(edge, spot, radius))
     any_candidate(edges, spot, node => distance_to(node, spot) <= radius and ground.has(node))
   })
@@ -30,7 +30,7 @@ internal fn meets_line(ground: Ground, point: Point, angle: F64) -> Bool {
   Spot { u, v } = ground.lattice.locate(point)
   (run, rise) = ground.lattice.turn(angle.cos(), angle.sin())
   [-F64(margin), F64(margin)].all(aside => {
-    ground.any_row(v, F64.infinity(), rings => {
+    ground.any_strip(v, F64.infinity(), rings => {
       rings.edges().any(edge => {
         before = (F64(edge.from.v) - v) * run - (F64(edge.from.u) - u) * rise - aside
         after = (F64(edge.to.v) - v) * run - (F64(edge.to.u) - u) * rise - aside

@@ -7,7 +7,7 @@ import ./ground { Ground, is_stranded }
 import ./lattice { Lattice, margin }
 import ./point { Point }
 import ./problem { Problem, check_points }
-import ./strips { better_angle, strips_for }
+import ./strips { better_angle }
 
 // Below this, the area of a small frame would underflow an F64.
 const min_size = 1e-100
@@ -20,11 +20,10 @@ pub type Region {
   // Of the upright box around the outline. No pattern's rows span more than this, at any turn.
   internal readonly diagonal: F64,
   internal readonly fingerprint: Fingerprint,
-  internal readonly lattice: Lattice,
   // Lines keep this too. Copying it could take longer than laying them.
   internal readonly ground: Frozen<Ground>,
 }
-  claim @lattice.shows(@outline, @holes, @ground.rings), identical(@ground.lattice, @lattice)
+  claim @ground.lattice.shows(@outline, @holes, @ground.rings)
 
 // Each ring is a list of corners, in either direction, and is closed for you. Holes may overlap
 // each other and the outline.
@@ -58,15 +57,16 @@ pub fn Region.new(take outline: List<Point>, take holes: List<List<Point>> = [])
     area,
     diagonal: (high.x - low.x).hypot(high.y - low.y),
     fingerprint,
-    lattice,
-    ground: Frozen.of(Ground(lattice, rings, strips_for(rings))),
+    ground: Frozen.of(Ground(lattice, rings)),
   }
 }
+
+internal fn Region.lattice(self) -> Lattice { @ground.lattice }
 
 // Whether a point is in the region. One on an edge is, if some of the region comes right up to it.
 pub fn Region.contains(self, point: Point) -> Bool {
   claim never panics
-  claim if @lattice.node(point) is some(node) {
+  claim if @lattice().node(point) is some(node) {
     if result {
       not @ground.rings.is_out(node.u, node.v, node.v, margin + 1)
     } else {
@@ -76,7 +76,7 @@ pub fn Region.contains(self, point: Point) -> Bool {
     not result
   }
 
-  @lattice.node(point) is some(node) and @ground.has(node)
+  @lattice().node(point) is some(node) and @ground.has(node)
 }
 
 // Checks a ring as well.

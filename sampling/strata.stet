@@ -56,7 +56,7 @@ fn parts_of(stratum: Int, region: Region, mosaic: Mosaic) -> List<(Bounds, Part)
 
 // No object that counts in a region is further than this outside it, or from its edges. Nor is a
 // crossing, apart from its tolerance.
-fn reach_of(region: Region) -> F64 { 2.0 * F64(slack) * region.lattice.unit }
+fn reach_of(region: Region) -> F64 { 2.0 * F64(slack) * region.lattice().unit }
 
 // Returns the first earlier stratum that this one shares too much with. Once one does, only those
 // before it are measured further, since every piece of one stratum may cross every piece of
@@ -121,7 +121,7 @@ internal fn Stratum.gives_up(self, crossing: Crossing) -> Bool {
 // if this just asked about the point.
 fn would_count(region: Region, crossing: Crossing) -> Bool {
   // The point was rounded on another lattice, which may be far coarser. The step wasn't.
-  lattice = region.lattice.turned(crossing.angle)
+  lattice = region.lattice().turned(crossing.angle)
   spot = nearest_on_step(lattice, crossing.point, crossing.from, crossing.to, crossing.tolerance)
   out = F64(slack - margin)
   [(0.0, 0.0), (out, out), (out, -out), (-out, out), (-out, -out)].any(

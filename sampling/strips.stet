@@ -20,9 +20,10 @@ const very_few_edges = 16.0
 const coarse_step = 0.4
 const finest_step = 1e-5
 
-// A strip is as high as the average edge, so the strips hold about two copies of each edge in all.
-// The search for an angle foresees this height by strip_height, so change the two together.
-internal fn strips_for(rings: Rings) -> Comb {
+// Returns a comb with a tooth for each strip. A strip is as high as the average edge, so the strips
+// hold about two copies of each edge in all. The search for an angle foresees this height by
+// strip_height, so change the two together.
+internal fn comb_for(rings: Rings) -> Comb {
   claim result.width == result.period
 
   rises = travels_of(rings).map(travel => i128(travel.rise))
@@ -132,7 +133,7 @@ fn Census.outline_span(self, spans: [(F64, F64)]) -> (F64, F64) {
   (bottom, top)
 }
 
-// This has to agree with strips_for, to within rounding, or the search would judge other strips
+// This has to agree with comb_for, to within rounding, or the search would judge other strips
 // than the region gets. Calling that would take rounding the whole map again for each angle.
 fn strip_height(spans: [(F64, F64)], bottom: F64, top: F64) -> F64 {
   rise = math.sum_of(spans, ((low, high)) => high.clamp(bottom, top) - low.clamp(bottom, top))

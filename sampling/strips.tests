@@ -10,7 +10,7 @@ fn square(x: F64, y: F64, side: F64) -> List<Point> {
 
 // The most edges that one call of contains looks at.
 fn Region.most_edges(self) -> Int {
-  @ground.rows.map(row => row.rings.edges().size).max() else panic("a region has a row")
+  @ground.strips.map(strip => strip.rings.edges().size).max() else panic("a region has a strip")
 }
 
 test "one more hole, however large or far away, doesn't slow contains down" (seed: u32) {
@@ -43,13 +43,13 @@ test "the search for an angle foresees the height that the strips would have" (
 ) {
   var rng = random.new(seed)
   (region, angle) = (rough_region(edit rng, scale), tau * rng.float())
-  rings = region.lattice.rings(region.outline, region.holes)
+  rings = region.lattice().rings(region.outline, region.holes)
   census = Census(rings, travels_of(rings))
   spans = census.spans_at(angle)
   (bottom, top) = census.outline_span(spans)
 
-  strips = strips_for(region.lattice.turned(angle).rings(region.outline, region.holes))
-  expect strip_height(spans, bottom, top).is_near(F64(strips.period), 8.0)
+  comb = comb_for(region.lattice().turned(angle).rings(region.outline, region.holes))
+  expect strip_height(spans, bottom, top).is_near(F64(comb.period), 8.0)
 }
 
 fn in_steps(corners: [Point], steps: Size) -> List<Point> {
@@ -95,7 +95,7 @@ fn Region.edges_per_corner(self) -> Int {
   corners = @outline + @holes.flat_map(hole => hole)
   var edges = 0
   for i in 0..corners.size by 7 {
-    _ = @ground.any_row(@lattice.locate(corners[i]).v, 0.0, rings => {
+    _ = @ground.any_strip(@lattice().locate(corners[i]).v, 0.0, rings => {
       edges += rings.outline.size + rings.holes.sum(hole => hole.size)
       true
     })
