@@ -6,7 +6,8 @@ import ./problem { Problem }
 const max_further = 1_000_000
 
 // A standard deviation's last digits depend on the order of its readings. Only this many bits are
-// compared, so that rounding doesn't break a tie or cost a placement.
+// compared, so that those digits don't cost a placement, and seldom break a tie. They still can,
+// since counts in the thousands that differ by a few leave fewer good bits than this.
 const compared_bits = 40
 
 // A stratum so far. Its deviation is in multiples of the total's error, so no square overflows.
