@@ -1,12 +1,9 @@
 import random
-import ./edges { Coordinate, Edge, Node, ring_through }
-
-fn ring_of(corners: [(Coordinate, Coordinate)]) -> List<Edge> {
-  ring_through(corners.map(((u, v)) => Node { u, v }))
-}
+import ./edges { Edge }
+import ./shapes { box, ring_of }
 
 fn square_less(holes: [List<Edge>]) -> F64 {
-  area_of(Rings { outline: ring_of([(0, 0), (10, 0), (10, 10), (0, 10)]), holes: copy holes })
+  area_of(Rings { outline: box(0, 0, 10, 10), holes: copy holes })
 }
 
 test "a hole takes away its area, whichever way round it goes" {
@@ -39,7 +36,7 @@ test "cutting a tangle into slabs the other way gives the same area" (
   b: Corners,
   c: Corners,
 ) {
-  upright = [a, b, c].map(corners => ring_of(corners.map(((u, v)) => (u, v))))
+  upright = [a, b, c].map(corners => ring_of(corners))
   flipped = [a, b, c].map(corners => ring_of(corners.map(((u, v)) => (v, u))))
   first = area_of(Rings { outline: upright[0], holes: upright[1..] })
   second = area_of(Rings { outline: flipped[0], holes: flipped[1..] })
@@ -47,7 +44,7 @@ test "cutting a tangle into slabs the other way gives the same area" (
 }
 
 fn tangle(outline: Corners, holes: [Corners]) -> Rings {
-  rings = ([outline] + holes).map(corners => ring_of(corners.map(((u, v)) => (u, v))))
+  rings = ([outline] + holes).map(corners => ring_of(corners))
   Rings { outline: rings[0], holes: rings[1..] }
 }
 
@@ -92,8 +89,8 @@ test "a tangle of nearly level edges has the area that it would if they were lev
   var rng = random.new(seed)
   rings = List.filled_by(rng.between(1, 4), _ => wide_ring(edit rng))
   (wide, small) = (
-    rings.map(ring => ring_through(ring.map(((u, v)) => Node { u, v }))),
-    rings.map(ring => ring_through(ring.map(((u, v)) => Node { u: v >> 50, v: u >> 50 }))),
+    rings.map(ring => ring_of(ring)),
+    rings.map(ring => ring_of(ring.map(((u, v)) => (v >> 50, u >> 50)))),
   )
 
   expected = area_of(Rings { outline: small[0], holes: small[1..] })

@@ -1,4 +1,5 @@
-import ./edges { Edge, inside, ring_through }
+import ./edges { inside }
+import ./shapes { ring_of }
 import ./spans { Span }
 
 test "four cells that share a corner give it to the upper right one" {
@@ -11,8 +12,6 @@ test "four cells that share a corner give it to the upper right one" {
 type Small = Int where -15 <= it <= 15
 type Corners = List<(Small, Small)> where it.size <= 7
 type Step = Int where 1 <= it <= 9
-
-fn ring_of(corners: Corners) -> List<Edge> { ring_through(corners.map(((u, v)) => Node { u, v })) }
 
 test "each node of a region is in one kept cell, and a whole cell has no other nodes" (
   outline: Corners,

@@ -1,8 +1,8 @@
-import ./edges { Node, ring_through }
+import ./shapes { ring_of }
 
 test "each line across a triangle with a hole keeps what's between the edges" {
-  outline = ring_through([Node { u: 0, v: 0 }, Node { u: 40, v: 0 }, Node { u: 0, v: 40 }])
-  hole = ring_through([Node { u: 8, v: 10 }, Node { u: 18, v: 10 }, Node { u: 8, v: 20 }])
+  outline = ring_of([(0, 0), (40, 0), (0, 40)])
+  hole = ring_of([(8, 10), (18, 10), (8, 20)])
   comb = Comb { offset: 5, period: 10, width: 1 }
   tracks = clip_lines(Rings { outline, holes: [hole] }, comb, 0)
 
@@ -12,7 +12,7 @@ test "each line across a triangle with a hole keeps what's between the edges" {
 }
 
 test "a slack changes no line's spans, and adds no line below the outline" {
-  outline = ring_through([Node { u: 0, v: 0 }, Node { u: 40, v: 0 }, Node { u: 0, v: 35 }])
+  outline = ring_of([(0, 0), (40, 0), (0, 35)])
   rings = Rings { outline, holes: [] }
   comb = Comb { offset: each(0..20), period: 20, width: 1 }
   (plain, extended) = (clip_lines(rings, comb, 1), clip_lines(rings, comb, 1, slack: 4))

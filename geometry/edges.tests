@@ -1,6 +1,4 @@
-fn ring_of(corners: [(Coordinate, Coordinate)]) -> List<Edge> {
-  ring_through(corners.map(((u, v)) => Node { u, v }))
-}
+import ./shapes { ring_of }
 
 fn diamond() -> List<Edge> { ring_of([(0, -10), (20, 0), (0, 10), (-20, 0)]) }
 

@@ -1,14 +1,9 @@
-import ./edges { Edge, Node, ring_through }
+import ./edges { Edge }
+import ./shapes { box, ring_of }
 import ./spans { encloses }
 
 type Small = Int where -40 <= it <= 40
 type Corners = List<(Small, Small)> where 3 <= it.size <= 5
-
-fn ring_of(corners: Corners) -> List<Edge> { ring_through(corners.map(((u, v)) => Node { u, v })) }
-
-fn box(left: Small, low: Small, right: Small, high: Small) -> List<Edge> {
-  ring_of([(left, low), (right, low), (right, high), (left, high)])
-}
 
 fn extended_ends(rings: Rings, v: Int) -> List<(Int, Int)> {
   kept = rings.surely_in(Span { start: v, end: v + 1 }, 1)

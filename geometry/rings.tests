@@ -1,9 +1,4 @@
-import ./edges { Coordinate, ring_through }
-
-fn box(left: Coordinate, low: Coordinate, right: Coordinate, high: Coordinate) -> List<Edge> {
-  corners = [(left, low), (right, low), (right, high), (left, high)]
-  ring_through(corners.map(((u, v)) => Node { u, v }))
-}
+import ./shapes { box, ring_of }
 
 fn ends(spans: [Span]) -> List<(Int, Int)> { spans.map(span => (span.start, span.end)) }
 
@@ -42,8 +37,7 @@ type Small = Int where -9 <= it <= 9
 type Corners = List<(Small, Small)> where it.size <= 6
 
 test "asking about one node agrees with listing its line" (outline: Corners, hole: Corners) {
-  both = [outline, hole].map(corners => ring_through(corners.map(((u, v)) => Node { u, v })))
-  rings = Rings { outline: both[0], holes: [both[1]] }
+  rings = Rings { outline: ring_of(outline), holes: [ring_of(hole)] }
   for v in -12..=12 {
     listed = ends(rings.maybe_in(line(v), 1))
     clear = ends(rings.surely_in(line(v), 1))

@@ -1,11 +1,9 @@
-import ./edges { Node, ring_through }
+import ./shapes { ring_of }
 
 type Small = Int where -30 <= it <= 30
 type Corners = List<(Small, Small)> where it.size <= 8
 type Holes = List<Corners> where it.size <= 3
 type Step = Int where 1 <= it <= 9
-
-fn ring_of(corners: Corners) -> List<Edge> { ring_through(corners.map(((u, v)) => Node { u, v })) }
 
 test "a row is clipped as it would be by the whole region" (
   outline: Corners,
