@@ -1,10 +1,10 @@
 import math { tau }
-import ../tests/shapes { box, turned }
+import ../tests/shapes { box, map_origin, square, turned }
 import ./region { Region }
 
 // Tries the map at many angles, and at map coordinates too.
 fn expect_distance(outline: [Point], holes: [List<Point>], point: Point, distance: F64) {
-  for shift in [Point(0.0, 0.0), Point(512_345.6, 6_712_345.7)] {
+  for shift in [Point(0.0, 0.0), map_origin] {
     for step in 0..60 {
       rings =
         ([[point], copy outline] + holes).map(ring => turned(ring, tau * F64(step) / 60.0, shift))
@@ -14,8 +14,6 @@ fn expect_distance(outline: [Point], holes: [List<Point>], point: Point, distanc
     }
   }
 }
-
-fn square() -> List<Point> { box(0.0, 0.0, 100.0, 100.0) }
 
 test "the distance is straight to an edge or a corner, from however far away" {
   expect_distance(square(), [], Point(-0.004, 30.0), 0.004)

@@ -1,12 +1,10 @@
 import math { pi, tau }
 import random
-import ../tests/shapes { Scale, box, rough_region, turned }
+import ../tests/shapes { Scale, box, ring_in_steps, rough_region, turned }
 import ./point { Point }
 import ./region { Region }
 
-fn square(x: F64, y: F64, side: F64) -> List<Point> {
-  [Point(x, y), Point(x + side, y), Point(x + side, y + side), Point(x, y + side)]
-}
+fn box_at(x: F64, y: F64, side: F64) -> List<Point> { box(x, y, x + side, y + side) }
 
 // The most edges that one call of contains looks at.
 fn Region.most_edges(self) -> Int {
@@ -15,13 +13,13 @@ fn Region.most_edges(self) -> Int {
 
 test "one more hole, however large or far away, doesn't slow contains down" (seed: u32) {
   var rng = random.new(seed)
-  outline = square(0.0, 0.0, 1000.0)
-  holes = List.filled_by(400, _ => square(1000.0 * rng.float(), 1000.0 * rng.float(), 5.0))
+  outline = box_at(0.0, 0.0, 1000.0)
+  holes = List.filled_by(400, _ => box_at(1000.0 * rng.float(), 1000.0 * rng.float(), 5.0))
   side = 1.0.ldexp(rng.between(0, 35))
   extra = rng.choice([
-    square(900.0, -side * rng.float(), side),
-    square(-side * rng.float(), 900.0, side),
-    square(side, -2.0 * side, side),
+    box_at(900.0, -side * rng.float(), side),
+    box_at(-side * rng.float(), 900.0, side),
+    box_at(side, -2.0 * side, side),
   ]) else panic("there are three")
 
   usual = Region(outline, holes).most_edges()
@@ -52,28 +50,20 @@ test "the search for an angle foresees the height that the strips would have" (
   expect strip_height(spans, bottom, top).is_near(F64(comb.period), 8.0)
 }
 
-fn in_steps(corners: [Point], steps: Size) -> List<Point> {
-  List.filled_by(corners.size * steps, i => {
-    (a, b) = (corners[i / steps], corners[(i / steps + 1) % corners.size])
-    share = F64(i % steps) / F64(steps)
-    Point(a.x + (b.x - a.x) * share, a.y + (b.y - a.y) * share)
-  })
-}
-
 // In a bad direction, a line along or across one of these meets a thousand edges or more.
 type Chart = triangle | ditches | long_ditches | terraces | comb
 
 // Returns the outline, and then the holes.
 fn Chart.rings(self) -> List<List<Point>> {
-  field = square(0.0, 0.0, 1000.0)
+  field = box_at(0.0, 0.0, 1000.0)
   match self {
     // Its sides run at 0, 1 and 2 radians.
     :triangle => {
       apex = Point(1000.0 * 2.0.sin() / 1.0.tan(), 1000.0 * 2.0.sin())
-      [in_steps([Point(0.0, 0.0), Point(1000.0, 0.0), apex], 2000)]
+      [ring_in_steps([Point(0.0, 0.0), Point(1000.0, 0.0), apex], 2000)]
     }
     :ditches => [field] + List.filled_by(600, i => {
-      in_steps(box(F64(i) * 1.6 + 1.0, 5.0, F64(i) * 1.6 + 1.5, 995.0), 2)
+      ring_in_steps(box(F64(i) * 1.6 + 1.0, 5.0, F64(i) * 1.6 + 1.5, 995.0), 2)
     })
     :long_ditches => [box(0.0, 0.0, 10.0, 1000.0)] + List.filled_by(600, i => {
       box(F64(i) * 0.016 + 0.1, 5.0, F64(i) * 0.016 + 0.105, 995.0)

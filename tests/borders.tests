@@ -4,42 +4,41 @@ import math { pi, tau }
 import random
 import survey { Effort, Length, Lines, Placement, Point, Reading, Region, Study }
 import ./estates { Estate, parcels_across }
-import ./shapes { Scale, box, turned }
-import ./woods { east, map_origin, west, west_with_pond, woods, woods_on_map }
+import ./shapes { Scale, box, distance, fence, level, map_origin, square, turned }
+import ./woods { east, west, west_with_pond, woods, woods_on_map }
 
-fn road() -> List<Point> { [Point(100.0, 0.0), Point(100.0, 100.0)] }
-
-fn level() -> Placement { Placement(0.0, 0.5, 0.0) }
+// It's on the border between West and East.
+fn road() -> List<Point> { fence(100.0) }
 
 // How often each stratum's lines cross a path.
-fn counts(study: Study, path: [Point], spacing: F64, placement: Placement) -> List<Int> {
+fn counts(study: Study, path: [Point], placement: Placement, tolerance: F64 = 0.0) -> List<Int> {
   List.filled_by(study.strata().size, stratum => {
-    study.lines(stratum, :spacing(spacing), placement).crossings(path).size
+    study.lines(stratum, :spacing(10.0), placement).crossings(path, tolerance).size
   })
 }
 
 test "a road on a border is crossed only in the earlier stratum" {
-  expect counts(woods(), road(), 10.0, level()) == [10, 0]
-  expect counts(Study([east(), west()]), road(), 10.0, level()) == [10, 0]
+  expect counts(woods(), road(), level()) == [10, 0]
+  expect counts(Study([east(), west()]), road(), level()) == [10, 0]
   expect Lines(east(), :spacing(10.0), level()).crossings(road()).size == 10
 }
 
 test "where the earlier stratum doesn't come up to the road, the later one counts it" {
   study = Study([west_with_pond(), east()])
-  expect counts(study, road(), 10.0, level()) == [8, 2]
+  expect counts(study, road(), level()) == [8, 2]
   expect study.lines(1, :spacing(10.0), level()).crossings(road())
     == [Point(100.0, 45.0), Point(100.0, 55.0)]
 }
 
 test "a ditch across a border is crossed on each side, and once if a line meets it there" {
-  expect counts(woods(), [Point(50.0, 22.0), Point(250.0, 82.0)], 10.0, level()) == [2, 4]
-  expect counts(woods(), [Point(90.0, 40.0), Point(110.0, 50.0)], 10.0, level()) == [1, 0]
+  expect counts(woods(), [Point(50.0, 22.0), Point(250.0, 82.0)], level()) == [2, 4]
+  expect counts(woods(), [Point(90.0, 40.0), Point(110.0, 50.0)], level()) == [1, 0]
 }
 
 test "a path where two strata overlap a little is the earlier one's" {
   study = Study([west(), Region(box(99.99999, 0.0, 300.0, 100.0))])
-  expect counts(study, turned(road(), 0.0, Point(-5e-6, 0.0)), 10.0, level()) == [10, 0]
-  expect counts(study, turned(road(), 0.0, Point(5e-6, 0.0)), 10.0, level()) == [0, 10]
+  expect counts(study, turned(road(), 0.0, Point(-5e-6, 0.0)), level()) == [10, 0]
+  expect counts(study, turned(road(), 0.0, Point(5e-6, 0.0)), level()) == [0, 10]
 }
 
 test "on a map, the earlier stratum has all of the road, and the later one none" (seed: u32) {
@@ -47,7 +46,7 @@ test "on a map, the earlier stratum has all of the road, and the later one none"
   (angle, placement) = (tau * rng.float(), Placement.draw(edit rng))
   (study, path) = (woods_on_map(angle), turned(road(), angle, map_origin))
   alone = Lines(study.strata()[0], :spacing(10.0), placement).crossings(path)
-  expect counts(study, path, 10.0, placement) == [alone.size, 0]
+  expect counts(study, path, placement) == [alone.size, 0]
 }
 
 test "that holds at however shallow an angle" {
@@ -64,7 +63,7 @@ test "that holds at however shallow an angle" {
 test "a road counts once as it's moved off the border, a unit at a time" {
   for units in -100..=100 {
     path = turned(road(), 0.0, Point(F64(units).ldexp(-43), 0.0))
-    expect counts(woods(), path, 10.0, level()).sum() == 10
+    expect counts(woods(), path, level()).sum() == 10
   }
 }
 
@@ -90,7 +89,7 @@ test "at any angle, a later stratum takes over where the earlier one's lines sto
 test "a border counts once between strata of very different sizes" (seed: u32) {
   var rng = random.new(seed)
   (angle, placement) = (tau * rng.float(), Placement.draw(edit rng))
-  plot = Region(turned(box(0.0, 0.0, 100.0, 100.0), angle))
+  plot = Region(turned(square(), angle))
   plain =
     Region(turned(box(100.0, -1e5, 1e5, 1e5), angle), [turned(box(2e4, 0.0, 1e8, 1.0), angle)])
   lines = Study([plot, plain]).lines(1, :spacing(40.0), placement)
@@ -138,39 +137,31 @@ test "lines are refused as on the region alone, and on a stratum that doesn't ex
   expect woods().lines(missing, :spacing(10.0), level()) fails :no_such_stratum(n) and n == missing
 }
 
-fn counts_within(study: Study, path: [Point], tolerance: F64, placement: Placement) -> List<Int> {
-  List.filled_by(study.strata().size, stratum => {
-    study.lines(stratum, :spacing(10.0), placement).crossings(path, tolerance).size
-  })
-}
-
-fn fence(x: F64) -> List<Point> { [Point(x, 0.0), Point(x, 100.0)] }
-
 test "a fence just outside a study is crossed in the stratum that it's beside" {
-  expect counts_within(woods(), fence(300.004), 0.01, level()) == [0, 10]
-  expect counts_within(woods(), fence(-0.004), 0.01, level()) == [10, 0]
+  expect counts(woods(), fence(300.004), level(), tolerance: 0.01) == [0, 10]
+  expect counts(woods(), fence(-0.004), level(), tolerance: 0.01) == [10, 0]
 }
 
 test "a road within the tolerance of a border is the earlier stratum's, on either side of it" {
   path = fence(each(99.99, 99.996, 100.0, 100.004, 100.01))
   study = each(woods(), Study([east(), west()]))
-  expect counts_within(study, path, 0.01, level()) == [10, 0]
+  expect counts(study, path, level(), tolerance: 0.01) == [10, 0]
 }
 
 test "a road that's further from the border is in the stratum that it's in" {
-  expect counts_within(woods(), fence(100.011), 0.01, level()) == [0, 10]
-  expect counts_within(Study([east(), west()]), fence(99.989), 0.01, level()) == [0, 10]
+  expect counts(woods(), fence(100.011), level(), tolerance: 0.01) == [0, 10]
+  expect counts(Study([east(), west()]), fence(99.989), level(), tolerance: 0.01) == [0, 10]
 }
 
 test "a road in a gap between strata goes to the first that's within the tolerance" {
   study = Study([west(), Region(box(101.0, 0.0, 300.0, 100.0))])
   (tolerance, expected) = each((0.1, [0, 0]), (0.5, [0, 10]), (0.9, [10, 0]))
-  expect counts_within(study, fence(100.8), tolerance, level()) == expected
+  expect counts(study, fence(100.8), level(), tolerance) == expected
 }
 
 test "the tolerance doesn't give a road to an earlier stratum that doesn't come up to it" {
   study = Study([west_with_pond(), east()])
-  expect counts_within(study, fence(each(99.996, 100.0, 100.004)), 0.01, level()) == [8, 2]
+  expect counts(study, fence(each(99.996, 100.0, 100.004)), level(), tolerance: 0.01) == [8, 2]
 }
 
 // The line along y = 45 has no segment in the earlier stratum, though it passes close or touches.
@@ -220,11 +211,11 @@ test "with a tolerance, two strata have each crossing of their whole once" (
   whole = Lines(Region(outer), effort, placement).crossings(path, tolerance)
   found = [0, 1].flat_map(i => study.lines(i, effort, placement).crossings(path, tolerance))
   expect found.size == whole.size
-  expect whole.all(a => found.any(b => (a.x - b.x).hypot(a.y - b.y) < size * 1e-4))
+  expect whole.all(a => found.any(b => distance(a, b) < size * 1e-4))
 }
 
 test "a crossing far outside a study counts once, if the tolerance reaches that far" {
   path = [Point(0.0, 0.0), Point(1e6, 100.0)]
-  expect counts_within(woods(), path, 1e6, level()) == [10, 0]
-  expect counts_within(woods(), path, 449_800.0, level()) == [4, 1]
+  expect counts(woods(), path, level(), tolerance: 1e6) == [10, 0]
+  expect counts(woods(), path, level(), tolerance: 449_800.0) == [4, 1]
 }

@@ -4,31 +4,24 @@ import math { pi }
 import random
 import survey { Estimate, Length, Lines, Placement, Point, Reading, Region }
 import ./exact { edges_of }
-import ./shapes { Scale, box, rough_region }
-
-fn path_of(points: [(F64, F64)], shift: Point = Point(0.0, 0.0)) -> List<Point> {
-  points.map(((x, y)) => Point(x + shift.x, y + shift.y))
-}
-
-fn closed(ring: [Point]) -> List<Point> { ring + [ring[0]] }
-
-// The README's field and pond.
-fn field(shift: Point = Point(0.0, 0.0)) -> Region {
-  outline = path_of([(0.0, 0.0), (400.0, 0.0), (400.0, 300.0), (0.0, 300.0)], shift)
-  Region(outline, [path_of([(250.0, 200.0), (350.0, 200.0), (300.0, 280.0)], shift)])
+import ./shapes {
+  Scale, box, closed, distance, field_with_pond, in_steps, level, map_origin, points, rough_region,
+  square,
 }
 
 // It's 500 long, and 200 of that is on the field's edge.
 fn track(shift: Point = Point(0.0, 0.0)) -> List<Point> {
-  path_of([(100.0, 150.0), (100.0, 0.0), (300.0, 0.0), (300.0, 150.0)], shift)
+  points([(100.0, 150.0), (100.0, 0.0), (300.0, 0.0), (300.0, 150.0)], shift)
 }
 
 // At y = 12.5, 37.5 and so on.
-fn level_lines() -> Lines { Lines(field(), :spacing(25.0), Placement(0.0, 0.5, 0.0)) }
+fn field_lines() -> Lines {
+  Lines(field_with_pond(), :spacing(25.0), Placement(0.0, 0.5, 0.0))
+}
 
 test "a shore is crossed wherever a line reaches it" {
-  found = level_lines().crossings(closed(field().holes[0]))
-  expect found.sorted_by(point => (point.y, point.x)) == path_of([
+  found = field_lines().crossings(closed(field_with_pond().holes[0]))
+  expect found.sorted_by(point => (point.y, point.x)) == points([
     (257.8125, 212.5),
     (342.1875, 212.5),
     (273.4375, 237.5),
@@ -36,21 +29,21 @@ test "a shore is crossed wherever a line reaches it" {
     (289.0625, 262.5),
     (310.9375, 262.5),
   ])
-  expect level_lines().record(found.size).value.is_near(235.62, 0.005)
+  expect field_lines().record(found.size).value.is_near(235.62, 0.005)
 }
 
 test "so is the outline, and a piece of shore with its own ends" {
-  expect level_lines().crossings(closed(field().outline)).size == 24
-  expect level_lines().crossings(path_of([(262.5, 220.0), (287.5, 260.0)])).size == 1
+  expect field_lines().crossings(closed(field_with_pond().outline)).size == 24
+  expect field_lines().crossings(points([(262.5, 220.0), (287.5, 260.0)])).size == 1
 }
 
 test "a hedge just inside is crossed, and one just outside isn't" {
-  expect level_lines().crossings(path_of([(0.001, 0.0), (0.001, 300.0)])).size == 12
-  expect level_lines().crossings(path_of([(-0.001, 0.0), (-0.001, 300.0)])) == []
+  expect field_lines().crossings(points([(0.001, 0.0), (0.001, 300.0)])).size == 12
+  expect field_lines().crossings(points([(-0.001, 0.0), (-0.001, 300.0)])) == []
 }
 
 test "a track is crossed where it follows the edge" {
-  found = Lines(field(), :spacing(25.0), Placement(0.0, 0.5, 0.5)).crossings(track())
+  found = Lines(field_with_pond(), :spacing(25.0), Placement(0.0, 0.5, 0.5)).crossings(track())
   expect found.size == 8
   for i, point in found.sorted_by(point => point.x) {
     expect point.x.is_near(112.5 + 25.0 * F64(i), 1e-9) and point.y.is_near(0.0, 1e-9)
@@ -58,10 +51,10 @@ test "a track is crossed where it follows the edge" {
 }
 
 test "the README's first survey prints what it says" {
-  ditch = path_of([(20.0, 20.0), (180.0, 140.0), (380.0, 140.0)])
+  ditch = points([(20.0, 20.0), (180.0, 140.0), (380.0, 140.0)])
   var rng = random.new(1)
   readings = List.filled_by(10, _ => {
-    lines = Lines(field(), :spacing(25.0), Placement.draw(edit rng))
+    lines = Lines(field_with_pond(), :spacing(25.0), Placement.draw(edit rng))
     lines.record(lines.crossings(ditch).size)
   })
 
@@ -70,8 +63,8 @@ test "the README's first survey prints what it says" {
 }
 
 test "a shore's length and a track's are right on average" {
-  shift = each(Point(0.0, 0.0), Point(512_345.6, 6_712_345.7))
-  region = field(shift)
+  shift = each(Point(0.0, 0.0), map_origin)
+  region = field_with_pond(shift)
   (path, length) = each((closed(region.holes[0]), 288.68), (track(shift), 500.0))
   var rng = random.new(1), readings = List<Reading<Length>>()
   for _ in 0..3000 {
@@ -86,36 +79,26 @@ test "a shore's length and a track's are right on average" {
 
 // Two holes that abut along x = 50.
 fn twin_holes() -> Region {
-  Region(box(0.0, 0.0, 100.0, 100.0), [box(20.0, 20.0, 50.0, 80.0), box(50.0, 20.0, 80.0, 80.0)])
+  Region(square(), [box(20.0, 20.0, 50.0, 80.0), box(50.0, 20.0, 80.0, 80.0)])
 }
 
 test "a path isn't crossed where two holes abut" {
   lines = Lines(twin_holes(), :spacing(20.0), Placement(0.0, 0.0, 0.0))
-  expect lines.crossings(path_of([(20.0, 0.0), (20.0, 100.0)])).size == 5
-  expect lines.crossings(path_of([(50.0, 0.0), (50.0, 100.0)]))
-    == path_of([(50.0, 10.0), (50.0, 90.0)])
+  expect lines.crossings(points([(20.0, 0.0), (20.0, 100.0)])).size == 5
+  expect lines.crossings(points([(50.0, 0.0), (50.0, 100.0)]))
+    == points([(50.0, 10.0), (50.0, 90.0)])
 }
 
 test "a hole that's given twice, once in each direction, is one hole with one shore" {
   hole = box(40.0, 40.0, 60.0, 60.0)
-  region = Region(box(0.0, 0.0, 100.0, 100.0), [hole, hole.reversed()])
+  region = Region(square(), [hole, hole.reversed()])
   expect region.area == 9600.0
   expect region.contains(Point(40.0, 50.0)) and not region.contains(Point(50.0, 50.0))
 
-  lines = Lines(region, :spacing(10.0), Placement(0.0, 0.5, 0.0))
+  lines = Lines(region, :spacing(10.0), level())
   expect lines.segments.size == 12 and lines.length().is_near(960.0, 1e-9)
   expect lines.crossings(closed(hole)).size == 4
 }
-
-fn between(a: Point, b: Point, fraction: F64) -> Point {
-  Point(a.x + (b.x - a.x) * fraction, a.y + (b.y - a.y) * fraction)
-}
-
-fn in_steps(a: Point, b: Point, steps: Size) -> List<Point> {
-  List.filled_by(steps, i => between(a, b, F64(i) / F64(steps))) + [b]
-}
-
-fn distance(a: Point, b: Point) -> F64 { (a.x - b.x).hypot(a.y - b.y) }
 
 fn ends_of(lines: Lines) -> List<Point> {
   lines.segments.flat_map(segment => [segment.start, segment.end])
@@ -143,7 +126,7 @@ test "a path may be as far off an edge as an object, and not much further" (
   var rng = random.new(seed)
   angle = 2.0 * pi * rng.float()
   (x, y) = (scale.radius * angle.cos(), scale.radius * angle.sin())
-  corners = path_of(
+  corners = points(
     [(x + y, y - x), (x - y, y + x), (-x - y, x - y), (y - x, -x - y)],
     Point(scale.x, scale.y),
   )
@@ -168,8 +151,8 @@ test "a path may be as far off an edge as an object, and not much further" (
 // The lines pivot on the middles of the field's two long sides. At the smallest of these angles, a
 // segment stops about a tenth of the side away from where its line crosses it.
 test "an edge is crossed once at however shallow an angle" {
-  (shift, most) = each((Point(0.0, 0.0), 44), (Point(512_345.6, 6_712_345.7), 30))
-  region = field(shift)
+  (shift, most) = each((Point(0.0, 0.0), 44), (map_origin, 30))
+  region = field_with_pond(shift)
   (a, b) = (region.outline[0], region.outline[1])
   for power in 10..=most {
     for turn in [1.0.ldexp(-power), 1.0 - 1.0.ldexp(-power)] {
@@ -181,29 +164,29 @@ test "an edge is crossed once at however shallow an angle" {
 
 test "a line that leaves by a corner crosses the outline once there, however sharp it is" {
   (low, high) = (each(40.0, 1.0, 0.01), each(40.0, 1.0, 0.01))
-  outline = path_of([(0.0, 0.0), (100.0, -low), (200.0, -50.0), (200.0, 50.0), (100.0, high)])
+  outline = points([(0.0, 0.0), (100.0, -low), (200.0, -50.0), (200.0, 50.0), (100.0, high)])
   lines = Lines(Region(outline), :spacing(70.0), Placement(0.0, 0.0, 0.0))
-  expect lines.crossings(closed(outline)) == path_of([(200.0, 0.0), (0.0, 0.0)])
+  expect lines.crossings(closed(outline)) == points([(200.0, 0.0), (0.0, 0.0)])
 }
 
 test "a slit with region on both sides is crossed once by each line" {
-  slit = path_of([(30.0, 20.0), (70.0, 80.0)])
-  region = Region(box(0.0, 0.0, 100.0, 100.0), [closed(slit)])
+  slit = points([(30.0, 20.0), (70.0, 80.0)])
+  region = Region(square(), [closed(slit)])
   expect Lines(region, :spacing(20.0), Placement(0.0, 0.0, 0.0)).crossings(slit).size == 3
 }
 
 // Rounding puts the shore's points on both sides of such a line.
 test "where a line runs along an edge, it's left out, and nothing crosses it" {
-  diamond = path_of([(30.0, 30.0), (70.0, 70.0), (50.0, 90.0), (10.0, 50.0)])
-  region = Region(box(0.0, 0.0, 100.0, 100.0), [diamond])
+  diamond = points([(30.0, 30.0), (70.0, 70.0), (50.0, 90.0), (10.0, 50.0)])
+  region = Region(square(), [diamond])
   lines = Lines(region, :spacing(500.0), Placement(0.0, 0.0, 0.25))
   expect lines.segments.size == 2
   expect lines.crossings(in_steps(diamond[0], diamond[1], 997)[1..997]) == []
-  expect lines.crossings(path_of([(60.0, 40.0), (40.0, 60.0)])) == []
+  expect lines.crossings(points([(60.0, 40.0), (40.0, 60.0)])) == []
 }
 
 test "a line that only touches the region has no crossings to record" {
-  diamond = path_of([(0.0, -50.0), (50.0, 0.0), (0.0, 50.0), (-50.0, 0.0)])
+  diamond = points([(0.0, -50.0), (50.0, 0.0), (0.0, 50.0), (-50.0, 0.0)])
   outline = each(diamond, box(-50.0, -50.0, 50.0, 50.0))
   lines = Lines(Region(outline), :spacing(100.0), Placement(0.0, 0.5, 0.0))
   expect lines.segments == [] and lines.crossings(closed(outline)) == []
@@ -211,7 +194,7 @@ test "a line that only touches the region has no crossings to record" {
 
 // The road's ends are exactly in line with the edge, but too far away to be placed as finely as it.
 test "a straight road is crossed along the edge, however far away its ends are" {
-  region = Region(path_of([(0.0, 0.0), (384.0, 128.0), (100.0, 300.0)]))
+  region = Region(points([(0.0, 0.0), (384.0, 128.0), (100.0, 300.0)]))
   far = each(1e3, 1e5, 1e7, 1e9, 1e15)
   (start, end) = (Point(-3.0 * far, -far), each(Point(3.0 * far, far), region.outline[1]))
   var rng = random.new(1)
@@ -222,8 +205,8 @@ test "a straight road is crossed along the edge, however far away its ends are" 
 }
 
 test "a far road isn't crossed if it stops short of the region, or passes just outside" {
-  region = Region(path_of([(0.0, 0.0), (384.0, 128.0), (100.0, 300.0)]))
+  region = Region(points([(0.0, 0.0), (384.0, 128.0), (100.0, 300.0)]))
   lines = Lines(region, :spacing(25.0), Placement(0.0, 0.5, each(0.0, 0.3, 0.5, 0.9)))
-  expect lines.crossings(path_of([(-3e7, -1e7), (-3.0, -1.0)])) == []
-  expect lines.crossings(path_of([(-3e7, -1e7), (3e7, 1e7)], Point(0.0, -1e-6))) == []
+  expect lines.crossings(points([(-3e7, -1e7), (-3.0, -1.0)])) == []
+  expect lines.crossings(points([(-3e7, -1e7), (3e7, 1e7)], Point(0.0, -1e-6))) == []
 }

@@ -2,33 +2,33 @@ import math { pi }
 import random
 import survey { Lines, Placement, Point, Region }
 import ./exact { meet }
-import ./shapes { Scale, box, courtyard, rough_region, star }
+import ./shapes { Scale, box, closed, courtyard, distance, level_lines, rough_region, square, star }
 
 // Level lines at 10, 30, 50, 70 and 90.
-fn level_lines() -> Lines { Lines(courtyard(), :spacing(20.0), Placement(0.0, 0.0, 0.0)) }
+fn courtyard_lines() -> Lines { Lines(courtyard(), :spacing(20.0), Placement(0.0, 0.0, 0.0)) }
 
 test "a path only crosses the lines where they're in the region" {
-  found = level_lines().crossings([Point(50.0, -500.0), Point(50.0, 500.0), Point(900.0, 0.0)])
+  found = courtyard_lines().crossings([Point(50.0, -500.0), Point(50.0, 500.0), Point(900.0, 0.0)])
   expect found == [10.0, 30.0, 70.0, 90.0].map(y => Point(50.0, y))
 }
 
 test "a path that has a point on a line crosses it once, in either direction" {
   path: List<Point> = [Point(5.0, 25.0), Point(6.0, 30.0), Point(9.0, 30.0), Point(7.0, 35.0)]
-  expect level_lines().crossings(path).size == 1
-  expect level_lines().crossings(path.reversed()).size == 1
+  expect courtyard_lines().crossings(path).size == 1
+  expect courtyard_lines().crossings(path.reversed()).size == 1
 }
 
 test "a loop crosses a line going out and coming back" {
-  expect level_lines().crossings(box(5.0, 5.0, 15.0, 15.0) + [Point(5.0, 5.0)]).size == 2
+  expect courtyard_lines().crossings(closed(box(5.0, 5.0, 15.0, 15.0))).size == 2
 }
 
 test "a path with no length crosses nothing" {
   on_a_line = Point(5.0, 10.0)
-  expect level_lines().crossings(List.filled(each(0, 1, 2), on_a_line)) == []
+  expect courtyard_lines().crossings(List.filled(each(0, 1, 2), on_a_line)) == []
 }
 
 test "a path with a bad point is refused" {
-  expect level_lines().crossings([Point(0.0, 0.0), Point(F64.nan(), 1.0)]) fails :bad_point(_)
+  expect courtyard_lines().crossings([Point(0.0, 0.0), Point(F64.nan(), 1.0)]) fails :bad_point(_)
 }
 
 test "crossings agree with trying each step against each segment" (seed: u32, scale: Scale) {
@@ -75,9 +75,7 @@ test "where a road is crossed doesn't depend on how far away it ends" (seed: u32
       (back, on) = (-some_distance(edit rng), some_distance(edit rng))
       found = lines.crossings([Point(back * x, back * y), Point(on * x, on * y)])
       expect found.size == expected.size
-      for i, point in found {
-        expect (point.x - expected[i].x).hypot(point.y - expected[i].y) < size * 1e-9
-      }
+      for i, point in found { expect distance(point, expected[i]) < size * 1e-9 }
 
       // These stop short of the region.
       expect lines.crossings([Point(4.0 * x, 4.0 * y), Point(on * x, on * y)]) == []
@@ -94,22 +92,18 @@ fn some_distance(edit rng: random.Rng) -> F64 {
 test "a path may turn, or repeat a point, far outside the region" {
   far = Point(10.0, each(1e3, 1e20, 1e100))
   path: List<Point> = [Point(10.0, 0.0), far, far, Point(20.0, 0.0)]
-  expect level_lines().crossings(path).size == 10
-}
-
-// Level lines at 5, 15 and so on, across a square with no holes.
-fn ten_lines() -> Lines {
-  Lines(Region(box(0.0, 0.0, 100.0, 100.0)), :spacing(10.0), Placement(0.0, 0.5, 0.0))
+  expect courtyard_lines().crossings(path).size == 10
 }
 
 test "a path that climbs from far below to far above crosses each line once" {
-  found = ten_lines().crossings([Point(50.0, -1e20), Point(50.0, 45.0), Point(60.0, 1e20)])
+  found =
+    level_lines(square()).crossings([Point(50.0, -1e20), Point(50.0, 45.0), Point(60.0, 1e20)])
   expect found == List.filled_by(10, i => Point(50.0, 5.0 + 10.0 * F64(i)))
 }
 
 test "a path that goes far along a line and comes back never crosses it" {
   (start, far) = (Point(33.3, 25.0), Point(each(200.0, 1e4, 1e21), 25.0))
-  expect ten_lines().crossings([start, far, start]) == []
+  expect level_lines(square()).crossings([start, far, start]) == []
 }
 
 // The lines are level, so it's plain which paths climb. This one stays exactly on each line, or

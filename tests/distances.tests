@@ -5,15 +5,9 @@ import random
 import survey { Lines, Placement, Point, Region }
 import ./estates { Estate, parcels_across }
 import ./exact { edges_of, is_in_region, side_of }
-import ./shapes { Scale, box, rough_region, turned }
+import ./shapes { Scale, between, box, distance, map_origin, rough_region, turned }
 import ./tangles { tangle }
 import ./verges { verge }
-
-fn between(a: Point, b: Point, fraction: F64) -> Point {
-  Point(a.x + (b.x - a.x) * fraction, a.y + (b.y - a.y) * fraction)
-}
-
-fn distance(a: Point, b: Point) -> F64 { (a.x - b.x).hypot(a.y - b.y) }
 
 fn distance_to_stretch(point: Point, a: Point, b: Point) -> F64 {
   is_past_a = (point.x - a.x) * (b.x - a.x) + (point.y - a.y) * (b.y - a.y) <= 0.0
@@ -140,7 +134,7 @@ test "so it is beside a verge, whose edges are kept at an angle" (seed: u32, sca
 // One line pivots on the middle of the field's side, and the path is parallel to that side. At the
 // smallest angle, the line crosses it 165 from its own segment.
 test "a path within the tolerance is crossed at however shallow an angle, and no other is" {
-  shift = each(Point(0.0, 0.0), Point(512_345.6, 6_712_345.7))
+  shift = each(Point(0.0, 0.0), map_origin)
   region = Region(turned(box(0.0, 0.0, 400.0, 300.0), 0.0, shift))
   path = turned([Point(0.0, -0.00099), Point(400.0, -0.00099)], 0.0, shift)
   for power in 3..=19 {

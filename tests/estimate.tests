@@ -3,7 +3,7 @@ import random
 import survey {
   Estimate, Frames, Grid, Length, Lines, Placement, Point, Reading, Region, Study, Variation,
 }
-import ./shapes { box, courtyard, field }
+import ./shapes { box, courtyard, field, square }
 
 // At this spacing, each crossing stands for a length of 10.
 fn reading(placement: Placement, crossings: Int) -> Reading<Length> {
@@ -50,7 +50,7 @@ test "the same random numbers at another spacing aren't a second placement" {
 }
 
 test "readings with different spacings weigh the same" {
-  region = Region(box(0.0, 0.0, 100.0, 100.0))
+  region = Region(square())
   estimate = Estimate.of([
     Grid(region, :spacing(10.0), Placement(0.1, 0.2, 0.3)).record(40),
     Grid(region, :spacing(20.0), Placement(0.4, 0.5, 0.6)).record(12),
@@ -139,17 +139,17 @@ test "a length's error takes two directions, and an area's or a number's just tw
 }
 
 test "three readings of 3 crossings have an error of 0, and their total no degrees of freedom" {
-  square = Region(box(0.0, 0.0, 100.0, 100.0))
-  lines = [0.1, 0.2, 0.3].map(at => Lines(square, :spacing(10.0), Placement(0.0, at, at)))
+  region = Region(square())
+  lines = [0.1, 0.2, 0.3].map(at => Lines(region, :spacing(10.0), Placement(0.0, at, at)))
   same = lines.map(laid => laid.record(3))
   estimate = Estimate.of(same)
   expect estimate.value.is_near(47.124, 0.0005)
   expect estimate.variation == Variation { standard_deviation: 0.0, standard_error: 0.0 }
 
-  total = Study([copy square]).total(same)
+  total = Study([copy region]).total(same)
   expect total.standard_error == 0.0 and total.degrees_of_freedom is none
 
-  varied = Study([square]).total(same[..2] + [lines[2].record(4)])
+  varied = Study([region]).total(same[..2] + [lines[2].record(4)])
   expect varied.value.is_near(52.360, 0.0005)
   expect varied.standard_error is some(error) and error.is_near(5.236, 0.0005)
   expect varied.degrees_of_freedom is some(freedom) and freedom.is_near(2.0, 1e-9)

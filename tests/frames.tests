@@ -2,7 +2,7 @@ import math { pi }
 import random
 import survey { Estimate, Frames, Number, Placement, Point, Reading, Region, counting_point }
 import ./exact { edges_of, is_in_region, is_in_ring, is_well_inside }
-import ./shapes { Scale, box, courtyard, rough_region }
+import ./shapes { Scale, between, box, courtyard, points, rough_region, square }
 
 test "frames are kept where they reach the region, and marked where an edge cuts them" {
   frames = Frames(courtyard(), :spacing(50.0), Placement(0.875, 0.875, 0.0), side: 10.0)
@@ -26,8 +26,6 @@ test "a tiling that lines up with the region counts the objects on all of its bo
   expect frames.record(frames.tally(objects).sum()).value == 21.0 * 21.0 - 3.0 * 3.0
 }
 
-fn halfway(a: Point, b: Point) -> Point { Point((a.x + b.x) / 2.0, (a.y + b.y) / 2.0) }
-
 test "a tiling credits each object in the region once, even on a border" (seed: u32, scale: Scale) {
   var rng = random.new(seed)
   region = rough_region(edit rng, scale)
@@ -35,12 +33,12 @@ test "a tiling credits each object in the region once, even on a border" (seed: 
   var objects = List<Point>()
   for frame in frames.frames {
     (a, b, c) = (frame.corners[0], frame.corners[1], frame.corners[2])
-    objects.extend([a, halfway(a, b), halfway(b, c)])
+    objects.extend([a, between(a, b, 0.5), between(b, c, 0.5)])
   }
 
   expect frames.tally(objects).sum() == objects.count(object => is_in_region(region, object))
   for (a, b) in edges_of(region) {
-    for object in [a, halfway(a, b)] {
+    for object in [a, between(a, b, 0.5)] {
       expect (frames.credit(object) is not none) == region.contains(object)
     }
   }
@@ -67,7 +65,7 @@ test "an object is credited to the one frame that's drawn around it" (seed: u32,
 }
 
 test "a frame with a small hole in it isn't whole" {
-  region = Region(box(0.0, 0.0, 100.0, 100.0), [box(12.0, 12.0, 14.0, 14.0)])
+  region = Region(square(), [box(12.0, 12.0, 14.0, 14.0)])
   frames = Frames(region, :spacing(80.0), Placement(0.5, 0.5, 0.0), side: 5.0)
   expect frames.frames.map(frame => frame.is_whole) == [false, true, true, true]
   expect frames.credit(Point(13.0, 13.0)) is none and frames.credit(Point(11.0, 13.0)) == 0
@@ -138,23 +136,18 @@ test "an object just off an edge is credited for as long as the region contains 
 ) {
   var rng = random.new(seed)
   turn = rng.float()
-  (cos, sin) = ((turn * pi / 2.0).cos(), (turn * pi / 2.0).sin())
-  region = Region(box(-1.0, -1.0, 1.0, 1.0).map(corner => turned(corner, scale, cos, sin)))
+  angle = turn * pi / 2.0
+  region = Region(scale.place(box(-1.0, -1.0, 1.0, 1.0), angle))
   frames = Frames(region, :spacing(scale.radius / 2.0), Placement(0.0, 0.0, turn))
   step = 1e-15 * (max(scale.x.abs(), scale.y.abs()) / scale.radius + 1.5)
   for steps in -100..=100 {
     (out, along) = (1.0 + F64(steps) * step, 2.0 * rng.float() - 1.0)
-    for spot in [Point(out, along), Point(-out, along), Point(along, out), Point(-out, -out)] {
-      object = turned(spot, scale, cos, sin)
+    around = points([(out, along), (-out, along), (along, out), (-out, -out)])
+    for object in scale.place(around, angle) {
       expect (frames.credit(object) is not none) == region.contains(object)
       if steps <= 0 or steps == 100 { expect region.contains(object) == (steps <= 0) }
     }
   }
-}
-
-fn turned(spot: Point, scale: Scale, cos: F64, sin: F64) -> Point {
-  (x, y) = (scale.radius * spot.x, scale.radius * spot.y)
-  Point(scale.x + (x * cos - y * sin), scale.y + (x * sin + y * cos))
 }
 
 test "a budget of one frame may be as large as a square plot" {
@@ -168,7 +161,7 @@ test "a budget of frames that just fills a plot tiles it" (seed: u32, scale: Sca
   (columns, rows) = (F64(rng.between(1, 4)), F64(rng.between(1, 4)))
   (size, angle) = (0.1 + rng.float(), pi * rng.float())
   corners = box(0.0, 0.0, columns * size, rows * size)
-  plot = Region(corners.map(corner => turned(corner, scale, angle.cos(), angle.sin())))
+  plot = Region(scale.place(corners, angle))
   (side, placement) = (size * scale.radius, Placement.draw(edit rng))
   budget = columns * rows
 
@@ -184,7 +177,7 @@ test "a budget of frames that just fills a plot tiles it" (seed: u32, scale: Sca
 test "holes that reach past a seam by a frame's diagonal leave no frames along it" (seed: u32) {
   var rng = random.new(seed)
   halves: List<List<Point>> = [box(-8.0, 20.0, 58.0, 80.0), box(42.0, 20.0, 80.0, 80.0)]
-  region = Region(box(0.0, 0.0, 100.0, 100.0), halves)
+  region = Region(square(), halves)
   for frame in Frames(region, :spacing(5.0), Placement.draw(edit rng)).frames {
     expect not frame.corners.all(corner => corner.x < 79.0 and 21.0 < corner.y < 79.0)
   }

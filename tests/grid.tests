@@ -2,7 +2,7 @@ import math { pi }
 import random
 import survey { Area, Estimate, Grid, Placement, Point, Reading, Region }
 import ./exact { is_in_region, is_well_inside }
-import ./shapes { Scale, box, courtyard, rough_region }
+import ./shapes { Scale, box, courtyard, distance, rough_region }
 
 test "a grid is shifted from the region's middle, and leaves out a hole" {
   grid = Grid(courtyard(), :spacing(40.0), Placement(0.125, 0.0, 0.0))
@@ -34,9 +34,7 @@ test "a grid has just the points that are in the region" (seed: u32, scale: Scal
   }
 
   expect grid.points.size == expected.size
-  for i, point in grid.points {
-    expect (point.x - expected[i].x).hypot(point.y - expected[i].y) < scale.radius * 1e-9
-  }
+  for i, point in grid.points { expect distance(point, expected[i]) < scale.radius * 1e-9 }
 }
 
 test "a budget is the average number of points" {

@@ -3,11 +3,7 @@
 import math { tau }
 import random
 import survey { Frames, Placement, Point, Region }
-import ./shapes { Scale, box, turned }
-
-fn points(pairs: [(F64, F64)]) -> List<Point> { pairs.map(((x, y)) => Point(x, y)) }
-
-fn square() -> List<Point> { box(0.0, 0.0, 100.0, 100.0) }
+import ./shapes { Scale, box, map_origin, points, square, turned }
 
 test "an object on the outline doesn't count where a lake was cut off" {
   region = Region(square(), [box(0.0, 0.0, 50.0, 50.0)])
@@ -22,7 +18,7 @@ test "an object on the outline doesn't count where a lake was cut off" {
 
 // Each of the objects, on the map as it's given and at many angles, and at map coordinates too.
 fn expect_contains(outline: [Point], holes: [List<Point>], objects: [Point], is_in: Bool) {
-  for shift in [Point(0.0, 0.0), Point(512_345.6, 6_712_345.7)] {
+  for shift in [Point(0.0, 0.0), map_origin] {
     for step in 0..120 {
       moved = ([copy objects, copy outline] + holes).map(ring => {
         centered = ring.map(at => Point(at.x - 50.0, at.y - 50.0))
@@ -52,12 +48,6 @@ test "an object counts where two holes touch, on a slit, and at a sharp tip" {
   expect_contains(triangle, [], triangle, true)
 }
 
-// Takes a map within ±1, and makes it as large as the scale, where it's turned by an angle.
-fn place(ring: [Point], scale: Scale, angle: F64) -> List<Point> {
-  scaled = ring.map(at => Point(at.x * scale.radius, at.y * scale.radius))
-  turned(scaled, angle, Point(scale.x, scale.y))
-}
-
 // 1e-15 of the largest coordinate, in the units that place takes. It's about a unit of the lattice.
 fn hair(scale: Scale) -> F64 {
   1e-15 * (max(scale.x.abs(), scale.y.abs()) / scale.radius + 1.5)
@@ -72,8 +62,8 @@ test "an object doesn't count anywhere across a seam, or along it until its very
   (angle, joint) = (tau * rng.float(), 0.4 * rng.float() - 0.2)
   gap = hair(scale) * F64(rng.between(-4, 4))
   holes = [box(-0.5, -0.6, -gap, 0.7), box(0.0, -0.5, 0.5, joint), box(0.0, joint, 0.6, 0.5)]
-  outline = place(box(-1.0, -1.0, 1.0, 1.0), scale, angle)
-  region = Region(outline, holes.map(hole => place(hole, scale, angle)))
+  outline = scale.place(box(-1.0, -1.0, 1.0, 1.0), angle)
+  region = Region(outline, holes.map(hole => scale.place(hole, angle)))
   tiling = Frames(region, :spacing(scale.radius / 2.0), Placement.draw(edit rng))
 
   var wet = List<Point>(), dry = List<Point>()
@@ -84,8 +74,8 @@ test "an object doesn't count anywhere across a seam, or along it until its very
     dry.push(Point(0.0, 0.5 + off.abs()))
   }
 
-  expect not place(wet, scale, angle).any(object => region.contains(object))
-  expect tiling.tally(place(wet + dry, scale, angle)).sum() == dry.size
+  expect not scale.place(wet, angle).any(object => region.contains(object))
+  expect tiling.tally(scale.place(wet + dry, angle)).sum() == dry.size
 }
 
 fn spoke(angle: F64, length: F64) -> Point { Point(length * angle.cos(), length * angle.sin()) }
@@ -106,11 +96,11 @@ test "an object where many holes meet counts just if they leave a gap, however s
   })
 
   angle = tau * rng.float()
-  outline = place(box(-1.0, -1.0, 1.0, 1.0), scale, angle)
-  holes = slices.map(slice => place(slice, scale, angle))
+  outline = scale.place(box(-1.0, -1.0, 1.0, 1.0), angle)
+  holes = slices.map(slice => scale.place(slice, angle))
   (whole, cut) = (Region(outline, holes), Region(outline, holes[1..]))
   for power in 2..60 {
-    beside_gap = place([0.0, gap].map(at => spoke(at, 1.0.ldexp(-power))), scale, angle)
+    beside_gap = scale.place([0.0, gap].map(at => spoke(at, 1.0.ldexp(-power))), angle)
     expect beside_gap.all(object => cut.contains(object) and not whole.contains(object))
   }
 }
@@ -124,8 +114,8 @@ test "an outline's spike counts to its tip if it has any width, and not at all i
   for (base, is_in) in [(width, true), (0.0, false)] {
     spike = points([(0.0, 0.0), (1.0, 0.0), (0.3, 0.7 * base), (0.0, base)])
     rest = points([(0.0, 1.0), (-1.0, 1.0), (-1.0, -1.0), (0.0, -1.0)])
-    region = Region(place(spike + rest, scale, angle))
-    objects = place(points([(1.0, 0.0), (0.999, 0.0), (0.3, 0.0), (0.1, 0.0)]), scale, angle)
+    region = Region(scale.place(spike + rest, angle))
+    objects = scale.place(points([(1.0, 0.0), (0.999, 0.0), (0.3, 0.0), (0.1, 0.0)]), angle)
     expect objects.all(object => region.contains(object) == is_in)
   }
 }

@@ -2,7 +2,7 @@ import math { pi }
 import random
 import survey { Lines, Placement, Point, Region }
 import ./exact { is_in_region, is_well_inside }
-import ./shapes { Scale, box, courtyard, field, rough_region }
+import ./shapes { Scale, box, courtyard, distance, field, rough_region }
 
 fn ends(lines: Lines) -> List<Text> {
   lines.segments.map(segment => {
@@ -77,8 +77,6 @@ test "each spot of a line that's in the region is on a segment" (seed: u32, scal
     expect holders == Int(is_in_region(region, spot))
   }
 }
-
-fn distance(a: Point, b: Point) -> F64 { (a.x - b.x).hypot(a.y - b.y) }
 
 test "a budget is the average length over all shifts" {
   var rng = random.new(1)

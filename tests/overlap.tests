@@ -3,8 +3,8 @@
 import math { tau }
 import random
 import survey { Point, Region, Study }
-import ./shapes { Scale, box, rough_region, turned }
-import ./woods { east, map_origin, pond, west, west_with_pond, woods }
+import ./shapes { Scale, box, map_origin, rough_region, turned }
+import ./woods { east, pond, west, west_with_pond, woods }
 
 fn overlap(strata: [Region]) -> (Int, Int)? {
   _ = Study(copy strata) catch :strata_overlap(later, earlier) { return (later, earlier) }

@@ -5,8 +5,8 @@ import random
 import survey { Frames, Grid, Placement, Point, Region, Study }
 import ./estates { Estate, marks }
 import ./exact { edges_of }
-import ./shapes { Scale, box, rough_region, turned }
-import ./woods { east, map_origin, pond, west, west_with_pond, woods, woods_on_map }
+import ./shapes { Scale, box, map_origin, rough_region, square, turned }
+import ./woods { east, pond, west, west_with_pond, woods, woods_on_map }
 
 fn objects() -> List<Point> {
   [(50, 50), (100, 50), (100, 100), (200, 50), (300, 0), (301, 50)].map(
@@ -81,11 +81,7 @@ test "and on rough regions that fill each other's holes" (seed: u32, scale: Scal
 test "and at the tip of a very sharp corner between two rings" (turn: u16) {
   angle = tau * F64(turn) / 65_536.0
   hole = [Point(30.0, 0.0), Point(100.0, 1e-4), Point(100.0, 50.0), Point(30.0, 50.0)]
-  study = Study([
-    Region(turned(box(0.0, 0.0, 100.0, 100.0), angle, map_origin), [
-      turned(hole, angle, map_origin),
-    ]),
-  ])
+  study = Study([Region(turned(square(), angle, map_origin), [turned(hole, angle, map_origin)])])
 
   on_edge = List.filled_by(30, i => Point(30.0 + 1.0.ldexp(-i), 0.0))
   expect turned(on_edge, angle, map_origin).all(object => agrees_with_asking_each(study, object))

@@ -3,13 +3,13 @@
 import math { pi }
 import random
 import survey { Lines, Placement, Point, Region, Study }
-import ./shapes { Scale, box, turned }
+import ./shapes { Scale, box, level, level_lines, square, turned }
 import ./woods { woods }
 
-fn square() -> Region { Region(box(0.0, 0.0, 100.0, 100.0)) }
-
 // One of these lines runs along a diagonal of the square, if the turn is 0.25 or 0.75.
-fn diagonal_lines(turn: F64) -> Lines { Lines(square(), :spacing(10.0), Placement(0.0, 0.0, turn)) }
+fn diagonal_lines(turn: F64) -> Lines {
+  Lines(Region(square()), :spacing(10.0), Placement(0.0, 0.0, turn))
+}
 
 fn diagonal(first: Size, last: Size, per_unit: F64) -> List<Point> {
   List.filled_by(last - first + 1, i => Point(F64(first + i) / per_unit, F64(first + i) / per_unit))
@@ -23,7 +23,7 @@ test "a straight road along a slanted line crosses it once at most" {
 }
 
 test "a road that follows a line crosses it as a point would, and one that weaves does each time" {
-  in_study = Study([square()]).lines(0, :spacing(10.0), Placement(0.0, 0.0, 0.25))
+  in_study = Study([Region(square())]).lines(0, :spacing(10.0), Placement(0.0, 0.0, 0.25))
   (lines, tolerance) = (each(diagonal_lines(0.25), in_study), each(0.0, 0.01))
   road = [Point(10.0, 12.0)] + diagonal(2000, 8000, 100.0)
   expect lines.crossings(road + [Point(90.0, 88.0)], tolerance).size == 1
@@ -133,13 +133,13 @@ fn expect_either_way(lines: Lines, path: [Point], expected: [Point]) {
 }
 
 test "a stretch on a line counts only if it joins the higher-numbered side in the region" {
-  lines = Lines(square(), :spacing(10.0), Placement(0.0, 0.5, 0.0))
+  lines = level_lines(square())
   expect_either_way(lines, joins_above_outside(), [])
   expect_either_way(lines, joins_above_inside(), [Point(50.0, 45.0)])
 }
 
 test "a stretch on a line belongs to the stratum where it joins the higher-numbered side" {
-  lines = [0, 1].map(stratum => woods().lines(stratum, :spacing(10.0), Placement(0.0, 0.5, 0.0)))
+  lines = [0, 1].map(stratum => woods().lines(stratum, :spacing(10.0), level()))
   expect_either_way(lines[0], joins_above_outside(), [])
   expect_either_way(lines[1], joins_above_outside(), [Point(120.0, 45.0)])
   expect_either_way(lines[0], joins_above_inside(), [Point(50.0, 45.0)])

@@ -6,7 +6,7 @@ import random
 import survey { Frames, Grid, Lines, Placement, Point, Segment }
 import ./estates { Estate, Mark, marks }
 import ./exact { is_well_inside }
-import ./shapes { Scale }
+import ./shapes { Scale, between, distance }
 
 // The map is turned by less than 45 degrees, so a placement's turn can match its diagonals too.
 fn estate_for(seed: u32, scale: Scale) -> Estate {
@@ -14,8 +14,6 @@ fn estate_for(seed: u32, scale: Scale) -> Estate {
   estate = Estate.draw(edit rng, scale)
   Estate { ..estate, angle: estate.angle / 8.0 }
 }
-
-fn distance(a: Point, b: Point) -> F64 { (a.x - b.x).hypot(a.y - b.y) }
 
 fn Estate.is_at(self, point: Point, mark: Mark) -> Bool {
   distance(point, @at(mark)) < @parcel_side() * 1e-8
@@ -96,7 +94,7 @@ test "frames around the marks are kept unless one ring hides them, and whole whe
   expect tiling.frames.size == expected.size
   for i, frame in tiling.frames {
     (a, c) = (frame.corners[0], frame.corners[2])
-    expect estate.is_at(Point((a.x + c.x) / 2.0, (a.y + c.y) / 2.0), expected[i])
+    expect estate.is_at(between(a, c, 0.5), expected[i])
     expect frame.is_whole == estate.surrounds(expected[i])
   }
 

@@ -1,7 +1,7 @@
 // Readings from one region, and from several.
 
 import survey { Estimate, Frames, Grid, Lines, Placement, Point, Reading, Region }
-import ./shapes { box, field }
+import ./shapes { box, field, field_with_pond, square }
 
 fn refusal<Quantity>(readings: [Reading<Quantity>]) -> Text? {
   _ = Estimate.of(readings) catch problem { return "{problem}" }
@@ -11,13 +11,12 @@ fn refusal<Quantity>(readings: [Reading<Quantity>]) -> Text? {
 fn stray(i: Int) -> Text { "reading {i} isn't from the same region as reading 0" }
 
 test "a reading from the field with a pond is refused among those from the field without one" {
-  pond: List<Point> = [Point(250.0, 200.0), Point(350.0, 200.0), Point(300.0, 280.0)]
   (first, second) = (Placement(0.1, 0.2, 0.3), Placement(0.4, 0.5, 0.6))
   third = each(Placement(0.7, 0.8, 0.9), first)
   readings = [
     Grid(field(), :spacing(25.0), first).record(10),
     Grid(field(), :spacing(25.0), second).record(14),
-    Grid(Region(field().outline, [pond]), :spacing(25.0), third).record(12),
+    Grid(field_with_pond(), :spacing(25.0), third).record(12),
   ]
 
   estimate = Estimate.of(readings[..2])
@@ -41,7 +40,7 @@ type Change =
   | drop_hole
 
 fn Change.region(self) -> Region {
-  var outline = box(0.0, 0.0, 100.0, 100.0)
+  var outline = square()
   var holes: List<List<Point>> = [box(10.0, 10.0, 20.0, 20.0), box(50.0, 50.0, 60.0, 60.0)]
   match self {
     :nothing => {}

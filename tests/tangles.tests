@@ -5,7 +5,7 @@ import math { pi, tau }
 import random
 import survey { Frames, Grid, Lines, Placement, Point, Region }
 import ./exact { edges_of, is_in_region, is_in_ring, is_well_inside, meet }
-import ./shapes { Scale, turned }
+import ./shapes { Scale }
 
 // The outline starts as a triangle that spans the map, so that the map's middle is at (0, 0).
 // Returns none if the rings leave no area.
@@ -135,11 +135,7 @@ test "an object on a tangle's edge counts just if some of the region comes up to
   edges = edges_of(region)
   objects = eighths().filter(spot => edges.any(((a, b)) => meet(a, b, spot, spot)))
   angle = tau * rng.float()
-  moved = ([objects, region.outline] + region.holes).map(ring => {
-    scaled = ring.map(at => Point(at.x * scale.radius, at.y * scale.radius))
-    turned(scaled, angle, Point(scale.x, scale.y))
-  })
-
+  moved = ([objects, region.outline] + region.holes).map(ring => scale.place(ring, angle))
   elsewhere = Region(moved[1], moved[2..])
   for i, object in objects {
     counts = has_region_around(region, object)

@@ -2,24 +2,11 @@
 
 import random
 import survey { Estimate, Length, Lines, Placement, Point, Reading, Region }
-import ./shapes { box, field }
-
-fn points(pairs: [(F64, F64)]) -> List<Point> { pairs.map(((x, y)) => Point(x, y)) }
-
-fn square() -> List<Point> { box(0.0, 0.0, 100.0, 100.0) }
-
-// On a region that's 100 high, these run along y = 5, 15 and so on.
-fn level_lines(outline: [Point], holes: [List<Point>] = []) -> Lines {
-  Lines(Region(outline, holes), :spacing(10.0), Placement(0.0, 0.5, 0.0))
-}
-
-fn fence(x: F64) -> List<Point> { [Point(x, 0.0), Point(x, 100.0)] }
+import ./shapes { box, closed, distance, fence, field, level_lines, points, ring_in_steps, square }
 
 fn expect_at(found: [Point], expected: [Point]) {
   expect found.size == expected.size
-  for i, point in found {
-    expect (point.x - expected[i].x).hypot(point.y - expected[i].y) < 1e-9
-  }
+  for i, point in found { expect distance(point, expected[i]) < 1e-9 }
 }
 
 test "a fence just outside is crossed if the tolerance reaches it, and where it stands" {
@@ -97,11 +84,7 @@ test "crossings outside take their usual place among those inside" {
 test "a shore that was saved to the centimeter has its full length with that tolerance" {
   set_time_limit(120s)
   pond = points([(250.13, 200.47), (350.81, 207.29), (300.55, 280.91)])
-  shore = List.filled_by(31, i => {
-    (a, b, share) = (pond[i / 10 % 3], pond[(i / 10 + 1) % 3], F64(i % 10) / 10.0)
-    Point((a.x + (b.x - a.x) * share).round_to(2), (a.y + (b.y - a.y) * share).round_to(2))
-  })
-
+  shore = closed(ring_in_steps(pond, 10)).map(at => Point(at.x.round_to(2), at.y.round_to(2)))
   region = Region(field().outline, [pond])
   (tolerance, length) = each((0.01, 285.0), (0.0, 143.0))
   var rng = random.new(1), readings = List<Reading<Length>>()

@@ -5,8 +5,8 @@ import random
 import survey {
   Area, Estimate, Grid, Interval, Length, Placement, Point, Reading, Region, Study, Total,
 }
-import ./shapes { box, turned }
-import ./woods { cover, east, map_origin, pond, total_of, woods, woods_on_map }
+import ./shapes { box, map_origin, turned }
+import ./woods { cover, east, pond, total_of, woods, woods_on_map }
 
 fn is_about(estimate: Estimate, value: F64, error: F64) -> Bool {
   estimate.value.is_near(value, 1e-9)
