@@ -4,7 +4,7 @@ import math { pi, tau }
 import random
 import survey { Effort, Length, Lines, Placement, Point, Reading, Region, Study }
 import ./estates { Estate, parcels_across }
-import ./shapes { Scale, box, distance, fence, level, map_origin, square, turned }
+import ./shapes { Scale, box, distance, fence, level, map_origin, square, turned, unit_for }
 import ./woods { east, west, west_with_pond, woods, woods_on_map }
 
 // It's on the border between West and East.
@@ -59,15 +59,15 @@ test "that holds at however shallow an angle" {
   }
 }
 
-// Each stratum's lines count a path that's a little way outside it. West's unit is 2^-43.
+// Each stratum's lines count a path that's a little way outside it.
 test "a road counts once as it's moved off the border, a unit at a time" {
   for units in -100..=100 {
-    path = turned(road(), 0.0, Point(F64(units).ldexp(-43), 0.0))
+    path = turned(road(), 0.0, Point(F64(units) * unit_for(100.0), 0.0))
     expect counts(woods(), path, level()).sum() == 10
   }
 }
 
-// A unit on this map is 2^-27. The two strata's lines pass from one to the other within a few.
+// The two strata's lines pass from one to the other within a few units.
 test "at any angle, a later stratum takes over where the earlier one's lines stop" (seed: u32) {
   var rng = random.new(seed)
   (angle, placement) = (tau * rng.float(), Placement.draw(edit rng))
@@ -76,7 +76,7 @@ test "at any angle, a later stratum takes over where the earlier one's lines sto
   stretch = [Point(100.0, 10.0), Point(100.0, 90.0)]
   if lines[0].crossings(turned(stretch, angle, map_origin)).size < 2 { return }
 
-  amiss = List.filled_by(200, i => F64(i - 100).ldexp(-27)).count(offset => {
+  amiss = List.filled_by(200, i => F64(i - 100) * unit_for(map_origin.y)).count(offset => {
     path = turned(turned(stretch, 0.0, Point(offset, 0.0)), angle, map_origin)
     lines.count(each => not each.crossings(path).is_empty()) != 1
   })

@@ -138,9 +138,8 @@ test "a path may be as far off an edge as an object, and not much further" (
     outward > scale.radius * (1.0 - 1e-8)
   })
 
-  largest = max(scale.x.abs(), scale.y.abs()) + 1.5 * scale.radius
   for step in 0..=100 {
-    out = F64(step) * 1e-15 * largest
+    out = F64(step) * scale.hair(radii: 1.5)
     path = side.map(point => Point(point.x + out * angle.cos(), point.y + out * angle.sin()))
     found = lines.crossings(path).size
     if path.any(point => region.contains(point)) { expect found == lines_reaching }

@@ -139,9 +139,8 @@ test "an object just off an edge is credited for as long as the region contains 
   angle = turn * pi / 2.0
   region = Region(scale.place(box(-1.0, -1.0, 1.0, 1.0), angle))
   frames = Frames(region, :spacing(scale.radius / 2.0), Placement(0.0, 0.0, turn))
-  step = 1e-15 * (max(scale.x.abs(), scale.y.abs()) / scale.radius + 1.5)
   for steps in -100..=100 {
-    (out, along) = (1.0 + F64(steps) * step, 2.0 * rng.float() - 1.0)
+    (out, along) = (1.0 + F64(steps) * scale.hair_to_place(), 2.0 * rng.float() - 1.0)
     around = points([(out, along), (-out, along), (along, out), (-out, -out)])
     for object in scale.place(around, angle) {
       expect (frames.credit(object) is not none) == region.contains(object)

@@ -48,19 +48,15 @@ test "an object counts where two holes touch, on a slit, and at a sharp tip" {
   expect_contains(triangle, [], triangle, true)
 }
 
-// 1e-15 of the largest coordinate, in the units that place takes. It's about a unit of the lattice.
-fn hair(scale: Scale) -> F64 {
-  1e-15 * (max(scale.x.abs(), scale.y.abs()) / scale.radius + 1.5)
-}
-
 // The holes have different corners along the seam, and may miss each other or overlap by a hair.
 test "an object doesn't count anywhere across a seam, or along it until its very end" (
   seed: u32,
   scale: Scale,
 ) {
   var rng = random.new(seed)
+  hair = scale.hair_to_place()
   (angle, joint) = (tau * rng.float(), 0.4 * rng.float() - 0.2)
-  gap = hair(scale) * F64(rng.between(-4, 4))
+  gap = hair * F64(rng.between(-4, 4))
   holes = [box(-0.5, -0.6, -gap, 0.7), box(0.0, -0.5, 0.5, joint), box(0.0, joint, 0.6, 0.5)]
   outline = scale.place(box(-1.0, -1.0, 1.0, 1.0), angle)
   region = Region(outline, holes.map(hole => scale.place(hole, angle)))
@@ -68,9 +64,9 @@ test "an object doesn't count anywhere across a seam, or along it until its very
 
   var wet = List<Point>(), dry = List<Point>()
   for steps in -50..=50 {
-    off = F64(steps) * hair(scale)
+    off = F64(steps) * hair
     wet.extend([Point(off, 0.8 * rng.float() - 0.4), Point(off, joint), Point(0.0, joint + off)])
-    wet.push(Point(0.0, 0.5 - 150.0 * hair(scale) + off))
+    wet.push(Point(0.0, 0.5 - 150.0 * hair + off))
     dry.push(Point(0.0, 0.5 + off.abs()))
   }
 
@@ -86,7 +82,8 @@ test "an object where many holes meet counts just if they leave a gap, however s
   scale: Scale,
 ) {
   var rng = random.new(seed)
-  sharpest = 400.0 * hair(scale)
+  hair = scale.hair_to_place()
+  sharpest = 400.0 * hair
   gap = if rng.chance(0.5) { sharpest } else { sharpest.pow(rng.float()) }
   thin = sharpest.pow(rng.float())
   cuts = [0.0, gap, gap + thin, 3.0, 3.0 + rng.float(), 5.0, tau]
@@ -110,7 +107,8 @@ test "an outline's spike counts to its tip if it has any width, and not at all i
   scale: Scale,
 ) {
   var rng = random.new(seed)
-  (angle, width) = (tau * rng.float(), (30.0 * hair(scale)).pow(1.0 - 0.9 * rng.float().powi(4)))
+  hair = scale.hair_to_place()
+  (angle, width) = (tau * rng.float(), (30.0 * hair).pow(1.0 - 0.9 * rng.float().powi(4)))
   for (base, is_in) in [(width, true), (0.0, false)] {
     spike = points([(0.0, 0.0), (1.0, 0.0), (0.3, 0.7 * base), (0.0, base)])
     rest = points([(0.0, 1.0), (-1.0, 1.0), (-1.0, -1.0), (0.0, -1.0)])

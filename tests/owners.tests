@@ -55,10 +55,9 @@ test "finding a stratum gives what asking each in turn does, on a map of parcels
   var rng = random.new(seed)
   estate = Estate.draw(edit rng, scale)
   study = Study(estate.strata(edit rng))
-  step = 1e-15 * (scale.y + scale.radius)
   for mark in marks() {
     for steps in [0.0, 10.0, 100.0] {
-      shift = Point(steps * step * rng.float(), 0.0)
+      shift = Point(steps * scale.hair() * rng.float(), 0.0)
       object = turned([shift], tau * rng.float(), estate.at(mark))[0]
       expect agrees_with_asking_each(study, object)
     }

@@ -3,7 +3,7 @@
 import math { pi }
 import random
 import survey { Lines, Placement, Point, Region, Study }
-import ./shapes { Scale, box, level, level_lines, square, turned }
+import ./shapes { Scale, box, level, level_lines, square, turned, unit_for }
 import ./woods { woods }
 
 // One of these lines runs along a diagonal of the square, if the turn is 0.25 or 0.75.
@@ -46,11 +46,10 @@ fn Plot.draw(edit rng: random.Rng, scale: Scale) -> Plot {
   }) else panic("there are two")
 
   turn = if rng.chance(0.3) { F64(rng.below(4)) / 4.0 } else { rng.float() }
-  largest = max(scale.x.abs(), scale.y.abs()) + scale.radius
   Plot {
     lines: Lines(Region(outline, [pond]), :spacing(4.0 * scale.radius), Placement(0.0, 0.0, turn)),
     scale,
-    unit: 1.0.ldexp(largest.frexp().1 - 50),
+    unit: unit_for(scale.largest()),
   }
 }
 

@@ -90,6 +90,19 @@ pub fn Scale.place(self, ring: [Point], angle: F64) -> List<Point> {
   turned(ring.map(at => Point(at.x * @radius, at.y * @radius)), angle, Point(@x, @y))
 }
 
+// The lattice's unit, on a map with this largest coordinate. It's worked out apart from the
+// package, so that a change to the rounding fails a test.
+pub fn unit_for(largest: F64) -> F64 { 1.0.ldexp(largest.frexp().1 - 50) }
+
+// The largest coordinate of a map that reaches some radii from the scale's center.
+pub fn Scale.largest(self, radii: F64 = 1.0) -> F64 { max(@x.abs(), @y.abs()) + radii * @radius }
+
+// README.md's rough size for a unit, which is from about half of the real one to all of it.
+pub fn Scale.hair(self, radii: F64 = 1.0) -> F64 { 1e-15 * @largest(radii) }
+
+// The same as a length that place takes. A map within ±1 reaches under 1.5 radii, at any angle.
+pub fn Scale.hair_to_place(self) -> F64 { @hair(1.5) / @radius }
+
 // A star with up to three holes, which may overlap each other and the outline.
 pub fn rough_region(edit rng: random.Rng, scale: Scale) -> Region {
   outline = star(edit rng, Point(scale.x, scale.y), scale.radius, rng.between(8, 20))

@@ -44,7 +44,7 @@ test "objects and paths count as far off a verge's edge as it contains them" (
   side = [0.1, 0.9].map(along => Point(scale.x + along * scale.radius, top))
   crossings = lines.crossings(side).size
   for step in 0..=100 {
-    out = F64(step) * 1e-15 * (max(scale.x.abs(), scale.y.abs()) + scale.radius)
+    out = F64(step) * scale.hair()
     path = side.map(point => Point(point.x, point.y + out))
     is_in = region.contains(path[0])
     expect (tiling.credit(path[0]) is not none) == is_in
