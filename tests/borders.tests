@@ -2,7 +2,8 @@
 
 import math { pi, tau }
 import random
-import survey { Effort, Length, Lines, Placement, Point, Reading, Region, Study }
+import survey { Effort, Lines, Placement, Point, Region, Study }
+import ./averages { expect_total, total_length }
 import ./estates { Estate, parcels_across }
 import ./shapes { Scale, box, distance, fence, level, map_origin, square, turned, unit_for }
 import ./woods { east, west, west_with_pond, woods, woods_on_map }
@@ -183,15 +184,8 @@ test "a path's total is right on average, even with a tolerance that's large for
   set_time_limit(120s)
   study = Study([Region(box(80.0, 40.0, 100.0, 60.0)), east()])
   ditch = [Point(100.0, 50.0), Point(130.0, 50.0), Point(110.0, 80.0)]
-  var rng = random.new(1), readings = List<Reading<Length>>()
-  for i in 0..3000 {
-    lines = study.lines(i % 2, :spacing(10.0), Placement.draw(edit rng))
-    readings.push(lines.record(lines.crossings(ditch, 30.0).size))
-  }
-
-  total = study.total(readings)
-  error = total.standard_error else panic("there are many placements")
-  expect error < 1.0 and total.value.is_near(30.0 + 20.0.hypot(30.0), 3.0 * error)
+  total = total_length(study, [ditch], 1500, tolerance: 30.0)
+  expect_total(total, 30.0 + 20.0.hypot(30.0), error_below: 1.0)
 }
 
 // The strata have one middle, so their lines coincide. The earlier one is in the other's hole.

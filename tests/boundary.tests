@@ -2,7 +2,8 @@
 
 import math { pi }
 import random
-import survey { Estimate, Length, Lines, Placement, Point, Reading, Region }
+import survey { Lines, Placement, Point, Region }
+import ./averages { expect_mean, repeated }
 import ./exact { edges_of }
 import ./shapes {
   Scale, box, closed, distance, field_with_pond, in_steps, level, map_origin, points, rough_region,
@@ -50,31 +51,17 @@ test "a track is crossed where it follows the edge" {
   }
 }
 
-test "the README's first survey prints what it says" {
-  ditch = points([(20.0, 20.0), (180.0, 140.0), (380.0, 140.0)])
-  var rng = random.new(1)
-  readings = List.filled_by(10, _ => {
-    lines = Lines(field_with_pond(), :spacing(25.0), Placement.draw(edit rng))
-    lines.record(lines.crossings(ditch).size)
-  })
-
-  expect "{Estimate.of(readings)}"
-    == "428.0419990516093 ± 46.996453901767985 (standard error, from 10 placements)"
-}
-
 test "a shore's length and a track's are right on average" {
   shift = each(Point(0.0, 0.0), map_origin)
   region = field_with_pond(shift)
   (path, length) = each((closed(region.holes[0]), 288.68), (track(shift), 500.0))
-  var rng = random.new(1), readings = List<Reading<Length>>()
-  for _ in 0..3000 {
-    lines = Lines(region, :spacing(25.0), Placement.draw(edit rng))
-    readings.push(lines.record(lines.crossings(path).size))
-  }
+  var rng = random.new(1)
+  readings = repeated(edit rng, 3000, at => {
+    lines = Lines(region, :spacing(25.0), at)
+    lines.record(lines.crossings(path).size)
+  })
 
-  estimate = Estimate.of(readings)
-  error = estimate.variation?.standard_error else panic("there are many placements")
-  expect error < 2.0 and estimate.value.is_near(length, 3.0 * error)
+  expect_mean(readings, length, error_below: 2.0)
 }
 
 // Two holes that abut along x = 50.

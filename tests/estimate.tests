@@ -3,6 +3,7 @@ import random
 import survey {
   Estimate, Frames, Grid, Length, Lines, Placement, Point, Reading, Region, Study, Variation,
 }
+import ./averages { expect_mean, repeated }
 import ./shapes { box, courtyard, field, square }
 
 // At this spacing, each crossing stands for a length of 10.
@@ -63,28 +64,23 @@ test "readings with different spacings weigh the same" {
 }
 
 // Of this path, 80 is in the region. It's straight, so only a fair turn gets that right.
-fn survey_straight_path(edit rng: random.Rng, placements: Size) -> Estimate {
+fn survey_straight_path(edit rng: random.Rng, placements: Size) -> List<Reading<Length>> {
   region = courtyard()
-  var readings = List<Reading<Length>>()
-  for _ in 0..placements {
-    lines = Lines(region, :spacing(17.0), Placement.draw(edit rng))
-    readings.push(lines.record(lines.crossings([Point(50.0, -20.0), Point(50.0, 120.0)]).size))
-  }
-
-  Estimate.of(readings)
+  repeated(edit rng, placements, at => {
+    lines = Lines(region, :spacing(17.0), at)
+    lines.record(lines.crossings([Point(50.0, -20.0), Point(50.0, 120.0)]).size)
+  })
 }
 
 test "length is right on average" {
   var rng = random.new(1)
-  estimate = survey_straight_path(edit rng, 4000)
-  error = estimate.variation?.standard_error else panic("there are many placements")
-  expect error < 0.8 and estimate.value.is_near(80.0, 3.0 * error)
+  expect_mean(survey_straight_path(edit rng, 4000), 80.0, error_below: 0.8)
 }
 
 test "the error is as large as estimates really are off" {
   var rng = random.new(2), stated = 0.0, actual = 0.0
   for _ in 0..1000 {
-    estimate = survey_straight_path(edit rng, 3)
+    estimate = Estimate.of(survey_straight_path(edit rng, 3))
     stated += (estimate.variation?.standard_error else panic("there are three")).powi(2)
     actual += (estimate.value - 80.0).powi(2)
   }

@@ -1,6 +1,7 @@
 import math { pi }
 import random
-import survey { Estimate, Frames, Number, Placement, Point, Reading, Region, counting_point }
+import survey { Frames, Placement, Point, Region, counting_point }
+import ./averages { expect_mean, repeated }
 import ./exact { edges_of, is_in_region, is_in_ring, is_well_inside }
 import ./shapes { Scale, between, box, courtyard, points, rough_region, square }
 
@@ -74,15 +75,13 @@ test "a frame with a small hole in it isn't whole" {
 test "a number is right on average, even for objects along the region's edge" {
   region = courtyard()
   objects = List.filled_by(100, i => Point(F64(i), if i % 2 == 0 { 0.0 } else { 39.5 }))
-  var rng = random.new(5), readings = List<Reading<Number>>()
-  for _ in 0..2000 {
-    frames = Frames(region, :budget(10.0), Placement.draw(edit rng), side: 15.0)
-    readings.push(frames.record(frames.tally(objects).sum()))
-  }
+  var rng = random.new(5)
+  readings = repeated(edit rng, 2000, at => {
+    frames = Frames(region, :budget(10.0), at, side: 15.0)
+    frames.record(frames.tally(objects).sum())
+  })
 
-  estimate = Estimate.of(readings)
-  error = estimate.variation?.standard_error else panic("there are many placements")
-  expect error < 1.0 and estimate.value.is_near(100.0, 3.0 * error)
+  expect_mean(readings, 100.0, error_below: 1.0)
 }
 
 test "frames that would overlap, or have no size, are refused" {

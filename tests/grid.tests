@@ -1,6 +1,7 @@
 import math { pi }
 import random
-import survey { Area, Estimate, Grid, Placement, Point, Reading, Region }
+import survey { Estimate, Grid, Placement, Point, Region }
+import ./averages { expect_mean, repeated }
 import ./exact { is_in_region, is_well_inside }
 import ./shapes { Scale, box, courtyard, distance, rough_region }
 
@@ -49,15 +50,13 @@ test "a budget is the average number of points" {
 
 test "covered area is right on average, and only counts what's in the region" {
   region = courtyard()
-  var rng = random.new(4), readings = List<Reading<Area>>()
-  for _ in 0..2000 {
-    grid = Grid(region, :spacing(23.0), Placement.draw(edit rng))
-    readings.push(grid.record(grid.points.count(point => point.x < 50.0 and point.y < 50.0)))
-  }
+  var rng = random.new(4)
+  readings = repeated(edit rng, 2000, at => {
+    grid = Grid(region, :spacing(23.0), at)
+    grid.record(grid.points.count(point => point.x < 50.0 and point.y < 50.0))
+  })
 
-  estimate = Estimate.of(readings)
-  error = estimate.variation?.standard_error else panic("there are many placements")
-  expect error < 12.0 and estimate.value.is_near(2400.0, 3.0 * error)
+  expect_mean(readings, 2400.0, error_below: 12.0)
 }
 
 test "a shift along the rows is a new placement of a grid" {

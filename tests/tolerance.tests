@@ -1,7 +1,8 @@
 // Paths that are a little off a region's edges.
 
 import random
-import survey { Estimate, Length, Lines, Placement, Point, Reading, Region }
+import survey { Lines, Placement, Point, Region }
+import ./averages { expect_mean, repeated }
 import ./shapes { box, closed, distance, fence, field, level_lines, points, ring_in_steps, square }
 
 fn expect_at(found: [Point], expected: [Point]) {
@@ -87,15 +88,13 @@ test "a shore that was saved to the centimeter has its full length with that tol
   shore = closed(ring_in_steps(pond, 10)).map(at => Point(at.x.round_to(2), at.y.round_to(2)))
   region = Region(field().outline, [pond])
   (tolerance, length) = each((0.01, 285.0), (0.0, 143.0))
-  var rng = random.new(1), readings = List<Reading<Length>>()
-  for _ in 0..3000 {
-    lines = Lines(region, :spacing(25.0), Placement.draw(edit rng))
-    readings.push(lines.record(lines.crossings(shore, tolerance).size))
-  }
+  var rng = random.new(1)
+  readings = repeated(edit rng, 3000, at => {
+    lines = Lines(region, :spacing(25.0), at)
+    lines.record(lines.crossings(shore, tolerance).size)
+  })
 
-  estimate = Estimate.of(readings)
-  error = estimate.variation?.standard_error else panic("there are many placements")
-  expect error < 1.5 and estimate.value.is_near(length, 3.0 * error)
+  expect_mean(readings, length, error_below: 1.5)
 }
 
 test "a tolerance that's negative, infinite or not a number is refused, whatever the path" {

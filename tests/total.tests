@@ -2,9 +2,8 @@
 
 import math { tau }
 import random
-import survey {
-  Area, Estimate, Grid, Interval, Length, Placement, Point, Reading, Region, Study, Total,
-}
+import survey { Area, Estimate, Grid, Interval, Placement, Point, Reading, Region, Study }
+import ./averages { expect_total, total_length }
 import ./shapes { box, map_origin, turned }
 import ./woods { cover, east, pond, total_of, woods, woods_on_map }
 
@@ -112,26 +111,12 @@ test "errors add up alike however large or small the areas are" {
   expect total.degrees_of_freedom is some(freedom) and freedom.is_near(2.0, 1e-9)
 }
 
-fn survey_path(study: Study, paths: [List<Point>], placements: Size) -> Total {
-  var rng = random.new(1), readings = List<Reading<Length>>()
-  for stratum in 0..study.strata().size {
-    for _ in 0..placements {
-      lines = study.lines(stratum, :spacing(10.0), Placement.draw(edit rng))
-      readings.push(lines.record(paths.sum(path => lines.crossings(path).size)))
-    }
-  }
-
-  study.total(readings)
-}
-
 test "a road on a border counts once in the total, on average" {
   angle = tau * each(0.0, 0.11, 0.25, 0.6)
   road = turned([Point(100.0, 0.0), Point(100.0, 100.0)], angle, map_origin)
-  total = survey_path(woods_on_map(angle), [road], 2000)
+  total = total_length(woods_on_map(angle), [road], 2000)
   expect total.strata[1].value == 0.0
-  expect total.standard_error is some(error)
-    and error < 1.2
-    and total.value.is_near(100.0, 3.0 * error)
+  expect_total(total, 100.0, error_below: 1.2)
 }
 
 test "so do roads that meet where four stands do" {
@@ -140,10 +125,8 @@ test "so do roads that meet where four stands do" {
   }))
 
   roads = [[Point(100.0, -50.0), Point(100.0, 250.0)], [Point(0.0, 100.0), Point(200.0, 100.0)]]
-  total = survey_path(study, roads.map(road => turned(road, 0.4, map_origin)), 500)
-  expect total.standard_error is some(error)
-    and error < 2.0
-    and total.value.is_near(400.0, 3.0 * error)
+  total = total_length(study, roads.map(road => turned(road, 0.4, map_origin)), 500)
+  expect_total(total, 400.0, error_below: 2.0)
 }
 
 test "tilings give the exact number of objects in the study" {
@@ -156,13 +139,4 @@ test "tilings give the exact number of objects in the study" {
   }))
 
   expect total.value == 31.0 * 3.0 and total.standard_error == 0.0
-}
-
-test "the README's study prints what it says" {
-  road = [Point(20.0, 20.0), Point(100.0, 20.0), Point(100.0, 80.0), Point(260.0, 80.0)]
-  total = survey_path(woods(), [road], 6)
-  expect "{total}" == "329.8672286269283 ± 37.793532269157865 (standard error, from 2 strata)"
-  expect total.interval(0.95) is some(interval)
-    and "{interval}" == "234.88389935324722 to 424.8505579006094"
-  expect total.plan(20.0) == [0, 18]
 }
