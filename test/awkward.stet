@@ -3,23 +3,16 @@
 
 import math { pi }
 import random
-import survey { Frames, Placement, Point, Region }
+import survey { Frames, Placement, Point }
+import ./maps { Chart, Stopwatch, box, no_limit, scatter, turned }
 
-data Survey { outline: List<Point>, holes: List<List<Point>>, objects: List<Point> }
-
-fn box(left: F64, low: F64, right: F64, high: F64) -> List<Point> {
-  [Point(left, low), Point(right, low), Point(right, high), Point(left, high)]
-}
-
-fn scatter(edit rng: random.Rng, width: F64, height: F64, count: Size) -> List<Point> {
-  List.filled_by(count, _ => Point(width * rng.float(), height * rng.float()))
-}
+data Survey { chart: Chart, objects: List<Point> }
 
 fn lake_country(edit rng: random.Rng) -> Survey {
   corners = scatter(edit rng, 20_000.0, 20_000.0, 20_000)
+  holes = corners.map(at => box(at.x, at.y, at.x + 30.0, at.y + 30.0))
   Survey {
-    outline: box(0.0, 0.0, 20_000.0, 20_000.0),
-    holes: corners.map(at => box(at.x, at.y, at.x + 30.0, at.y + 30.0)),
+    chart: Chart { rings: [box(0.0, 0.0, 20_000.0, 20_000.0)] + holes },
     objects: scatter(edit rng, 20_000.0, 20_000.0, 100_000),
   }
 }
@@ -42,78 +35,61 @@ fn walked(edit rng: random.Rng, corners: [Point]) -> List<Point> {
 
 fn road_verge(edit rng: random.Rng) -> Survey {
   Survey {
-    outline: walked(edit rng, box(0.0, 0.0, 30_000.0, 10.0)),
-    holes: [],
+    chart: Chart { rings: [walked(edit rng, box(0.0, 0.0, 30_000.0, 10.0))] },
     objects: scatter(edit rng, 30_000.0, 10.0, 100_000),
   }
 }
 
 fn square_plot(edit rng: random.Rng) -> Survey {
   Survey {
-    outline: walked(edit rng, box(0.0, 0.0, 25_000.0, 25_000.0)),
-    holes: [],
+    chart: Chart { rings: [walked(edit rng, box(0.0, 0.0, 25_000.0, 25_000.0))] },
     objects: scatter(edit rng, 25_000.0, 25_000.0, 100_000),
   }
 }
 
 // Its holes are in a row, with all their corners at just two heights.
 fn avenue(edit rng: random.Rng) -> Survey {
+  holes = List.filled_by(20_000, i => box(5.0 * F64(i) + 1.0, 3.0, 5.0 * F64(i) + 4.0, 7.0))
   Survey {
-    outline: box(0.0, 0.0, 100_000.0, 10.0),
-    holes: List.filled_by(20_000, i => box(5.0 * F64(i) + 1.0, 3.0, 5.0 * F64(i) + 4.0, 7.0)),
+    chart: Chart { rings: [box(0.0, 0.0, 100_000.0, 10.0)] + holes },
     objects: scatter(edit rng, 100_000.0, 10.0, 100_000),
   }
 }
 
-fn turned(points: [Point], angle: F64) -> List<Point> {
-  (cos, sin) = (angle.cos(), angle.sin())
-  points.map(at => Point(at.x * cos - at.y * sin, at.x * sin + at.y * cos))
-}
-
 fn Survey.turned(self, angle: F64) -> Survey {
-  Survey {
-    outline: turned(@outline, angle),
-    holes: @holes.map(hole => turned(hole, angle)),
-    objects: turned(@objects, angle),
-  }
+  Survey { chart: @chart.turned(angle), objects: turned(@objects, angle) }
 }
 
-fn Survey.without(self, hole: [Point]) -> Survey { Survey { ..self, holes: @holes + [copy hole] } }
-
-// Makes the region, and counts the objects in it.
-fn Survey.time(self) -> Duration {
-  start = Clock.monotonic()
-  region = Region(@outline, @holes)
-  _ = Frames(region, :budget(100.0), Placement(0.3, 0.3, 0.3)).tally(@objects)
-  Clock.monotonic() - start
+// Makes the region and counts the objects in it, and returns how long that took.
+fn Survey.time(self, title: Str, limit: Duration?) -> Duration {
+  watch = Stopwatch(title, limit)
+  _ = Frames(@chart.region(), :budget(100.0), Placement(0.3, 0.3, 0.3)).tally(@objects)
+  watch.stop()
 }
 
-fn check(title: Str, awkward: Survey, usual: Duration) {
-  time = awkward.time()
-  Console.print("{title}: {time.ms()} ms, against {usual.ms()} ms")
-  if time > usual * 10 + 1s { panic("{title} is too slow") }
-}
+// Returns how long a map that's like this one may take.
+fn Survey.allowance(self, title: Str) -> Duration { @time(title, no_limit) * 10 + 1s }
 
 fn main() {
   var rng = random.new(1)
   lakes = lake_country(edit rng)
-  check(
-    "a hole for all that's east of a line",
-    lakes.without(box(19_000.0, -1e9, 1e9, 1e9)),
-    lakes.time(),
-  )
+  cut = Survey {
+    ..lakes,
+    chart: Chart { rings: lakes.chart.rings + [box(19_000.0, -1e9, 1e9, 1e9)] },
+  }
+
+  _ = cut.time("a hole for all that's east of a line", lakes.allowance("lake country"))
 
   verge = road_verge(edit rng)
-  check("a verge that runs east", verge, verge.turned(pi / 2.0).time())
+  _ = verge.time("a verge that runs east", verge.turned(pi / 2.0).allowance("one that runs north"))
 
   // Round angles, in degrees and in radians, are those that a map or the package may favor.
   angles = List.filled_by(6, i => pi * F64(i) / 6.0) + [1.0, 2.0, 3.0]
   shapes = [("verge", verge), ("plot", square_plot(edit rng)), ("avenue", avenue(edit rng))]
   for (name, survey) in shapes {
-    usual = survey.turned(0.7).time()
-    for angle in angles {
-      check("the {name}, turned by {angle}", survey.turned(angle), usual)
-      check("the {name}, turned by {-angle}", survey.turned(-angle), usual)
+    limit = survey.turned(0.7).allowance("the {name}, at a usual angle")
+    for angle in angles.flat_map(each => [each, -each]) {
+      _ = survey.turned(angle).time("the {name}, turned by {angle}", limit)
     }
   }
 }

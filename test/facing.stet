@@ -1,19 +1,17 @@
 // Times maps with long, straight sides, which are slow if their edges are kept in the wrong order.
 
 import survey { Lines, Placement, Point, Study }
-import ./maps { Chart, box, check, timed }
+import ./maps { Chart, Stopwatch, box, check_count, check_within, closed, timed }
 
 // A closed path that's a little off a ring.
-fn fence(ring: [Point]) -> List<Point> {
-  (ring + [ring[0]]).map(at => Point(at.x + 0.003, at.y + 0.003))
+fn mapped(ring: [Point]) -> List<Point> {
+  closed(ring).map(at => Point(at.x + 0.003, at.y + 0.003))
 }
 
-fn count(lines: Lines, ring: [Point]) -> Int { lines.crossings(fence(ring), 0.01).size }
-
-fn check_count(title: Str, found: Int, expected: Int) { check(title, F64(found), F64(expected)) }
+fn count(lines: Lines, ring: [Point]) -> Int { lines.crossings(mapped(ring), 0.01).size }
 
 fn nearly_level_sides() {
-  plot = Chart { rings: [box(0.0, 0.0, 20_000.0, 20_000.0, 50_000)] }.region(0.00001)
+  plot = Chart { rings: [box(0.0, 0.0, 20_000.0, 20_000.0, 50_000)] }.region_at(0.00001)
   lines = Lines(plot, :spacing(0.27), Placement(0.0, 0.3, 0.3))
   check_count("the number of segments", lines.segments.size, 103_467)
   check_count(
@@ -26,7 +24,7 @@ fn nearly_level_sides() {
   }
 
   halves = [0.0, 10_000.0].map(low => {
-    Chart { rings: [box(0.0, low, 20_000.0, low + 10_000.0, 25_000)] }.region(0.00001)
+    Chart { rings: [box(0.0, low, 20_000.0, low + 10_000.0, 25_000)] }.region_at(0.00001)
   })
 
   upper = Study(copy halves).lines(1, :spacing(0.22), Placement(0.0, 0.3, 0.4))
@@ -37,8 +35,8 @@ fn slanted_ditches() {
   ditches =
     List.filled_by(2000, i => box(10.0 * F64(i) + 5.0, 100.0, 10.0 * F64(i) + 7.0, 19_900.0, 25))
   timed("slanted ditches", 10s, () => {
-    fen = Chart { rings: [box(0.0, 0.0, 20_000.0, 20_000.0)] + ditches }.region(0.3)
-    check("the area", fen.area, 320_800_000.0, 0.5)
+    fen = Chart { rings: [box(0.0, 0.0, 20_000.0, 20_000.0)] + ditches }.region_at(0.3)
+    check_within("the area", fen.area, 320_800_000.0, 0.5)
     lines = Lines(fen, :spacing(280.0), Placement(0.0, 0.3, 0.25))
     check_count("the count", fen.holes.sum(ditch => count(lines, ditch)), 250_202)
   })
@@ -54,14 +52,12 @@ fn shared_border() {
 
   var limit = 10s
   for i, angle in [0.7, 0.0, 1e-9, 1e-5, 5e-4, 1e-3, 2e-3, 1e-2, 1.001, 1.57] {
-    start = Clock.monotonic()
-    timed("a shared border, turned by {angle}", limit, () => {
-      study = Study(charts.map(chart => chart.region(angle)))
-      lines = study.lines(1, :spacing(1.0), Placement(0.0, 0.3, 0.4))
-      check_count("the count", count(lines, study.strata()[1].outline), 0)
-    })
-
-    if i == 0 { limit = (Clock.monotonic() - start) * 4 + 1s }
+    watch = Stopwatch("a shared border, turned by {angle}", limit)
+    study = Study(charts.map(chart => chart.region_at(angle)))
+    lines = study.lines(1, :spacing(1.0), Placement(0.0, 0.3, 0.4))
+    check_count("the count", count(lines, study.strata()[1].outline), 0)
+    time = watch.stop()
+    if i == 0 { limit = time * 4 + 1s }
   }
 }
 

@@ -3,8 +3,7 @@
 import math { tau }
 import random
 import survey { Frames, Grid, Lines, Placement, Point, Region, Study }
-
-const center = Point { x: 500_000.0, y: 6_700_000.0 }
+import ./maps { check_count, check_within_share, closed, map_origin, no_limit, timed }
 
 // A ring with wiggles of several sizes, like a coast.
 fn coast(x: F64, y: F64, radius: F64, corners: Size) -> List<Point> {
@@ -13,23 +12,12 @@ fn coast(x: F64, y: F64, radius: F64, corners: Size) -> List<Point> {
     wiggle =
       0.1 * (7.0 * angle).sin() + 0.02 * (97.0 * angle).sin() + 0.003 * (1999.0 * angle).sin()
     distance = radius * (1.0 + wiggle)
-    Point(center.x + x + distance * angle.cos(), center.y + y + distance * angle.sin())
+    Point(map_origin.x + x + distance * angle.cos(), map_origin.y + y + distance * angle.sin())
   })
 }
 
 fn somewhere(edit rng: random.Rng) -> (F64, F64) {
   (24_000.0 * (rng.float() - 0.5), 24_000.0 * (rng.float() - 0.5))
-}
-
-fn timed<T>(title: Str, work: fn() -> T fails survey.Problem) -> T {
-  start = Clock.monotonic()
-  result = work()
-  Console.print("{title}: {(Clock.monotonic() - start).ms()} ms")
-  result
-}
-
-fn check(title: Str, found: F64, expected: F64, tolerance: F64) {
-  if not (found / expected).is_near(1.0, tolerance) { panic("{title} is {found}, not {expected}") }
 }
 
 // A closed path whose points are up to 0.005 off a ring's corners.
@@ -39,25 +27,24 @@ fn mapped(edit rng: random.Rng, ring: [Point]) -> List<Point> {
     Point(corner.x + off * angle.cos(), corner.y + off * angle.sin())
   })
 
-  path + [path[0]]
+  closed(path)
 }
 
 fn cross_mapped_shores(edit rng: random.Rng, region: Region, placement: Placement) {
   shores = ([region.outline] + region.holes).map(ring => mapped(edit rng, ring))
   lines = Lines(region, :spacing(3.9), placement)
-  check("the number of segments", F64(lines.segments.size), 1e5, 0.05)
+  check_within_share("the number of segments", F64(lines.segments.size), 1e5, 0.05)
 
-  start = Clock.monotonic()
-  crossings = timed("crossings of every shore, with a tolerance", () => {
+  crossings = timed("crossings of every shore, with a tolerance", 10s, () => {
     shores.sum(shore => lines.crossings(shore, tolerance: 0.01).size)
   })
 
-  if Clock.monotonic() - start > 10s { panic("a tolerance is too slow") }
-  check("the mapped shores' crossings", F64(crossings), 2.0 * F64(lines.segments.size), 1e-3)
+  ends = 2 * lines.segments.size
+  check_within_share("the mapped shores' crossings", F64(crossings), F64(ends), 1e-3)
 
   sea = Region(coast(0.0, 0.0, 20_000.0, 10), [region.outline])
   inland = Study([sea, region]).lines(1, :spacing(3.9), placement)
-  kept = timed("leaving the coast to the sea", () => inland.crossings(shores[0], 0.01))
+  kept = timed("leaving the coast to the sea", no_limit, () => inland.crossings(shores[0], 0.01))
   if not kept.is_empty() { panic("the coast counts twice at {kept[0]}") }
 }
 
@@ -71,26 +58,31 @@ fn main() {
 
   objects = List.filled_by(1_000_000, _ => {
     (x, y) = somewhere(edit rng)
-    Point(center.x + x, center.y + y)
+    Point(map_origin.x + x, map_origin.y + y)
   })
 
-  region = timed("a region of 200,000 corners", () => Region(outline, holes))
+  region = timed("a region of 200,000 corners", no_limit, () => Region(outline, holes))
   placement = Placement.draw(edit rng)
 
-  lines = timed("lines 2 m apart", () => Lines(region, :spacing(2.0), placement))
-  check("the lines' length", lines.length(), region.area / 2.0, 1e-4)
+  lines = timed("lines 2 m apart", no_limit, () => Lines(region, :spacing(2.0), placement))
+  check_within_share("the lines' length", lines.length(), region.area / 2.0, 1e-4)
 
-  shores = ([outline] + holes).map(ring => ring + [ring[0]])
-  crossings =
-    timed("crossings of every shore", () => shores.sum(shore => lines.crossings(shore).size))
-  check("the shores' crossings", F64(crossings), 2.0 * F64(lines.segments.size), 0.0)
+  shores = ([outline] + holes).map(ring => closed(ring))
+  crossings = timed("crossings of every shore", no_limit, () => {
+    shores.sum(shore => lines.crossings(shore).size)
+  })
+
+  check_count("the shores' crossings", crossings, 2 * lines.segments.size)
   cross_mapped_shores(edit rng, region, placement)
 
-  grid = timed("5 million points", () => Grid(region, :budget(5e6), placement))
-  check("the number of points", F64(grid.points.size), 5e6, 1e-3)
+  grid = timed("5 million points", no_limit, () => Grid(region, :budget(5e6), placement))
+  check_within_share("the number of points", F64(grid.points.size), 5e6, 1e-3)
 
-  frames = timed("a million frames", () => Frames(region, :budget(1e6), placement))
-  counts = timed("a tally of a million objects", () => frames.tally(objects))
-  inside = timed("a million calls of contains", () => objects.count(each => region.contains(each)))
-  check("the tally", F64(counts.sum()), F64(inside), 0.0)
+  frames = timed("a million frames", no_limit, () => Frames(region, :budget(1e6), placement))
+  counts = timed("a tally of a million objects", no_limit, () => frames.tally(objects))
+  inside = timed("a million calls of contains", no_limit, () => {
+    objects.count(each => region.contains(each))
+  })
+
+  check_count("the tally", counts.sum(), inside)
 }

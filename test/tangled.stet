@@ -1,9 +1,8 @@
 // Times small maps whose edges cross each other millions of times.
 
-import math { tau }
 import random
 import survey { Point, Study }
-import ./maps { Chart, box, check, timed }
+import ./maps { Chart, box, check_within, circle, on_circle, scatter, timed }
 
 // A walked boundary, where the GPS went on logging at one spot.
 fn walk_with_a_break(seconds: Size) -> Chart {
@@ -21,12 +20,6 @@ fn tracks() -> Chart {
   Chart { rings: [box(0.0, 0.0, 20_000.0, 20_000.0)] + north + east }
 }
 
-fn somewhere(edit rng: random.Rng) -> Point { Point(1000.0 * rng.float(), 1000.0 * rng.float()) }
-
-fn on_circle(center: Point, radius: F64, turns: F64) -> Point {
-  Point(center.x + radius * (tau * turns).cos(), center.y + radius * (tau * turns).sin())
-}
-
 // Edges cross within one ring or between many, scattered or at just a few heights and spots.
 type Tangle = scribble | star | sticks | circles | spokes
 
@@ -34,16 +27,13 @@ type Tangle = scribble | star | sticks | circles | spokes
 fn Tangle.chart(self, edit rng: random.Rng) -> Chart {
   (field, middle) = (box(0.0, 0.0, 1000.0, 1000.0), Point(500.0, 500.0))
   rings: List<List<Point>> = match self {
-    :scribble => [List.filled_by(2000, _ => somewhere(edit rng))]
+    :scribble => [scatter(edit rng, 1000.0, 1000.0, 2000)]
     :star => [List.filled_by(1001, i => on_circle(middle, 500.0, F64(i * 499) / 1001.0))]
     :sticks => [field] + List.filled_by(1000, _ => {
-      (a, b) = (somewhere(edit rng), somewhere(edit rng))
-      [a, b, Point(b.x + 0.1, b.y + 0.1)]
+      ends = scatter(edit rng, 1000.0, 1000.0, 2)
+      ends + [Point(ends[1].x + 0.1, ends[1].y + 0.1)]
     })
-    :circles => [field] + List.filled_by(1000, _ => {
-      center = somewhere(edit rng)
-      List.filled_by(8, i => on_circle(Point(center.x / 2.0, center.y / 2.0), 300.0, F64(i) / 8.0))
-    })
+    :circles => [field] + scatter(edit rng, 500.0, 500.0, 1000).map(at => circle(at, 300.0, 8))
     :spokes => [
       List.filled_by(1000, i => on_circle(middle, 500.0, F64(i / 2) / 1e3 + F64(i) / 2.0)),
     ]
@@ -58,15 +48,16 @@ fn main() {
   for tangle in Tangle.all {
     (chart, angle) = (tangle.chart(edit rng), 0.1 + rng.float())
     for turn in [0.0, angle] {
-      _ = timed("a study of the {tangle}, turned by {turn}", 10s, () => Study([chart.region(turn)]))
+      title = "a study of the {tangle}, turned by {turn}"
+      _ = timed(title, 10s, () => Study([chart.region_at(turn)]))
     }
   }
 
-  walk = timed("a walk with an hour's break", 10s, () => walk_with_a_break(3600).region(0.0))
+  walk = timed("a walk with an hour's break", 10s, () => walk_with_a_break(3600).region_at(0.0))
   study = timed("a study of it", 10s, () => Study([walk]))
-  check("the walk's area", walk.area, 1_000_000.002, 0.0005)
-  check("the study's area", study.area, 1_000_000.002, 0.0005)
+  check_within("the walk's area", walk.area, 1_000_000.002, 0.0005)
+  check_within("the study's area", study.area, 1_000_000.002, 0.0005)
 
-  forest = timed("crossing tracks, turned", 10s, () => tracks().region(0.3))
-  check("the area between the tracks", forest.area, 256_000_000.0, 0.5)
+  forest = timed("crossing tracks, turned", 10s, () => tracks().region_at(0.3))
+  check_within("the area between the tracks", forest.area, 256_000_000.0, 0.5)
 }
