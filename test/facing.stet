@@ -1,7 +1,9 @@
-// Times maps with long, straight sides, which are slow if their edges are kept in the wrong order.
+// Checks that no map is slow for the way that it faces. A map that's timed for its angle goes here.
 
+import math { pi }
+import random
 import survey { Lines, Placement, Point, Study }
-import ./maps { Chart, Stopwatch, box, check_count, check_within, closed, timed }
+import ./maps { Chart, Stopwatch, Survey, box, check_count, check_within, closed, scatter, timed }
 
 // A closed path that's a little off a ring.
 fn mapped(ring: [Point]) -> List<Point> {
@@ -61,7 +63,63 @@ fn shared_border() {
   }
 }
 
+// A ring as someone would record it by walking: a corner for each meter, each up to half a meter
+// off.
+fn walked(edit rng: random.Rng, corners: [Point]) -> List<Point> {
+  var ring = List<Point>()
+  for i, a in corners {
+    b = corners[(i + 1) % corners.size]
+    steps = (b.x - a.x).hypot(b.y - a.y).to_int() else panic("a side has a length")
+    for step, error in scatter(edit rng, 0.5, 0.5, steps) {
+      share = F64(step) / F64(steps)
+      ring.push(Point(a.x + (b.x - a.x) * share + error.x, a.y + (b.y - a.y) * share + error.y))
+    }
+  }
+
+  ring
+}
+
+fn road_verge(edit rng: random.Rng) -> Survey {
+  Survey {
+    chart: Chart { rings: [walked(edit rng, box(0.0, 0.0, 30_000.0, 10.0))] },
+    objects: scatter(edit rng, 30_000.0, 10.0, 100_000),
+  }
+}
+
+fn square_plot(edit rng: random.Rng) -> Survey {
+  Survey {
+    chart: Chart { rings: [walked(edit rng, box(0.0, 0.0, 25_000.0, 25_000.0))] },
+    objects: scatter(edit rng, 25_000.0, 25_000.0, 100_000),
+  }
+}
+
+// Its holes are in a row, with all their corners at just two heights.
+fn avenue(edit rng: random.Rng) -> Survey {
+  holes = List.filled_by(20_000, i => box(5.0 * F64(i) + 1.0, 3.0, 5.0 * F64(i) + 4.0, 7.0))
+  Survey {
+    chart: Chart { rings: [box(0.0, 0.0, 100_000.0, 10.0)] + holes },
+    objects: scatter(edit rng, 100_000.0, 10.0, 100_000),
+  }
+}
+
+fn at_round_angles() {
+  var rng = random.new(1)
+  verge = road_verge(edit rng)
+  _ = verge.time("a verge that runs east", verge.turned(pi / 2.0).allowance("one that runs north"))
+
+  // Round angles, in degrees and in radians, are those that a map or the package may favor.
+  angles = List.filled_by(6, i => pi * F64(i) / 6.0) + [1.0, 2.0, 3.0]
+  shapes = [("verge", verge), ("plot", square_plot(edit rng)), ("avenue", avenue(edit rng))]
+  for (name, survey) in shapes {
+    limit = survey.turned(0.7).allowance("the {name}, at a usual angle")
+    for angle in angles.flat_map(each => [each, -each]) {
+      _ = survey.turned(angle).time("the {name}, turned by {angle}", limit)
+    }
+  }
+}
+
 fn main() {
+  at_round_angles()
   shared_border()
   nearly_level_sides()
   slanted_ditches()

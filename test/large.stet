@@ -1,9 +1,11 @@
-// Surveys a region as detailed as a real map, with millions of probes, and prints the times.
+// Checks and times single regions that are as detailed as a real map, with millions of probes.
 
 import math { tau }
 import random
 import survey { Frames, Grid, Lines, Placement, Point, Region, Study }
-import ./maps { check_count, check_within_share, closed, map_origin, no_limit, timed }
+import ./maps {
+  Chart, Survey, box, check_count, check_within_share, closed, map_origin, no_limit, scatter, timed,
+}
 
 // A ring with wiggles of several sizes, like a coast.
 fn coast(x: F64, y: F64, radius: F64, corners: Size) -> List<Point> {
@@ -48,6 +50,17 @@ fn cross_mapped_shores(edit rng: random.Rng, region: Region, placement: Placemen
   if not kept.is_empty() { panic("the coast counts twice at {kept[0]}") }
 }
 
+// Among many lakes, one more hole takes away all that's east of a line.
+fn cut_by_far_hole(edit rng: random.Rng) {
+  lakes = scatter(edit rng, 20_000.0, 20_000.0, 20_000)
+    .map(at => box(at.x, at.y, at.x + 30.0, at.y + 30.0))
+  chart = Chart { rings: [box(0.0, 0.0, 20_000.0, 20_000.0)] + lakes }
+  var country = Survey { chart, objects: scatter(edit rng, 20_000.0, 20_000.0, 100_000) }
+  limit = country.allowance("lake country")
+  country.chart.rings.push(box(19_000.0, -1e9, 1e9, 1e9))
+  _ = country.time("the same, with a hole that reaches far out", limit)
+}
+
 fn main() {
   var rng = random.new(1)
   outline = coast(0.0, 0.0, 10_000.0, 100_000)
@@ -85,4 +98,5 @@ fn main() {
   })
 
   check_count("the tally", counts.sum(), inside)
+  cut_by_far_hole(edit rng)
 }

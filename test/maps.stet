@@ -2,7 +2,7 @@
 
 import math { tau }
 import random
-import survey { Point, Problem, Region }
+import survey { Frames, Placement, Point, Problem, Region }
 
 // Where a map might be on a national grid.
 pub const map_origin = Point { x: 500_000.0, y: 6_700_000.0 }
@@ -76,6 +76,23 @@ pub fn timed<T>(title: Str, limit: Duration?, work: fn() -> T fails Problem) -> 
   _ = watch.stop()
   result
 }
+
+// A map, and the objects to count on it.
+pub data Survey { chart: Chart, objects: List<Point> }
+
+pub fn Survey.turned(self, angle: F64) -> Survey {
+  Survey { chart: @chart.turned(angle), objects: turned(@objects, angle) }
+}
+
+// Makes the region and counts the objects in it, and returns how long that took.
+pub fn Survey.time(self, title: Str, limit: Duration?) -> Duration {
+  watch = Stopwatch(title, limit)
+  _ = Frames(@chart.region(), :budget(100.0), Placement(0.3, 0.3, 0.3)).tally(@objects)
+  watch.stop()
+}
+
+// Returns how long a map that's like this one may take, whatever the machine's speed.
+pub fn Survey.allowance(self, title: Str) -> Duration { @time(title, no_limit) * 10 + 1s }
 
 pub fn check_count(title: Str, found: Int, expected: Int) {
   if found != expected { panic("{title} is {found}, not {expected}") }
