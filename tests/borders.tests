@@ -4,7 +4,7 @@ import math { pi, tau }
 import random
 import survey { Effort, Lines, Placement, Point, Region, Study }
 import ./averages { expect_total, total_length }
-import ./estates { Estate, parcels_across }
+import ./parcels { Estate, parcels_across }
 import ./shapes { Scale, box, distance, fence, level, map_origin, square, turned, unit_for }
 import ./woods { east, west, west_with_pond, woods, woods_on_map }
 

@@ -3,8 +3,8 @@
 import math { pi, tau }
 import random
 import survey { Lines, Placement, Point, Region }
-import ./estates { Estate, parcels_across }
 import ./exact { edges_of, is_in_region, side_of }
+import ./parcels { Estate, parcels_across }
 import ./shapes { Scale, between, box, distance, map_origin, rough_region, turned }
 import ./tangles { tangle }
 import ./verges { verge }

@@ -3,8 +3,8 @@
 import math { tau }
 import random
 import survey { Frames, Grid, Placement, Point, Region, Study }
-import ./estates { Estate, marks }
 import ./exact { edges_of }
+import ./parcels { Estate, marks }
 import ./shapes { Scale, box, map_origin, rough_region, square, turned }
 import ./woods { east, pond, west, west_with_pond, woods, woods_on_map }
 
