@@ -51,10 +51,10 @@ test "the search for an angle foresees the height that the strips would have" (
 }
 
 // In a bad direction, a line along or across one of these meets a thousand edges or more.
-type Chart = triangle | ditches | long_ditches | terraces | comb
+type CrowdedMap = triangle | ditches | long_ditches | terraces | comb
 
 // Returns the outline, and then the holes.
-fn Chart.rings(self) -> List<List<Point>> {
+fn CrowdedMap.rings(self) -> List<List<Point>> {
   field = box_at(0.0, 0.0, 1000.0)
   match self {
     // Its sides run at 0, 1 and 2 radians.
@@ -96,12 +96,12 @@ fn Region.edges_per_corner(self) -> Int {
 
 test "whichever way a map faces, a point is tried against few of its edges" (
   seed: u32,
-  chart: Chart,
+  crowded: CrowdedMap,
 ) {
   var rng = random.new(seed)
   round =
     rng.choice([0.0, pi / 2.0, -1.0, -2.0, 1.0, tau * rng.float()]) else panic("there are six")
   angle = round + (rng.float() - 0.5) * 10.0.powi(-rng.below(12))
-  rings = chart.rings().map(ring => turned(ring, angle, Point(500_000.0, 6_700_000.0)))
+  rings = crowded.rings().map(ring => turned(ring, angle, Point(500_000.0, 6_700_000.0)))
   expect Region(rings[0], rings[1..]).edges_per_corner() < 500
 }

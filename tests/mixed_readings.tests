@@ -1,4 +1,4 @@
-// Readings from one region, and from several.
+// Readings from different regions, which an estimate refuses to mix.
 
 import survey { Estimate, Frames, Grid, Lines, Placement, Point, Reading, Region }
 import ./shapes { box, field, field_with_pond, square }
