@@ -16,7 +16,7 @@ test "a span goes further past an edge that it meets at a shallow angle" {
 }
 
 // The claims would let it always give up.
-test "the shortcut answers when no two edges are close" {
+test "past_lone_edges answers when no two edges are close" {
   rings = Rings { outline: box(-40, -40, 40, 40), holes: [box(-10, -10, 10, 10)] }
   kept = rings.surely_in(Span { start: 0, end: 1 }, 1)
   expect past_lone_edges(rings, kept, 0, 3)
@@ -29,7 +29,7 @@ test "a span doesn't go on along the seam between two holes" {
   expect extended_ends(rings, each(-1, 0, 1)) == [(-43, -18), (18, 43)]
 }
 
-test "spans are extended only near the region, and alike in both ways" (
+test "spans are extended only near the region, and alike by the quick way and the full one" (
   outline: Corners,
   hole: Corners,
 ) {

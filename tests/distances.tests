@@ -91,7 +91,7 @@ test "on a rough map, just the crossings within the tolerance count" (seed: u32,
 }
 
 // The model measures on the tangle as it was drawn. Moving it opens slivers along its seams.
-test "so too where rings share edges and corners, or cross themselves" (seed: u32, scale: Scale) {
+test "on a tangled map, just the crossings within the tolerance count" (seed: u32, scale: Scale) {
   var rng = random.new(seed)
   region = tangle(edit rng) else return
   (shores, angle, step) = (shores_of(region), tau * rng.float(), scale.radius / 2.5)
@@ -105,10 +105,7 @@ test "so too where rings share edges and corners, or cross themselves" (seed: u3
   })
 }
 
-test "on a map of parcels, the distance is to the nearest that no hole covers" (
-  seed: u32,
-  scale: Scale,
-) {
+test "a tolerance is measured to the nearest parcel that no hole covers" (seed: u32, scale: Scale) {
   var rng = random.new(seed)
   estate = Estate.draw(edit rng, scale)
   var sides = List<(Point, Point)>()
@@ -124,7 +121,10 @@ test "on a map of parcels, the distance is to the nearest that no hole covers" (
   expect_like_model(edit rng, region, scale, point => distance_to_region(point, region, sides))
 }
 
-test "so it is beside a verge, whose edges are kept at an angle" (seed: u32, scale: Scale) {
+test "beside a verge on a turned lattice, just the crossings within the tolerance count" (
+  seed: u32,
+  scale: Scale,
+) {
   var rng = random.new(seed)
   region = verge(edit rng, scale)
   edges = edges_of(region)

@@ -32,7 +32,7 @@ test "an interval doesn't go below 0" {
     and interval.high.is_near(14_965.0, 0.05)
 }
 
-test "an error of 0 gives the value at both ends" {
+test "an estimate whose error is 0 has its value at both ends of its interval" {
   expect estimate(70.0, 0.0, 5).interval(0.9999) == Interval { low: 70.0, high: 70.0 }
   expect "{Interval { low: 0.0, high: 70.5 }}" == "0 to 70.5"
 }
@@ -42,7 +42,7 @@ test "without an error, or with one that a caller made up for one placement, the
   expect estimate(70.0, 5.0, each(1, 0, Int.min_value())).interval(0.95) is none
 }
 
-test "other levels are refused, with an error or without" {
+test "a level that isn't from 0.5 to 0.9999 is refused, with an error or without" {
   level = each(0.49, 0.99991, 1.0, 95.0, 0.0, -0.95, F64.nan(), F64.infinity())
   single = Estimate { value: 70.0, placements: 1, variation: none }
   expect each(single, estimate(70.0, 5.0, 3), estimate(70.0, 0.0, 3))

@@ -22,7 +22,7 @@ test "lines are shifted from the region's middle, and break at a hole" {
   expect lines.length().is_near(280.0, 1e-9)
 }
 
-test "half of the turn makes them upright" {
+test "a turn of a half makes lines upright" {
   lines = Lines(courtyard(), :spacing(80.0), Placement(0.0, 0.25, 0.5))
   expect ends(lines) == ["30,0 30,100"]
 }
@@ -78,7 +78,7 @@ test "each spot of a line that's in the region is on a segment" (seed: u32, scal
   }
 }
 
-test "a budget is the average length over all shifts" {
+test "a budget of lines is their average length over all shifts" {
   var rng = random.new(1)
   region = rough_region(edit rng, :sketch)
   turn = each(0.0, 0.3, 0.9)

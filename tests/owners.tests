@@ -64,7 +64,10 @@ test "finding a stratum gives what asking each in turn does, on a map of parcels
   }
 }
 
-test "and on rough regions that fill each other's holes" (seed: u32, scale: Scale) {
+test "finding a stratum gives what asking each in turn does, where they fill each other's holes" (
+  seed: u32,
+  scale: Scale,
+) {
   var rng = random.new(seed)
   (first, island) = (rough_region(edit rng, scale), rough_region(edit rng, scale))
   far = 2.0 * scale.radius
@@ -77,7 +80,7 @@ test "and on rough regions that fill each other's holes" (seed: u32, scale: Scal
 }
 
 // The hole's corner is on the outline's edge, until it's rounded to one side of it.
-test "and at the tip of a very sharp corner between two rings" (turn: u16) {
+test "finding a stratum gives what asking each in turn does, in a very sharp corner" (turn: u16) {
   angle = tau * F64(turn) / 65_536.0
   hole = [Point(30.0, 0.0), Point(100.0, 1e-4), Point(100.0, 50.0), Point(30.0, 50.0)]
   study = Study([Region(turned(square(), angle, map_origin), [turned(hole, angle, map_origin)])])
@@ -131,7 +134,7 @@ test "a whole frame doesn't count an object where its stratum overlaps an earlie
   expect study.frames(1, :spacing(100.0), alone.placement, side: 0.005).credit(object) is none
 }
 
-test "points and frames are laid as on the region alone" (seed: u32) {
+test "a study's points and frames are laid as on the region alone" (seed: u32) {
   var rng = random.new(seed)
   (stratum, placement) = (rng.below(2), Placement.draw(edit rng))
   study = woods_on_map(tau * rng.float())
@@ -142,7 +145,7 @@ test "points and frames are laid as on the region alone" (seed: u32) {
     == Frames(region, :budget(50.0), placement, side: 5.0).frames
 }
 
-test "they're refused as on the region alone, and on a stratum that doesn't exist" {
+test "a study's points and frames are refused as on the region alone, and on a missing stratum" {
   (at, missing) = (Placement(0.1, 0.2, 0.3), each(2, -1, Int.min_value()))
   expect woods().grid(1, :budget(-1.0), at) fails :bad_budget(_)
   expect woods().grid(1, :spacing(0.04), at) fails :too_many_probes(_)

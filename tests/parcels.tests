@@ -127,7 +127,7 @@ fn Estate.passes_through(self, segment: Segment, mark: Mark) -> Bool {
 
 fn is_parcel_middle(mark: Mark) -> Bool { mark.x % 2 != 0 and mark.y % 2 != 0 }
 
-test "the area is that of the parcels that no hole covers" (seed: u32, scale: Scale) {
+test "a region's area is that of the parcels that no hole covers" (seed: u32, scale: Scale) {
   estate = estate_for(seed, scale)
   parcels = marks().count(mark => is_parcel_middle(mark) and estate.surrounds(mark))
   expect (estate.region().area / estate.parcel_side().powi(2)).is_near(F64(parcels), 1e-8)

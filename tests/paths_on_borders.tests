@@ -24,7 +24,7 @@ test "a road on a border is crossed only in the earlier stratum" {
   expect Lines(east(), :spacing(10.0), level()).crossings(road()).size == 10
 }
 
-test "where the earlier stratum doesn't come up to the road, the later one counts it" {
+test "where the earlier stratum doesn't come up to a border's road, the later one counts it" {
   study = Study([west_with_pond(), east()])
   expect counts(study, road(), level()) == [8, 2]
   expect study.lines(1, :spacing(10.0), level()).crossings(road())
@@ -42,7 +42,9 @@ test "a path where two strata overlap a little is the earlier one's" {
   expect counts(study, turned(road(), 0.0, Point(5e-6, 0.0)), level()) == [0, 10]
 }
 
-test "on a map, the earlier stratum has all of the road, and the later one none" (seed: u32) {
+test "on a turned map, the earlier stratum has all of a border's road, and the later one none" (
+  seed: u32,
+) {
   var rng = random.new(seed)
   (angle, placement) = (tau * rng.float(), Placement.draw(edit rng))
   (study, path) = (woods_on_map(angle), turned(road(), angle, map_origin))
@@ -50,7 +52,7 @@ test "on a map, the earlier stratum has all of the road, and the later one none"
   expect counts(study, path, placement) == [alone.size, 0]
 }
 
-test "that holds at however shallow an angle" {
+test "a later stratum has none of a road on a border, at however shallow an angle" {
   angle = each(0.0, 0.7, 2.0)
   (study, path) = (woods_on_map(angle), turned(road(), angle, map_origin))
   for power in 5..54 {
@@ -132,7 +134,7 @@ test "on a map of parcels, each fence is left to the first stratum that's beside
   }
 }
 
-test "lines are refused as on the region alone, and on a stratum that doesn't exist" {
+test "a study's lines are refused as on the region alone, and on a stratum that doesn't exist" {
   missing = each(2, -1)
   expect woods().lines(1, :spacing(1e-4), level()) fails :too_many_rows(_)
   expect woods().lines(missing, :spacing(10.0), level()) fails :no_such_stratum(n) and n == missing
@@ -149,7 +151,7 @@ test "a road within the tolerance of a border is the earlier stratum's, on eithe
   expect counts(study, path, level(), tolerance: 0.01) == [10, 0]
 }
 
-test "a road that's further from the border is in the stratum that it's in" {
+test "a road that's beyond its tolerance of a border belongs to the stratum that it's in" {
   expect counts(woods(), fence(100.011), level(), tolerance: 0.01) == [0, 10]
   expect counts(Study([east(), west()]), fence(99.989), level(), tolerance: 0.01) == [0, 10]
 }

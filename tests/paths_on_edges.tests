@@ -33,7 +33,7 @@ test "a shore is crossed wherever a line reaches it" {
   expect field_lines().record(found.size).value.is_near(235.62, 0.005)
 }
 
-test "so is the outline, and a piece of shore with its own ends" {
+test "the outline, or just a piece of shore, is crossed wherever a line reaches it" {
   expect field_lines().crossings(closed(field_with_pond().outline)).size == 24
   expect field_lines().crossings(points([(262.5, 220.0), (287.5, 260.0)])).size == 1
 }

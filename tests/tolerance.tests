@@ -27,14 +27,14 @@ test "a fence just inside, or on the edge, is crossed alike at any tolerance" {
   expect lines.crossings(path, each(0.0, 0.003, 0.005)) == lines.crossings(path)
 }
 
-test "a shore may be a little way into its hole" {
+test "with a tolerance, a shore may be a little way into its hole" {
   lines = level_lines(square(), [box(40.0, 20.0, 60.0, 80.0)])
   shore = points([(40.004, 20.0), (40.004, 80.0)])
   expect lines.crossings(shore) == [] and lines.crossings(shore, 0.01).size == 6
   expect lines.crossings(points([(40.02, 20.0), (40.02, 80.0)]), 0.01) == []
 }
 
-test "the distance isn't measured along the line" {
+test "a tolerance is measured straight to the region, and not along the line" {
   lines = level_lines(points([(0.0, 0.0), (100.0, 0.0), (100.0, 100.0), (0.0, 90.0)]))
   path = points([(0.0, 90.05), (100.0, 100.05)])
   expect_at(lines.crossings(path, 0.1), [Point(49.5, 95.0)])

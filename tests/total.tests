@@ -65,7 +65,7 @@ test "if a stratum has one placement, the total has no error and no interval" {
   expect "{woods().total(cover()[2..4])}".contains("stratum 0 has no error")
 }
 
-test "nor has it if a stratum's lines all have one turn" {
+test "if a stratum's lines all have one turn, the total has no error and no interval" {
   study = woods()
   laid = [(0, 0.1, 0.2), (0, 0.2, each(0.3, 0.5)), (1, 0.3, 0.5), (1, 0.4, 0.5), (1, 0.5, 0.5)]
   total = study.total(laid.map(((stratum, across, turn)) => {
@@ -90,7 +90,7 @@ test "a stray reading is refused first, then a repeated placement, then a stratu
   expect woods().total([stray]) fails :outside_study(0)
 }
 
-test "an error of 0 gives the value at both ends" {
+test "a total whose error is 0 has its value at both ends of its interval" {
   total = total_of([[3, 3], [0, 0, 0]], 8.0)
   expect total.standard_error == 0.0 and total.degrees_of_freedom is none
   expect total.interval(0.9999) == Interval { low: 3.0, high: 3.0 }
@@ -119,7 +119,7 @@ test "a road on a border counts once in the total, on average" {
   expect_total(total, 100.0, error_below: 1.2)
 }
 
-test "so do roads that meet where four stands do" {
+test "roads that meet where four stands do count once in the total, on average" {
   study = Study([(0.0, 0.0), (100.0, 100.0), (100.0, 0.0), (0.0, 100.0)].map(((x, y)) => {
     Region(turned(box(x, y, x + 100.0, y + 100.0), 0.4, map_origin))
   }))
